@@ -1,0 +1,39 @@
+// The conveyor that the owner is buying. Every length in the rules is in millimetres.
+import json { Json }
+
+// Chain comes in sizes such as 76.2 mm, so lengths of it are kept to a tenth of a millimetre.
+pub type ChainLength = Decimal(1)
+
+pub type LinkLength = ChainLength where 20.0 <= it <= 200.0, "A link is 20 to 200 mm long."
+pub type PlateSize = Int where 100 <= it <= 300, "A plate is 100 to 300 mm across."
+pub type PlateGap = Int where 1 <= it <= 50, "The gap is 1 to 50 mm."
+pub type Speed = Int where 10 <= it <= 300, "The speed is 10 to 300 mm/s."
+pub type Minutes = Int where 1 <= it <= 240, "A plate stays fresh for 1 to 240 minutes."
+
+pub type Direction is Json = clockwise | anticlockwise
+
+// The guide rail on each side of the plates.
+const rail_width = 10
+
+// The inner rail can't be bent around less than this.
+const least_inner_radius = 40
+
+pub data Belt is Json {
+  plate: PlateSize = 150,
+  gap: PlateGap = 2,  // The least room to leave between two plates.
+  link: LinkLength = 76.2,
+  speed: Speed = 80,  // In millimetres a second.
+  fresh_for: Minutes = 45,
+  direction: Direction = :clockwise,
+}
+
+// How far apart the centres of two plates have to stay.
+pub fn Belt.plate_room(self) -> Int { @plate + @gap }
+
+pub fn Belt.half_width(self) -> Int { (@plate_room() + 1) / 2 + rail_width }
+pub fn Belt.width(self) -> Int { 2 * @half_width() }
+
+// On a tighter bend the belt's inner edge would fold over itself, or the chain would lock.
+pub fn Belt.least_radius(self) -> Int {
+  max(@half_width() + least_inner_radius, (@link.units + 9) / 10)
+}

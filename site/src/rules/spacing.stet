@@ -1,0 +1,63 @@
+// How closely plates can ride.
+//
+// Two plates that are `arc` apart along the belt are only a chord apart on a bend, which is
+// 2r·sin(arc/2r). That's never less than arc − arc³/24r², and is within a hair of it on any bend
+// that a belt can take. So the rule uses the second form, which needs only whole numbers.
+import ./belt { Belt }
+
+// Whether plates that ride this many links apart keep their gap on a bend of this radius.
+pub fn clears(belt: Belt, links: Int, radius: Int) -> Bool {
+  // These are in tenths of a millimetre, as the link is.
+  (arc, needed, r) = (links * belt.link.units, belt.plate_room() * 10, radius * 10)
+  24 * r * r * (arc - needed) >= arc * arc * arc
+}
+
+// The fewest links from one plate to the next.
+pub fn pitch_links(belt: Belt, tightest_radius: Int) -> Int {
+  require tightest_radius >= belt.least_radius()
+  claim result >= 1 and clears(belt, result, tightest_radius)
+  claim every fewer in 1..result { not clears(belt, fewer, tightest_radius) }
+
+  // Plates never touch on a straight either.
+  claim result * belt.link.units > belt.plate * 10
+
+  var links = 1
+  while not clears(belt, links, tightest_radius) { links += 1 }
+  links
+}
+
+// The link that each plate rides on. Links that are left over widen the gap behind the last plate.
+pub fn plate_links(chain_links: Size, pitch: Int) -> List<Int> {
+  require pitch >= 1
+
+  // No two plates are closer than the pitch, whichever way round the loop it's measured.
+  claim every later in 0..result.size {
+    every earlier in 0..later {
+      pitch <= result[later] - result[earlier] <= chain_links - pitch
+    }
+  }
+
+  // There isn't room for one more.
+  claim result.size * pitch <= chain_links < (result.size + 1) * pitch
+
+  List.filled_by(chain_links / pitch, plate => plate * pitch)
+}
+
+// The room between the rims of two plates on a bend, which is negative if they overlap.
+pub fn gap_on_bend(belt: Belt, links: Int, radius: Int) -> F64 {
+  arc = F64(links * belt.link.units) / 10.0
+  2.0 * F64(radius) * (arc / (2.0 * F64(radius))).sin() - F64(belt.plate)
+}
+
+// The tightest bend, up to `most`, on which plates could ride this many links apart.
+pub fn radius_for(belt: Belt, links: Int, most: Int) -> Int? {
+  claim if result is some(radius) {
+    belt.least_radius() <= radius and clears(belt, links, radius)
+  }
+
+  for radius in belt.least_radius()..=most {
+    if clears(belt, links, radius) { return radius }
+  }
+
+  none
+}
