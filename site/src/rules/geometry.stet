@@ -1,0 +1,50 @@
+// Exact geometry on the floor, in whole millimetres. x runs east and y runs south, as on a screen.
+import json { Json }
+
+// This is several times the largest room, so that whatever sticks out of one still has a position.
+pub type Coordinate = Int where -100_000 <= it <= 100_000
+
+pub data Point is Json { x: Coordinate, y: Coordinate }
+
+// An upright rectangle, including its edges.
+pub data Box { left: Coordinate, top: Coordinate, right: Coordinate, bottom: Coordinate }
+
+// Everything within `rounding` of a box. A round pillar is a rounded box of no size.
+pub data Shape { core: Box, rounding: Int = 0 }
+
+pub fn Point.box(self) -> Box { Box { left: @x, top: @y, right: @x, bottom: @y } }
+pub fn Point.shape(self) -> Shape { Shape { core: @box() } }
+
+pub fn Box.has(self, point: Point) -> Bool {
+  @left <= point.x <= @right and @top <= point.y <= @bottom
+}
+
+// Whether a circle is all inside the box.
+pub fn Box.holds(self, centre: Point, radius: Int) -> Bool {
+  @left + radius <= centre.x <= @right - radius and @top + radius <= centre.y <= @bottom - radius
+}
+
+// How far a point is outside the box, across and down.
+pub fn Box.gap_across(self, point: Point) -> Int { max(max(@left - point.x, point.x - @right), 0) }
+pub fn Box.gap_down(self, point: Point) -> Int { max(max(@top - point.y, point.y - @bottom), 0) }
+
+// Whether a circle overlaps the shape. One that only touches it doesn't.
+pub fn Shape.is_hit_by(self, centre: Point, radius: Int) -> Bool {
+  (across, down) = (@core.gap_across(centre), @core.gap_down(centre))
+  across * across + down * down < (@rounding + radius) * (@rounding + radius)
+}
+
+pub fn are_apart(a: Point, b: Point, distance: Int) -> Bool {
+  claim result == ((a.x - b.x) * (a.x - b.x) + (a.y - b.y) * (a.y - b.y) >= distance * distance)
+
+  not a.shape().is_hit_by(b, distance)
+}
+
+test "a circle reaches further to a box's side than to its corner" {
+  square = Shape { core: Box { left: 0, top: 0, right: 100, bottom: 100 } }
+  expect square.is_hit_by(Point { x: 149, y: 50 }, 50)
+  expect not square.is_hit_by(Point { x: 150, y: 50 }, 50)
+  expect square.is_hit_by(Point { x: 130, y: 139 }, 50)
+  expect not square.is_hit_by(Point { x: 130, y: 140 }, 50)
+  expect square.is_hit_by(Point { x: 50, y: 50 }, 1)
+}

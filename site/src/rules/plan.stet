@@ -1,0 +1,71 @@
+// Everything that the owner decides. All else on the page is worked out from a Plan.
+import json { Json }
+import ./belt { Belt }
+import ./geometry { Box, Point, Shape }
+
+// Corners are lettered, so there's one for each letter at most.
+pub const most_corners = 26
+pub const most_pillars = 12
+pub const most_radius = 3000
+pub const least_kitchen_side = 500
+
+pub type RoomSide = Int where 3000 <= it <= 20_000, "A wall is 3,000 to 20,000 mm long."
+pub type Position = Int where 0 <= it <= 20_000, "A position is 0 to 20,000 mm."
+pub type KitchenSide = Int where least_kitchen_side <= it <= 20_000, "A side is 500 to 20,000 mm."
+pub type Radius = Int where 50 <= it <= most_radius, "A radius is 50 to 3,000 mm."
+pub type PillarSize = Int where 100 <= it <= 2000, "A pillar is 100 to 2,000 mm across."
+pub type SeatWidth = Int where 500 <= it <= 1200, "A seat is 500 to 1,200 mm wide."
+pub type CounterDepth = Int where 300 <= it <= 800, "A counter is 300 to 800 mm deep."
+
+// Where two straights would meet, were it not for the bend between them.
+pub data Corner is Json { x: Position, y: Position, radius: Radius }
+
+pub data Pillar is Json { x: Position, y: Position, size: PillarSize, is_round: Bool = false }
+pub data Kitchen is Json { x: Position, y: Position, width: KitchenSide, depth: KitchenSide }
+
+pub data Room is Json {
+  width: RoomSide,
+  depth: RoomSide,
+  kitchen: Kitchen,
+  pillars: List<Pillar> = [],
+} where pillars.size <= most_pillars
+
+pub data Counter is Json { depth: CounterDepth = 400, seat_width: SeatWidth = 600 }
+
+// Straight n runs from corner n to the next one.
+pub data Loop is Json {
+  corners: List<Corner>,
+  take_up: Size,  // The straight that takes up the slack.
+} where 3 <= corners.size <= most_corners and take_up < corners.size
+
+pub data Plan is Json {
+  room: Room,
+  route: Loop,
+  belt: Belt = Belt {},
+  counter: Counter = Counter {},
+}
+
+pub fn Corner.point(self) -> Point { Point { x: @x, y: @y } }
+
+pub fn Pillar.shape(self) -> Shape {
+  half = (@size + 1) / 2
+  if @is_round {
+    return Shape { core: Point { x: @x, y: @y }.box(), rounding: half }
+  }
+
+  Shape { core: Box { left: @x - half, top: @y - half, right: @x + half, bottom: @y + half } }
+}
+
+pub fn Kitchen.box(self) -> Box {
+  Box { left: @x, top: @y, right: @x + @width, bottom: @y + @depth }
+}
+
+pub fn Room.floor(self) -> Box { Box { left: 0, top: 0, right: @width, bottom: @depth } }
+
+pub fn Loop.after(self, corner: Int) -> Size { (corner + 1) % @corners.size }
+
+pub fn corner_name(corner: Int) -> Text { "{Char(u8(65 + corner))}" }
+
+pub fn Loop.straight_name(self, straight: Int) -> Text {
+  "{corner_name(straight)}–{corner_name(@after(straight))}"
+}
