@@ -1,0 +1,116 @@
+// Closing the loop with a whole number of links.
+//
+// No straight in a closed loop can change length alone. So the take-up straight sits on a frame
+// that slides sideways, carrying its two bends, until the track is just as long as the chain.
+import ./belt { LinkLength }
+import ./plan { Loop }
+import ./track { Track, Waypoint }
+import ./vector { Vector }
+
+// How far the take-up frame can slide either way.
+pub const travel = 250.0
+
+// How nearly the track's length has to match the chain's.
+const tolerance = 0.001
+
+pub type Chain {
+  pub readonly track: Track,
+  pub readonly links: Size,
+  pub readonly link: LinkLength,
+  pub readonly slide: F64,     // How far the take-up straight has moved to its right.
+  pub readonly taken_up: F64,  // How much longer that has made the loop.
+
+  // The length of each bend and then of the straight after it, in tenths of a millimetre.
+  pub readonly pieces: List<Int>,
+}
+  claim @links >= 1 and @pieces.sum() == @links * @link.units
+
+// In tenths of a millimetre.
+pub fn Chain.length(self) -> Int { @links * @link.units }
+
+data Fit { links: Size, slide: F64 }
+
+// Returns none if no slide of the chosen straight gives a whole number of links, as when it lies
+// between a left bend and a right one, and gains on one side what it loses on the other.
+pub fn close(route: Loop, link: LinkLength) -> Chain? {
+  claim if result is some(chain) { chain.link == link }
+
+  Fit { links, slide } = try shortest_slide(route, F64(link.units) / 10.0)
+  if links == 0 { return none }
+  track = slid_track(route, slide)
+  pieces = take_up(measure(track), 2 * route.take_up + 1, links * link.units)
+  Chain {
+    track,
+    links,
+    link,
+    slide,
+    taken_up: track.length() - drawn_track(route).length(),
+    pieces,
+  }
+}
+
+// The track as the owner drew it, before any slack is taken up.
+pub fn drawn_track(route: Loop) -> Track { slid_track(route, 0.0) }
+
+fn slid_track(route: Loop, slide: F64) -> Track {
+  var waypoints = route.corners.map(corner => Waypoint {
+    at: Vector.of(corner.point()),
+    radius: F64(corner.radius),
+  })
+
+  (from, to) = (route.take_up, route.after(route.take_up))
+  shift = Vector.toward((waypoints[to].at - waypoints[from].at).heading()).turned_right() * slide
+  waypoints[from].at += shift
+  waypoints[to].at += shift
+  Track(waypoints)
+}
+
+// Tries the whole number of links on each side of the drawn length, sliding each way.
+fn shortest_slide(route: Loop, link: F64) -> Fit? {
+  fewer = (drawn_track(route).length() / link).floor().to_int_clamped(0, 1_000_000)
+  var fits = List<Fit>()
+  for links in [fewer, fewer + 1] {
+    for limit in [travel, -travel] {
+      if slide_for(route, F64(links) * link, limit) is some(slide) {
+        fits.push(Fit { links, slide })
+      }
+    }
+  }
+
+  fits.min_by(fit => fit.slide.abs())
+}
+
+// Finds by halving the slide, from 0 to `limit`, that gives the track this length.
+fn slide_for(route: Loop, length: F64, limit: F64) -> F64? {
+  is_short = drawn_track(route).length() < length
+  if is_short == (slid_track(route, limit).length() < length) { return none }
+
+  var near = 0.0, far = limit
+  for _ in 0..32 {
+    middle = (near + far) / 2.0
+    if is_short == (slid_track(route, middle).length() < length) {
+      near = middle
+    } else {
+      far = middle
+    }
+  }
+
+  if slid_track(route, near).length().is_near(length, tolerance) { near } else { none }
+}
+
+// Lengths are rounded down, so that the take-up straight is never left with less than nothing.
+fn measure(track: Track) -> List<Int> {
+  track.legs.flat_map(leg => [tenths(leg.bend.length()), tenths(leg.straight)])
+}
+
+fn tenths(length: F64) -> Int { (length * 10.0 + 0.001).floor().to_int_clamped(0) }
+
+// Makes the pieces add up to `total`, by changing only the chosen one.
+fn take_up(take pieces: List<Int>, chosen: Size, total: Int) -> List<Int> {
+  require chosen < pieces.size
+  claim result.sum() == total and result.size == pieces.size
+  claim every i in 0..pieces.size { i == chosen or result[i] == (old pieces)[i] }
+
+  pieces[chosen] += total - pieces.sum()
+  pieces
+}

@@ -1,0 +1,54 @@
+import ./helpers { oblong, route_through }
+
+type Spot = Int where 0 <= it <= 40
+
+test "the take-up slides by half the slack, and nothing else moves" {
+  // 15,141.6 mm is 41.6 mm more than 151 links, and the west straight moves east to lose it.
+  chain = close(oblong().route, 100.0) else panic("it didn't close")
+  expect chain.links == 151
+  expect chain.taken_up.is_near(-41.59, 0.01) and chain.slide.is_near(20.80, 0.01)
+  expect chain.track.legs.map(leg => leg.bend.corner.rounded().x) == [1021, 7000, 7000, 1021]
+  expect chain.pieces == [7853, 49_792, 7853, 10_000, 7853, 49_792, 7853, 10_004]
+}
+
+test "a link is added when that's nearer" {
+  // 199 links of 76.2 mm are 15,163.8 mm.
+  chain = close(Loop { ..oblong().route, take_up: 0 }, 76.2) else panic("it didn't close")
+  expect chain.links == 199 and chain.length() == 151_638
+  expect chain.track.legs.map(leg => leg.bend.corner.rounded().y) == [1989, 1989, 4000, 4000]
+}
+
+test "a straight between a left bend and a right one can't take up slack" {
+  step = [(0, 0), (3000, 0), (3000, 2000), (6000, 2000), (6000, 5000), (0, 5000)]
+  expect close(route_through(step, take_up: 1), 100.0) is none
+  expect close(route_through(step, take_up: 3), 100.0) is not none
+}
+
+test "a half-circle end takes up slack, though it has no straight to speak of" {
+  route = route_through([(0, 0), (4000, 0), (4000, 600), (0, 600)], take_up: 1)
+  chain = close(route, 76.2) else panic("it didn't close")
+  expect chain.pieces.all(piece => piece >= 0)
+}
+
+test "a loop that's all in one spot has no chain" {
+  expect close(route_through([(900, 900), (900, 900), (900, 900)]), 100.0) is none
+}
+
+test "a closed track is as long as its links, and its pieces are as drawn" (
+  a: (Spot, Spot),
+  b: (Spot, Spot),
+  more: [(Spot, Spot)],
+  link: LinkLength,
+  take_up: u8,
+) {
+  spots = [(20, 5), a, b] + more[..min(more.size, 8)]
+  corners = spots.map(((x, y)) => (x * 250, y * 250))
+  chain = close(route_through(corners, take_up: Int(take_up) % corners.size), link) else return
+  expect chain.track.length().is_near(F64(chain.links * link.units) / 10.0, 0.001)
+  expect chain.taken_up.abs() <= F64(link.units) / 10.0 + 0.001
+  for i, leg in chain.track.legs {
+    expect chain.pieces[2 * i + 1] >= 0
+    expect F64(chain.pieces[2 * i]).is_near(leg.bend.length() * 10.0, 1.0)
+    expect F64(chain.pieces[2 * i + 1]).is_near(leg.straight * 10.0, F64(chain.pieces.size))
+  }
+}
