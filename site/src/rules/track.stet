@@ -99,3 +99,18 @@ pub fn Track.pose(self, distance: F64) -> Pose {
 
   @legs[0].pose(0.0)
 }
+
+// The pose at 0, `step`, twice `step` and so on, for one lap.
+pub fn Track.poses(self, step: F64) -> List<Pose> {
+  var poses = List<Pose>(), along = 0.0
+  for leg in @legs {
+    while along < leg.length() {
+      poses.push(leg.pose(along))
+      along += step
+    }
+
+    along -= leg.length()
+  }
+
+  poses
+}

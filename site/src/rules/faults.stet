@@ -1,0 +1,100 @@
+// The reasons that a layout is rejected.
+import ./belt { Belt }
+import ./geometry { Point, are_apart }
+import ./marks { Marks, mark_step }
+import ./plan { Room }
+import ./track { Bend, Track }
+
+pub type Fault =
+  | cannot_close
+  | too_tight(corner: Size)
+  | crosses_itself(at: Point)
+  | hits_pillar(pillar: Size, at: Point)
+  | hits_wall(at: Point)
+  | misses_kitchen
+
+// A bend's radius in whole millimetres. A corner that doesn't turn has none.
+pub fn whole_radius(bend: Bend) -> Int? {
+  if bend.is_straight() { none } else { (bend.radius + 1e-6).floor().to_int_clamped(0) }
+}
+
+pub fn radii(track: Track) -> List<Int?> { track.legs.map(leg => whole_radius(leg.bend)) }
+
+// Marks this near along the belt are the same stretch of it. It's a little under half of the
+// tightest circle, which is the soonest that the belt could come back toward itself.
+pub fn same_stretch(belt: Belt) -> Int { 3 * belt.least_radius() / mark_step }
+
+// Two different stretches of the belt overlap somewhere.
+pub spec fn crosses_itself(points: [Point], belt: Belt) -> Bool {
+  any first in 0..points.size {
+    any second in first..points.size {
+      same_stretch(belt) <= second - first <= points.size - same_stretch(belt)
+        and not are_apart(points[first], points[second], belt.width())
+    }
+  }
+}
+
+pub spec fn fits(points: [Point], room: Room, belt: Belt) -> Bool {
+  not crosses_itself(points, belt)
+    and (every pillar in room.pillars {
+      every point in points { not pillar.shape().is_hit_by(point, belt.half_width()) }
+    })
+    and (every point in points { room.floor().holds(point, belt.half_width()) })
+    and (any point in points { room.kitchen.box().has(point) })
+}
+
+pub fn tight_bends(radii: [Int?], belt: Belt) -> List<Fault> {
+  claim result.is_empty()
+    == (every radius in radii { (radius else belt.least_radius()) >= belt.least_radius() })
+
+  var faults = List<Fault>()
+  for corner, bend in radii {
+    if bend is some(radius) and radius < belt.least_radius() { faults.push(:too_tight(corner)) }
+  }
+
+  faults
+}
+
+pub fn collisions(marks: Marks, room: Room, belt: Belt) -> List<Fault> {
+  claim result.is_empty() == fits(marks.points, room, belt)
+
+  var faults = pillar_hits(marks, room, belt)
+  if crossing(marks, belt) is some(at) { faults.push(:crosses_itself(at)) }
+  if marks.points.first_where(point => not room.floor().holds(point, belt.half_width()))
+      is some(at) {
+    faults.push(:hits_wall(at))
+  }
+
+  if not marks.points.any(point => room.kitchen.box().has(point)) { faults.push(:misses_kitchen) }
+  faults
+}
+
+fn pillar_hits(marks: Marks, room: Room, belt: Belt) -> List<Fault> {
+  claim result.is_empty() == (every pillar in room.pillars {
+    every point in marks.points { not pillar.shape().is_hit_by(point, belt.half_width()) }
+  })
+
+  var faults = List<Fault>()
+  for index, pillar in room.pillars {
+    if marks.hit(pillar.shape(), belt.half_width()) is some(at) {
+      faults.push(:hits_pillar(index, at))
+    }
+  }
+
+  faults
+}
+
+fn crossing(marks: Marks, belt: Belt) -> Point? {
+  claim (result is not none) == crosses_itself(marks.points, belt)
+
+  (count, stretch) = (marks.points.size, same_stretch(belt))
+  for first, point in marks.points {
+    last = min(first + count - stretch + 1, count)
+    if marks.first_hit(point.shape(), belt.width(), first + stretch, last) is some(second) {
+      other = marks.points[second]
+      return Point { x: (point.x + other.x) / 2, y: (point.y + other.y) / 2 }
+    }
+  }
+
+  none
+}
