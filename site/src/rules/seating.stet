@@ -1,0 +1,82 @@
+// Where diners sit. The counter runs round the outside of the loop, and the inside is for staff.
+import ./geometry { Point, Shape, are_apart }
+import ./marks { Marks }
+import ./plan { Plan }
+import ./track { Pose }
+
+// A seated diner takes up a circle, and sits a little back from the counter.
+pub const diner_radius = 250
+const knee_room = 20
+
+// Where someone might sit: facing a mark on the belt, with a place setting in between.
+pub data Spot { mark: Size, setting: Point, stool: Point }
+
+// From the middle of the belt to the diners' edge of the counter.
+pub fn counter_edge(plan: Plan) -> Int { plan.belt.half_width() + plan.counter.depth }
+
+// A spot for each mark, once round the loop from `start`.
+pub fn spots(poses: [Pose], start: Size, is_clockwise: Bool, plan: Plan) -> List<Spot> {
+  to_setting = F64(counter_edge(plan) - plan.counter.depth / 2)
+  to_stool = F64(counter_edge(plan) + knee_room + diner_radius)
+  List.filled_by(poses.size, step => {
+    mark = (start + step) % poses.size
+    pose = poses[mark]
+    outward = pose.forward.turned_right() * (if is_clockwise { -1.0 } else { 1.0 })
+    Spot {
+      mark,
+      setting: (pose.at + outward * to_setting).rounded(),
+      stool: (pose.at + outward * to_stool).rounded(),
+    }
+  })
+}
+
+fn is_in_the_way(shape: Shape, spot: Spot, plan: Plan) -> Bool {
+  shape.is_hit_by(spot.stool, diner_radius) or shape.is_hit_by(spot.setting, plan.counter.depth / 2)
+}
+
+pub spec fn is_free(spot: Spot, belt: [Point], plan: Plan) -> Bool {
+  plan.room.floor().holds(spot.stool, diner_radius)
+    and not is_in_the_way(Shape { core: plan.room.kitchen.box() }, spot, plan)
+    and (every pillar in plan.room.pillars { not is_in_the_way(pillar.shape(), spot, plan) })
+    and (every point in belt {
+      are_apart(spot.stool, point, counter_edge(plan) + diner_radius)
+    })
+}
+
+fn has_room(spot: Spot, marks: Marks, plan: Plan) -> Bool {
+  claim result == is_free(spot, marks.points, plan)
+
+  plan.room.floor().holds(spot.stool, diner_radius)
+    and not is_in_the_way(Shape { core: plan.room.kitchen.box() }, spot, plan)
+    and not plan.room.pillars.any(pillar => is_in_the_way(pillar.shape(), spot, plan))
+    and marks.hit(spot.stool.shape(), counter_edge(plan) + diner_radius) is none
+}
+
+// Outside a bend it's the place settings that crowd together, and inside one it's the stools.
+pub fn have_elbow_room(a: Spot, b: Spot, plan: Plan) -> Bool {
+  are_apart(a.stool, b.stool, plan.counter.seat_width)
+    and are_apart(a.setting, b.setting, plan.counter.seat_width)
+}
+
+// Takes each spot in turn that still has room.
+pub fn choose_seats(spots: [Spot], marks: Marks, plan: Plan) -> List<Spot> {
+  claim every seat in result { spots.has(seat) and is_free(seat, marks.points, plan) }
+  claim every later in 0..result.size {
+    every earlier in 0..later { have_elbow_room(result[earlier], result[later], plan) }
+  }
+
+  // No seat could be added without moving another.
+  claim every spot in spots {
+    not is_free(spot, marks.points, plan)
+      or (any seat in result { not have_elbow_room(seat, spot, plan) })
+  }
+
+  var seats = List<Spot>()
+  for spot in spots {
+    // The latest seat is the likeliest to be in the way, so the search starts there.
+    is_crowded = seats.find_last_where(seat => not have_elbow_room(seat, spot, plan)) is not none
+    if not is_crowded and has_room(spot, marks, plan) { seats.push(spot) }
+  }
+
+  seats
+}
