@@ -43,9 +43,14 @@ pub spec fn fits(points: [Point], room: Room, belt: Belt) -> Bool {
     and (any point in points { room.kitchen.box().has(point) })
 }
 
+pub spec fn can_bend(radii: [Int?], belt: Belt) -> Bool {
+  every bend in radii {
+    if bend is some(radius) { radius >= belt.least_radius() }
+  }
+}
+
 pub fn tight_bends(radii: [Int?], belt: Belt) -> List<Fault> {
-  claim result.is_empty()
-    == (every radius in radii { (radius else belt.least_radius()) >= belt.least_radius() })
+  claim result.is_empty() == can_bend(radii, belt)
 
   var faults = List<Fault>()
   for corner, bend in radii {

@@ -12,6 +12,14 @@ pub fn clears(belt: Belt, links: Int, radius: Int) -> Bool {
   24 * r * r * (arc - needed) >= arc * arc * arc
 }
 
+pub proof fn clears_wider(belt: Belt, links: Int, radius: Int, wider: Int) {
+  require links >= 1, 0 < radius <= wider, clears(belt, links, radius)
+  claim clears(belt, links, wider)
+
+  prove links * belt.link.units > belt.plate_room() * 10
+  prove radius * radius <= wider * wider
+}
+
 // The fewest links from one plate to the next.
 pub fn pitch_links(belt: Belt, tightest_radius: Int) -> Int {
   require tightest_radius >= belt.least_radius()

@@ -1,0 +1,86 @@
+// Puts the rules together, to accept or reject a plan.
+import ./chain { Chain }
+import ./faults { Fault }
+import ./marks { Marks, mark_step }
+import ./plan { Plan }
+import ./service { Service, TightestBend }
+import ./spacing
+import ./track { Track }
+
+pub type Survey {
+  pub readonly plan: Plan,
+  pub readonly chain: Chain?,
+  pub readonly track: Track,  // The chain's, or else the loop as it was drawn.
+  pub readonly radii: List<Int?>,
+  pub readonly marks: Marks,
+  pub readonly faults: List<Fault>,
+  pub readonly service: Service?,
+}
+  // A layout is accepted just when it keeps every rule, and otherwise the owner is told why.
+  claim (@service is not none) == @faults.is_empty()
+  claim @faults.is_empty()
+    == (@chain is not none
+      and faults.can_bend(@radii, @plan.belt)
+      and faults.fits(@marks.points, @plan.room, @plan.belt))
+  // The chain is made of the links that the owner entered.
+  claim if @chain is some(chain) { chain.link == @plan.belt.link }
+  // Plates clear each other on every bend, and not just on the one that was picked as tightest.
+  claim if @service is some(service) {
+    every bend in @radii {
+      if bend is some(radius) { spacing.clears(@plan.belt, service.pitch, radius) }
+    }
+  }
+
+pub fn Survey.new(take plan: Plan) -> Survey {
+  claim result.plan == old plan
+
+  closed = chain.close(plan.route, plan.belt.link)
+  track = closed?.track else chain.drawn_track(plan.route)
+  poses = track.poses(F64(mark_step))
+  marks = Marks(poses.map(pose => pose.at.rounded()))
+  radii = faults.radii(track)
+
+  var found = faults.collisions(marks, plan.room, plan.belt) + faults.tight_bends(radii, plan.belt)
+  if closed is none { found.push(:cannot_close) }
+
+  var service: Service? = none
+  if found.is_empty() and closed is some(whole) {
+    accepted = Service(plan, whole, poses, marks, tightest_bend(radii))
+    prove every bend in radii {
+      if bend is some(radius) { spacing.clears(plan.belt, accepted.pitch, radius) }
+    } by {
+      if bend is some(radius) {
+        spacing.clears_wider(plan.belt, accepted.pitch, accepted.tightest.radius, radius)
+      }
+    }
+
+    service = accepted
+  }
+
+  Survey { plan, chain: closed, track, radii, marks, faults: found, service }
+}
+
+fn tightest_bend(radii: [Int?]) -> TightestBend {
+  claim result.corner < radii.size and radii[result.corner] == some(result.radius)
+  claim every bend in radii {
+    if bend is some(radius) { result.radius <= radius }
+  }
+
+  var tightest: TightestBend? = none
+  for corner, bend in radii {
+    invariant if tightest is some(least) {
+      least.corner < radii.size and radii[least.corner] == some(least.radius)
+    }
+
+    invariant every passed in radii[..corner] {
+      if passed is some(radius) { tightest is some(least) and least.radius <= radius }
+    }
+
+    radius = bend else continue
+    if tightest is none or (tightest is some(least) and radius < least.radius) {
+      tightest = TightestBend { corner, radius }
+    }
+  }
+
+  tightest else panic("a loop has no bends")
+}

@@ -1,0 +1,91 @@
+import math { tau }
+import ./belt { Belt }
+import ./helpers { oblong }
+import ./plan { Corner, Kitchen, Loop, Pillar, Room }
+import ./vector { Vector }
+
+fn served(plan: Plan) -> Service { Survey(plan).service else panic("the layout was rejected") }
+
+test "the oblong's figures are those worked out by hand" {
+  service = served(oblong())
+
+  // It's 199 links of 76.2 mm. Two links are a chord of 151.8 mm on its bends, and 152 are needed.
+  expect service.pitch == 3 and service.plates.size == 66
+  expect service.lap_seconds == 190 and service.laps == 14
+
+  // The first seat is 250 mm from the kitchen, and the next is 600 mm further on.
+  expect service.seats[..3].map(seat => seat.wait) == [3, 11, 18]
+  expect service.seats.all(seat => seat.spot.stool.x >= 2250)
+}
+
+test "reversing the belt keeps the seats, and turns the last into the first" {
+  var plan = oblong()
+  clockwise = served(plan).seats
+  plan.belt.direction = :anticlockwise
+  anticlockwise = served(plan).seats
+  expect anticlockwise.map(seat => seat.spot) == clockwise.reversed().map(seat => seat.spot)
+  expect clockwise[0].spot.stool.y < 2000 and anticlockwise[0].spot.stool.y > 4000
+
+  // The belt is out of the kitchen for 12 m less two of 500 mm, and half a circle.
+  expect (clockwise[0].distance + anticlockwise[clockwise.size - 1].distance - 11_571).abs() <= 20
+}
+
+test "clockwise is as seen from above, whichever way round the loop was drawn" {
+  var plan = oblong()
+  plan.route.corners.reverse()
+  expect served(plan).seats[0].spot.stool.y < 2000
+}
+
+test "a loop that never leaves the kitchen is accepted, and seats nobody" {
+  var plan = oblong()
+  plan.room.kitchen.width = 9000
+  expect served(plan).seats.is_empty() and served(plan).longest_wait() is none
+}
+
+test "a rejected layout has every fault listed, and no figures" {
+  var plan = oblong()
+  plan.room.kitchen.width = 500
+  plan.room.pillars = [
+    Pillar { x: 4000, y: 3000, size: 400 },
+    Pillar { x: 4000, y: 4000, size: 400 },
+  ]
+  plan.route.corners[2].radius = 100
+  survey = Survey(plan)
+  expect survey.faults is [:hits_pillar(1, _), :misses_kitchen, :too_tight(2)]
+  expect survey.service is none
+}
+
+type Spoke = Int where 2 <= it <= 20
+type Slack = Int where 0 <= it <= 300
+
+// A star round the middle of the room. Most are accepted, and many have narrow inlets.
+fn star(spokes: [(Spoke, Slack)], belt: Belt) -> Plan {
+  corners = List.filled_by(spokes.size, i => {
+    (reach, slack) = spokes[i]
+    at = (Vector.toward(tau * F64(i) / F64(spokes.size)) * F64(reach * 150)).rounded()
+    Corner { x: 4000 + at.x, y: 4000 + at.y, radius: belt.least_radius() + slack }
+  })
+
+  kitchen = Kitchen { x: 4000, y: 3500, width: 4000, depth: 1000 }
+  pillars = [Pillar { x: 2500, y: 2500, size: 500, is_round: true }]
+  room = Room { width: 8000, depth: 8000, kitchen, pillars }
+  Plan { room, route: Loop { corners, take_up: 0 }, belt }
+}
+
+// This looks only at where the plates are drawn, and uses none of the rules that put them there.
+test "no plate on an accepted belt touches another, or the pillar" (
+  more: [(Spoke, Slack)],
+  belt: Belt,
+  ridden: u16,
+) {
+  spokes: List<(Spoke, Slack)> = [(18, 0), (12, 0), (18, 0)]
+  survey = Survey(star(spokes + more[..min(more.size, 7)], belt))
+  service = survey.service else return
+  plates = service.plate_poses(survey.chain else panic("there's no chain"), F64(ridden))
+  for i, plate in plates {
+    expect (plate.at - Vector { x: 2500.0, y: 2500.0 }).length() > 250.0 + F64(belt.plate) / 2.0
+    expect plates[..i].all(
+      other => (other.at - plate.at).length() >= F64(belt.plate + belt.gap) - 0.01
+    )
+  }
+}

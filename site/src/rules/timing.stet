@@ -1,0 +1,78 @@
+// How long a plate takes to reach a seat, and how long it may stay on the belt.
+import ./belt { Belt }
+
+// The mark that a plate was at, `steps` marks before it reached this one.
+pub fn upstream(mark: Int, steps: Int, count: Int, is_forward: Bool) -> Int {
+  require 0 <= mark < count, 0 <= steps < count
+  claim 0 <= result < count
+  claim (result + (if is_forward { steps } else { count - steps })) % count == mark
+
+  at = if is_forward { mark - steps } else { mark + steps }
+  if at < 0 { at + count } else if at >= count { at - count } else { at }
+}
+
+// How many marks a plate has passed since it was last in the kitchen. A belt may go through the
+// kitchen more than once in a lap, and the chefs can load it at each pass.
+pub fn steps_from_kitchen(in_kitchen: [Bool], mark: Size, is_forward: Bool) -> Size? {
+  require mark < in_kitchen.size
+  spec count = in_kitchen.size
+  claim if result is some(steps) {
+    steps < count and in_kitchen[upstream(mark, steps, count, is_forward)]
+  }
+
+  claim every fewer in 0..(result else count) {
+    not in_kitchen[upstream(mark, fewer, count, is_forward)]
+  }
+
+  for steps in 0..in_kitchen.size {
+    if in_kitchen[upstream(mark, steps, in_kitchen.size, is_forward)] { return steps }
+  }
+
+  none
+}
+
+// The last mark in the kitchen before the belt comes out. It's none if the belt never does.
+pub fn kitchen_exit(in_kitchen: [Bool], is_forward: Bool) -> Size? {
+  for mark, is_inside in in_kitchen {
+    next = (mark + if is_forward { 1 } else { in_kitchen.size - 1 }) % in_kitchen.size
+    if is_inside and not in_kitchen[next] { return mark }
+  }
+
+  none
+}
+
+// To the nearest second. The distance is in tenths of a millimetre.
+pub fn seconds_to_ride(distance: Int, belt: Belt) -> Int {
+  require distance >= 0
+  claim 2 * (result * belt.speed * 10 - distance).abs() <= belt.speed * 10
+
+  (distance + belt.speed * 5) / (belt.speed * 10)
+}
+
+// A plate is taken off as it passes through the kitchen, so only whole laps count. The lap's length
+// is in tenths of a millimetre.
+pub fn laps_while_fresh(lap: Int, belt: Belt) -> Int {
+  require lap > 0
+  spec fresh_distance = belt.fresh_for * 60 * belt.speed * 10
+
+  // No plate is stale when it comes off, and none comes off while it could do another lap.
+  claim result >= 0 and result * lap <= fresh_distance < (result + 1) * lap
+
+  belt.fresh_for * 60 * belt.speed * 10 / lap
+}
+
+test "a wait runs from the latest pass through the kitchen" {
+  in_kitchen = [true, true, false, false, false, true, false, false]
+  expect [2, 4, 6, 7].map(mark => steps_from_kitchen(in_kitchen, mark, true) else -1)
+    == [1, 3, 1, 2]
+  expect [2, 4, 6, 7].map(mark => steps_from_kitchen(in_kitchen, mark, false) else -1)
+    == [3, 1, 2, 1]
+  expect kitchen_exit(in_kitchen, true) == some(1) and kitchen_exit(in_kitchen, false) == some(0)
+}
+
+test "a lap that ends just as the plate's time is up still counts" {
+  // At 80 mm/s, 48 m takes ten minutes.
+  expect laps_while_fresh(480_000, Belt { speed: 80, fresh_for: 30 }) == 3
+  expect laps_while_fresh(480_001, Belt { speed: 80, fresh_for: 30 }) == 2
+  expect laps_while_fresh(480_000, Belt { speed: 80, fresh_for: 9 }) == 0
+}
