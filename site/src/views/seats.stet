@@ -1,0 +1,39 @@
+// The stools, which are coloured by how long each waits for a plate.
+import ../rules/seating { diner_radius }
+import ../rules/service { Seat, Service }
+import ../rules/vector { Vector }
+import ../rules/track { Pose }
+import ../words
+import ./paths
+
+// Runs from the green of tea, for no wait, to the red of tuna, for the longest.
+pub fn wait_hue(wait: Int, longest: Int) -> Int { 135 - 110 * wait / max(longest, 1) }
+
+pub view Seats(service: Service) {
+  live longest = service.longest_wait() else 0
+
+  for seat in service.seats {
+    <Stool seat={seat} hue={wait_hue(seat.wait, @longest)}/>
+  }
+}
+
+view Stool(seat: Seat, hue: Int) {
+  live setting = Vector.of(seat.spot.setting)
+  live facing = Pose { at: @setting, forward: @setting - Vector.of(seat.spot.stool) }
+
+  <g class="seat" role="img" aria-label="Seat {seat.number}, wait {words.clock(seat.wait)}">
+    <g class="setting" transform={paths.placement(@facing)}>
+      <circle class="saucer" cx="20" cy="-40" r="48"/>
+      <circle class="tea" cx="40" cy="105" r="34"/>
+      <path class="chopsticks" d="M -85 -115 v 230 M -108 -115 v 230"/>
+    </g>
+    <circle
+      class="stool"
+      cx={seat.spot.stool.x}
+      cy={seat.spot.stool.y}
+      r={diner_radius - 45}
+      fill="oklch(0.82 0.12 {hue})"
+    />
+    <text x={seat.spot.stool.x} y={seat.spot.stool.y}>"{seat.number}"</text>
+  </g>
+}

@@ -1,0 +1,36 @@
+// How figures and faults are put to the owner.
+import ./rules/faults { Fault }
+import ./rules/plan { corner_name }
+import ./rules/survey { Survey }
+
+// Such as "7:05", or "1:07:05".
+pub fn clock(seconds: Int) -> Text {
+  (hours, minutes, rest) = (seconds / 3600, seconds / 60 % 60, (seconds % 60).zero_pad(2))
+  if hours > 0 { "{hours}:{minutes.zero_pad(2)}:{rest}" } else { "{minutes}:{rest}" }
+}
+
+pub fn metres(millimetres: Int) -> Text { "{(F64(millimetres) / 1000.0).to_fixed(2)} m" }
+
+// A length of chain, which is given in tenths of a millimetre.
+pub fn chain_mm(tenths: Int) -> Text {
+  fraction = if tenths % 10 == 0 { "" } else { ".{tenths % 10}" }
+  "{(tenths / 10).with_commas()}{fraction} mm"
+}
+
+pub fn explain(fault: Fault, survey: Survey) -> Text {
+  route = survey.plan.route
+  match fault {
+    :cannot_close => "Straight {route.straight_name(route.take_up)} can't take up the slack."
+    :too_tight(corner) => {
+      least = survey.plan.belt.least_radius()
+      "Bend {corner_name(corner)} is tighter than the {least} mm that this belt can take."
+    }
+    :crosses_itself(_) => "The belt crosses itself."
+    :hits_pillar(pillar, _) => "The belt hits pillar {pillar + 1}."
+    :hits_wall(_) => "The belt runs into a wall."
+    :misses_kitchen => "The belt misses the kitchen."
+  }
+}
+
+expect [0, 59, 425, 3600, 4025].map(clock) == ["0:00", "0:59", "7:05", "1:00:00", "1:07:05"]
+expect [0, 762, 800, 151_638].map(chain_mm) == ["0 mm", "76.2 mm", "80 mm", "15,163.8 mm"]
