@@ -1,0 +1,90 @@
+import ./helpers { oblong, route_through }
+import ./plan { Kitchen, RoomSide }
+import ./survey { Survey }
+
+fn after_moving(part: Part, x: F64, y: F64) -> Plan {
+  var plan = oblong()
+  move_part(edit plan, part, Vector { x, y }, 50)
+  plan
+}
+
+fn places(route: Loop) -> List<(Int, Int)> { route.corners.map(it => (Int(it.x), Int(it.y))) }
+
+test "a corner lands on the grid, and stops at the walls" {
+  expect places(after_moving(:corner(1), 130.0, -20.0).route)[1] == (7150, 2000)
+  expect places(after_moving(:corner(1), 90_000.0, -90_000.0).route)[1] == (10_000, 0)
+}
+
+test "a straight moves sideways with both of its corners" {
+  moved = after_moving(:straight(1), 510.0, 900.0).route
+  expect places(moved) == [(1000, 2000), (7500, 2000), (7500, 4000), (1000, 4000)]
+}
+
+test "a bend's centre follows the pointer, down to the least radius" {
+  expect after_moving(:bend(1), -200.0, 200.0).route.corners[1].radius == 700
+  expect after_moving(:bend(3), 200.0, 200.0).route.corners[3].radius == 500
+  expect after_moving(:bend(1), 900.0, -900.0).route.corners[1].radius == 126
+}
+
+test "the kitchen keeps its size when it's moved, and its place when it's stretched" {
+  moved = after_moving(:kitchen, 9000.0, 300.0).room.kitchen
+  expect moved == Kitchen { x: 8000, y: 0, width: 2000, depth: 6000 }
+  stretched = after_moving(:kitchen_size, 9000.0, -9000.0).room.kitchen
+  expect stretched == Kitchen { x: 0, y: 0, width: 10_000, depth: 500 }
+}
+
+test "a new corner leaves the loop as long as it was, and removing it undoes it" {
+  route = oblong().route
+  straight = each(0..4)
+  split = with_corner_in(route, straight)
+  expect chain.drawn_track(split).length().is_near(chain.drawn_track(route).length(), 1e-6)
+  expect without_corner(split, straight + 1) == route
+}
+
+test "the best take-up is one that works" {
+  step = [(0, 0), (3000, 0), (3000, 2000), (6000, 2000), (6000, 5000), (0, 5000)]
+  var plan = Plan { ..oblong(), route: route_through(step, take_up: 1) }
+  plan.route.take_up = best_take_up(plan) else panic("none was found")
+  expect Survey(plan).chain is not none
+}
+
+type Index = Int where 0 <= it <= 7
+
+type Step =
+  | move(Part, i8, i8)
+  | move_corner(Index, i8, i8)
+  | split(Index)
+  | remove(Index)
+  | pillar
+  | resize(RoomSide, RoomSide)
+
+fn take_step(edit plan: Plan, step: Step) {
+  count = plan.route.corners.size
+  match step {
+    :move(part, x, y) => if has_part(plan, part) {
+      move_part(edit plan, part, Vector { x: F64(x), y: F64(y) } * 100.0, 50)
+    }
+    :move_corner(index, x, y) => take_step(edit plan, :move(:corner(index % count), x, y))
+    :split(index) => if count < most_corners {
+      plan.route = with_corner_in(plan.route, index % count)
+    }
+    :remove(index) => if count > 3 { plan.route = without_corner(plan.route, index % count) }
+    :pillar => if plan.room.pillars.size < most_pillars { add_pillar(edit plan) }
+    :resize(width, depth) => {
+      (plan.room.width, plan.room.depth) = (width, depth)
+      pull_indoors(edit plan)
+    }
+  }
+}
+
+test "whatever is done to a plan, it stays in its room and can be surveyed" (steps: [Step]) {
+  var plan = oblong()
+  for step in steps { take_step(edit plan, step) }
+  floor = plan.room.floor()
+  expect plan.route.corners.all(corner => floor.has(corner.point()))
+  expect plan.room.pillars.all(pillar => pillar.x <= floor.right and pillar.y <= floor.bottom)
+  expect plan.room.kitchen.box().right <= floor.right
+  expect plan.room.kitchen.box().bottom <= floor.bottom
+  survey = Survey(plan)
+  expect survey.faults.is_empty() == (survey.service is not none)
+}
