@@ -32,5 +32,26 @@ pub fn explain(fault: Fault, survey: Survey) -> Text {
   }
 }
 
+// What the take-up straight did to close the loop.
+pub fn take_up(survey: Survey) -> Text {
+  chain = survey.chain else return ""
+  straight = survey.plan.route.straight_name(survey.plan.route.take_up)
+  if chain.taken_up.abs() < 0.05 {
+    return "The loop closes as drawn, with no slack for {straight}."
+  }
+
+  (slide, amount) = (chain.slide.abs().to_fixed(1), chain.taken_up.abs().to_fixed(1))
+  verb = if chain.taken_up > 0.0 { "add" } else { "lose" }
+  "Straight {straight} slides {slide} mm to {verb} {amount} mm, and the last link closes the loop."
+}
+
+// What the owner should know about a layout that keeps the rules but would be no use.
+pub fn warning(survey: Survey) -> Text? {
+  service = try survey.service
+  if service.seats.is_empty() { return "But there's no room for a seat along the counter." }
+  if service.laps > 0 { return none }
+  "But a plate goes stale before it finishes one lap. Speed up the belt, or shorten the loop."
+}
+
 expect [0, 59, 425, 3600, 4025].map(clock) == ["0:00", "0:59", "7:05", "1:00:00", "1:07:05"]
 expect [0, 762, 800, 151_638].map(chain_mm) == ["0 mm", "76.2 mm", "80 mm", "15,163.8 mm"]

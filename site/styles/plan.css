@@ -1,5 +1,5 @@
 /* The floor plan. Lengths here are millimetres of floor, unless a stroke is non-scaling. */
-#plan { display: block; width: 100%; height: calc(100dvh - 6rem); user-select: none }
+#plan { display: block; width: 100%; height: max(22rem, 100dvh - 16rem); user-select: none }
 #plan text { text-anchor: middle; pointer-events: none }
 
 .walls { fill: light-dark(#3b3430, #6a6168) }

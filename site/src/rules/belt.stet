@@ -4,11 +4,11 @@ import json { Json }
 // Chain comes in sizes such as 76.2 mm, so lengths of it are kept to a tenth of a millimetre.
 pub type ChainLength = Decimal(1)
 
-pub type LinkLength = ChainLength where 20.0 <= it <= 200.0, "A link is 20 to 200 mm long."
-pub type PlateSize = Int where 100 <= it <= 300, "A plate is 100 to 300 mm across."
-pub type PlateGap = Int where 1 <= it <= 50, "The gap is 1 to 50 mm."
-pub type Speed = Int where 10 <= it <= 300, "The speed is 10 to 300 mm/s."
-pub type Minutes = Int where 1 <= it <= 240, "A plate stays fresh for 1 to 240 minutes."
+pub type LinkLength = ChainLength where 20.0 <= it <= 200.0
+pub type PlateSize = Int where 100 <= it <= 300
+pub type PlateGap = Int where 1 <= it <= 50
+pub type Speed = Int where 10 <= it <= 300
+pub type Minutes = Int where 1 <= it <= 240
 
 pub type Direction is Json = clockwise | anticlockwise
 

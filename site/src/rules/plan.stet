@@ -9,13 +9,13 @@ pub const most_pillars = 12
 pub const most_radius = 3000
 pub const least_kitchen_side = 500
 
-pub type RoomSide = Int where 3000 <= it <= 20_000, "A wall is 3,000 to 20,000 mm long."
-pub type Position = Int where 0 <= it <= 20_000, "A position is 0 to 20,000 mm."
-pub type KitchenSide = Int where least_kitchen_side <= it <= 20_000, "A side is 500 to 20,000 mm."
-pub type Radius = Int where 50 <= it <= most_radius, "A radius is 50 to 3,000 mm."
-pub type PillarSize = Int where 100 <= it <= 2000, "A pillar is 100 to 2,000 mm across."
-pub type SeatWidth = Int where 500 <= it <= 1200, "A seat is 500 to 1,200 mm wide."
-pub type CounterDepth = Int where 300 <= it <= 800, "A counter is 300 to 800 mm deep."
+pub type RoomSide = Int where 3000 <= it <= 20_000
+pub type Position = Int where 0 <= it <= 20_000
+pub type KitchenSide = Int where least_kitchen_side <= it <= 20_000
+pub type Radius = Int where 50 <= it <= most_radius
+pub type PillarSize = Int where 100 <= it <= 2000
+pub type SeatWidth = Int where 500 <= it <= 1200
+pub type CounterDepth = Int where 300 <= it <= 800
 
 // Where two straights would meet, were it not for the bend between them.
 pub data Corner is Json { x: Position, y: Position, radius: Radius }

@@ -1,0 +1,114 @@
+// The measurements that the owner enters.
+import ../editor { change }
+import ../rules/belt { Direction }
+import ./field { Field }
+
+pub view BeltSettings() {
+  live belt = editor.plan.belt
+
+  <section class="panel" aria-labelledby="belt-heading">
+    <h2 id="belt-heading">"Belt and plates"</h2>
+    <div class="fields">
+      <Field label="Plate size">
+        <input
+          type="number"
+          min="100"
+          max="300"
+          value={@belt.plate}
+          on.change={change(it => it.belt.plate = value)}
+        />
+      </Field>
+      <Field label="Least gap">
+        <input
+          type="number"
+          min="1"
+          max="50"
+          value={@belt.gap}
+          on.change={change(it => it.belt.gap = value)}
+        />
+      </Field>
+      <Field label="Link length">
+        <input
+          type="number"
+          step="0.1"
+          min="20"
+          max="200"
+          value={@belt.link}
+          on.change={change(it => it.belt.link = value)}
+        />
+      </Field>
+      <Field label="Belt speed" unit="mm/s">
+        <input
+          type="number"
+          min="10"
+          max="300"
+          value={@belt.speed}
+          on.change={change(it => it.belt.speed = value)}
+        />
+      </Field>
+      <Field label="Fresh for" unit="min">
+        <input
+          type="number"
+          min="1"
+          max="240"
+          value={@belt.fresh_for}
+          on.change={change(it => it.belt.fresh_for = value)}
+        />
+      </Field>
+      <label class="field">
+        <span>"Direction"</span>
+        <select value={@belt.direction} on.change={change(it => it.belt.direction = value)}>
+          <option value={Direction.clockwise.name}>"Clockwise"</option>
+          <option value={Direction.anticlockwise.name}>"Anticlockwise"</option>
+        </select>
+      </label>
+    </div>
+  </section>
+}
+
+pub view RoomSettings() {
+  live room = editor.plan.room
+  live counter = editor.plan.counter
+
+  <section class="panel" aria-labelledby="room-heading">
+    <h2 id="room-heading">"Room and counter"</h2>
+    <div class="fields">
+      <Field label="Room width">
+        <input
+          type="number"
+          min="3000"
+          max="20000"
+          value={@room.width}
+          on.change={change(it => it.room.width = value)}
+        />
+      </Field>
+      <Field label="Room depth">
+        <input
+          type="number"
+          min="3000"
+          max="20000"
+          value={@room.depth}
+          on.change={change(it => it.room.depth = value)}
+        />
+      </Field>
+      <Field label="Seat width">
+        <input
+          type="number"
+          min="500"
+          max="1200"
+          value={@counter.seat_width}
+          on.change={change(it => it.counter.seat_width = value)}
+        />
+      </Field>
+      <Field label="Counter depth">
+        <input
+          type="number"
+          min="300"
+          max="800"
+          value={@counter.depth}
+          on.change={change(it => it.counter.depth = value)}
+        />
+      </Field>
+    </div>
+  </section>
+}
