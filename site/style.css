@@ -1,6 +1,7 @@
 @import "stet/look";
 @import "./styles/layout.css";
 @import "./styles/plan.css";
+@import "./styles/handles.css";
 
 @palette { color: #24407a; gray: warm }
 

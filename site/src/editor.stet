@@ -1,24 +1,46 @@
 // The plan that's being worked on, which is saved at each change.
 import storage
 import extra/undo
-import ./rules/edits
+import ./rules/edits { Part }
 import ./rules/plan { Plan }
 import ./rules/survey { Survey }
+import ./rules/vector { Vector }
 import ./samples { Sample }
 
+// A drag changes only its own draft, until it's dropped.
+data Drag { part: Part, pointer: Int, from: Vector, draft: Plan? = none }
+
 live saved =
-  storage.slot("sushi-belt-plan", Sample.namba.plan(), on.outside_change: @history.clear())
+  storage.slot("sushi-belt-plan", Sample.namba.plan(), on.outside_change: forget_changes())
 
 var history = undo.History<Plan>.new(max_steps: 200)
+var drag: Drag? = none
+var last_chosen: Part? = none
 
-pub live plan = @saved.value
+pub live plan = @drag?.draft else @saved.value
+pub live is_dragging = @drag is not none
+
+// Undo may have taken away what was chosen.
+pub live chosen = if @last_chosen is some(part) and edits.has_part(@plan, part) {
+  some(part)
+} else {
+  none
+}
+
+pub live chosen_corner = if @chosen is some(:corner(index) | :bend(index)) {
+  some(index)
+} else {
+  none
+}
+
 pub live survey = Survey(@plan)
 pub live can_undo = @history.can_undo()
 pub live can_redo = @history.can_redo()
 
-// Makes one step that can be undone.
+// Makes one step that can be undone. If a drag is under way, the step includes it and ends it.
 pub fn change(make_change: fn(edit Plan)) {
   var next = copy @plan
+  cancel_drag()
   make_change(edit next)
   edits.pull_indoors(edit next)
   if next == @saved.value { return }
@@ -27,13 +49,52 @@ pub fn change(make_change: fn(edit Plan)) {
 }
 
 pub fn undo_step() {
+  if @is_dragging { return cancel_drag() }
   var earlier = copy @saved.value
   if @history.undo(edit earlier) { @saved.set(earlier) }
 }
 
 pub fn redo_step() {
+  cancel_drag()
   var later = copy @saved.value
   if @history.redo(edit later) { @saved.set(later) }
 }
 
 pub fn take_up_in(straight: Size) { change(plan => plan.route.take_up = straight) }
+
+// Another tab has saved a plan, which Undo mustn't overwrite.
+fn forget_changes() {
+  cancel_drag()
+  @history.clear()
+}
+
+pub fn choose(part: Part?) { @last_chosen = part }
+
+pub fn grab(part: Part, pointer: Int, at: Vector) {
+  if @is_dragging { return }
+  choose(part)
+  @drag = Drag { part, pointer, from: at }
+}
+
+// Nothing moves until the pointer has gone further than `slop`, so that a click only chooses.
+pub fn drag_to(pointer: Int, at: Vector, grid: Int, slop: F64) {
+  held = copy @drag else return
+  offset = at - held.from
+  if held.pointer != pointer or (held.draft is none and offset.length() < slop) { return }
+  var draft = copy @saved.value
+  edits.move_part(edit draft, held.part, offset, grid)
+  @drag = Drag { ..held, draft }
+}
+
+pub fn drop(pointer: Int) {
+  if @drag?.pointer == some(pointer) {
+    change(_ => {})
+  }
+}
+
+pub fn cancel_drag() { @drag = none }
+
+pub fn nudge(part: Part, offset: Vector) {
+  choose(part)
+  change(plan => edits.move_part(edit plan, part, offset, 1))
+}

@@ -30,15 +30,15 @@ fn through(corners: [(Int, Int, Int)]) -> Loop {
 
 fn namba() -> Plan {
   pillars = [
-    Pillar { x: 8600, y: 2100, size: 600, is_round: true },
+    Pillar { x: 8350, y: 2050, size: 550, is_round: true },
     Pillar { x: 5400, y: 3700, size: 450 },
     Pillar { x: 5400, y: 6800, size: 450 },
     Pillar { x: 9900, y: 5200, size: 450 },
   ]
   kitchen = Kitchen { x: 0, y: 600, width: 1600, depth: 6200 }
   route = through([
-    (900, 1300, 450), (9400, 1300, 700), (9400, 2900, 700), (7800, 2900, 700), (7100, 2200, 700),
-    (2900, 2200, 900), (2900, 5200, 900), (8000, 5200, 350), (8000, 6100, 400), (900, 6100, 450),
+    (900, 1300, 450), (9400, 1300, 600), (9400, 2900, 600), (7800, 2900, 500), (7100, 2200, 700),
+    (2900, 2200, 900), (2900, 5200, 900), (8000, 5200, 320), (8000, 6100, 350), (900, 6100, 450),
   ])
   Plan { room: Room { width: 11_000, depth: 7400, kitchen, pillars }, route, belt: usual_belt }
 }

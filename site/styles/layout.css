@@ -1,4 +1,4 @@
-body { background: var(--paper) }
+html, body { background: var(--paper) }
 
 .masthead {
   display: flex;

@@ -1,5 +1,6 @@
 /* The floor plan. Lengths here are millimetres of floor, unless a stroke is non-scaling. */
-#plan { display: block; width: 100%; height: max(22rem, 100dvh - 16rem); user-select: none }
+.viewport { position: relative; height: max(22rem, 100dvh - 16rem) }
+#plan { display: block; width: 100%; height: 100%; user-select: none; touch-action: none }
 #plan text { text-anchor: middle; pointer-events: none }
 
 .walls { fill: light-dark(#3b3430, #6a6168) }

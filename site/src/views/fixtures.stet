@@ -1,10 +1,16 @@
 // The kitchen and the pillars.
 import ../rules/plan { Kitchen, Pillar }
+import ./grip { Grip }
 
 pub view KitchenArea(kitchen: Kitchen) {
   live is_tall = kitchen.depth > kitchen.width
 
-  <g class="kitchen" transform="translate({kitchen.x} {kitchen.y})">
+  <Grip
+    part={:kitchen}
+    class="kitchen"
+    aria-label="Kitchen"
+    transform="translate({kitchen.x} {kitchen.y})"
+  >
     <rect width={kitchen.width} height={kitchen.depth} fill="url(#tiles)"/>
     <text
       transform={
@@ -18,11 +24,16 @@ pub view KitchenArea(kitchen: Kitchen) {
     >
       "KITCHEN"
     </text>
-  </g>
+  </Grip>
 }
 
 pub view PillarBlock(index: Size, pillar: Pillar) {
-  <g class="pillar" transform="translate({pillar.x} {pillar.y})">
+  <Grip
+    part={:pillar(index)}
+    class="pillar"
+    aria-label="Pillar {index + 1}"
+    transform="translate({pillar.x} {pillar.y})"
+  >
     <rect
       x={F64(-pillar.size) / 2.0}
       y={F64(-pillar.size) / 2.0}
@@ -31,5 +42,5 @@ pub view PillarBlock(index: Size, pillar: Pillar) {
       rx={if pillar.is_round { pillar.size } else { 0 }}
     />
     <text>"P{index + 1}"</text>
-  </g>
+  </Grip>
 }

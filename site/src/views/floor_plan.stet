@@ -1,10 +1,18 @@
 // The room as seen from above.
+import extra/zoomable { Zoomable }
 import ../editor
 import ./fixtures { KitchenArea, PillarBlock }
+import ./handles { Handles, Straights, TakeUp }
 import ./scenery { Belt, Counter, FaultMarkers, Floor }
 import ./seats { Seats }
 
 pub view FloorPlan() {
+  <div class="viewport">
+    <Zoomable label="Zoom and pan" fills={true} most={6.0}><Drawing/></Zoomable>
+  </div>
+}
+
+view Drawing() {
   live room = editor.plan.room
 
   // Labels and handles are measured in these, so that they look the same size in any room.
@@ -19,12 +27,17 @@ pub view FloorPlan() {
     role="group"
     aria-label="Floor plan"
   >
-    <Floor room={@room}/>
-    <Counter survey={editor.survey}/>
+    <g role="presentation" on.click={editor.choose(none)}>
+      <Floor room={@room}/>
+      <Counter survey={editor.survey}/>
+    </g>
     <KitchenArea kitchen={@room.kitchen}/>
     if editor.survey.service is some(service) { <Seats service={service}/> }
-    for index, pillar in @room.pillars key index { <PillarBlock index={index} pillar={pillar}/> }
+    <TakeUp survey={editor.survey} unit={@unit}/>
     <Belt survey={editor.survey}/>
+    <Straights survey={editor.survey}/>
+    for index, pillar in @room.pillars key index { <PillarBlock index={index} pillar={pillar}/> }
     <FaultMarkers survey={editor.survey}/>
+    <Handles plan={editor.plan} unit={@unit}/>
   </svg>
 }
