@@ -4,15 +4,18 @@ import widgets/tooltips
 import ./editor
 import ./views/figures { Figures }
 import ./views/floor_plan { FloorPlan }
+import ./views/inspector { Inspector }
 import ./views/settings { BeltSettings, RoomSettings }
 import ./views/toolbar { Toolbar }
 import ./views/verdict { Verdict }
 
-type Command = undo | redo | let_go
+type Command = undo | redo | remove | let_go
 
 const commands: List<shortcuts.Command<Command>> = [
   shortcuts.Command { id: :undo, label: "Undo", keys: "mod+z" },
   shortcuts.Command { id: :redo, label: "Redo", keys: "mod+shift+z" },
+  shortcuts.Command { id: :remove, label: "Remove", keys: "delete" },
+  shortcuts.Command { id: :remove, label: "Remove", keys: "backspace" },
   shortcuts.Command { id: :let_go, label: "Cancel a drag", keys: "escape" },
 ]
 
@@ -20,6 +23,7 @@ fn run(command: Command) {
   match command {
     :undo => editor.undo_step()
     :redo => editor.redo_step()
+    :remove => editor.remove_chosen()
     :let_go => if editor.is_dragging { editor.cancel_drag() } else { editor.choose(none) }
   }
 }
@@ -44,6 +48,7 @@ view Page() {
         <Verdict/>
       </section>
       <aside class="sidebar">
+        <Inspector/>
         <BeltSettings/>
         <RoomSettings/>
       </aside>

@@ -34,6 +34,10 @@ pub live chosen_corner = if @chosen is some(:corner(index) | :bend(index)) {
 }
 
 pub live survey = Survey(@plan)
+
+pub live can_remove =
+  @chosen is some(:pillar(_)) or (@chosen_corner is not none and @plan.route.corners.size > 3)
+
 pub live can_undo = @history.can_undo()
 pub live can_redo = @history.can_redo()
 
@@ -61,6 +65,28 @@ pub fn redo_step() {
 }
 
 pub fn take_up_in(straight: Size) { change(plan => plan.route.take_up = straight) }
+
+pub fn add_corner(straight: Size) {
+  change(plan => plan.route = edits.with_corner_in(plan.route, straight))
+  choose(Part.corner(straight + 1))
+}
+
+pub fn add_pillar() {
+  change(plan => edits.add_pillar(edit plan))
+  choose(Part.pillar(@plan.room.pillars.size - 1))
+}
+
+pub fn remove_chosen() {
+  if not @can_remove { return }
+  match copy @chosen {
+    some(:pillar(index)) => change(plan => _ = plan.room.pillars.remove(index))
+    some(:corner(index) | :bend(index)) =>
+      change(plan => plan.route = edits.without_corner(plan.route, index))
+    else => {}
+  }
+
+  choose(none)
+}
 
 // Another tab has saved a plan, which Undo mustn't overwrite.
 fn forget_changes() {

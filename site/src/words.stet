@@ -32,6 +32,14 @@ pub fn explain(fault: Fault, survey: Survey) -> Text {
   }
 }
 
+// How far a corner turns, and whether its bend had to be tightened to fit.
+pub fn bend(survey: Survey, corner: Size) -> Text {
+  radius = survey.radii[corner] else return "It's in line with its neighbours."
+  turn = "It turns {survey.track.legs[corner].bend.turn.abs().to_degrees().to_fixed(0)}°"
+  if radius == survey.plan.route.corners[corner].radius { return "{turn}." }
+  "{turn}, and only {radius.with_commas()} mm fits."
+}
+
 // What the take-up straight did to close the loop.
 pub fn take_up(survey: Survey) -> Text {
   chain = survey.chain else return ""

@@ -33,11 +33,26 @@ html, body { background: var(--paper) }
 .panel { display: grid; gap: 0.65rem; padding: 0.8rem 1rem 1rem }
 .panel h2 { margin: 0; font-size: 1.1rem }
 .panel p { margin: 0 }
+.panel > header { display: flex; align-items: center; justify-content: space-between; height: 1.6rem }
+.hint { color: var(--muted-foreground); font-size: 0.8rem }
+
+/* It's as tall as its tallest content, so that the fields below stay put. */
+.inspector { align-content: start; min-height: 12.2rem; outline: none }
+.beside { align-self: end; display: flex; align-items: center; min-height: 2rem }
+.instructions { display: grid; gap: 0.3rem; margin: 0; padding: 0; list-style: none }
+.instructions li { display: flex; align-items: center; gap: 0.6rem; margin: 0; font-size: 0.85rem }
+.sign { flex: none; width: 0.9rem; height: 0.9rem }
+.sign:is(.for-corner, .for-bend) { border: 2px solid var(--handle) }
+.sign.for-corner { border-radius: 50% }
+.sign.for-bend { transform: rotate(45deg) scale(0.8) }
+.sign.for-straight { height: 0.35rem; background: light-dark(#3c414b, #9a9fa8) }
+.sign.for-pillar { background: #7d757b }
 
 .fields { display: grid; grid-template-columns: 1fr 1fr; gap: 0.5rem 0.7rem }
 .field { gap: 0.15rem; min-width: 0; margin: 0; font-weight: 400 }
 .field > :first-child { color: var(--muted-foreground); font-size: 0.8rem }
 .field :is(input, select) { width: 100%; min-width: 0; font-variant-numeric: tabular-nums }
+.field.inline { grid-column: 1 / -1; grid-template-columns: subgrid; align-items: center; column-gap: 0.7rem }
 .field .input:has(:invalid) { border-color: var(--vermilion) }
 
 /* Nothing above the floor plan may change height, or the plan would jump during a drag. */

@@ -60,6 +60,7 @@ pub view Handles(plan: Plan, unit: Int) {
   for index, corner in plan.route.corners key index {
     <Grip
       part={:corner(index)}
+      id="corner-{index}"
       class="handle corner"
       aria-label="Corner {corner_name(index)}"
       transform="translate({corner.x} {corner.y})"

@@ -1,10 +1,12 @@
 // The measurements that the owner enters.
 import ../editor { change }
 import ../rules/belt { Direction }
+import ../rules/plan { most_pillars }
 import ./field { Field }
 
 pub view BeltSettings() {
   live belt = editor.plan.belt
+  live route = editor.plan.route
 
   <section class="panel" aria-labelledby="belt-heading">
     <h2 id="belt-heading">"Belt and plates"</h2>
@@ -62,6 +64,14 @@ pub view BeltSettings() {
           <option value={Direction.anticlockwise.name}>"Anticlockwise"</option>
         </select>
       </label>
+      <label class="field inline">
+        <span>"Take-up straight"</span>
+        <select value={@route.take_up} on.change={editor.take_up_in(value)}>
+          for straight in 0..@route.corners.size {
+            <option value="{straight}">{@route.straight_name(straight)}</option>
+          }
+        </select>
+      </label>
     </div>
   </section>
 }
@@ -71,7 +81,16 @@ pub view RoomSettings() {
   live counter = editor.plan.counter
 
   <section class="panel" aria-labelledby="room-heading">
-    <h2 id="room-heading">"Room and counter"</h2>
+    <header>
+      <h2 id="room-heading">"Room"</h2>
+      <button
+        class="small"
+        disabled={@room.pillars.size == most_pillars}
+        on.click={editor.add_pillar()}
+      >
+        "Add a pillar"
+      </button>
+    </header>
     <div class="fields">
       <Field label="Room width">
         <input

@@ -1,0 +1,198 @@
+// Exact measurements and actions for whatever is chosen on the floor plan.
+import ../editor { change }
+import ../rules/plan { corner_name, most_corners }
+import ../words
+import ./field { Field }
+
+pub view Inspector() {
+  <section id="inspector" class="panel inspector" aria-label="What's chosen" tabindex="-1">
+    match editor.chosen {
+      some(:corner(index) | :bend(index)) => <CornerDetails key={index} index={index}/>
+      some(:straight(index)) => <StraightDetails index={index}/>
+      some(:pillar(index)) => <PillarDetails key={index} index={index}/>
+      some(:kitchen | :kitchen_size) => <KitchenDetails/>
+      none => <Instructions/>
+    }
+  </section>
+}
+
+view Instructions() {
+  <h2>"Shape the loop"</h2>
+  <ul class="instructions">
+    <li><span class="sign for-corner"></span>"Drag a letter to move a corner."</li>
+    <li><span class="sign for-bend"></span>"Drag a diamond to set a bend's radius."</li>
+    <li><span class="sign for-straight"></span>"Click a straight to add a corner to it."</li>
+    <li><span class="sign for-pillar"></span>"Straights, pillars and the kitchen move too."</li>
+  </ul>
+  <p class="hint">"Arrow keys nudge. Hold Shift for finer steps."</p>
+}
+
+view CornerDetails(index: Size) {
+  corner = editor.plan.route.corners.get(index) else return
+
+  <header>
+    <h2>"Corner {corner_name(index)}"</h2>
+    <button class="small" disabled={not editor.can_remove} on.click={editor.remove_chosen()}>
+      "Remove"
+    </button>
+  </header>
+  <div class="fields">
+    <Field label="From west wall">
+      <input
+        type="number"
+        min="0"
+        max="20000"
+        value={corner.x}
+        on.change={change(it => it.route.corners[index].x = value)}
+      />
+    </Field>
+    <Field label="From north wall">
+      <input
+        type="number"
+        min="0"
+        max="20000"
+        value={corner.y}
+        on.change={change(it => it.route.corners[index].y = value)}
+      />
+    </Field>
+    <Field label="Bend radius">
+      <input
+        type="number"
+        min="50"
+        max="3000"
+        value={corner.radius}
+        on.change={change(it => it.route.corners[index].radius = value)}
+      />
+    </Field>
+    <p class="hint beside">{words.bend(editor.survey, index)}</p>
+  </div>
+}
+
+view StraightDetails(index: Size) {
+  live route = editor.plan.route
+  live is_take_up = @route.take_up == index
+
+  <h2>"Straight {@route.straight_name(index)}"</h2>
+  <p>
+    if editor.survey.chain?.pieces.get(2 * index + 1) is some(length) {
+      "It's {words.chain_mm(length)} between its bends. "
+    }
+    if @is_take_up {
+      "It slides sideways to take up the chain's slack."
+    } else {
+      "Drag it to move both of its corners."
+    }
+  </p>
+  <div class="row">
+    <button
+      class="small"
+      disabled={@route.corners.size == most_corners}
+      on.click={add_corner(index)}
+    >
+      "Add a corner"
+    </button>
+    <button class="small" disabled={@is_take_up} on.click={editor.take_up_in(index)}>
+      "Take up slack here"
+    </button>
+  </div>
+  if @route.corners.size == most_corners {
+    <p class="hint">"A loop has {most_corners} corners at most."</p>
+  }
+}
+
+// The new corner gets the focus, ready for the arrow keys.
+fn add_corner(straight: Size) {
+  editor.add_corner(straight)
+  Window.focus("corner-{straight + 1}")
+}
+
+view PillarDetails(index: Size) {
+  pillar = editor.plan.room.pillars.get(index) else return
+
+  <header>
+    <h2>"Pillar {index + 1}"</h2>
+    <button class="small" on.click={editor.remove_chosen()}>"Remove"</button>
+  </header>
+  <div class="fields">
+    <Field label="From west wall">
+      <input
+        type="number"
+        min="0"
+        max="20000"
+        value={pillar.x}
+        on.change={change(it => it.room.pillars[index].x = value)}
+      />
+    </Field>
+    <Field label="From north wall">
+      <input
+        type="number"
+        min="0"
+        max="20000"
+        value={pillar.y}
+        on.change={change(it => it.room.pillars[index].y = value)}
+      />
+    </Field>
+    <Field label="Pillar size">
+      <input
+        type="number"
+        min="100"
+        max="2000"
+        value={pillar.size}
+        on.change={change(it => it.room.pillars[index].size = value)}
+      />
+    </Field>
+    <label class="beside">
+      <input
+        type="checkbox"
+        role="switch"
+        checked={pillar.is_round}
+        on.change={change(it => it.room.pillars[index].is_round = checked)}
+      />
+      "Round"
+    </label>
+  </div>
+}
+
+view KitchenDetails() {
+  live kitchen = editor.plan.room.kitchen
+
+  <header><h2>"Kitchen"</h2></header>
+  <div class="fields">
+    <Field label="From west wall">
+      <input
+        type="number"
+        min="0"
+        max="20000"
+        value={@kitchen.x}
+        on.change={change(it => it.room.kitchen.x = value)}
+      />
+    </Field>
+    <Field label="From north wall">
+      <input
+        type="number"
+        min="0"
+        max="20000"
+        value={@kitchen.y}
+        on.change={change(it => it.room.kitchen.y = value)}
+      />
+    </Field>
+    <Field label="Kitchen width">
+      <input
+        type="number"
+        min="500"
+        max="20000"
+        value={@kitchen.width}
+        on.change={change(it => it.room.kitchen.width = value)}
+      />
+    </Field>
+    <Field label="Kitchen depth">
+      <input
+        type="number"
+        min="500"
+        max="20000"
+        value={@kitchen.depth}
+        on.change={change(it => it.room.kitchen.depth = value)}
+      />
+    </Field>
+  </div>
+}
