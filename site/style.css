@@ -2,6 +2,7 @@
 @import "./styles/layout.css";
 @import "./styles/plan.css";
 @import "./styles/handles.css";
+@import "./styles/plates.css";
 
 @palette { color: #24407a; gray: warm }
 
@@ -13,6 +14,7 @@
   --vermilion: light-dark(#c8402a, #ff7a62);
   --handle: light-dark(#2456c4, #7fa9ff);
   --take-up: light-dark(#0b7d75, #45d0c3);
+  --marked: #f0a800;
   --paper: light-dark(#f4eee1, #17161a);
   --panel: light-dark(#fffdf8, #211f24);
   --ink: light-dark(#2a2522, #efe8dc);

@@ -5,6 +5,7 @@ import ./editor
 import ./views/figures { Figures }
 import ./views/floor_plan { FloorPlan }
 import ./views/inspector { Inspector }
+import ./views/plates { PlaybackBar }
 import ./views/settings { BeltSettings, RoomSettings }
 import ./views/toolbar { Toolbar }
 import ./views/verdict { Verdict }
@@ -46,6 +47,7 @@ view Page() {
         <Figures/>
         <FloorPlan/>
         <Verdict/>
+        <PlaybackBar/>
       </section>
       <aside class="sidebar">
         <Inspector/>

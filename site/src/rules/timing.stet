@@ -61,6 +61,17 @@ pub fn laps_while_fresh(lap: Int, belt: Belt) -> Int {
   belt.fresh_for * 60 * belt.speed * 10 / lap
 }
 
+pub data Progress { lap: Int, age: Int }
+
+// Follows one place on the belt, whose plate is swapped for a fresh one at the end of its last lap.
+// If there's no fresh lap at all, it's swapped at the first chance.
+pub fn progress(seconds: Int, lap: Int, belt: Belt) -> Progress {
+  require seconds >= 0, lap > 0
+
+  ridden = seconds * belt.speed * 10 % (max(laps_while_fresh(lap, belt), 1) * lap)
+  Progress { lap: ridden / lap + 1, age: ridden / (belt.speed * 10) }
+}
+
 test "a wait runs from the latest pass through the kitchen" {
   in_kitchen = [true, true, false, false, false, true, false, false]
   expect [2, 4, 6, 7].map(mark => steps_from_kitchen(in_kitchen, mark, true) else -1)
@@ -75,4 +86,12 @@ test "a lap that ends just as the plate's time is up still counts" {
   expect laps_while_fresh(480_000, Belt { speed: 80, fresh_for: 30 }) == 3
   expect laps_while_fresh(480_001, Belt { speed: 80, fresh_for: 30 }) == 2
   expect laps_while_fresh(480_000, Belt { speed: 80, fresh_for: 9 }) == 0
+}
+
+test "a plate is replaced after its last lap" {
+  // Laps of 100 m take 1,000 seconds, so two fit in 45 minutes.
+  belt = Belt { speed: 100, fresh_for: 45 }
+  expect progress(999, 1_000_000, belt) == Progress { lap: 1, age: 999 }
+  expect progress(1999, 1_000_000, belt) == Progress { lap: 2, age: 1999 }
+  expect progress(2005, 1_000_000, belt) == Progress { lap: 1, age: 5 }
 }

@@ -1,8 +1,10 @@
 // The room as seen from above.
 import extra/zoomable { Zoomable }
 import ../editor
+import ./dishes { Dishes }
 import ./fixtures { KitchenArea, PillarBlock }
 import ./handles { Handles, Straights, TakeUp }
+import ./plates { Plates }
 import ./scenery { Belt, Counter, FaultMarkers, Floor }
 import ./seats { Seats }
 
@@ -35,6 +37,10 @@ view Drawing() {
     if editor.survey.service is some(service) { <Seats service={service}/> }
     <TakeUp survey={editor.survey} unit={@unit}/>
     <Belt survey={editor.survey}/>
+    <Dishes plate={editor.plan.belt.plate}/>
+    if editor.survey.service is some(service) and editor.survey.chain is some(chain) {
+      <Plates plan={editor.plan} chain={chain} service={service}/>
+    }
     <Straights survey={editor.survey}/>
     for index, pillar in @room.pillars key index { <PillarBlock index={index} pillar={pillar}/> }
     <FaultMarkers survey={editor.survey}/>

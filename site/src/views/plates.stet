@@ -1,0 +1,81 @@
+// What moves: the chain's links and the plates on them.
+import icons { Icon }
+import ../editor
+import ../playback
+import ../rules/chain { Chain }
+import ../rules/plan { Plan }
+import ../rules/service { Service }
+import ../rules/timing
+import ../words
+import ./dishes { dish_on }
+import ./paths
+
+pub view Plates(plan: Plan, chain: Chain, service: Service) {
+  live ridden = playback.seconds * F64(plan.belt.speed)
+  live poses = service.plate_poses(chain, @ridden)
+  live outline = paths.outline(chain.track)
+  live link = F64(chain.link.units) / 10.0
+
+  <g class="moving">
+    <path
+      class="joints"
+      d={@outline}
+      stroke-width={plan.belt.width() - 20}
+      stroke-dasharray="6 {@link - 6.0}"
+      stroke-dashoffset={(3.0 - service.along(service.exit, @ridden)).floor_mod(@link)}
+    />
+    for plate, pose in @poses key plate {
+      <use class="plate" href="#dish-{dish_on(plate).name}" transform={paths.placement(pose)}/>
+    }
+    if @poses.first() is some(marked) {
+      <circle
+        class="marked"
+        r={plan.belt.plate / 2 + 45}
+        transform="translate({paths.pair(marked.at)})"
+      />
+    }
+  </g>
+}
+
+pub view PlaybackBar() {
+  <div class="playback">
+    <button
+      class="small icon"
+      aria-label={if playback.is_playing { "Pause" } else { "Play" }}
+      disabled={editor.survey.service is none}
+      on.click={playback.toggle()}
+    >
+      <Icon name={if playback.is_playing { icons.pause } else { icons.play }}/>
+    </button>
+    <div class="segmented" role="group" aria-label="Pace">
+      for times in [1, 5, 25] {
+        <button
+          class="small"
+          aria-pressed={playback.pace == times}
+          on.click={playback.set_pace(times)}
+        >
+          "{times}×"
+        </button>
+      }
+    </div>
+    if editor.survey.service is some(service) and editor.survey.chain is some(chain) {
+      <MarkedPlate chain={chain} laps={service.laps}/>
+    } else {
+      <p id="marked-plate" class="muted">"The belt is stopped."</p>
+    }
+  </div>
+}
+
+view MarkedPlate(chain: Chain, laps: Int) {
+  live seconds = playback.seconds.floor().to_int_clamped(0)
+  live progress = timing.progress(@seconds, chain.length(), editor.plan.belt)
+
+  <p id="marked-plate">
+    <span class="sign for-marked"></span>
+    if laps == 0 {
+      "Marked plate: {words.clock(@progress.age)} old, with no fresh lap"
+    } else {
+      "Marked plate: {words.clock(@progress.age)} old, lap {@progress.lap} of {laps}"
+    }
+  </p>
+}
