@@ -3,6 +3,7 @@
 @import "./styles/plan.css";
 @import "./styles/handles.css";
 @import "./styles/plates.css";
+@import "./styles/report.css";
 
 @palette { color: #24407a; gray: warm }
 

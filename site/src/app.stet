@@ -6,6 +6,7 @@ import ./views/figures { Figures }
 import ./views/floor_plan { FloorPlan }
 import ./views/inspector { Inspector }
 import ./views/plates { PlaybackBar }
+import ./views/report { Report }
 import ./views/settings { BeltSettings, RoomSettings }
 import ./views/toolbar { Toolbar }
 import ./views/verdict { Verdict }
@@ -54,6 +55,7 @@ view Page() {
         <BeltSettings/>
         <RoomSettings/>
       </aside>
+      <Report/>
     </main>
     <toasts.ToastList/>
     <tooltips.Tooltips/>

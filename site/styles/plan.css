@@ -27,6 +27,8 @@
 
 .stool { stroke: rgb(40 25 10 / 0.4); stroke-width: 14 }
 .seat text { fill: #2a2522; font-size: 180px; font-weight: 600; dominant-baseline: central }
+.stool:hover { stroke: var(--marked); stroke-width: 45 }
+.way { fill: none; stroke: var(--marked); stroke-linejoin: round; pointer-events: none }
 .setting { pointer-events: none }
 .saucer { fill: #fffdf8 }
 .tea { fill: #a3b86c; stroke: #fffdf8; stroke-width: 12 }

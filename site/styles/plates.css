@@ -11,6 +11,7 @@
 .dish.prawn { --rim: #b9a3de; --topping: #ffb9a0; --grain: #f0603a }
 .dish.mackerel { --rim: #f2b5c4; --topping: #7f9bb3; --grain: #2f4558 }
 
+circle.plate { fill: var(--topping) }
 .rim { fill: var(--rim) }
 .well { fill: #fffdf8 }
 .topping { fill: var(--topping) }

@@ -99,7 +99,7 @@ pub fn with_corner_in(route: Loop, straight: Size) -> Loop {
   leg = chain.drawn_track(route).legs[straight]
   middle = leg.pose(leg.bend.length() + leg.straight / 2.0).at
   radius = max(route.corners[straight].radius, route.corners[route.after(straight)].radius)
-  var corners = route.corners
+  var corners = copy route.corners
   corners.insert(straight + 1, Corner {
     x: moved(0, middle.x, 1),
     y: moved(0, middle.y, 1),
@@ -118,7 +118,7 @@ pub fn without_corner(route: Loop, corner: Size) -> Loop {
   claim result.corners == route.corners[..corner] + route.corners[corner + 1..]
   claim route.take_up == corner or result.corners[result.take_up] == route.corners[route.take_up]
 
-  var corners = route.corners
+  var corners = copy route.corners
   _ = corners.remove(corner)
   take_up = if route.take_up < corner { route.take_up } else { route.take_up - 1 }
   Loop { corners, take_up: if take_up < 0 { corners.size - 1 } else { take_up } }

@@ -75,6 +75,11 @@ fn seat(number: Int, spot: Spot, in_kitchen: [Bool], is_forward: Bool, plan: Pla
 
 pub fn Service.longest_wait(self) -> Int? { @seats.map(seat => seat.wait).max() }
 
+pub fn Service.mean_wait(self) -> Int? {
+  if @seats.is_empty() { return none }
+  (@seats.sum(seat => seat.wait) + @seats.size / 2) / @seats.size
+}
+
 // Where a plate is on the track once it has ridden this far from a mark. It may be negative.
 pub fn Service.along(self, mark: Int, ridden: F64) -> F64 {
   F64(mark * mark_step) + if @is_forward { ridden } else { -ridden }

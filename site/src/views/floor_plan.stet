@@ -34,7 +34,7 @@ view Drawing() {
       <Counter survey={editor.survey}/>
     </g>
     <KitchenArea kitchen={@room.kitchen}/>
-    if editor.survey.service is some(service) { <Seats service={service}/> }
+    if editor.survey.service is some(service) { <Seats survey={editor.survey} service={service}/> }
     <TakeUp survey={editor.survey} unit={@unit}/>
     <Belt survey={editor.survey}/>
     <Dishes plate={editor.plan.belt.plate}/>

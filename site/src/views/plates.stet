@@ -10,6 +10,9 @@ import ../words
 import ./dishes { dish_on }
 import ./paths
 
+// With more plates than this, each is too small to make out and they'd be slow to draw in full.
+const most_detailed_plates = 350
+
 pub view Plates(plan: Plan, chain: Chain, service: Service) {
   live ridden = playback.seconds * F64(plan.belt.speed)
   live poses = service.plate_poses(chain, @ridden)
@@ -25,7 +28,16 @@ pub view Plates(plan: Plan, chain: Chain, service: Service) {
       stroke-dashoffset={(3.0 - service.along(service.exit, @ridden)).floor_mod(@link)}
     />
     for plate, pose in @poses key plate {
-      <use class="plate" href="#dish-{dish_on(plate).name}" transform={paths.placement(pose)}/>
+      dish = dish_on(plate)
+      if service.plates.size <= most_detailed_plates {
+        <use class="plate" href="#dish-{dish.name}" transform={paths.placement(pose)}/>
+      } else {
+        <circle
+          class="plate dish {dish.name}"
+          r={plan.belt.plate / 2}
+          transform={paths.placement(pose)}
+        />
+      }
     }
     if @poses.first() is some(marked) {
       <circle

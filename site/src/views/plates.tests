@@ -1,5 +1,6 @@
 import test_tabs { BrowserTab, css, open_blank_tab, wait }
-import ../pages { enter, open_oblong }
+import ../pages { enter, open_oblong, open_plan }
+import ../rules/helpers { oblong, route_through }
 import ../rules/vector { Vector }
 
 with test_tabs
@@ -52,6 +53,16 @@ test "the marked plate counts its laps, and is replaced after the last" {
   wait(7s)
   expect tab.has_text(css("#marked-plate"), "Marked plate: 0:")
     and tab.has_text(css("#marked-plate"), "lap 1 of 2")
+}
+
+test "the largest room still shows every plate" {
+  var plan = oblong()
+  (plan.room.width, plan.room.depth) = (20_000, 20_000)
+  plan.route = route_through([(1000, 1500), (18_500, 1500), (18_500, 18_500), (1000, 18_500)])
+
+  // That's 68,141.6 mm as drawn, which is 894 links, with a plate on every second.
+  plan.belt.plate = 140
+  expect open_plan(plan).count(css(".plate")) == 447
 }
 
 test "a rejected belt carries no plates" {

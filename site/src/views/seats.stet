@@ -1,27 +1,52 @@
 // The stools, which are coloured by how long each waits for a plate.
 import ../rules/seating { diner_radius }
 import ../rules/service { Seat, Service }
-import ../rules/vector { Vector }
+import ../rules/survey { Survey }
 import ../rules/track { Pose }
+import ../rules/vector { Vector }
 import ../words
 import ./paths
 
 // Runs from the green of tea, for no wait, to the red of tuna, for the longest.
 pub fn wait_hue(wait: Int, longest: Int) -> Int { 135 - 110 * wait / max(longest, 1) }
 
-pub view Seats(service: Service) {
+pub view Seats(survey: Survey, service: Service) {
+  var pointed_at: Int? = none
   live longest = service.longest_wait() else 0
 
   for seat in service.seats {
-    <Stool seat={seat} hue={wait_hue(seat.wait, @longest)}/>
+    <Stool
+      seat={seat}
+      hue={wait_hue(seat.wait, @longest)}
+      on.pointerenter={@pointed_at = seat.number}
+      on.pointerleave={@pointed_at = none}
+    />
+  }
+  if @pointed_at is some(number) and service.seats.get(number - 1) is some(seat) {
+    <path
+      class="way"
+      d={way_to(seat, service, survey)}
+      stroke-width={survey.plan.belt.width() + 130}
+    />
   }
 }
 
-view Stool(seat: Seat, hue: Int) {
+// The stretch of belt from a seat back to the kitchen.
+fn way_to(seat: Seat, service: Service, survey: Survey) -> Text {
+  steps = seat.distance / 50 + 1
+  points = List.filled_by(steps + 1, step => {
+    ridden = F64(-seat.distance * step) / F64(steps)
+    paths.pair(survey.track.pose(service.along(seat.spot.mark, ridden)).at)
+  })
+
+  "M {points.join(" L ")}"
+}
+
+view Stool(seat: Seat, hue: Int, ...g) {
   live setting = Vector.of(seat.spot.setting)
   live facing = Pose { at: @setting, forward: @setting - Vector.of(seat.spot.stool) }
 
-  <g class="seat" role="img" aria-label="Seat {seat.number}, wait {words.clock(seat.wait)}">
+  <g class="seat" role="img" aria-label="Seat {seat.number}, wait {words.clock(seat.wait)}" ...>
     <g class="setting" transform={paths.placement(@facing)}>
       <circle class="saucer" cx="20" cy="-40" r="48"/>
       <circle class="tea" cx="40" cy="105" r="34"/>
@@ -29,6 +54,7 @@ view Stool(seat: Seat, hue: Int) {
     </g>
     <circle
       class="stool"
+      data-tip="Waits {words.clock(seat.wait)}, {words.metres(seat.distance)} from the kitchen"
       cx={seat.spot.stool.x}
       cy={seat.spot.stool.y}
       r={diner_radius - 45}
