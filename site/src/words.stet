@@ -1,7 +1,8 @@
 // How figures and faults are put to the owner.
-import ./rules/faults { Fault }
+import ./rules/faults { Fault, whole_radius }
 import ./rules/plan { corner_name }
 import ./rules/survey { Survey }
+import ./rules/track { Bend }
 
 // Such as "7:05", or "1:07:05".
 pub fn clock(seconds: Int) -> Text {
@@ -38,6 +39,22 @@ pub fn bend(survey: Survey, corner: Size) -> Text {
   turn = "It turns {survey.track.legs[corner].bend.turn.abs().to_degrees().to_fixed(0)}°"
   if radius == survey.plan.route.corners[corner].radius { return "{turn}." }
   "{turn}, and only {radius.with_commas()} mm fits."
+}
+
+// Such as "90° right, R 500". Right and left are as seen when passing the corners in order.
+pub fn arc(bend: Bend) -> Text {
+  side = if bend.turn > 0.0 { "right" } else { "left" }
+  degrees = bend.turn.abs().to_degrees().to_fixed(1).replace(".0", "")
+  "{degrees}° {side}, R {whole_radius(bend) else 0}"
+}
+
+pub fn clearance(gap: F64, is_enough: Bool) -> Text {
+  if is_enough { return "{gap.to_fixed(1)} mm clear" }
+  if gap < 0.0 {
+    "Overlap by {gap.abs().to_fixed(1)} mm"
+  } else {
+    "{gap.to_fixed(1)} mm is too fine a gap"
+  }
 }
 
 // What the take-up straight did to close the loop.

@@ -34,7 +34,7 @@
 .tea { fill: #a3b86c; stroke: #fffdf8; stroke-width: 12 }
 .chopsticks { stroke: #7a4a2b; stroke-width: 9; stroke-linecap: round }
 
-.fault {
+.fault, .clash {
   fill: rgb(225 60 40 / 0.18);
   stroke: var(--vermilion);
   stroke-width: 3px;

@@ -1,0 +1,62 @@
+import test_tabs { css }
+import ../pages { enter, figure, open_oblong }
+
+with test_tabs
+
+test "the close-up shows the gap at the pitch, and why a link closer won't do" {
+  tab = open_oblong()
+
+  // On a radius of 500 mm, 228.6 mm is a chord of 226.6 mm, and 152.4 mm is one of 151.8 mm.
+  expect tab.texts(css("figcaption > *"))
+    == ["3 links apart", "76.6 mm clear", "2 links apart", "1.8 mm is too fine a gap"]
+  enter(tab, "Plate size", "160")
+  expect tab.texts(css(".too-close span")) == ["Overlap by 8.2 mm"]
+}
+
+test "the close-up follows the tightest bend" {
+  tab = open_oblong()
+  tab.focus("Corner C")
+  enter(tab, "Bend radius", "300")
+  expect tab.has_text(css("#tightest"), "Bend C is the tightest, at a radius of 300 mm.")
+}
+
+test "the advice on widening the bends is right to the millimetre" {
+  tab = open_oblong()
+  expect tab.has_text(
+    css("#advice"),
+    "Widen every bend to 608 mm, and plates can ride a link closer.",
+  )
+  for corner in ["A", "B", "C", "D"] {
+    tab.focus("Corner {corner}")
+    enter(tab, "Bend radius", "608")
+  }
+
+  expect figure(tab, "spacing")[0] == "152.4 mm"
+  expect tab.texts(css("#advice")) == ["This spacing holds down to a radius of 608 mm."]
+  enter(tab, "Bend radius", "607")
+  expect figure(tab, "spacing")[0] == "228.6 mm"
+}
+
+test "a link that's longer than a plate has no closer spacing to show" {
+  tab = open_oblong()
+  enter(tab, "Link length", "200")
+  expect tab.texts(css("figcaption strong")) == ["1 link apart"]
+}
+
+test "the pieces add up to the chain" {
+  tab = open_oblong()
+  enter(tab, "Link length", "100")
+  expect tab.texts(css("#total")) == ["These add up to 15,100 mm, or 151 links of 100 mm."]
+  cells = tab.texts(css("#pieces tbody td"))
+  expect cells[..6] == ["Bend A", "90° right, R 500", "785.3", "Straight A–B", "", "4,979.2"]
+  expect cells[21..] == ["Straight D–A", "Take-up", "1,000.4"]
+  expect cells.chunks(3).map(row => row[2].replace(",", "").replace(".", "").to_int() else 0).sum()
+    == 151_000
+}
+
+test "a rejected layout has no report to build from" {
+  tab = open_oblong()
+  enter(tab, "Room depth", "4000")
+  expect tab.count(css(".report :is(table, figure)")) == 0
+    and tab.count(css(".report .pending")) == 3
+}
