@@ -18,6 +18,7 @@ var drag: Drag? = none
 var last_chosen: Part? = none
 
 pub live plan = @drag?.draft else @saved.value
+pub live has_saved = @saved.found is not none
 pub live is_dragging = @drag is not none
 
 // Undo may have taken away what was chosen.
@@ -62,6 +63,11 @@ pub fn redo_step() {
   cancel_drag()
   var later = copy @saved.value
   if @history.redo(edit later) { @saved.set(later) }
+}
+
+pub fn open(other: Plan) {
+  change(plan => plan = other)
+  choose(none)
 }
 
 pub fn take_up_in(straight: Size) { change(plan => plan.route.take_up = straight) }
