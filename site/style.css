@@ -4,6 +4,7 @@
 @import "./styles/handles.css";
 @import "./styles/plates.css";
 @import "./styles/report.css";
+@import "./styles/media.css";
 
 @palette { color: #24407a; gray: warm }
 
@@ -18,5 +19,4 @@
   --marked: #f0a800;
   --paper: light-dark(#f4eee1, #17161a);
   --panel: light-dark(#fffdf8, #211f24);
-  --ink: light-dark(#2a2522, #efe8dc);
 }

@@ -125,3 +125,17 @@ test "the page goes on working when nothing can be saved" {
   enter(tab, "Link length", "100")
   expect figure(tab, "links")[0] == "151"
 }
+
+test "the page fits a phone" {
+  tab = open_tab("/")
+  tab.resize(360, 740)
+  expect not tab.overflows_horizontally(css("html"))
+  expect not tab.overflows_horizontally(css(".figures > div"))
+}
+
+test "clicking and typing at random never breaks the page" {
+  set_time_limit(120s)
+  tab = open_oblong()
+  tab.set_frame_rate(2)
+  tab.run_random_steps(60)
+}

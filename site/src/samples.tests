@@ -2,5 +2,5 @@ import ./rules/survey { Survey }
 
 test "every sample is accepted, but for the one that's there to be mended" {
   expect Sample.all.filter(sample => Survey(sample.plan()).service is none) == [Sample.refit]
-  expect Survey(refit()).faults is [:hits_pillar(2, _), :hits_pillar(3, _), :misses_kitchen]
+  expect Survey(refit()).faults is [:hits_pillar(2), :hits_pillar(3), :misses_kitchen]
 }

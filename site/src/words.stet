@@ -27,7 +27,7 @@ pub fn explain(fault: Fault, survey: Survey) -> Text {
       "Bend {corner_name(corner)} is tighter than the {least} mm that this belt can take."
     }
     :crosses_itself(_) => "The belt crosses itself."
-    :hits_pillar(pillar, _) => "The belt hits pillar {pillar + 1}."
+    :hits_pillar(pillar) => "The belt hits pillar {pillar + 1}."
     :hits_wall(_) => "The belt runs into a wall."
     :misses_kitchen => "The belt misses the kitchen."
   }

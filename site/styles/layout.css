@@ -15,7 +15,7 @@ html, body { background: var(--paper) }
 .toolbar > button { color: inherit }
 .toolbar > button:is(:hover, [aria-expanded="true"]) { background: rgb(255 255 255 / 0.14) }
 .toolbar > button:focus-visible { outline-color: #fff }
-.sample { display: grid; text-align: start }
+.sample { display: grid; padding-block: 0.3rem; text-align: start }
 
 .desk {
   display: grid;
@@ -29,15 +29,15 @@ html, body { background: var(--paper) }
 
 .stage, .panel { border: 1px solid var(--border); border-radius: 0.7rem; background: var(--panel) }
 .stage { overflow: hidden }
-.sidebar { display: grid; gap: 0.9rem }
-.panel { display: grid; gap: 0.65rem; padding: 0.8rem 1rem 1rem }
+.sidebar { display: grid; grid-template-rows: auto auto 1fr; align-self: stretch; gap: 0.9rem }
+.panel { display: grid; align-content: start; gap: 0.65rem; padding: 0.8rem 1rem 1rem }
 .panel h2 { margin: 0; font-size: 1.1rem }
 .panel p { margin: 0 }
 .panel > header { display: flex; align-items: center; justify-content: space-between; height: 1.6rem }
 .hint { color: var(--muted-foreground); font-size: 0.8rem }
 
 /* It's as tall as its tallest content, so that the fields below stay put. */
-.inspector { align-content: start; min-height: 12.2rem; outline: none }
+.inspector { min-height: 12.2rem; outline: none }
 .beside { align-self: end; display: flex; align-items: center; min-height: 2rem }
 .instructions { display: grid; gap: 0.3rem; margin: 0; padding: 0; list-style: none }
 .instructions li { display: flex; align-items: center; gap: 0.6rem; margin: 0; font-size: 0.85rem }
@@ -52,7 +52,7 @@ html, body { background: var(--paper) }
 .field { gap: 0.15rem; min-width: 0; margin: 0; font-weight: 400 }
 .field > :first-child { color: var(--muted-foreground); font-size: 0.8rem }
 .field :is(input, select) { width: 100%; min-width: 0; font-variant-numeric: tabular-nums }
-.field.inline { grid-column: 1 / -1; grid-template-columns: subgrid; align-items: center; column-gap: 0.7rem }
+.field.whole-row { grid-column: 1 / -1 }
 .field .input:has(:invalid) { border-color: var(--vermilion) }
 
 /* Nothing above the floor plan may change height, or the plan would jump during a drag. */

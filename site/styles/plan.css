@@ -1,6 +1,7 @@
 /* The floor plan. Lengths here are millimetres of floor, unless a stroke is non-scaling. */
 .viewport { position: relative; height: max(22rem, 100dvh - 16rem) }
 #plan { display: block; width: 100%; height: 100%; user-select: none; touch-action: none }
+.viewport .zoomable-buttons { flex-direction: column }
 #plan text { text-anchor: middle; pointer-events: none }
 
 .walls { fill: light-dark(#3b3430, #6a6168) }

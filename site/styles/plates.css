@@ -21,4 +21,13 @@ circle.plate { fill: var(--topping) }
 
 .playback { display: flex; align-items: center; gap: 0.6rem; min-height: 2.9rem; padding: 0.4rem 1rem }
 .playback p { display: flex; align-items: center; gap: 0.45rem; margin: 0 0 0 0.4rem; font-variant-numeric: tabular-nums }
+.playback .wait-scale { margin-left: auto; color: var(--muted-foreground); font-size: 0.8rem }
+
+.wait-scale span {
+  width: 4rem;
+  height: 0.55rem;
+  border-radius: 0.3rem;
+  background: linear-gradient(90deg in oklch, oklch(0.82 0.12 135), oklch(0.82 0.12 25));
+}
+
 .sign.for-marked { border: 3px solid var(--marked); border-radius: 50% }

@@ -5,8 +5,9 @@
   gap: 0.9rem;
 }
 
-.report .panel { grid-template-columns: minmax(0, 1fr); align-content: start }
-.schedule { font-variant-numeric: tabular-nums }
+/* A panel keeps its height while the layout is rejected, so that the page doesn't scroll in a drag. */
+.report .panel { grid-template-columns: minmax(0, 1fr); min-height: 23rem }
+.schedule { --background: var(--panel); font-variant-numeric: tabular-nums }
 @media screen { .schedule { max-height: 17rem } }
 .schedule :is(td, th) { height: auto; padding-block: 0.3rem }
 .schedule :is(td, th):last-child { padding-right: 0.6rem }

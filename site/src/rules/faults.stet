@@ -9,7 +9,7 @@ pub type Fault =
   | cannot_close
   | too_tight(corner: Size)
   | crosses_itself(at: Point)
-  | hits_pillar(pillar: Size, at: Point)
+  | hits_pillar(pillar: Size)
   | hits_wall(at: Point)
   | misses_kitchen
 
@@ -81,9 +81,7 @@ fn pillar_hits(marks: Marks, room: Room, belt: Belt) -> List<Fault> {
 
   var faults = List<Fault>()
   for index, pillar in room.pillars {
-    if marks.hit(pillar.shape(), belt.half_width()) is some(at) {
-      faults.push(:hits_pillar(index, at))
-    }
+    if marks.hit(pillar.shape(), belt.half_width()) is not none { faults.push(:hits_pillar(index)) }
   }
 
   faults

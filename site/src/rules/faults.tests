@@ -16,12 +16,12 @@ fn faults_with(pillar: Pillar) -> List<Fault> {
 
 test "a pillar may touch the belt's edge, but not overlap it" {
   expect faults_with(Pillar { x: 4000, y: 1714, size: 400 }) == []
-  expect faults_with(Pillar { x: 4000, y: 1715, size: 400 }) is [:hits_pillar(0, _)]
+  expect faults_with(Pillar { x: 4000, y: 1715, size: 400 }) is [:hits_pillar(0)]
 }
 
 test "a round pillar fits inside a bend where a square one doesn't" {
   expect faults_with(Pillar { x: 6500, y: 2500, size: 800, is_round: true }) == []
-  expect faults_with(Pillar { x: 6500, y: 2500, size: 800 }) is [:hits_pillar(0, _)]
+  expect faults_with(Pillar { x: 6500, y: 2500, size: 800 }) is [:hits_pillar(0)]
 }
 
 test "a figure of eight crosses itself, and the fault says where" {

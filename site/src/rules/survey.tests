@@ -51,7 +51,7 @@ test "a rejected layout has every fault listed, and no figures" {
   ]
   plan.route.corners[2].radius = 100
   survey = Survey(plan)
-  expect survey.faults is [:hits_pillar(1, _), :misses_kitchen, :too_tight(2)]
+  expect survey.faults is [:hits_pillar(1), :misses_kitchen, :too_tight(2)]
   expect survey.service is none
 }
 

@@ -72,6 +72,9 @@ pub view PlaybackBar() {
     </div>
     if editor.survey.service is some(service) and editor.survey.chain is some(chain) {
       <MarkedPlate chain={chain} laps={service.laps}/>
+      if service.longest_wait() is some(longest) {
+        <p class="wait-scale">"Wait 0:00" <span></span> {words.clock(longest)}</p>
+      }
     } else {
       <p id="marked-plate" class="muted">"The belt is stopped."</p>
     }

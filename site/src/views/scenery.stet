@@ -68,12 +68,11 @@ pub view FaultMarkers(survey: Survey) {
 
   for i, fault in survey.faults key i {
     match fault {
-      :crosses_itself(at) | :hits_pillar(_, at) | :hits_wall(at) => <circle
-        class="fault"
-        cx={at.x}
-        cy={at.y}
-        r="320"
-      />
+      :crosses_itself(at) | :hits_wall(at) => <circle class="fault" cx={at.x} cy={at.y} r="320"/>
+      :hits_pillar(index) => {
+        pillar = survey.plan.room.pillars[index]
+        <circle class="fault" cx={pillar.x} cy={pillar.y} r={pillar.size * 3 / 4 + 100}/>
+      }
       :too_tight(corner) => {
         at = survey.track.legs[corner].bend.pose(0.5).at
         <circle class="fault" cx={at.x} cy={at.y} r="320"/>

@@ -64,7 +64,7 @@ pub view BeltSettings() {
           <option value={Direction.anticlockwise.name}>"Anticlockwise"</option>
         </select>
       </label>
-      <label class="field inline">
+      <label class="field whole-row">
         <span>"Take-up straight"</span>
         <select value={@route.take_up} on.change={editor.take_up_in(value)}>
           for straight in 0..@route.corners.size {
