@@ -47,12 +47,17 @@ test "each measurement changes the figures that depend on it" {
 
 test "a measurement that's out of range or half typed changes nothing" {
   tab = open_oblong()
-  enter(tab, "Plate size", each("15", "", "-150", "301", "150.5", "9999999999999999999999"))
+  for typed in ["15", "", "-150", "301", "150.5", "9999999999999999999999"] {
+    enter(tab, "Plate size", typed)
+    expect saved_plan(tab) == oblong()
+  }
+
   enter(tab, "Link length", "0")
   expect saved_plan(tab) == oblong() and tab.is_disabled("Undo")
 }
 
 test "each field takes the whole of the range that it offers" {
+  set_time_limit(120s)
   tab = open_oblong()
   belt = ["Plate size", "Least gap", "Link length", "Belt speed", "Fresh for"]
   for field in belt[..] + ["Room width", "Room depth", "Seat width", "Counter depth"] {

@@ -1,14 +1,18 @@
 // What the page tests share.
 import json
-import test_tabs { BrowserTab, css, open_tab }
+import test_tabs { BrowserTab, css, open_blank_tab }
 import ./rules/helpers { oblong }
 import ./rules/plan { Plan }
 
 const storage_key = "sushi-belt-plan"
 
 pub fn open_plan(plan: Plan) -> BrowserTab {
-  tab = open_tab("/")
+  tab = open_blank_tab()
   tab.store(:local, storage_key, json.encode(plan))
+
+  // Every frame redraws the plates, so fewer of them make for quicker tests.
+  tab.set_frame_rate(10)
+  tab.visit("/")
   tab
 }
 

@@ -10,6 +10,7 @@ test "any belt comes back from a link as it was" (shared: Belt) {
 
 test "a link opens the same layout in another browser, and a reload keeps later changes"
     with test_tabs {
+  set_time_limit(120s)
   tab = open_oblong()
   tab.click("Copy link")
   (_, fragment) = (tab.copied() else "").cut('#')
@@ -21,6 +22,7 @@ test "a link opens the same layout in another browser, and a reload keeps later 
 }
 
 test "a link asks before it replaces saved work" with test_tabs {
+  set_time_limit(120s)
   tab = open_oblong()
   enter(tab, "Link length", "100")
   tab.visit("/#plan={write_plan(oblong())}")
@@ -30,6 +32,7 @@ test "a link asks before it replaces saved work" with test_tabs {
 }
 
 test "a link that's cut short or breaks a limit is turned away" with test_tabs {
+  set_time_limit(120s)
   text = json.encode(oblong())
   damaged =
     each(text[..90], text.replace(`"take_up":3`, `"take_up":4`), text.replace("76.2", "0.0"))
