@@ -35,9 +35,25 @@ pub fn Shape.is_hit_by(self, centre: Point, radius: Int) -> Bool {
 }
 
 pub fn are_apart(a: Point, b: Point, distance: Int) -> Bool {
-  claim result == ((a.x - b.x) * (a.x - b.x) + (a.y - b.y) * (a.y - b.y) >= distance * distance)
+  claim result == not a.shape().is_hit_by(b, distance)
 
-  not a.shape().is_hit_by(b, distance)
+  (across, down) = (a.x - b.x, a.y - b.y)
+  across * across + down * down >= distance * distance
+}
+
+// Every check for a collision rests on `is_hit_by`, so here it's held to plain distances. A circle
+// that isn't hit is clear of every point of the shape, and one that is has a point that's too near.
+pub proof fn hits_go_by_distance(shape: Shape, centre: Point, radius: Int, inside: Point) {
+  require shape.core.has(inside)
+
+  spec reach = shape.rounding + radius
+  spec nearest = Point {
+    x: centre.x.clamp(shape.core.left, shape.core.right),
+    y: centre.y.clamp(shape.core.top, shape.core.bottom),
+  }
+
+  claim if not shape.is_hit_by(centre, radius) { are_apart(inside, centre, reach) }
+  claim if shape.is_hit_by(centre, radius) { not are_apart(nearest, centre, reach) }
 }
 
 test "a circle reaches further to a box's side than to its corner" {

@@ -40,6 +40,11 @@ pub fn Service.new(
   claim result.plates == spacing.plate_links(chain.links, result.pitch)
   claim result.laps == timing.laps_while_fresh(chain.length(), plan.belt)
   claim every seat in result.seats { seating.is_free(seat.spot, marks.points, plan) }
+  claim every seat in result.seats {
+    every other in result.seats {
+      seat.spot == other.spot or seating.have_elbow_room(seat.spot, other.spot, plan)
+    }
+  }
 
   is_clockwise = chain.track.is_clockwise()
   is_forward = is_clockwise == (plan.belt.direction == :clockwise)
