@@ -60,3 +60,13 @@ test "a rejected layout has no report to build from" {
   expect tab.count(css(".report :is(table, figure)")) == 0
     and tab.count(css(".report .pending")) == 3
 }
+
+test "the close-up's plates are as far apart as its caption says" {
+  tab = open_oblong()
+  enter(tab, "Plate size", "160")
+  [left, right] = tab.bounding_boxes(css(".clash")) else panic("there aren't two plates")
+  picture = tab.bounding_box(css(".too-close svg"))
+
+  // The picture is 464 mm wide, and the centres are a chord of 151.8 mm apart.
+  expect ((right.x - left.x) / picture.width * 464.0).is_near(151.8, 1.0)
+}

@@ -55,3 +55,12 @@ test "pointing at a seat lights the belt from the kitchen to it" {
   way = tab.attribute(css(".way"), "d") else ""
   expect way.starts_with("M 3453.5 2000.0") and way.ends_with("L 1993.5 2000.0")
 }
+
+test "stools run from green to red, as the scale says" {
+  tab = open_oblong()
+  expect tab.attribute(css(`[aria-label^="Seat 1,"] .stool`), "fill")
+    == some("oklch(0.82 0.12 133)")
+  expect tab.attribute(css(`[aria-label^="Seat 20,"] .stool`), "fill")
+    == some("oklch(0.82 0.12 25)")
+  expect tab.has_text(css(".wait-scale"), "2:16")
+}
