@@ -37,6 +37,7 @@ pub fn Service.new(
   require tightest.radius >= plan.belt.least_radius()
   claim result.tightest == tightest
   claim result.pitch >= 1 and spacing.clears(plan.belt, result.pitch, tightest.radius)
+  claim result.pitch == spacing.pitch_links(plan.belt, tightest.radius)
   claim result.plates == spacing.plate_links(chain.links, result.pitch)
   claim result.laps == timing.laps_while_fresh(chain.length(), plan.belt)
   claim every seat in result.seats { seating.is_free(seat.spot, marks.points, plan) }
