@@ -118,6 +118,7 @@ pub fn drag_to(pointer: Int, at: Vector, grid: Int, slop: F64) {
   @drag = Drag { ..held, draft }
 }
 
+// The draft is all the change that there is to make.
 pub fn drop(pointer: Int) {
   if @drag?.pointer == some(pointer) {
     change(_ => {})

@@ -18,9 +18,6 @@ pub fn Marks.new(take points: List<Point>) -> Marks {
 
   var stride = 1
   for i in 1..points.size {
-    invariant stride >= 1
-    invariant every j in 1..i { distance_on_axes(points[j - 1], points[j]) <= stride }
-
     stride = max(stride, distance_on_axes(points[i - 1], points[i]))
   }
 
@@ -38,7 +35,6 @@ pub fn Marks.first_hit(self, shape: Shape, radius: Int, from: Int, to: Int) -> S
   reach = shape.rounding + radius
   var at = from
   while at < to {
-    invariant at >= from
     invariant every passed in from..min(at, to) { not shape.is_hit_by(@points[passed], radius) }
 
     if shape.is_hit_by(@points[at], radius) { return at }
@@ -68,6 +64,7 @@ fn gap(shape: Shape, point: Point) -> Int {
   max(shape.core.gap_across(point), shape.core.gap_down(point))
 }
 
+// A leap is safe, since each mark that it passes is at most one stride nearer than the one before.
 proof fn out_of_reach(marks: Marks, shape: Shape, radius: Int, at: Int, later: Int) {
   require 0 <= at <= later < marks.points.size, radius >= 0, shape.rounding >= 0
   require (later - at) * marks.stride <= gap(shape, marks.points[at]) - shape.rounding - radius

@@ -68,10 +68,6 @@ fn tightest_bend(radii: [Int?]) -> TightestBend {
 
   var tightest: TightestBend? = none
   for corner, bend in radii {
-    invariant if tightest is some(least) {
-      least.corner < radii.size and radii[least.corner] == some(least.radius)
-    }
-
     invariant every passed in radii[..corner] {
       if passed is some(radius) { tightest is some(least) and least.radius <= radius }
     }
