@@ -37,3 +37,18 @@ pub fn Belt.width(self) -> Int { 2 * @half_width() }
 pub fn Belt.least_radius(self) -> Int {
   max(@half_width() + least_inner_radius, (@link.units + 9) / 10)
 }
+
+// The rules and their claims share these measures, so here they're held to the README's numbers.
+pub proof fn measures_are_as_stated(belt: Belt) {
+  claim belt.plate_room() == belt.plate + belt.gap
+
+  // A plate, the gap and two 10 mm rails, rounded up so that it has a whole half.
+  claim 0 <= belt.width() - (belt.plate + belt.gap + 20) <= 1
+  claim belt.width() == 2 * belt.half_width()
+
+  // A radius is enough if it's a link's length, and leaves the inner rail 40 mm.
+  claim every radius: Int {
+    (radius >= belt.least_radius())
+      == (radius * 10 >= belt.link.units and radius - belt.half_width() >= 40)
+  }
+}

@@ -20,18 +20,23 @@ pub fn whole_radius(bend: Bend) -> Int? {
 
 pub fn radii(track: Track) -> List<Int?> { track.legs.map(leg => whole_radius(leg.bend)) }
 
-// Marks this near along the belt are the same stretch of it. It's a little under half of the
-// tightest circle, which is the soonest that the belt could come back toward itself.
-pub fn same_stretch(belt: Belt) -> Int { 3 * belt.least_radius() / mark_step }
-
-// Two different stretches of the belt overlap somewhere.
-pub spec fn crosses_itself(points: [Point], belt: Belt) -> Bool {
+// The belt overlaps itself at two marks that are at least `along` apart, whichever way round the
+// loop that's measured.
+pub spec fn overlaps(points: [Point], belt: Belt, along: Int) -> Bool {
   any first in 0..points.size {
     any second in first..points.size {
-      same_stretch(belt) <= second - first <= points.size - same_stretch(belt)
+      along <= (second - first) * mark_step
+        and along <= (points.size - (second - first)) * mark_step
         and not are_apart(points[first], points[second], belt.width())
     }
   }
+}
+
+// Two different stretches of the belt overlap somewhere. Marks are on different stretches once
+// they're three of the least radius apart, to within a mark. This mustn't call `same_stretch`, or a
+// slip there would change the rule along with the code.
+pub spec fn crosses_itself(points: [Point], belt: Belt) -> Bool {
+  overlaps(points, belt, 3 * belt.least_radius() - (mark_step - 1))
 }
 
 pub spec fn fits(points: [Point], room: Room, belt: Belt) -> Bool {
@@ -87,8 +92,19 @@ fn pillar_hits(marks: Marks, room: Room, belt: Belt) -> List<Fault> {
   faults
 }
 
+// Marks this near along the belt are the same stretch of it. It's a little under half of the
+// tightest circle, which is the soonest that the belt could come back toward itself.
+fn same_stretch(belt: Belt) -> Int { 3 * belt.least_radius() / mark_step }
+
 fn crossing(marks: Marks, belt: Belt) -> Point? {
   claim (result is not none) == crosses_itself(marks.points, belt)
+
+  // However the rule tells stretches apart, no curl is too small to be noticed, since a belt has to
+  // turn through half a circle to come back at all.
+  claim if overlaps(marks.points, belt, belt.least_radius() * 314 / 100) { result is not none }
+
+  // Nor is a plain bend taken for a crossing. On the tightest, marks overlap for under two radii.
+  claim if result is not none { overlaps(marks.points, belt, 2 * belt.least_radius()) }
 
   (count, stretch) = (marks.points.size, same_stretch(belt))
   for first, point in marks.points {

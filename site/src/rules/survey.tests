@@ -1,6 +1,6 @@
 import math { tau }
 import ./belt { Belt }
-import ./helpers { oblong }
+import ./helpers { oblong, route_through }
 import ./plan { Corner, Kitchen, Loop, Pillar, Room }
 import ./vector { Vector }
 
@@ -53,6 +53,18 @@ test "a rejected layout has every fault listed, and no figures" {
   survey = Survey(plan)
   expect survey.faults is [:hits_pillar(1), :misses_kitchen, :too_tight(2)]
   expect survey.service is none
+}
+
+test "a curl that's little wider than the tightest bend crosses itself" {
+  curl = [(1000, 2000), (5000, 2000), (5000, 1740), (4740, 1740), (4740, 4000), (1000, 4000)]
+  kitchen = Kitchen { x: 0, y: 0, width: 2000, depth: 8000 }
+  survey = Survey(Plan {
+    room: Room { width: 10_000, depth: 8000, kitchen },
+    route: route_through(curl, radius: 130, take_up: 5),
+    belt: Belt { plate: 150, gap: 8, link: 80.0 },
+  })
+
+  expect survey.faults is [:crosses_itself(_)] and survey.service is none
 }
 
 type Spoke = Int where 2 <= it <= 20
