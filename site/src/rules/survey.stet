@@ -1,11 +1,12 @@
 // Puts the rules together, to accept or reject a plan.
 import ./chain { Chain }
 import ./faults { Fault }
+import ./geometry { Point }
 import ./marks { Marks, mark_step }
 import ./plan { Plan }
 import ./service { Service, TightestBend }
 import ./spacing
-import ./track { Track }
+import ./track { Pose, Track }
 
 pub type Survey {
   pub readonly plan: Plan,
@@ -16,6 +17,12 @@ pub type Survey {
   pub readonly faults: List<Fault>,
   pub readonly service: Service?,
 }
+  // What's judged is the belt that would be built: the owner's loop once its take-up has slid.
+  claim identical(@chain, chain.close(@plan.route, @plan.belt.link))
+  claim if @chain is some(chain) { identical(@track, chain.track) }
+  claim if @chain is none { identical(@track, chain.drawn_track(@plan.route)) }
+  claim are_marks_of(@marks.points, @track.poses(F64(mark_step)))
+  claim are_radii_of(@radii, @track)
   // A layout is accepted just when it keeps every rule, and otherwise the owner is told why.
   claim (@service is not none) == @faults.is_empty()
   claim @faults.is_empty()
@@ -30,6 +37,15 @@ pub type Survey {
       if bend is some(radius) { spacing.clears(@plan.belt, service.pitch, radius) }
     }
   }
+
+spec fn are_marks_of(points: [Point], poses: [Pose]) -> Bool {
+  points.size == poses.size and (every i, pose in poses { points[i] == pose.at.rounded() })
+}
+
+spec fn are_radii_of(radii: [Int?], track: Track) -> Bool {
+  radii.size == track.legs.size
+    and (every i, leg in track.legs { radii[i] == faults.whole_radius(leg.bend) })
+}
 
 pub fn Survey.new(take plan: Plan) -> Survey {
   claim result.plan == old plan

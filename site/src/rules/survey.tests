@@ -67,6 +67,38 @@ test "a curl that's little wider than the tightest bend crosses itself" {
   expect survey.faults is [:crosses_itself(_)] and survey.service is none
 }
 
+// With 76.2 mm links the oblong's west straight slides 11 mm west, and with 100 mm, 21 mm east.
+test "a pillar is judged against the belt once the take-up has slid" {
+  var plan = oblong()
+
+  // As drawn, the belt's edge is at x = 914, and this pillar ends at x = 910.
+  plan.room.pillars = [Pillar { x: 710, y: 3000, size: 400 }]
+  expect Survey(plan).faults == [:hits_pillar(0)]
+
+  // This one overlaps the belt as it's drawn, which then slides clear.
+  plan.room.pillars = [Pillar { x: 730, y: 3000, size: 400 }]
+  plan.belt.link = 100.0
+  expect Survey(plan).faults == []
+}
+
+test "the kitchen is judged against the belt once the take-up has slid" {
+  var plan = oblong()
+  plan.room.kitchen.width = 995
+  expect Survey(plan).faults == []
+  (plan.room.kitchen.width, plan.belt.link) = (1010, 100.0)
+  expect Survey(plan).faults == [:misses_kitchen]
+}
+
+test "the spacing is for the radius that's left once the take-up has slid" {
+  // The ends are half circles of 190 mm, on which two 80 mm links would do. Sliding the north
+  // straight 13.9 mm south, to lose 15.8 mm, tightens them to 183 mm.
+  ends = [(1000, 2000), (6951, 2000), (6951, 2380), (1000, 2380)]
+  belt = Belt { plate: 150, gap: 5, link: 80.0 }
+  survey = Survey(Plan { ..oblong(), route: route_through(ends, radius: 190), belt })
+  expect survey.radii == [183, 183, 183, 183]
+  expect survey.service?.pitch == some(3)
+}
+
 type Spoke = Int where 2 <= it <= 20
 type Slack = Int where 0 <= it <= 300
 
