@@ -14,20 +14,40 @@ pub data Spot { mark: Size, setting: Point, stool: Point }
 // From the middle of the belt to the diners' edge of the counter.
 pub fn counter_edge(plan: Plan) -> Int { plan.belt.half_width() + plan.counter.depth }
 
-// A spot for each mark, once round the loop from `start`.
-pub fn spots(poses: [Pose], start: Size, is_clockwise: Bool, plan: Plan) -> List<Spot> {
+// The spot that faces this mark, from the outside of the loop.
+pub fn spot_at(poses: [Pose], mark: Size, is_clockwise: Bool, plan: Plan) -> Spot {
+  claim result.mark == mark
+
   to_setting = F64(counter_edge(plan) - plan.counter.depth / 2)
   to_stool = F64(counter_edge(plan) + knee_room + diner_radius)
-  List.filled_by(poses.size, step => {
-    mark = (start + step) % poses.size
-    pose = poses[mark]
-    outward = pose.forward.turned_right() * (if is_clockwise { -1.0 } else { 1.0 })
-    Spot {
-      mark,
-      setting: (pose.at + outward * to_setting).rounded(),
-      stool: (pose.at + outward * to_stool).rounded(),
-    }
-  })
+  pose = poses[mark]
+  outward = pose.forward.turned_right() * (if is_clockwise { -1.0 } else { 1.0 })
+  Spot {
+    mark,
+    setting: (pose.at + outward * to_setting).rounded(),
+    stool: (pose.at + outward * to_stool).rounded(),
+  }
+}
+
+// A spot for each mark, once round the loop from `start`.
+fn spots(poses: [Pose], start: Size, is_clockwise: Bool, plan: Plan) -> List<Spot> {
+  require start < poses.size
+  claim every spot in result {
+    spot.mark < poses.size and spot == spot_at(poses, spot.mark, is_clockwise, plan)
+  }
+
+  claim every mark in 0..poses.size { result.has(spot_at(poses, mark, is_clockwise, plan)) }
+
+  found = List.filled_by(
+    poses.size,
+    step => spot_at(poses, (start + step) % poses.size, is_clockwise, plan),
+  )
+  prove every mark in 0..poses.size {
+    found[if mark >= start { mark - start } else { mark + poses.size - start }]
+      == spot_at(poses, mark, is_clockwise, plan)
+  }
+
+  found
 }
 
 fn is_in_the_way(shape: Shape, spot: Spot, plan: Plan) -> Bool {
@@ -59,7 +79,7 @@ pub fn have_elbow_room(a: Spot, b: Spot, plan: Plan) -> Bool {
 }
 
 // Takes each spot in turn that still has room.
-pub fn choose_seats(spots: [Spot], marks: Marks, plan: Plan) -> List<Spot> {
+fn choose_seats(spots: [Spot], marks: Marks, plan: Plan) -> List<Spot> {
   claim every seat in result { spots.has(seat) and is_free(seat, marks.points, plan) }
   claim every later in 0..result.size {
     every earlier in 0..later { have_elbow_room(result[earlier], result[later], plan) }
@@ -79,4 +99,71 @@ pub fn choose_seats(spots: [Spot], marks: Marks, plan: Plan) -> List<Spot> {
   }
 
   seats
+}
+
+// Each seat faces its own mark, and is clear of the room, the belt and every other seat.
+pub spec fn fit(
+  seats: [Spot],
+  poses: [Pose],
+  belt: [Point],
+  is_clockwise: Bool,
+  plan: Plan,
+) -> Bool {
+  (every seat in seats {
+    seat.mark < poses.size
+      and seat == spot_at(poses, seat.mark, is_clockwise, plan)
+      and is_free(seat, belt, plan)
+  })
+    and (every later in 0..seats.size {
+      every earlier in 0..later { have_elbow_room(seats[earlier], seats[later], plan) }
+    })
+}
+
+// No seat is missing: one more at any mark would have no room, or would crowd another.
+pub spec fn fill_the_counter(
+  seats: [Spot],
+  poses: [Pose],
+  belt: [Point],
+  is_clockwise: Bool,
+  plan: Plan,
+) -> Bool {
+  every mark in 0..poses.size {
+    spot = spot_at(poses, mark, is_clockwise, plan)
+    not is_free(spot, belt, plan) or (any seat in seats { not have_elbow_room(seat, spot, plan) })
+  }
+}
+
+// The seats along the whole counter, from the mark `start`.
+pub fn set_out(
+  poses: [Pose],
+  start: Size,
+  marks: Marks,
+  is_clockwise: Bool,
+  plan: Plan,
+) -> List<Spot> {
+  require start < poses.size
+  claim fit(result, poses, marks.points, is_clockwise, plan)
+  claim fill_the_counter(result, poses, marks.points, is_clockwise, plan)
+
+  choose_seats(spots(poses, start, is_clockwise, plan), marks, plan)
+}
+
+pub proof fn order_is_ignored(
+  seats: [Spot],
+  sorted: [Spot],
+  poses: [Pose],
+  belt: [Point],
+  is_clockwise: Bool,
+  plan: Plan,
+) {
+  require is_permutation(sorted, seats)
+  require fit(seats, poses, belt, is_clockwise, plan)
+  require fill_the_counter(seats, poses, belt, is_clockwise, plan)
+  claim fit(sorted, poses, belt, is_clockwise, plan)
+  claim fill_the_counter(sorted, poses, belt, is_clockwise, plan)
+
+  prove every seat in seats { sorted.has(seat) }
+  prove every seat in sorted { seats.has(seat) }
+
+  permutation_all_pairs(sorted, seats, (a, b) => have_elbow_room(a, b, plan))
 }

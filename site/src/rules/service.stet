@@ -1,5 +1,6 @@
 // How a layout that has been accepted serves its diners.
 import ./chain { Chain }
+import ./geometry { Point }
 import ./marks { Marks, mark_step }
 import ./plan { Plan }
 import ./seating { Spot }
@@ -27,6 +28,37 @@ pub data Service {
   laps: Int,
 }
 
+pub spec fn Service.spots(self) -> [Spot] { @seats.map(seat => seat.spot) }
+
+// Seats are numbered from 1, in the order that a plate passes them once it leaves the kitchen.
+pub spec fn are_numbered(seats: [Seat], exit: Int, count: Int, is_forward: Bool) -> Bool {
+  (every i, seat in seats { seat.number == i + 1 })
+    and (every i in 1..seats.size {
+      (earlier, later) = (seats[i - 1].spot.mark - exit, seats[i].spot.mark - exit)
+      count > 0
+        and if is_forward {
+          earlier.floor_mod(count) <= later.floor_mod(count)
+        } else {
+          (-earlier).floor_mod(count) <= (-later).floor_mod(count)
+        }
+    })
+}
+
+// A seat's distance runs back along the belt to the nearest mark that's in the kitchen, and its
+// wait is the time that the belt takes to cover that, to the nearest second.
+pub spec fn is_timed(seat: Seat, points: [Point], is_forward: Bool, plan: Plan) -> Bool {
+  (mark, count, steps) = (seat.spot.mark, points.size, seat.distance / mark_step)
+  kitchen = plan.room.kitchen.box()
+  mark < count
+    and 0 <= steps < count
+    and seat.distance == steps * mark_step
+    and kitchen.has(points[timing.upstream(mark, steps, count, is_forward)])
+    and (every fewer in 0..steps {
+      not kitchen.has(points[timing.upstream(mark, fewer, count, is_forward)])
+    })
+    and 2 * (seat.wait * plan.belt.speed - seat.distance).abs() <= plan.belt.speed
+}
+
 pub fn Service.new(
   plan: Plan,
   chain: Chain,
@@ -40,12 +72,18 @@ pub fn Service.new(
   claim result.pitch == spacing.pitch_links(plan.belt, tightest.radius)
   claim result.plates == spacing.plate_links(chain.links, result.pitch)
   claim result.laps == timing.laps_while_fresh(chain.length(), plan.belt)
-  claim every seat in result.seats { seating.is_free(seat.spot, marks.points, plan) }
-  claim every seat in result.seats {
-    every other in result.seats {
-      seat.spot == other.spot or seating.have_elbow_room(seat.spot, other.spot, plan)
-    }
-  }
+  claim result.lap_seconds == timing.seconds_to_ride(chain.length(), plan.belt)
+  claim result.is_forward == (chain.track.is_clockwise() == (plan.belt.direction == :clockwise))
+  claim every seat in result.seats { is_timed(seat, marks.points, result.is_forward, plan) }
+  claim are_numbered(result.seats, result.exit, poses.size, result.is_forward)
+  claim seating.fit(result.spots(), poses, marks.points, chain.track.is_clockwise(), plan)
+  claim seating.fill_the_counter(
+    result.spots(),
+    poses,
+    marks.points,
+    chain.track.is_clockwise(),
+    plan,
+  )
 
   is_clockwise = chain.track.is_clockwise()
   is_forward = is_clockwise == (plan.belt.direction == :clockwise)
@@ -54,10 +92,17 @@ pub fn Service.new(
 
   // Seats are always set out in the corners' order, so that reversing the belt doesn't move them.
   start = in_kitchen.find(true) else panic("the belt misses the kitchen")
-  var spots = seating.choose_seats(seating.spots(poses, start, is_clockwise, plan), marks, plan)
+  var spots = seating.set_out(poses, start, marks, is_clockwise, plan)
+  spec chosen = spots
   spots.sort_by(
     spot => (if is_forward { spot.mark - exit } else { exit - spot.mark }).floor_mod(poses.size)
   )
+
+  seats = List.filled_by(spots.size, i => seat(i + 1, spots[i], in_kitchen, is_forward, plan))
+
+  // Every spot that was chosen becomes a seat, just once.
+  prove seats.map(it => it.spot) == spots and is_permutation(spots, chosen)
+  proof seating.order_is_ignored(chosen, spots, poses, marks.points, is_clockwise, plan)
 
   pitch = spacing.pitch_links(plan.belt, tightest.radius)
   Service {
@@ -66,7 +111,7 @@ pub fn Service.new(
     plates: spacing.plate_links(chain.links, pitch),
     is_forward,
     exit,
-    seats: List.filled_by(spots.size, i => seat(i + 1, spots[i], in_kitchen, is_forward, plan)),
+    seats,
     lap_seconds: timing.seconds_to_ride(chain.length(), plan.belt),
     laps: timing.laps_while_fresh(chain.length(), plan.belt),
   }

@@ -4,8 +4,10 @@ import ./faults { Fault }
 import ./geometry { Point }
 import ./marks { Marks, mark_step }
 import ./plan { Plan }
+import ./seating
 import ./service { Service, TightestBend }
 import ./spacing
+import ./timing
 import ./track { Pose, Track }
 
 pub type Survey {
@@ -36,6 +38,39 @@ pub type Survey {
     every bend in @radii {
       if bend is some(radius) { spacing.clears(@plan.belt, service.pitch, radius) }
     }
+  }
+  // One link fewer wouldn't do on some bend, and the plates are set out that far apart.
+  claim if @service is some(service) and @chain is some(chain) {
+    service.tightest.corner < @radii.size
+      and @radii[service.tightest.corner] == some(service.tightest.radius)
+      and service.tightest.radius >= @plan.belt.least_radius()
+      and service.pitch == spacing.pitch_links(@plan.belt, service.tightest.radius)
+      and service.plates == spacing.plate_links(chain.links, service.pitch)
+  }
+  // Laps are those of this chain, at the owner's speed.
+  claim if @service is some(service) and @chain is some(chain) {
+    service.laps == timing.laps_while_fresh(chain.length(), @plan.belt)
+      and service.lap_seconds == timing.seconds_to_ride(chain.length(), @plan.belt)
+  }
+  // The seats fit and none is left out.
+  claim if @service is some(served) {
+    poses = @track.poses(F64(mark_step))
+    seating.fit(served.spots(), poses, @marks.points, @track.is_clockwise(), @plan)
+      and seating.fill_the_counter(
+        served.spots(),
+        poses,
+        @marks.points,
+        @track.is_clockwise(),
+        @plan,
+      )
+  }
+  // Each waits for its own distance from the kitchen, the way that the owner runs the belt.
+  claim if @service is some(served) {
+    served.is_forward == (@track.is_clockwise() == (@plan.belt.direction == :clockwise))
+      and (every seat in served.seats {
+        service.is_timed(seat, @marks.points, served.is_forward, @plan)
+      })
+      and service.are_numbered(served.seats, served.exit, @marks.points.size, served.is_forward)
   }
 
 spec fn are_marks_of(points: [Point], poses: [Pose]) -> Bool {
