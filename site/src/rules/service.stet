@@ -30,6 +30,14 @@ pub data Service {
 
 pub spec fn Service.spots(self) -> [Spot] { @seats.map(seat => seat.spot) }
 
+// If the belt ever comes out of the kitchen, it does at `exit`.
+pub spec fn leaves_at(exit: Size, points: [Point], is_forward: Bool, plan: Plan) -> Bool {
+  in_kitchen = points.map(point => plan.room.kitchen.box().has(point))
+  exit < points.size
+    and (timing.is_exit(in_kitchen, exit, is_forward)
+      or (every mark in 0..points.size { not timing.is_exit(in_kitchen, mark, is_forward) }))
+}
+
 // Seats are numbered from 1, in the order that a plate passes them once it leaves the kitchen.
 pub spec fn are_numbered(seats: [Seat], exit: Int, count: Int, is_forward: Bool) -> Bool {
   (every i, seat in seats { seat.number == i + 1 })
@@ -75,6 +83,7 @@ pub fn Service.new(
   claim result.lap_seconds == timing.seconds_to_ride(chain.length(), plan.belt)
   claim result.is_forward == (chain.track.is_clockwise() == (plan.belt.direction == :clockwise))
   claim every seat in result.seats { is_timed(seat, marks.points, result.is_forward, plan) }
+  claim leaves_at(result.exit, marks.points, result.is_forward, plan)
   claim are_numbered(result.seats, result.exit, poses.size, result.is_forward)
   claim seating.fit(result.spots(), poses, marks.points, chain.track.is_clockwise(), plan)
   claim seating.fill_the_counter(
@@ -124,9 +133,23 @@ fn seat(number: Int, spot: Spot, in_kitchen: [Bool], is_forward: Bool, plan: Pla
   Seat { number, spot, distance, wait: timing.seconds_to_ride(distance * 10, plan.belt) }
 }
 
-pub fn Service.longest_wait(self) -> Int? { @seats.map(seat => seat.wait).max() }
+pub fn Service.longest_wait(self) -> Int? {
+  claim (result is none) == @seats.is_empty()
+  claim if result is some(longest) {
+    (any seat in @seats { seat.wait == longest })
+      and (every seat in @seats { seat.wait <= longest })
+  }
+
+  @seats.map(seat => seat.wait).max()
+}
 
 pub fn Service.mean_wait(self) -> Int? {
+  spec total = @seats.sum(seat => seat.wait)
+  claim (result is none) == @seats.is_empty()
+  claim if result is some(mean) and total >= 0 {
+    2 * (mean * @seats.size - total).abs() <= @seats.size
+  }
+
   if @seats.is_empty() { return none }
   (@seats.sum(seat => seat.wait) + @seats.size / 2) / @seats.size
 }

@@ -20,6 +20,21 @@ pub proof fn clears_wider(belt: Belt, links: Int, radius: Int, wider: Int) {
   prove radius * radius <= wider * wider
 }
 
+// Plates clear the tightest bend when they're two or three of its radii apart.
+proof fn a_diameter_clears(belt: Belt, links: Int) {
+  require belt.least_radius() * 20 <= links * belt.link.units <= belt.least_radius() * 30
+  claim clears(belt, links, belt.least_radius())
+
+  spec r = belt.least_radius() * 10
+  spec arc = links * belt.link.units
+  spec needed = belt.plate_room() * 10
+  prove 3 * needed <= 5 * r
+  prove (arc - 2 * r) * (3 * r - arc) >= 0
+  prove (arc - 2 * r) * (3 * r - arc) * (arc + 5 * r) >= 0
+  prove arc * arc * arc <= 19 * r * r * arc - 30 * r * r * r
+  prove r * r * (5 * arc + 30 * r - 24 * needed) >= 0
+}
+
 // The fewest links from one plate to the next.
 pub fn pitch_links(belt: Belt, tightest_radius: Int) -> Int {
   require tightest_radius >= belt.least_radius()
@@ -29,8 +44,21 @@ pub fn pitch_links(belt: Belt, tightest_radius: Int) -> Int {
   // Plates never touch on a straight either.
   claim result * belt.link.units > belt.plate * 10
 
+  // There always is such a spacing, so the search can't hang the page.
+  claim terminates
+
+  spec enough = (belt.least_radius() * 20).ceil_div(belt.link.units)
+  proof a_diameter_clears(belt, enough)
+  proof clears_wider(belt, enough, belt.least_radius(), tightest_radius)
+
   var links = 1
-  while not clears(belt, links, tightest_radius) { links += 1 }
+  while not clears(belt, links, tightest_radius) {
+    invariant 1 <= links <= enough
+    decreases enough - links
+
+    links += 1
+  }
+
   links
 }
 
@@ -60,7 +88,11 @@ pub fn gap_on_bend(belt: Belt, links: Int, radius: Int) -> F64 {
 // The tightest bend, up to `most`, on which plates could ride this many links apart.
 pub fn radius_for(belt: Belt, links: Int, most: Int) -> Int? {
   claim if result is some(radius) {
-    belt.least_radius() <= radius and clears(belt, links, radius)
+    belt.least_radius() <= radius <= most and clears(belt, links, radius)
+  }
+
+  claim every tighter in belt.least_radius()..(result else most + 1) {
+    not clears(belt, links, tighter)
   }
 
   for radius in belt.least_radius()..=most {

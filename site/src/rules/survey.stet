@@ -70,6 +70,7 @@ pub type Survey {
       and (every seat in served.seats {
         service.is_timed(seat, @marks.points, served.is_forward, @plan)
       })
+      and service.leaves_at(served.exit, @marks.points, served.is_forward, @plan)
       and service.are_numbered(served.seats, served.exit, @marks.points.size, served.is_forward)
   }
 

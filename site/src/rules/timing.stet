@@ -31,8 +31,29 @@ pub fn steps_from_kitchen(in_kitchen: [Bool], mark: Size, is_forward: Bool) -> S
   none
 }
 
+pub spec fn is_exit(in_kitchen: [Bool], mark: Int, is_forward: Bool) -> Bool {
+  require 0 <= mark < in_kitchen.size
+
+  last = in_kitchen.size - 1
+  next = if is_forward {
+    if mark == last { 0 } else { mark + 1 }
+  } else if mark == 0 {
+    last
+  } else {
+    mark - 1
+  }
+
+  in_kitchen[mark] and not in_kitchen[next]
+}
+
 // The last mark in the kitchen before the belt comes out. It's none if the belt never does.
 pub fn kitchen_exit(in_kitchen: [Bool], is_forward: Bool) -> Size? {
+  spec count = in_kitchen.size
+  claim if result is some(exit) { exit < count and is_exit(in_kitchen, exit, is_forward) }
+  claim if result is none {
+    every mark in 0..count { not is_exit(in_kitchen, mark, is_forward) }
+  }
+
   for mark, is_inside in in_kitchen {
     next = (mark + if is_forward { 1 } else { in_kitchen.size - 1 }) % in_kitchen.size
     if is_inside and not in_kitchen[next] { return mark }
@@ -67,6 +88,15 @@ pub data Progress { lap: Int, age: Int }
 // If there's no fresh lap at all, it's swapped at the first chance.
 pub fn progress(seconds: Int, lap: Int, belt: Belt) -> Progress {
   require seconds >= 0, lap > 0
+  spec laps = laps_while_fresh(lap, belt)
+
+  // The marked plate is never shown stale, or on a lap beyond its last.
+  claim if laps > 0 {
+    0 <= result.age < belt.fresh_for * 60 and 1 <= result.lap <= laps
+  }
+
+  // Until it's first swapped, it's as old as the time that has passed.
+  claim if seconds * belt.speed * 10 < laps * lap { result.age == seconds }
 
   ridden = seconds * belt.speed * 10 % (max(laps_while_fresh(lap, belt), 1) * lap)
   Progress { lap: ridden / lap + 1, age: ridden / (belt.speed * 10) }
