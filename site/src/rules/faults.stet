@@ -54,8 +54,30 @@ pub spec fn can_bend(radii: [Int?], belt: Belt) -> Bool {
   }
 }
 
+// The belt really has this fault, at the pillar or the wall that's named.
+pub spec fn is_collision(fault: Fault, points: [Point], room: Room, belt: Belt) -> Bool {
+  match fault {
+    :crosses_itself(_) => crosses_itself(points, belt)
+    :hits_pillar(index) => index < room.pillars.size
+      and (any point in points {
+        room.pillars[index].shape().is_hit_by(point, belt.half_width())
+      })
+    :hits_wall(at) => points.has(at) and not room.floor().holds(at, belt.half_width())
+    :misses_kitchen => every point in points { not room.kitchen.box().has(point) }
+    :cannot_close | :too_tight(_) => false
+  }
+}
+
+pub spec fn is_tight_bend(fault: Fault, radii: [Int?], belt: Belt) -> Bool {
+  fault is :too_tight(corner)
+    and corner < radii.size
+    and radii[corner] is some(radius)
+    and radius < belt.least_radius()
+}
+
 pub fn tight_bends(radii: [Int?], belt: Belt) -> List<Fault> {
   claim result.is_empty() == can_bend(radii, belt)
+  claim every fault in result { is_tight_bend(fault, radii, belt) }
 
   var faults = List<Fault>()
   for corner, bend in radii {
@@ -67,6 +89,7 @@ pub fn tight_bends(radii: [Int?], belt: Belt) -> List<Fault> {
 
 pub fn collisions(marks: Marks, room: Room, belt: Belt) -> List<Fault> {
   claim result.is_empty() == fits(marks.points, room, belt)
+  claim every fault in result { is_collision(fault, marks.points, room, belt) }
 
   var faults = pillar_hits(marks, room, belt)
   if crossing(marks, belt) is some(at) { faults.push(:crosses_itself(at)) }
@@ -83,6 +106,8 @@ fn pillar_hits(marks: Marks, room: Room, belt: Belt) -> List<Fault> {
   claim result.is_empty() == (every pillar in room.pillars {
     every point in marks.points { not pillar.shape().is_hit_by(point, belt.half_width()) }
   })
+
+  claim every fault in result { is_collision(fault, marks.points, room, belt) }
 
   var faults = List<Fault>()
   for index, pillar in room.pillars {

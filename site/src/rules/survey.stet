@@ -31,6 +31,12 @@ pub type Survey {
     == (@chain is not none
       and faults.can_bend(@radii, @plan.belt)
       and faults.fits(@marks.points, @plan.room, @plan.belt))
+  // Every fault that's listed is real, and names the right pillar or bend.
+  claim every fault in @faults {
+    (fault is :cannot_close and @chain is none)
+      or faults.is_tight_bend(fault, @radii, @plan.belt)
+      or faults.is_collision(fault, @marks.points, @plan.room, @plan.belt)
+  }
   // The chain is made of the links that the owner entered.
   claim if @chain is some(chain) { chain.link == @plan.belt.link }
   // Plates clear each other on every bend, and not just on the one that was picked as tightest.
