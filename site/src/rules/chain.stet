@@ -8,7 +8,10 @@ import ./track { Track, Waypoint }
 import ./vector { Vector }
 
 // How far the take-up frame can slide either way.
-pub const travel = 250.0
+pub const travel = 250
+
+// How far apart the slides are that are tried.
+const notch = 5
 
 // How nearly the track's length has to match the chain's.
 const tolerance = 0.001
@@ -65,28 +68,33 @@ fn slid_track(route: Loop, slide: F64) -> Track {
   Track(waypoints)
 }
 
-// Tries the whole number of links on each side of the drawn length, sliding each way.
+// Moves the frame out a notch at a time, each way, until the track passes a whole number of links.
+// The ends of its travel aren't enough to go by, since the loop may shrink and then grow again.
 fn shortest_slide(route: Loop, link: F64) -> Fit? {
   fewer = (drawn_track(route).length() / link).floor().to_int_clamped(0, 1_000_000)
-  var fits = List<Fit>()
-  for links in [fewer, fewer + 1] {
-    for limit in [travel, -travel] {
-      if slide_for(route, F64(links) * link, limit) is some(slide) {
+  for notches in 0..travel / notch {
+    var fits = List<Fit>()
+    for step in [F64(notch), F64(-notch)] {
+      (near, far) = (F64(notches) * step, F64(notches + 1) * step)
+      length = slid_track(route, far).length()
+      if F64(fewer) * link <= length < F64(fewer + 1) * link { continue }
+      links = if length < F64(fewer) * link { fewer } else { fewer + 1 }
+      if slide_for(route, F64(links) * link, near, far) is some(slide) {
         fits.push(Fit { links, slide })
       }
     }
+
+    if fits.min_by(fit => fit.slide.abs()) is some(fit) { return fit }
   }
 
-  fits.min_by(fit => fit.slide.abs())
+  none
 }
 
-// Finds by halving the slide, from 0 to `limit`, that gives the track this length.
-fn slide_for(route: Loop, length: F64, limit: F64) -> F64? {
-  is_short = drawn_track(route).length() < length
-  if is_short == (slid_track(route, limit).length() < length) { return none }
-
-  var near = 0.0, far = limit
-  for _ in 0..32 {
+// Finds by halving the slide, between these two, that gives the track this length.
+fn slide_for(route: Loop, length: F64, from: F64, to: F64) -> F64? {
+  is_short = slid_track(route, from).length() < length
+  var near = from, far = to
+  for _ in 0..28 {
     middle = (near + far) / 2.0
     if is_short == (slid_track(route, middle).length() < length) {
       near = middle

@@ -1,4 +1,5 @@
 import ./helpers { oblong, route_through }
+import ./model
 
 type Spot = Int where 0 <= it <= 40
 
@@ -34,7 +35,45 @@ test "a loop that's all in one spot has no chain" {
   expect close(route_through([(900, 900), (900, 900), (900, 900)]), 100.0) is none
 }
 
-test "a closed track is as long as its links, and its pieces are as drawn" (
+test "a slide is found though the loop grows again beyond it" {
+  // Sliding C–D south flattens the bulge, which loses 6.6 mm, and then makes one the other way.
+  bulge = [(1000, 2000), (2000, 2000), (3500, 1900), (4500, 1900), (6000, 2000), (7009, 2000)]
+  route = route_through(bulge[..] + [(7009, 4000), (1000, 4000)], take_up: 2)
+  chain = close(route, 76.2) else panic("it didn't close")
+  expect chain.links == 199 and chain.taken_up.is_near(-2.4, 0.01) and 20.0 < chain.slide < 21.0
+}
+
+// Returns whether the loop closed. Slides are tried every 5 mm, so only one whose effect lasts for
+// less than that may be missed.
+fn closes_as_the_model_does(route: Loop, link: LinkLength) -> Bool {
+  link_mm = F64(link.units) / 10.0
+  latest = model.least_slide(route, link_mm, lasting: 4)
+  chain = close(route, link) else {
+    expect latest is none
+    return false
+  }
+
+  earliest = model.least_slide(route, link_mm) else panic("the model finds no slide")
+
+  // Halving stops a hair short of the answer, which shows when that's a whole millimetre.
+  expect F64(earliest - 1) - 1e-6 <= chain.slide.abs() <= F64(latest else 250)
+  expect model.length(model.arcs(route, chain.slide)).is_near(F64(chain.links) * link_mm, 0.001)
+  for i, corner in model.corners(route, chain.slide) {
+    expect (chain.track.legs[i].bend.corner - corner).length() < 1e-6
+  }
+
+  expect chain.track.length().is_near(F64(chain.links * link.units) / 10.0, 0.001)
+  expect chain.taken_up.abs() <= F64(link.units) / 10.0 + 0.001
+  for i, leg in chain.track.legs {
+    expect chain.pieces[2 * i + 1] >= 0
+    expect F64(chain.pieces[2 * i]).is_near(leg.bend.length() * 10.0, 1.0)
+    expect F64(chain.pieces[2 * i + 1]).is_near(leg.straight * 10.0, F64(chain.pieces.size))
+  }
+
+  true
+}
+
+test "a loop closes just when it can, as long as its links and with its pieces as drawn" (
   a: (Spot, Spot),
   b: (Spot, Spot),
   more: [(Spot, Spot)],
@@ -43,12 +82,21 @@ test "a closed track is as long as its links, and its pieces are as drawn" (
 ) {
   spots = [(20, 5), a, b] + more[..min(more.size, 8)]
   corners = spots.map(((x, y)) => (x * 250, y * 250))
-  chain = close(route_through(corners, take_up: Int(take_up) % corners.size), link) else return
-  expect chain.track.length().is_near(F64(chain.links * link.units) / 10.0, 0.001)
-  expect chain.taken_up.abs() <= F64(link.units) / 10.0 + 0.001
-  for i, leg in chain.track.legs {
-    expect chain.pieces[2 * i + 1] >= 0
-    expect F64(chain.pieces[2 * i]).is_near(leg.bend.length() * 10.0, 1.0)
-    expect F64(chain.pieces[2 * i + 1]).is_near(leg.straight * 10.0, F64(chain.pieces.size))
+  _ = closes_as_the_model_does(route_through(corners, take_up: Int(take_up) % corners.size), link)
+}
+
+// Random corners seldom make a take-up that's nearly in line with its neighbours, and has so little
+// effect that whether it's enough is a close thing.
+test "a shallow bulge closes just when it can" {
+  var closed = 0
+  for east in 7000..7050 {
+    for y in [1850, 1900, 1980, 2000, 2120] {
+      bulge = [(1000, 2000), (2000, 2000), (3500, y), (4500, y), (6000, 2000), (east, 2000)]
+      route = route_through(bulge[..] + [(east, 4000), (1000, 4000)], take_up: 2)
+      if closes_as_the_model_does(route, 100.0) { closed += 1 }
+    }
   }
+
+  // Both answers have to come up, or this would check only one of them.
+  expect 100 < closed < 250
 }
