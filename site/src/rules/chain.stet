@@ -27,6 +27,7 @@ pub type Chain {
   pub readonly pieces: List<Int>,
 }
   claim @links >= 1 and @pieces.sum() == @links * @link.units
+  claim @track.length().is_near(F64(@links) * (F64(@link.units) / 10.0), tolerance)
 
 // In tenths of a millimetre.
 pub fn Chain.length(self) -> Int { @links * @link.units }
@@ -37,6 +38,20 @@ data Fit { links: Size, slide: F64 }
 // between a left bend and a right one, and gains on one side what it loses on the other.
 pub fn close(route: Loop, link: LinkLength) -> Chain? {
   claim if result is some(chain) { chain.link == link }
+
+  // The track is the owner's, and only the take-up straight's two corners have moved.
+  claim if result is some(chain) {
+    identical(chain.track, slid_track(route, chain.slide)) and keeps_corners(chain.track, route)
+  }
+
+  // Every piece is as long as its part of that track, but for the take-up straight.
+  claim if result is some(chain) {
+    chain.pieces.size == 2 * chain.track.legs.size
+      and (every i, leg in chain.track.legs {
+        chain.pieces[2 * i] == tenths(leg.bend.length())
+          and (i == route.take_up or chain.pieces[2 * i + 1] == tenths(leg.straight))
+      })
+  }
 
   Fit { links, slide } = try shortest_slide(route, F64(link.units) / 10.0)
   if links == 0 { return none }
@@ -55,7 +70,18 @@ pub fn close(route: Loop, link: LinkLength) -> Chain? {
 // The track as the owner drew it, before any slack is taken up.
 pub fn drawn_track(route: Loop) -> Track { slid_track(route, 0.0) }
 
+spec fn keeps_corners(track: Track, route: Loop) -> Bool {
+  track.legs.size == route.corners.size
+    and (every i, corner in route.corners {
+      i == route.take_up
+        or i == (route.take_up + 1) % route.corners.size
+        or identical(track.legs[i].bend.corner, Vector { x: F64(corner.x), y: F64(corner.y) })
+    })
+}
+
 fn slid_track(route: Loop, slide: F64) -> Track {
+  claim keeps_corners(result, route)
+
   var waypoints = route.corners.map(corner => Waypoint {
     at: Vector.of(corner.point()),
     radius: F64(corner.radius),
@@ -71,6 +97,10 @@ fn slid_track(route: Loop, slide: F64) -> Track {
 // Moves the frame out a notch at a time, each way, until the track passes a whole number of links.
 // The ends of its travel aren't enough to go by, since the loop may shrink and then grow again.
 fn shortest_slide(route: Loop, link: F64) -> Fit? {
+  claim if result is some(fit) {
+    slid_track(route, fit.slide).length().is_near(F64(fit.links) * link, tolerance)
+  }
+
   fewer = (drawn_track(route).length() / link).floor().to_int_clamped(0, 1_000_000)
   for notches in 0..travel / notch {
     var fits = List<Fit>()
@@ -108,10 +138,19 @@ fn slide_for(route: Loop, length: F64, from: F64, to: F64) -> F64? {
 
 // Lengths are rounded down, so that the take-up straight is never left with less than nothing.
 fn measure(track: Track) -> List<Int> {
+  claim result.size == 2 * track.legs.size
+  claim every i, leg in track.legs {
+    result[2 * i] == tenths(leg.bend.length()) and result[2 * i + 1] == tenths(leg.straight)
+  }
+
   track.legs.flat_map(leg => [tenths(leg.bend.length()), tenths(leg.straight)])
 }
 
-fn tenths(length: F64) -> Int { (length * 10.0 + 0.001).floor().to_int_clamped(0) }
+fn tenths(length: F64) -> Int {
+  claim if 0.0 <= length <= 100_000.0 { -0.002 <= length * 10.0 - F64(result) <= 1.0 }
+
+  (length * 10.0 + 0.001).floor().to_int_clamped(0)
+}
 
 // Makes the pieces add up to `total`, by changing only the chosen one.
 fn take_up(take pieces: List<Int>, chosen: Size, total: Int) -> List<Int> {

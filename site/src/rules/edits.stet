@@ -136,10 +136,29 @@ pub fn add_pillar(edit plan: Plan) {
   plan.room.pillars.push(Pillar { x: min(x, plan.room.width), y, size: 400 })
 }
 
+spec fn can_take_up(plan: Plan, straight: Size) -> Bool {
+  require straight < plan.route.corners.size
+
+  chain.close(Loop { ..plan.route, take_up: straight }, plan.belt.link) is not none
+}
+
 // The straight that would take up the slack with the least slide.
 pub fn best_take_up(plan: Plan) -> Size? {
+  claim if result is some(straight) {
+    straight < plan.route.corners.size and can_take_up(plan, straight)
+  }
+
+  claim if result is none {
+    every straight in 0..plan.route.corners.size { not can_take_up(plan, straight) }
+  }
+
   var route = copy plan.route, slides = List<(Size, F64)>()
   for take_up in 0..plan.route.corners.size {
+    invariant route.corners == plan.route.corners
+    invariant if slides.is_empty() {
+      every tried in 0..take_up { not can_take_up(plan, tried) }
+    }
+
     route.take_up = take_up
     closed = chain.close(route, plan.belt.link) else continue
     slides.push((take_up, closed.slide.abs()))

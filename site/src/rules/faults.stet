@@ -15,6 +15,13 @@ pub type Fault =
 
 // A bend's radius in whole millimetres. A corner that doesn't turn has none.
 pub fn whole_radius(bend: Bend) -> Int? {
+  claim if bend.turn.abs() >= 1e-6 { result is not none }
+
+  // It's rounded down, so that no bend is taken for wider than it is.
+  claim if result is some(whole) and 0.0 <= bend.radius <= 10_000.0 {
+    F64(whole) - 1e-5 <= bend.radius < F64(whole) + 1.0
+  }
+
   if bend.is_straight() { none } else { (bend.radius + 1e-6).floor().to_int_clamped(0) }
 }
 

@@ -7,7 +7,11 @@ import ./vector { Vector }
 pub data Arc { from: Vector, to: Vector, centre: Vector, radius: F64, turn: F64 }
 
 fn cross(a: Vector, b: Vector) -> F64 { a.x * b.y - a.y * b.x }
-fn unit(a: Vector) -> Vector { if a.length() > 0.0 { a * (1.0 / a.length()) } else { Vector { x: 1.0 } } }
+
+fn unit(a: Vector) -> Vector {
+  if a.length() > 0.0 { a * (1.0 / a.length()) } else { Vector { x: 1.0 } }
+}
+
 fn right_of(a: Vector) -> Vector { Vector { x: -a.y, y: a.x } }
 
 // The corners once the take-up straight has moved this far to its right.
@@ -31,10 +35,13 @@ pub fn arcs(route: Loop, slide: F64) -> List<Arc> {
   })
 
   // No bend takes more than the whole of a side, and two that overlap are tightened in proportion.
-  wanted = List.filled_by(count, i => min(
-    F64(route.corners[i].radius) * (turns[i].abs() / 2.0).tan(),
-    min(sides[(i + count - 1) % count].length(), sides[i].length()),
-  ))
+  wanted = List.filled_by(
+    count,
+    i => min(
+      F64(route.corners[i].radius) * (turns[i].abs() / 2.0).tan(),
+      min(sides[(i + count - 1) % count].length(), sides[i].length()),
+    ),
+  )
   crowding = List.filled_by(count, i => {
     both = wanted[i] + wanted[(i + 1) % count]
     if both > sides[i].length() { both / sides[i].length() } else { 1.0 }

@@ -46,6 +46,9 @@ pub fn Leg.pose(self, distance: F64) -> Pose {
 
 // Where two bends would overlap, both are tightened until they just meet.
 pub fn Track.new(waypoints: [Waypoint]) -> Track {
+  claim result.legs.size == waypoints.size
+  claim every i, waypoint in waypoints { identical(result.legs[i].bend.corner, waypoint.at) }
+
   count = waypoints.size
   sides = List.filled_by(count, i => waypoints[(i + 1) % count].at - waypoints[i].at)
   wanted =

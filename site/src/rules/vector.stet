@@ -17,5 +17,7 @@ pub fn Vector.turned_right(self) -> Vector { Vector { x: -@y, y: @x } }
 pub fn Vector.rounded(self) -> Point { Point { x: whole(@x), y: whole(@y) } }
 
 pub fn whole(length: F64) -> Int {
+  claim if length.abs() <= 100_000.0 { (F64(result) - length).abs() <= 0.5 + 1e-6 }
+
   length.round().to_int() else panic("a length isn't a number")
 }
