@@ -1,6 +1,6 @@
 // A slow, plain model of the belt, for the rules to be compared with. It's written from the README,
 // and must never call the rules, or one slip would change both.
-import ./plan { Loop }
+import ./plan { Kitchen, Loop, Pillar, Room }
 import ./vector { Vector }
 
 // A bend, from where it starts to where it ends. It turns right if `turn` is positive.
@@ -79,6 +79,95 @@ pub fn least_slide(route: Loop, link: F64, lasting: Int = 0) -> Int? {
         at += 1
       }
     }
+  }
+
+  none
+}
+
+// How far apart the model's places are. Every second one should have a mark.
+pub const step = 5
+
+pub data Place { at: Vector, right: Vector }
+
+fn turned(a: Vector, angle: F64) -> Vector { a * angle.cos() + right_of(a) * angle.sin() }
+
+// Walks once round the centre line, from the start of the first bend.
+pub fn places(bends: [Arc]) -> List<Place> {
+  var found = List<Place>(), start = 0.0
+  for i, bend in bends {
+    straight = bends[(i + 1) % bends.size].from - bend.to
+    curve = bend.radius * bend.turn.abs()
+    while F64(found.size * step) < start + curve + straight.length() {
+      along = F64(found.size * step) - start
+      found.push(if along < curve {
+        outward = turned(unit(bend.from - bend.centre), bend.turn * along / curve)
+        Place { at: bend.centre + outward * bend.radius, right: outward * -bend.turn.sign() }
+      } else {
+        Place { at: bend.to + unit(straight) * (along - curve), right: right_of(unit(straight)) }
+      })
+    }
+
+    start += curve + straight.length()
+  }
+
+  found
+}
+
+// The exact distance from a point to the centre line.
+pub fn distance(bends: [Arc], point: Vector) -> F64 {
+  var least = 1e9
+  for i, bend in bends {
+    straight = bends[(i + 1) % bends.size].from - bend.to
+    along = (point - bend.to).dot(unit(straight)).clamp(0.0, straight.length())
+    least = min(least, (point - bend.to - unit(straight) * along).length())
+
+    spoke = point - bend.centre
+    if cross(bend.from - bend.centre, spoke) * bend.turn > 0.0 and cross(spoke, bend.to - bend.centre) * bend.turn > 0.0 {
+      least = min(least, (spoke.length() - bend.radius).abs())
+    }
+  }
+
+  least
+}
+
+// Whether an edge of a belt this wide runs over the belt. It needs no idea of where a stretch ends.
+pub fn runs_over_itself(bends: [Arc], ring: [Place], width: F64) -> Bool {
+  ring.any(place => [width / 2.0, -width / 2.0].any(side => distance(bends, place.at + place.right * side) < width / 2.0 - 0.01))
+}
+
+pub fn distance_from_pillar(pillar: Pillar, point: Vector) -> F64 {
+  (offset, half) = (point - Vector { x: F64(pillar.x), y: F64(pillar.y) }, F64(pillar.size) / 2.0)
+  if pillar.is_round { return offset.length() - half }
+  Vector { x: max(offset.x.abs() - half, 0.0), y: max(offset.y.abs() - half, 0.0) }.length()
+}
+
+// These two are negative for a point that's outside.
+pub fn depth_in_room(room: Room, point: Vector) -> F64 {
+  min(min(point.x, F64(room.width) - point.x), min(point.y, F64(room.depth) - point.y))
+}
+
+pub fn depth_in_kitchen(kitchen: Kitchen, point: Vector) -> F64 {
+  (x, y) = (point.x - F64(kitchen.x), point.y - F64(kitchen.y))
+  min(min(x, F64(kitchen.width) - x), min(y, F64(kitchen.depth) - y))
+}
+
+// How many times the loop goes clockwise round a point, as seen from above.
+pub fn windings(ring: [Place], point: Vector) -> Int {
+  var count = 0
+  for i, place in ring {
+    (a, b) = (place.at - point, ring[(i + 1) % ring.size].at - point)
+    if a.y <= 0.0 < b.y and cross(a, b) > 0.0 { count += 1 }
+    if b.y <= 0.0 < a.y and cross(a, b) < 0.0 { count -= 1 }
+  }
+
+  count
+}
+
+// How far a plate at this place has ridden since it was at least `depth` inside the kitchen.
+pub fn ridden(ring: [Place], place: Int, is_forward: Bool, kitchen: Kitchen, depth: F64) -> Int? {
+  for steps in 0..ring.size {
+    at = ring[(if is_forward { place - steps } else { place + steps }).floor_mod(ring.size)].at
+    if depth_in_kitchen(kitchen, at) >= depth { return steps * step }
   }
 
   none

@@ -1,7 +1,9 @@
 import math { tau }
-import ./belt { Belt }
+import random
+import ./belt { Belt, ChainLength }
+import ./comparison { checked_survey }
 import ./helpers { oblong, route_through }
-import ./plan { Corner, Kitchen, Loop, Pillar, Room }
+import ./plan { Corner, Counter, Kitchen, Loop, Pillar, Room }
 import ./vector { Vector }
 
 fn served(plan: Plan) -> Service { Survey(plan).service else panic("the layout was rejected") }
@@ -116,14 +118,15 @@ fn star(spokes: [(Spoke, Slack)], belt: Belt) -> Plan {
   Plan { room, route: Loop { corners, take_up: 0 }, belt }
 }
 
-// This looks only at where the plates are drawn, and uses none of the rules that put them there.
-test "no plate on an accepted belt touches another, or the pillar" (
+// The model says whether it should be accepted. The rest looks only at where the plates are drawn,
+// and uses none of the rules that put them there.
+test "a star is judged as the model says, and no plate touches another or the pillar" (
   more: [(Spoke, Slack)],
   belt: Belt,
   ridden: u16,
 ) {
   spokes: List<(Spoke, Slack)> = [(18, 0), (12, 0), (18, 0)]
-  survey = Survey(star(spokes + more[..min(more.size, 7)], belt))
+  survey = checked_survey(star(spokes + more[..min(more.size, 7)], belt))
   service = survey.service else return
   plates = service.plate_poses(survey.chain else panic("there's no chain"), F64(ridden))
   for i, plate in plates {
@@ -132,4 +135,81 @@ test "no plate on an accepted belt touches another, or the pillar" (
       other => (other.at - plate.at).length() >= F64(belt.plate + belt.gap) - 0.01
     )
   }
+}
+
+test "on any belt, a curl is a crossing and a hairpin isn't" (belt: Belt, slack: Slack) {
+  radius = belt.least_radius() + slack
+  (x, y) = (5000 - 2 * radius, 2000 - 2 * radius)
+  curl = [(1000, 2000), (5000, 2000), (5000, y), (x, y), (x, 4000), (1000, 4000)]
+  curled = Plan { ..oblong(), route: route_through(curl, radius: radius, take_up: 5), belt }
+  expect checked_survey(curled).faults is [:crosses_itself(_)]
+
+  hairpin = [(1000, y), (7000, y), (7000, 2000), (1000, 2000)]
+  turned = Plan { ..oblong(), route: route_through(hairpin, radius: radius, take_up: 3), belt }
+  expect checked_survey(turned).faults == []
+}
+
+fn between(edit dice: random.Rng, least: Int, most: Int) -> Int {
+  least + dice.below(most - least + 1)
+}
+
+// A star or an L, in a room whose every measurement is random, and near enough to matter.
+fn random_plan(seed: Int) -> Plan {
+  var dice = random.new(seed)
+  belt = Belt {
+    plate: between(edit dice, 100, 300),
+    gap: between(edit dice, 1, 50),
+    link: ChainLength.units(between(edit dice, 200, 2000)),
+    speed: between(edit dice, 10, 300),
+    direction: if dice.below(2) == 0 { :clockwise } else { :anticlockwise },
+  }
+
+  var spokes = List<(Spoke, Slack)>()
+  for _ in 0..between(edit dice, 3, 8) { spokes.push((between(edit dice, 4, 20), dice.below(301))) }
+  var plan = star(spokes, belt)
+  if dice.below(4) == 0 {
+    (x, y) = (between(edit dice, 1200, 5800), between(edit dice, 1200, 5800))
+    ell = [(1000, 1000), (x, 1000), (x, y), (6000, y), (6000, 6000), (1000, 6000)]
+    plan.route = route_through(ell, radius: between(edit dice, 100, 900))
+  }
+
+  if dice.below(8) == 0 { plan.route.corners[0].radius = between(edit dice, 50, 250) }
+  if dice.below(2) == 0 { plan.route.corners.reverse() }
+  if dice.below(6) == 0 { plan.route.corners.swap(0, 1) }
+  plan.route.take_up = dice.below(plan.route.corners.size)
+  plan.counter = Counter {
+    depth: between(edit dice, 300, 800),
+    seat_width: between(edit dice, 500, 1200),
+  }
+
+  (plan.room.width, plan.room.depth) =
+    (between(edit dice, 6000, 9000), between(edit dice, 6000, 9000))
+  plan.room.kitchen = Kitchen {
+    x: between(edit dice, 3000, 5000),
+    y: between(edit dice, 2000, 4500),
+    width: between(edit dice, 500, 3000),
+    depth: between(edit dice, 500, 3000),
+  }
+
+  plan.room.pillars.clear()
+  for _ in 0..dice.below(4) {
+    (x, y, size) = (dice.below(8000), dice.below(8000), between(edit dice, 100, 1000))
+    plan.room.pillars.push(Pillar { x, y, size, is_round: dice.below(2) == 0 })
+  }
+
+  plan
+}
+
+test "any room is judged as the model says" (seed: Int) { _ = checked_survey(random_plan(seed)) }
+
+// Otherwise the test above could pass without ever meeting one of the rules.
+test "random rooms are often accepted, and often rejected for each reason alone" {
+  verdicts = List.filled_by(1000, seed => Survey(random_plan(seed)).faults)
+  expect verdicts.count(faults => faults is []) >= 200
+  expect verdicts.count(faults => faults is [:cannot_close]) >= 5
+  expect verdicts.count(faults => faults is [:too_tight(_)]) >= 5
+  expect verdicts.count(faults => faults is [:crosses_itself(_)]) >= 5
+  expect verdicts.count(faults => faults is [:hits_pillar(_)]) >= 5
+  expect verdicts.count(faults => faults is [:hits_wall(_)]) >= 5
+  expect verdicts.count(faults => faults is [:misses_kitchen]) >= 5
 }

@@ -1,0 +1,92 @@
+// Holds a survey to the model. The rules go by marks that are rounded to a millimetre, so either
+// verdict will do for a belt that's within a hair of a limit.
+import ./model { Arc, Place }
+import ./plan { Plan }
+import ./service { Service }
+import ./survey { Survey }
+import ./vector { Vector }
+
+// Rounding moves a mark, or the corner of an odd-sized pillar, by up to 0.71 mm, and the belt's
+// nearest approach may lie between two marks.
+const hair = 2.0
+
+// The belt may cut this far into a corner of the kitchen between two marks.
+const graze = 6.0
+
+// Surveys a plan, and expects just the faults, or else the seats and waits, that the model gives.
+pub fn checked_survey(plan: Plan) -> Survey {
+  survey = Survey(plan)
+  if survey.chain is none {
+    expect model.least_slide(plan.route, F64(plan.belt.link.units) / 10.0, lasting: 4) is none
+  }
+
+  expect survey.faults.has(:cannot_close) == (survey.chain is none)
+  bends = model.arcs(plan.route, survey.chain?.slide else 0.0)
+  ring = model.places(bends)
+  expect (F64(survey.marks.points.size * 10) - model.length(bends)).is_near(5.0, 5.001)
+  for i, mark in survey.marks.points {
+    expect (Vector.of(mark) - ring[2 * i % ring.size].at).length() < 0.71
+  }
+
+  check_faults(survey, bends, ring)
+  if survey.service is some(service) { check_seats(plan, service, bends, ring) }
+  survey
+}
+
+// The margin is how far the belt is from having the fault.
+fn check_fault(is_listed: Bool, margin: F64, slack: F64) {
+  expect if is_listed { margin < slack } else { margin > -slack }
+}
+
+fn check_faults(survey: Survey, bends: [Arc], ring: [Place]) {
+  (faults, room, belt) = (survey.faults, survey.plan.room, survey.plan.belt)
+  half = (F64(belt.plate + belt.gap) / 2.0).ceil() + 10.0
+  for index, pillar in room.pillars {
+    nearest = ring.map(place => model.distance_from_pillar(pillar, place.at)).min() else 0.0
+    check_fault(faults.has(:hits_pillar(index)), nearest - half, hair)
+  }
+
+  indoors = ring.map(place => model.depth_in_room(room, place.at)).min() else 0.0
+  check_fault(faults.any(fault => fault is :hits_wall(_)), indoors - half, hair)
+  reach = ring.map(place => model.depth_in_kitchen(room.kitchen, place.at)).max() else 0.0
+  check_fault(faults.has(:misses_kitchen), reach, graze)
+
+  least_radius = max(half + 40.0, (F64(belt.link.units) / 10.0).ceil())
+  for corner, bend in bends {
+    if bend.turn.abs() < 1e-6 { continue }
+    check_fault(faults.has(:too_tight(corner)), bend.radius - least_radius, 1e-5)
+    expect (bend.radius - F64(survey.radii[corner] else -9)).is_near(0.5, 0.501)
+  }
+
+  // A bend that's too tight folds its own edge over, which isn't a crossing.
+  if faults.any(fault => fault is :too_tight(_)) { return }
+  if faults.any(fault => fault is :crosses_itself(_)) {
+    expect model.runs_over_itself(bends, ring, 2.0 * half + hair)
+  } else {
+    expect not model.runs_over_itself(bends, ring, 2.0 * half - hair)
+  }
+}
+
+fn check_seats(plan: Plan, service: Service, bends: [Arc], ring: [Place]) {
+  (belt, kitchen, depth) = (plan.belt, plan.room.kitchen, F64(plan.counter.depth))
+  half = (F64(belt.plate + belt.gap) / 2.0).ceil() + 10.0
+  is_clockwise = model.windings(ring, ring[0].at + ring[0].right * half) == 1
+  is_forward = is_clockwise == (belt.direction == :clockwise)
+  for seat in service.seats {
+    (stool, setting) = (Vector.of(seat.spot.stool), Vector.of(seat.spot.setting))
+    place = 2 * seat.spot.mark % ring.size
+
+    // The setting is in the middle of the counter, and the diner sits outside it, 20 mm back.
+    expect model.windings(ring, stool) == 0
+    outward = ring[place].right * (if is_clockwise { -1.0 } else { 1.0 })
+    expect (ring[place].at + outward * (half + depth / 2.0) - setting).length() < hair
+    expect (ring[place].at + outward * (half + depth + 270.0) - stool).length() < hair
+    expect model.distance(bends, stool) > half + depth + 250.0 - hair
+
+    // The last mark in the kitchen may be short of its edge, and the ring's last step is short.
+    least = model.ridden(ring, place, is_forward, kitchen, -1.0) else panic("it misses the kitchen")
+    most = model.ridden(ring, place, is_forward, kitchen, graze) else ring.size * model.step
+    expect least - 5 <= seat.distance <= most + 15
+    expect F64(seat.wait).is_near(F64(seat.distance) / F64(belt.speed), 0.5001)
+  }
+}
