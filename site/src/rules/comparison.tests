@@ -13,6 +13,9 @@ const hair = 2.0
 // The belt may cut this far into a corner of the kitchen between two marks.
 const graze = 6.0
 
+// A loop that's all in one spot has no length, so it's far from everything.
+const far = 1e9
+
 // Surveys a plan, and expects just the faults, or else the seats and waits, that the model gives.
 pub fn checked_survey(plan: Plan) -> Survey {
   survey = Survey(plan)
@@ -41,14 +44,18 @@ fn check_fault(is_listed: Bool, margin: F64, slack: F64) {
 fn check_faults(survey: Survey, bends: [Arc], ring: [Place]) {
   (faults, room, belt) = (survey.faults, survey.plan.room, survey.plan.belt)
   half = (F64(belt.plate + belt.gap) / 2.0).ceil() + 10.0
+
+  // The tip of a spike may lie half a step from any mark. Such a belt is rejected in any case.
+  is_too_tight = faults.any(fault => fault is :too_tight(_))
+  slack = if is_too_tight { graze } else { hair }
   for index, pillar in room.pillars {
-    nearest = ring.map(place => model.distance_from_pillar(pillar, place.at)).min() else 0.0
-    check_fault(faults.has(:hits_pillar(index)), nearest - half, hair)
+    nearest = ring.map(place => model.distance_from_pillar(pillar, place.at)).min() else far
+    check_fault(faults.has(:hits_pillar(index)), nearest - half, slack)
   }
 
-  indoors = ring.map(place => model.depth_in_room(room, place.at)).min() else 0.0
-  check_fault(faults.any(fault => fault is :hits_wall(_)), indoors - half, hair)
-  reach = ring.map(place => model.depth_in_kitchen(room.kitchen, place.at)).max() else 0.0
+  indoors = ring.map(place => model.depth_in_room(room, place.at)).min() else far
+  check_fault(faults.any(fault => fault is :hits_wall(_)), indoors - half, slack)
+  reach = ring.map(place => model.depth_in_kitchen(room.kitchen, place.at)).max() else -far
   check_fault(faults.has(:misses_kitchen), reach, graze)
 
   least_radius = max(half + 40.0, (F64(belt.link.units) / 10.0).ceil())
@@ -59,7 +66,7 @@ fn check_faults(survey: Survey, bends: [Arc], ring: [Place]) {
   }
 
   // A bend that's too tight folds its own edge over, which isn't a crossing.
-  if faults.any(fault => fault is :too_tight(_)) { return }
+  if is_too_tight { return }
   if faults.any(fault => fault is :crosses_itself(_)) {
     expect model.runs_over_itself(bends, ring, 2.0 * half + hair)
   } else {

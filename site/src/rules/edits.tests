@@ -1,3 +1,4 @@
+import ./comparison { checked_survey }
 import ./helpers { oblong, route_through }
 import ./plan { Kitchen, RoomSide }
 import ./survey { Survey }
@@ -77,7 +78,9 @@ fn take_step(edit plan: Plan, step: Step) {
   }
 }
 
-test "whatever is done to a plan, it stays in its room and can be surveyed" (steps: [Step]) {
+test "whatever is done to a plan, it stays in its room and is judged as the model says" (
+  steps: [Step],
+) {
   var plan = oblong()
   for step in steps { take_step(edit plan, step) }
   floor = plan.room.floor()
@@ -85,6 +88,6 @@ test "whatever is done to a plan, it stays in its room and can be surveyed" (ste
   expect plan.room.pillars.all(pillar => pillar.x <= floor.right and pillar.y <= floor.bottom)
   expect plan.room.kitchen.box().right <= floor.right
   expect plan.room.kitchen.box().bottom <= floor.bottom
-  survey = Survey(plan)
+  survey = checked_survey(plan)
   expect survey.faults.is_empty() == (survey.service is not none)
 }

@@ -97,7 +97,8 @@ pub fn places(bends: [Arc]) -> List<Place> {
   for i, bend in bends {
     straight = bends[(i + 1) % bends.size].from - bend.to
     curve = bend.radius * bend.turn.abs()
-    while F64(found.size * step) < start + curve + straight.length() {
+    end = start + curve + straight.length()
+    while F64(found.size * step) < end {
       along = F64(found.size * step) - start
       found.push(if along < curve {
         outward = turned(unit(bend.from - bend.centre), bend.turn * along / curve)
@@ -107,7 +108,7 @@ pub fn places(bends: [Arc]) -> List<Place> {
       })
     }
 
-    start += curve + straight.length()
+    start = end
   }
 
   found

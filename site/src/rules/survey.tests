@@ -101,6 +101,19 @@ test "the spacing is for the radius that's left once the take-up has slid" {
   expect survey.service?.pitch == some(3)
 }
 
+test "a sharp corner can't be slipped in by putting two corners in one spot" {
+  var plan = oblong()
+  corner = each(0..4)
+  plan.route.corners.insert(corner, copy plan.route.corners[corner])
+  plan.route.take_up = (corner + 3) % 5
+  expect Survey(plan).faults.any(fault => fault is :too_tight(_))
+}
+
+test "a belt that doubles straight back is rejected" {
+  spike = [(1000, 2000), (9000, 2000), (7000, 2000), (7000, 4000), (1000, 4000)]
+  expect Survey(Plan { ..oblong(), route: route_through(spike, take_up: 4) }).faults.has(:too_tight(1))
+}
+
 type Spoke = Int where 2 <= it <= 20
 type Slack = Int where 0 <= it <= 300
 
