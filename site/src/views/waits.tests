@@ -1,7 +1,8 @@
 import test_tabs { BrowserTab, css }
 import ../pages { enter, figure, open_oblong, open_plan }
-import ../rules/helpers { oblong }
-import ../rules/plan { Kitchen }
+import ../rules/comparison { checked_survey }
+import ../rules/helpers { oblong, route_through }
+import ../rules/plan { Kitchen, Pillar, Plan, Room }
 
 with test_tabs
 
@@ -63,4 +64,43 @@ test "stools run from green to red, as the scale says" {
   expect tab.attribute(css(`[aria-label^="Seat 20,"] .stool`), "fill")
     == some("oklch(0.82 0.12 25)")
   expect tab.has_text(css(".wait-scale"), "2:16")
+}
+
+// Six arms of 16 m fill the largest room.
+fn comb() -> Plan {
+  var corners = List<(Int, Int)>()
+  for arm in 0..6 {
+    (west, y) = (if arm == 0 { 1000 } else { 3000 }, 1300 + 3300 * arm)
+    corners.extend([
+      (west, y),
+      (18_800, y),
+      (18_800, y + 900),
+      (if arm == 5 { 1000 } else { 3000 }, y + 900),
+    ])
+  }
+
+  kitchen = Kitchen { x: 0, y: 0, width: 1500, depth: 20_000 }
+  pillars = [Pillar { x: 9000, y: 3400, size: 600 }]
+  room = Room { width: 20_000, depth: 20_000, kitchen, pillars }
+  Plan { room, route: route_through(corners, radius: 400, take_up: 23) }
+}
+
+test "every seat of the largest layout is drawn, counted and listed with its own wait" {
+  set_time_limit(120s)
+  seats = checked_survey(comb()).service?.seats else panic("the comb was rejected")
+  expect seats.size > 300
+
+  tab = open_plan(comb())
+  tab.click("Pause")
+  expect figure(tab, "seats")[0] == "{seats.size}"
+  expect tab.texts(css(".seat text")) == seats.map(seat => "{seat.number}")
+  expect tab.texts(css("#waits tbody td")) == seats.flat_map(seat => [
+    "{seat.number}",
+    words.metres(seat.distance),
+    words.clock(seat.wait),
+  ])
+  for number in [1, 150, seats.size] {
+    at = seats[number - 1].spot.stool
+    expect stool(tab, number) == (Int(at.x), Int(at.y))
+  }
 }
