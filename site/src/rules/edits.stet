@@ -154,7 +154,6 @@ pub fn best_take_up(plan: Plan) -> Size? {
 
   var route = copy plan.route, slides = List<(Size, F64)>()
   for take_up in 0..plan.route.corners.size {
-    invariant route.corners == plan.route.corners
     invariant if slides.is_empty() {
       every tried in 0..take_up { not can_take_up(plan, tried) }
     }

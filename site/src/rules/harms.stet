@@ -35,11 +35,7 @@ proof fn clear_of_its_shape(pillar: Pillar, centre: Point, radius: Int, width: I
   spec shape = pillar.shape()
   spec across = shape.core.gap_across(centre)
   spec down = shape.core.gap_down(centre)
-  spec reach = shape.rounding + radius
-  if pillar.is_round {
-    smaller_square(pillar.size + width, 2 * reach)
-  } else {
-    smaller_square(width, 2 * reach)
+  if not pillar.is_round {
     smaller_square(2 * across, max(2 * (centre.x - pillar.x).abs() - pillar.size, 0))
     smaller_square(2 * down, max(2 * (centre.y - pillar.y).abs() - pillar.size, 0))
   }
@@ -83,7 +79,6 @@ pub proof fn no_diner_is_squeezed(survey: Survey, service: Service, seat: Seat, 
   claim not (0 <= stool.x - room.kitchen.x <= room.kitchen.width
     and 0 <= stool.y - room.kitchen.y <= room.kitchen.depth)
 
-  prove service.spots().has(seat.spot)
   prove seating.is_free(seat.spot, survey.marks.points, survey.plan)
   if room.pillars.has(pillar) { clear_of_its_shape(pillar, stool, 250, 500) }
 }

@@ -100,12 +100,14 @@ pub fn places(bends: [Arc]) -> List<Place> {
     end = start + curve + straight.length()
     while F64(found.size * step) < end {
       along = F64(found.size * step) - start
-      found.push(if along < curve {
-        outward = turned(unit(bend.from - bend.centre), bend.turn * along / curve)
-        Place { at: bend.centre + outward * bend.radius, right: outward * -bend.turn.sign() }
-      } else {
-        Place { at: bend.to + unit(straight) * (along - curve), right: right_of(unit(straight)) }
-      })
+      found.push(
+        if along < curve {
+          outward = turned(unit(bend.from - bend.centre), bend.turn * along / curve)
+          Place { at: bend.centre + outward * bend.radius, right: outward * -bend.turn.sign() }
+        } else {
+          Place { at: bend.to + unit(straight) * (along - curve), right: right_of(unit(straight)) }
+        }
+      )
     }
 
     start = end
@@ -123,7 +125,8 @@ pub fn distance(bends: [Arc], point: Vector) -> F64 {
     least = min(least, (point - bend.to - unit(straight) * along).length())
 
     spoke = point - bend.centre
-    if cross(bend.from - bend.centre, spoke) * bend.turn > 0.0 and cross(spoke, bend.to - bend.centre) * bend.turn > 0.0 {
+    if cross(bend.from - bend.centre, spoke) * bend.turn > 0.0
+        and cross(spoke, bend.to - bend.centre) * bend.turn > 0.0 {
       least = min(least, (spoke.length() - bend.radius).abs())
     }
   }
@@ -133,7 +136,11 @@ pub fn distance(bends: [Arc], point: Vector) -> F64 {
 
 // Whether an edge of a belt this wide runs over the belt. It needs no idea of where a stretch ends.
 pub fn runs_over_itself(bends: [Arc], ring: [Place], width: F64) -> Bool {
-  ring.any(place => [width / 2.0, -width / 2.0].any(side => distance(bends, place.at + place.right * side) < width / 2.0 - 0.01))
+  ring.any(
+    place => [width / 2.0, -width / 2.0].any(
+      side => distance(bends, place.at + place.right * side) < width / 2.0 - 0.01
+    )
+  )
 }
 
 pub fn distance_from_pillar(pillar: Pillar, point: Vector) -> F64 {

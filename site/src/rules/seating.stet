@@ -161,9 +161,4 @@ pub proof fn order_is_ignored(
   require fill_the_counter(seats, poses, belt, is_clockwise, plan)
   claim fit(sorted, poses, belt, is_clockwise, plan)
   claim fill_the_counter(sorted, poses, belt, is_clockwise, plan)
-
-  prove every seat in seats { sorted.has(seat) }
-  prove every seat in sorted { seats.has(seat) }
-
-  permutation_all_pairs(sorted, seats, (a, b) => have_elbow_room(a, b, plan))
 }

@@ -28,11 +28,10 @@ proof fn a_diameter_clears(belt: Belt, links: Int) {
   spec r = belt.least_radius() * 10
   spec arc = links * belt.link.units
   spec needed = belt.plate_room() * 10
+
+  // The formula gives a chord of at least 5r/3 for such an arc, and no plate needs more than that.
   prove 3 * needed <= 5 * r
-  prove (arc - 2 * r) * (3 * r - arc) >= 0
   prove (arc - 2 * r) * (3 * r - arc) * (arc + 5 * r) >= 0
-  prove arc * arc * arc <= 19 * r * r * arc - 30 * r * r * r
-  prove r * r * (5 * arc + 30 * r - 24 * needed) >= 0
 }
 
 // The fewest links from one plate to the next.

@@ -111,7 +111,8 @@ test "a sharp corner can't be slipped in by putting two corners in one spot" {
 
 test "a belt that doubles straight back is rejected" {
   spike = [(1000, 2000), (9000, 2000), (7000, 2000), (7000, 4000), (1000, 4000)]
-  expect Survey(Plan { ..oblong(), route: route_through(spike, take_up: 4) }).faults.has(:too_tight(1))
+  expect Survey(Plan { ..oblong(), route: route_through(spike, take_up: 4) }).faults
+    .has(:too_tight(1))
 }
 
 type Spoke = Int where 2 <= it <= 20
