@@ -92,8 +92,10 @@ pub proof fn no_two_diners_share_a_place(
   require survey.service == some(service), earlier < later < service.seats.size
 
   spec width = survey.plan.counter.seat_width
-  claim squared_distance(service.seats[earlier].spot.stool, service.seats[later].spot.stool)
-    >= width * width
+  spec one = service.seats[earlier].spot
+  spec other = service.seats[later].spot
+  claim squared_distance(one.stool, other.stool) >= width * width
+  claim squared_distance(one.setting, other.setting) >= width * width
 
   prove seating.have_elbow_room(service.spots()[earlier], service.spots()[later], survey.plan)
 }
