@@ -76,10 +76,17 @@ pub proof fn no_diner_is_squeezed(survey: Survey, service: Service, seat: Seat, 
   spec stool = seat.spot.stool
   claim is_indoors(room, stool, 500)
   claim if room.pillars.has(pillar) { not strikes(pillar, stool, 500) }
-  claim not (0 <= stool.x - room.kitchen.x <= room.kitchen.width
-    and 0 <= stool.y - room.kitchen.y <= room.kitchen.depth)
+  spec kitchen = room.kitchen
+  spec across = max(max(kitchen.x - stool.x, stool.x - kitchen.x - kitchen.width), 0)
+  spec down = max(max(kitchen.y - stool.y, stool.y - kitchen.y - kitchen.depth), 0)
+  claim across * across + down * down >= 250 * 250
+
+  // There's a whole counter between a diner and the rail of any stretch of the belt.
+  spec reach = survey.plan.belt.plate / 2 + 10 + survey.plan.counter.depth + 250
+  claim every mark in survey.marks.points { squared_distance(stool, mark) >= reach * reach }
 
   prove seating.is_free(seat.spot, survey.marks.points, survey.plan)
+  smaller_square(reach, seating.counter_edge(survey.plan) + 250)
   if room.pillars.has(pillar) { clear_of_its_shape(pillar, stool, 250, 500) }
 }
 
