@@ -29,7 +29,9 @@ These are the choices that the owner may want to overrule.
 - **Taking up slack.** No straight in a closed loop can change length alone. So the chosen straight
   slides sideways with its two bends, by up to 250 mm, and the loop grows or shrinks to a whole
   number of links. If it can't, as between a left bend and a right one, the layout is rejected and a
-  button finds a straight that can.
+  button finds a straight that can. Slides are tried every 5 mm, so one that's enough for only a
+  moment between two of those may be missed. The shortest is taken, and the layout is judged where
+  that leaves it, even if a longer slide would have cleared a pillar.
 - **Spacing.** Plates ride a whole number of links apart, and keep a least gap that the owner sets.
   Spare links widen one gap. The tightest bend is taken as a full circle, so a very short bend may
   cost more room than it strictly needs.
@@ -39,30 +41,43 @@ These are the choices that the owner may want to overrule.
 - **The kitchen** is reached if the belt's centre line enters it.
 - **The belt's width** is a plate, the gap and two 10 mm rails. Two stretches cross if their edges
   overlap. A layout is also rejected if it runs into a wall, or has a bend whose radius is under a
-  link's length or leaves the inner rail less than 40 mm. Bends that don't fit are tightened.
+  link's length or leaves the inner rail less than 40 mm. Bends that don't fit are tightened,
+  so two corners in one spot are usually rejected as too tight.
 - **Seats** are on the outside of the loop, and a diner takes up a circle 500 mm across. Aisles,
   doors and fire codes aren't checked.
 - Lengths run along the centre line, as if each link bent with it.
 
 ## The rules, and how they're kept
 
-The rules are in site/src/rules, which has no page in it. `Survey` puts them together. The track is
-worked out in floating point, and is then marked every 10 mm, to the nearest millimetre. The proofs
-are about whole numbers and those marks, and hold for calls that return. **Shaping the track,
-reading its radii and placing the marks on it are only tested,** as is some of the code that hands
-one rule's answer to the next.
+The rules are in site/src/rules, which has no page in it. `Survey` puts them together, and its claims
+follow the owner's plan through to each figure. The track is worked out in floating point, and is
+then marked every 10 mm, to the nearest millimetre. The proofs are about whole numbers and those
+marks, and hold for calls that return. It's proved that the marks and radii that are judged are
+those of the track once its take-up has slid. **The trigonometry is only tested:** shaping the
+track, its length, walking along it, and which way round it runs.
 
 | Rule | Proved | Only tested |
 |-|-|-|
-| The loop is a whole number of links | The listed pieces add up to exactly a whole number of the owner's links, and the step that makes them do so changes one piece alone. | That the piece is the chosen straight, and that a slide is found when there should be one. That the drawn track is as long as the chain, to 0.001 mm, is checked on every call. |
-| Plate spacing clears the tightest bend | On an accepted layout, the spacing passes the clearance formula for every bend's radius. It's the fewest links that do, and no two plates are fewer links apart, either way round. | That the formula, arc − arc³/24r², errs on the safe side of the true chord, and that no two plates touch as they ride generated layouts. |
-| A belt that crosses itself, hits a pillar or misses the kitchen is rejected | A layout is accepted exactly when its chain closes, no radius is too small, a mark is in the kitchen, and no mark is too near a pillar, a wall or another stretch of belt. Any other has a fault listed. | That the message names the right fault, and where one stretch ends and another begins. |
-| Seats fit | Seats are a seat's width apart, and clear of the walls, pillars, kitchen and belt. No more could be added at any mark without moving one. | Where each stool stands relative to the belt. The count isn't promised to be the most that any arrangement could reach. |
-| A plate comes off while it's fresh | Its laps fit in the time allowed, and one more wouldn't. | |
-| Each seat's wait | The search finds the nearest mark upstream that's in the kitchen, and a distance becomes a time to the nearest second. | Putting those two together for each seat. A distance may be out by a mark. |
+| The loop is a whole number of links, taken up in the chosen straight | The chain's pieces add up to exactly a whole number of the owner's links. Only the chosen straight's two corners move, and every other piece is as long as the track has it, rounded down to 0.1 mm. The button picks a straight for which a slide is found, if there is one. | That a slide is found when there should be one, and is the shortest, sideways and within 250 mm. That the track is as long as the chain, to 0.001 mm, is checked on every call. |
+| Plate spacing clears the tightest bend | On an accepted layout, the spacing passes the clearance formula for every bend's radius. It's the fewest links that do, the search for it always ends, and no two plates are fewer links apart, either way round. | That the formula, arc − arc³/24r², errs on the safe side of the true chord, and that no two plates touch as they ride generated layouts. |
+| A belt that crosses itself, hits a pillar or misses the kitchen is rejected | A layout is accepted exactly when its chain closes, no radius is too small, a mark is in the kitchen, and no mark is too near a pillar, a wall or another stretch of belt. Marks are on different stretches once they're three of the least radius apart along the belt, which is under half of the tightest circle. Any other layout has a fault listed, and each that's listed is real and names the right pillar or bend. | That the belt between the marks is clear too, to within 2 mm, and that it's rejected as crossing just when its edges overlap. That all of a layout's faults are listed, their wording, and where a crossing is ringed. |
+| Seats fit | Stools are a seat's width apart, and so are place settings. Diners are clear of the walls, pillars, kitchen and belt. No more could be added at any mark without moving one, so none that fits is left out. | Where a mark's stool and setting stand, and that this is outside the loop. The count isn't promised to be the most that any arrangement could reach. |
+| A plate comes off while it's fresh | Its laps fit in the time allowed, and one more wouldn't. If it has a fresh lap at all, the marked plate's age stays under the limit. | |
+| Each seat's wait | A seat's distance is 10 mm for each mark back to the nearest one upstream that's in the kitchen. Its wait is that distance at the belt's speed, to the nearest second. Seats are numbered in the order that a plate passes them, and the longest wait is the longest of these. | That upstream is the way that the owner chose, and that the distance is the true one. It may be some 20 mm too long, and a belt that only grazes the kitchen between two marks isn't counted as entering it. |
+
+The rules and their claims share helpers, such as a pillar's shape. So harms.stet also proves, from
+the owner's own measurements, that on an accepted layout no plate at a mark touches a pillar or a
+wall, the belt enters the kitchen, no diner overlaps a pillar, a wall, the kitchen, the counter or a
+neighbour, and no plate outlasts its time.
+
+model.tests is a second, slow version of the geometry, which calls none of the rules. Generated
+loops, rooms and edits are compared with it, whether they're accepted or rejected, for their slide,
+faults, marks, stools and waits. Either verdict passes within 2 mm of a limit, or 6 mm for the
+kitchen, and for a belt that already has too tight a bend.
 
 Nothing that the page draws is proved. Page tests drag, type, undo, reload and share, and read the
-figures, tables and drawings back against answers that were worked out by hand.
+figures, tables and drawings back against answers that were worked out by hand. One reads back the
+number and wait of every seat in the largest room.
 
 A belt of 200 m with 300 seats works, but is jerky to drag.
 
