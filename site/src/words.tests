@@ -1,5 +1,7 @@
+import ./rules/belt { ChainLength }
 import ./rules/helpers { oblong, route_through }
 import ./rules/plan { Plan }
+import ./rules/vector { Vector }
 
 // The take-up, B–C, gains on one side almost what it loses on the other.
 fn jog(east: Int, south: Int) -> Plan {
@@ -10,4 +12,26 @@ fn jog(east: Int, south: Int) -> Plan {
 test "a long slide is reported, though it takes up next to nothing" {
   expect take_up(Survey(jog(7930, 5350)))
     == "Straight B–C slides 202.1 mm to lose 0.0 mm, and the last link closes the loop."
+}
+
+// The number that follows a word, or 0 if the word isn't there.
+fn number_after(word: Str, sentence: Str) -> F64 {
+  rest = sentence.cut_text(" {word} ").1 else return 0.0
+  rest.cut(' ').0.to_float() else panic("no number follows the word")
+}
+
+test "whatever the link, the owner is told how far the belt has moved and how much it has grown" {
+  in_line = [(1000, 2000), (3000, 2000), (5000, 2000), (7000, 2000), (7000, 4000), (1000, 4000)]
+  var plan = oblong()
+  plan.route = each(oblong().route, jog(7930, 5350).route, route_through(in_line, take_up: 1))
+  drawn = Vector.of(plan.route.corners[plan.route.take_up].point())
+  for tenths in 200..=2000 {
+    plan.belt.link = ChainLength.units(tenths)
+    survey = Survey(plan)
+    chain = survey.chain else continue
+    said = take_up(survey)
+    moved = (survey.track.legs[plan.route.take_up].bend.corner - drawn).length()
+    expect number_after("slides", said).is_near(moved, 0.0501)
+    expect (number_after("add", said) - number_after("lose", said)).is_near(chain.taken_up, 0.0501)
+  }
 }
