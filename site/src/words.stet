@@ -61,7 +61,7 @@ pub fn clearance(gap: F64, is_enough: Bool) -> Text {
 pub fn take_up(survey: Survey) -> Text {
   chain = survey.chain else return ""
   straight = survey.plan.route.straight_name(survey.plan.route.take_up)
-  if chain.taken_up.abs() < 0.05 {
+  if chain.slide.abs() < 0.05 and chain.taken_up.abs() < 0.05 {
     return "The loop closes as drawn, with no slack for {straight}."
   }
 
