@@ -1,7 +1,7 @@
 import test_tabs { BrowserTab, css }
 import ../pages { figure, open_oblong, open_plan, saved_plan, verdict }
-import ../rules/helpers { oblong }
-import ../rules/plan { Corner, Kitchen }
+import ../rules/helpers { oblong, route_through }
+import ../rules/plan { Corner, Kitchen, Plan }
 
 with test_tabs
 
@@ -106,4 +106,16 @@ test "the arrow keys move what has the focus, and Shift makes the step finer" {
   tab.press_in("Corner B", "right")
   tab.press("shift+up")
   expect saved_plan(tab).route.corners[1] == Corner { x: 7050, y: 1990, radius: 500 }
+}
+
+test "a bend that was tightened to fit still widens when it's asked to" {
+  // Both bends of the east end ask for 500 mm, and there's room for 300.
+  ends = [(1000, 2000), (7000, 2000), (7000, 2600), (1000, 2600)]
+  tab = open_plan(Plan { ..oblong(), route: route_through(ends, take_up: 3) })
+  tab.focus("Bend B")
+  expect tab.is_visible("It turns 90°, and only 300 mm fits.")
+
+  // A step of 10 mm west is 5 mm of radius.
+  tab.press("shift+left")
+  expect tab.texts(css("#inspector .hint")) == ["It turns 90°, and only 305 mm fits."]
 }
