@@ -1,6 +1,7 @@
 import ./comparison { checked_survey }
 import ./helpers { oblong, route_through }
-import ./plan { Kitchen, RoomSide }
+import ./model
+import ./plan { Kitchen, Radius, RoomSide }
 import ./survey { Survey }
 
 fn after_moving(part: Part, x: F64, y: F64) -> Plan {
@@ -25,6 +26,40 @@ test "a bend's centre follows the pointer, down to the least radius" {
   expect after_moving(:bend(1), -200.0, 200.0).route.corners[1].radius == 700
   expect after_moving(:bend(3), 200.0, 200.0).route.corners[3].radius == 500
   expect after_moving(:bend(1), 900.0, -900.0).route.corners[1].radius == 126
+}
+
+type Spot = Int where 0 <= it <= 12
+
+// The corners are close together, so that most bends have less room than they ask for.
+test "any bend follows the pointer, as far as there's room for it" (
+  radius: Radius,
+  more: [(Spot, Spot, Radius)],
+  change: i8,
+) {
+  var plan = Plan {
+    ..oblong(),
+    route: route_through([(0, 0), (3000, 0), (3000, 900)], radius: radius),
+  }
+
+  for (x, y, asked) in more[..min(more.size, 4)] {
+    plan.route.corners.push(Corner { x: x * 250, y: y * 250, radius: asked })
+  }
+
+  for index, bend in model.arcs(plan.route, 0.0) {
+    // Such a bend has no centre to take hold of.
+    if bend.radius < 1.0 or bend.turn.abs() < 1e-6 { continue }
+
+    // The centre's distance from the corner is in proportion to the radius.
+    spoke = bend.centre - Vector.of(plan.route.corners[index].point())
+    wanted = bend.radius + F64(change) * 5.0
+    var dragged = copy plan
+    move_part(edit dragged, :bend(index), spoke * (wanted / bend.radius - 1.0), 1)
+
+    var widest = copy plan.route
+    widest.corners[index].radius = most_radius
+    reachable = min(max(wanted, 126.0), model.arcs(widest, 0.0)[index].radius)
+    expect model.arcs(dragged.route, 0.0)[index].radius.is_near(reachable, 1.5)
+  }
 }
 
 test "the kitchen keeps its size when it's moved, and its place when it's stretched" {
