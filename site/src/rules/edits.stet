@@ -1,7 +1,8 @@
 // The changes that the owner makes to a plan.
 import ./chain
 import ./plan {
-  Corner, Loop, Pillar, Plan, Position, least_kitchen_side, most_corners, most_pillars, most_radius,
+  Corner, Loop, Pillar, Plan, Position, Radius, least_kitchen_side, most_corners, most_pillars,
+  most_radius,
 }
 import ./vector { Vector, whole }
 
@@ -68,7 +69,26 @@ fn move_bend_centre(edit plan: Plan, index: Size, offset: Vector, grid: Int) {
   bend = chain.drawn_track(plan.route).legs[index].bend
   inward = Vector.toward(bend.heading + bend.turn / 2.0).turned_right() * bend.turn.sign()
   radius = snapped(bend.radius + offset.dot(inward) * (bend.turn / 2.0).cos(), grid)
-  plan.route.corners[index].radius = radius.clamp(plan.belt.least_radius(), most_radius)
+  wanted = radius.clamp(plan.belt.least_radius(), most_radius)
+  plan.route.corners[index].radius = radius_to_ask(plan.route, index, wanted)
+}
+
+// A bend that's crowded by its neighbours gets less than it asks for. This finds, by halving, the
+// least that it can ask for to get what's wanted, or else all that there's room for.
+fn radius_to_ask(route: Loop, index: Size, wanted: Radius) -> Radius {
+  enough = min(F64(wanted), radius_given(route, index, most_radius)) - 1e-6
+  var low: Int = wanted, high = most_radius
+  while low < high {
+    middle = (low + high) / 2
+    if radius_given(route, index, middle) < enough { low = middle + 1 } else { high = middle }
+  }
+
+  low
+}
+
+fn radius_given(take route: Loop, index: Size, asked: Radius) -> F64 {
+  route.corners[index].radius = asked
+  chain.drawn_track(route).legs[index].bend.radius
 }
 
 // A straight only moves sideways, which keeps square corners square.

@@ -1,7 +1,7 @@
 import ./comparison { checked_survey }
 import ./helpers { oblong, route_through }
 import ./model
-import ./plan { Kitchen, Radius, RoomSide }
+import ./plan { Kitchen, RoomSide }
 import ./survey { Survey }
 
 fn after_moving(part: Part, x: F64, y: F64) -> Plan {
