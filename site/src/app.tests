@@ -144,3 +144,11 @@ test "clicking and typing at random never breaks the page" {
   tab.set_frame_rate(2)
   tab.run_random_steps(60)
 }
+
+test "a look at a sample doesn't lose the owner's own layout" {
+  tab = open_oblong()
+  tab.click("Layouts")
+  tab.click("Station stall")
+  tab.reload()
+  expect saved_plan(tab) == oblong()
+}
