@@ -20,7 +20,7 @@ been tried only in Chromium.
   one that takes up the slack. The arrow keys nudge, Delete removes and Escape cancels a drag.
 - Enter the plate size, link length and belt speed beside the plan. Point at a stool for its wait.
 - The plan is saved in the browser, and has Undo. **Layouts** has four to start from, and the link
-  button copies an address that holds the whole plan.
+  button copies an address that holds the whole plan. Opening either asks before it replaces your work.
 
 ## Where the brief was silent
 

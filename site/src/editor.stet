@@ -1,6 +1,7 @@
 // The plan that's being worked on, which is saved at each change.
 import storage
 import extra/undo
+import widgets/dialog
 import ./rules/edits { Part }
 import ./rules/plan { Plan }
 import ./rules/survey { Survey }
@@ -18,7 +19,6 @@ var drag: Drag? = none
 var last_chosen: Part? = none
 
 pub live plan = @drag?.draft else @saved.value
-pub live has_saved = @saved.found is not none
 pub live is_dragging = @drag is not none
 
 // Undo may have taken away what was chosen.
@@ -65,7 +65,15 @@ pub fn redo_step() {
   if @history.redo(edit later) { @saved.set(later) }
 }
 
-pub fn open(other: Plan) {
+// Undo doesn't outlast a reload, so the owner is asked before any work of theirs is replaced.
+pub action open(other: Plan, title: Text) {
+  queue if running
+
+  if other != @plan and not Sample.all.any(sample => sample.plan() == @plan) {
+    detail = "It replaces the layout that's saved in this browser."
+    if not await dialog.confirm("Open {title}?", detail: detail, accept: "Open") { return }
+  }
+
   change(plan => plan = other)
   choose(none)
 }

@@ -3,7 +3,6 @@ import browser
 import codec
 import json
 import router
-import widgets/dialog
 import widgets/toasts
 import ./editor
 import ./rules/plan { Plan }
@@ -34,18 +33,9 @@ task watch_address {
   if router.fragment().strip_prefix(prefix) is some(text) { open_link(read_plan(text)) }
 }
 
-action open_link(shared: Plan?) {
-  queue if running
-
+fn open_link(shared: Plan?) {
   // Otherwise a reload would bring the link's plan back over later changes.
   router.replace("#")
   plan = shared else return toasts.show("That link is damaged, so it wasn't opened.", kind: :error)
-  if editor.has_saved and plan != editor.plan {
-    detail = "It replaces the one that's saved in this browser."
-    if not await dialog.confirm("Open the shared layout?", detail: detail, accept: "Open") {
-      return
-    }
-  }
-
-  editor.open(plan)
+  editor.open(plan, "the shared layout")
 }

@@ -9,7 +9,10 @@ pub view Toolbar() {
     <menus.Menu class="ghost">
       view label() { "Layouts" <Icon name={icons.chevron_down}/> }
       for sample in Sample.all {
-        <menus.MenuItem aria-label={sample.title} on.click={editor.open(sample.plan())}>
+        <menus.MenuItem
+          aria-label={sample.title}
+          on.click={editor.open(sample.plan(), sample.title)}
+        >
           <span class="sample">{sample.title}<small class="muted">{sample.note}</small></span>
         </menus.MenuItem>
       }
