@@ -86,9 +86,10 @@ fn radius_to_ask(route: Loop, index: Size, wanted: Radius) -> Radius {
   low
 }
 
-fn radius_given(take route: Loop, index: Size, asked: Radius) -> F64 {
-  route.corners[index].radius = asked
-  chain.drawn_track(route).legs[index].bend.radius
+fn radius_given(route: Loop, index: Size, asked: Radius) -> F64 {
+  var trial = copy route
+  trial.corners[index].radius = asked
+  chain.drawn_track(trial).legs[index].bend.radius
 }
 
 // A straight only moves sideways, which keeps square corners square.
