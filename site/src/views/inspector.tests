@@ -114,3 +114,11 @@ test "the kitchen's fields set its size and its place" {
   enter(tab, "From north wall", "700")
   expect saved_plan(tab).room.kitchen == Kitchen { x: 100, y: 700, width: 1500, depth: 3000 }
 }
+
+test "the keyboard alone can add a corner to a straight" {
+  tab = open_oblong()
+  tab.press_in("Straight A–B", "enter")
+  tab.press("tab")
+  tab.press("enter")
+  expect saved_plan(tab).route.corners.get(1) == some(Corner { x: 4000, y: 2000, radius: 500 })
+}
