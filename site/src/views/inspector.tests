@@ -122,3 +122,23 @@ test "the keyboard alone can add a corner to a straight" {
   tab.press("enter")
   expect saved_plan(tab).route.corners.get(1) == some(Corner { x: 4000, y: 2000, radius: 500 })
 }
+
+test "from every part of the plan, Enter or Space leads to that part's own controls" {
+  set_time_limit(120s)
+  var plan = oblong()
+  plan.room.pillars = [Pillar { x: 4000, y: 3000, size: 400 }]
+  tab = open_plan(plan)
+  tab.click("Pause")
+  key = each("enter", "space")
+  tab.focus("Kitchen")
+  for _ in 0..tab.count(css(".grip")) {
+    part = tab.name_of(css(".grip:focus"))
+    tab.press(key)
+    tab.press("tab")
+    expect tab.count(css("#inspector :focus")) == 1
+    expect tab.texts(css("#inspector h2")) == [part.replace("Bend", "Corner").replace(" size", "")]
+    tab.press_in(part, "tab")
+  }
+
+  expect tab.count(css(".grip:focus")) == 0 and saved_plan(tab) == plan
+}
