@@ -17,7 +17,8 @@ been tried only in Chromium.
 - Drag a **letter** to move a corner, and a **diamond** to set its bend's radius. Straights, pillars
   and the kitchen can be dragged too. Things move in steps of 50 mm, or 10 mm with Shift.
 - Click anything to type its measurements. A straight can be given another corner, or be made the
-  one that takes up the slack. The arrow keys nudge, Delete removes and Escape cancels a drag.
+  one that takes up the slack. Tab chooses a part and Enter goes to its measurements. The arrow keys
+  nudge, Delete removes and Escape cancels a drag.
 - Enter the plate size, link length and belt speed beside the plan. Point at a stool for its wait.
 - The plan is saved in the browser, and has Undo. **Layouts** has four to start from, and the link
   button copies an address that holds the whole plan. Opening either asks before it replaces your work.

@@ -52,8 +52,16 @@ fn follow(event: PointerEvent) {
   }
 }
 
+// Tab can't get to the inspector, since it would choose every later part on the way.
+fn inspect(part: Part, event: KeyEvent) {
+  event.prevent_default()
+  editor.choose(part)
+  Window.focus("inspector")
+}
+
 fn press(part: Part, event: KeyEvent) {
   if event.ctrl or event.meta or event.alt { return }
+  if event.key is "Enter" | " " { return inspect(part, event) }
   direction = match event.key {
     "ArrowLeft" => Vector { x: -1.0 }
     "ArrowRight" => Vector { x: 1.0 }

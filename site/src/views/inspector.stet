@@ -24,7 +24,7 @@ view Instructions() {
     <li><span class="sign for-straight"></span>"Click a straight to add a corner to it."</li>
     <li><span class="sign for-pillar"></span>"Straights, pillars and the kitchen move too."</li>
   </ul>
-  <p class="hint">"Arrow keys nudge. Hold Shift for finer steps."</p>
+  <p class="hint">"Arrows nudge, finely with Shift. Enter edits."</p>
 }
 
 view CornerDetails(index: Size) {
