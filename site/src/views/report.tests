@@ -1,5 +1,6 @@
 import test_tabs { css }
-import ../pages { enter, figure, open_oblong }
+import ../pages { enter, figure, open_oblong, open_plan }
+import ../rules/helpers { oblong }
 
 with test_tabs
 
@@ -69,4 +70,13 @@ test "the close-up's plates are as far apart as its caption says" {
 
   // The picture is 464 mm wide, and the centres are a chord of 151.8 mm apart.
   expect ((right.x - left.x) / picture.width * 464.0).is_near(151.8, 1.0)
+}
+
+test "a gap that's a little over the least isn't called too fine" {
+  var plan = oblong()
+  (plan.belt.plate, plan.belt.gap, plan.belt.link) = (300, 50, 80.0)
+  plan.route.corners[1].radius = 230
+
+  // Five links are a chord of 351.5 mm there, which the spacing's formula takes for 349.6 mm.
+  expect open_plan(plan).texts(css(".too-close span")) == ["51.5 mm is too near the limit"]
 }
