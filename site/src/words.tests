@@ -1,6 +1,7 @@
-import ./rules/belt { ChainLength }
+import ./rules/belt { Belt, ChainLength }
 import ./rules/helpers { oblong, route_through }
 import ./rules/plan { Plan }
+import ./rules/spacing
 import ./rules/vector { Vector }
 
 // The take-up, B–C, gains on one side almost what it loses on the other.
@@ -33,5 +34,24 @@ test "whatever the link, the owner is told how far the belt has moved and how mu
     moved = (survey.track.legs[plan.route.take_up].bend.corner - drawn).length()
     expect number_after("slides", said).is_near(moved, 0.0501)
     expect (number_after("add", said) - number_after("lose", said)).is_near(chain.taken_up, 0.0501)
+  }
+}
+
+test "on any bend, what's said of a gap agrees with its figure and the least that was asked for" {
+  belt = each(
+    Belt {},
+    Belt { plate: 220, gap: 10, link: 63.5 },
+    Belt { plate: 300, gap: 50, link: 80.0 },
+  )
+  for radius in belt.least_radius()..=3000 {
+    pitch = spacing.pitch_links(belt, radius)
+    for links in [pitch, pitch - 1] {
+      gap = spacing.gap_on_bend(belt, links, radius)
+      said = clearance(gap, links == pitch)
+      shown = said.words().list().filter_map(word => word.to_float())[0]
+      expect shown.is_near(gap.abs(), 0.0501) and said.starts_with("Overlap") == (gap < 0.0)
+      if said.ends_with("clear") { expect shown >= F64(belt.gap) }
+      if said.ends_with("too fine a gap") { expect shown < F64(belt.gap) }
+    }
   }
 }
