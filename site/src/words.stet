@@ -48,12 +48,15 @@ pub fn arc(bend: Bend) -> Text {
   "{degrees}° {side}, R {whole_radius(bend) else 0}"
 }
 
-pub fn clearance(gap: F64, is_enough: Bool) -> Text {
+// The spacing errs on the safe side, so it may turn down a gap that's a little over the least.
+pub fn clearance(gap: F64, least: Int, is_enough: Bool) -> Text {
   if is_enough { return "{gap.to_fixed(1)} mm clear" }
   if gap < 0.0 {
     "Overlap by {gap.abs().to_fixed(1)} mm"
-  } else {
+  } else if gap < F64(least) - 0.05 {
     "{gap.to_fixed(1)} mm is too fine a gap"
+  } else {
+    "{gap.to_fixed(1)} mm is too near the limit"
   }
 }
 

@@ -47,7 +47,7 @@ test "on any bend, what's said of a gap agrees with its figure and the least tha
     pitch = spacing.pitch_links(belt, radius)
     for links in [pitch, pitch - 1] {
       gap = spacing.gap_on_bend(belt, links, radius)
-      said = clearance(gap, links == pitch)
+      said = clearance(gap, belt.gap, links == pitch)
       shown = said.words().list().filter_map(word => word.to_float())[0]
       expect shown.is_near(gap.abs(), 0.0501) and said.starts_with("Overlap") == (gap < 0.0)
       if said.ends_with("clear") { expect shown >= F64(belt.gap) }

@@ -72,7 +72,9 @@ view PlatePair(belt: Belt, radius: Int, links: Int, pitch: Int) {
     </svg>
     <figcaption>
       <strong>"{links.with_noun("link")} apart"</strong>
-      <span>{words.clearance(spacing.gap_on_bend(belt, links, radius), links == pitch)}</span>
+      <span>
+        {words.clearance(spacing.gap_on_bend(belt, links, radius), belt.gap, links == pitch)}
+      </span>
     </figcaption>
   </figure>
 }
