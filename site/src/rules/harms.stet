@@ -1,9 +1,10 @@
-// What must never happen on a layout that's accepted. The claims are written from the owner's own
-// measurements, and use none of the helpers that the rules share with their claims.
+// What must never happen to the owner. The claims are written from the owner's own measurements,
+// and use none of the helpers that the rules share with their claims.
 import ./chain { Chain }
+import ./faults { Fault }
 import ./geometry { Point }
-import ./plan { Pillar, Room }
-import ./seating
+import ./plan { Kitchen, Pillar, Plan, Room }
+import ./seating { Spot }
 import ./service { Seat, Service }
 import ./survey { Survey }
 
@@ -28,6 +29,12 @@ spec fn is_indoors(room: Room, centre: Point, width: Int) -> Bool {
     and width <= 2 * centre.y <= 2 * room.depth - width
 }
 
+spec fn squared_distance_from_kitchen(kitchen: Kitchen, point: Point) -> Int {
+  across = max(max(kitchen.x - point.x, point.x - kitchen.x - kitchen.width), 0)
+  down = max(max(kitchen.y - point.y, point.y - kitchen.y - kitchen.depth), 0)
+  across * across + down * down
+}
+
 proof fn clear_of_its_shape(pillar: Pillar, centre: Point, radius: Int, width: Int) {
   require 0 <= width <= 2 * radius, radius <= 1000, not pillar.shape().is_hit_by(centre, radius)
   claim not strikes(pillar, centre, width)
@@ -38,6 +45,23 @@ proof fn clear_of_its_shape(pillar: Pillar, centre: Point, radius: Int, width: I
   if not pillar.is_round {
     smaller_square(2 * across, max(2 * (centre.x - pillar.x).abs() - pillar.size, 0))
     smaller_square(2 * down, max(2 * (centre.y - pillar.y).abs() - pillar.size, 0))
+  }
+}
+
+// A pillar's shape is rounded up to whole millimetres, which adds under 1 mm on any side.
+proof fn near_its_shape(pillar: Pillar, centre: Point, radius: Int, width: Int) {
+  require 0 <= radius <= 1000, 2 * radius + 2 <= width <= 3000
+  claim if pillar.shape().is_hit_by(centre, radius) { strikes(pillar, centre, width) }
+
+  spec across = pillar.shape().core.gap_across(centre)
+  spec down = pillar.shape().core.gap_down(centre)
+  if pillar.is_round {
+    smaller_square(2 * (pillar.shape().rounding + radius), pillar.size + width)
+  } else if pillar.shape().is_hit_by(centre, radius) {
+    smaller_square(max(2 * (centre.x - pillar.x).abs() - pillar.size, 0), 2 * across + 1)
+    smaller_square(max(2 * (centre.y - pillar.y).abs() - pillar.size, 0), 2 * down + 1)
+    smaller_square(2 * radius + 2, width)
+    prove across < radius and down < radius
   }
 }
 
@@ -76,10 +100,7 @@ pub proof fn no_diner_is_squeezed(survey: Survey, service: Service, seat: Seat, 
   spec stool = seat.spot.stool
   claim is_indoors(room, stool, 500)
   claim if room.pillars.has(pillar) { not strikes(pillar, stool, 500) }
-  spec kitchen = room.kitchen
-  spec across = max(max(kitchen.x - stool.x, stool.x - kitchen.x - kitchen.width), 0)
-  spec down = max(max(kitchen.y - stool.y, stool.y - kitchen.y - kitchen.depth), 0)
-  claim across * across + down * down >= 250 * 250
+  claim squared_distance_from_kitchen(room.kitchen, stool) >= 250 * 250
 
   // There's a whole counter between a diner and the rail of any stretch of the belt.
   spec reach = survey.plan.belt.plate / 2 + 10 + survey.plan.counter.depth + 250
@@ -113,4 +134,89 @@ pub proof fn no_plate_goes_stale(survey: Survey, service: Service, chain: Chain)
 
   spec belt = survey.plan.belt
   claim service.laps * chain.links * belt.link.units <= belt.fresh_for * 60 * belt.speed * 10
+}
+
+// The claims above would all hold of a page that rejected every layout, or seated nobody. These two
+// are about being too strict, and allow 3 mm of width for rounding.
+pub proof fn no_clear_belt_is_rejected(survey: Survey, fault: Fault) {
+  require survey.faults.has(fault)
+
+  spec room = survey.plan.room
+  spec marks = survey.marks.points
+  spec width = survey.plan.belt.plate + survey.plan.belt.gap + 20 + 3
+  claim if fault is :hits_pillar(index) {
+    index < room.pillars.size and (any mark in marks { strikes(room.pillars[index], mark, width) })
+  }
+
+  claim if fault is :hits_wall(at) { marks.has(at) and not is_indoors(room, at, width) }
+  claim if fault is :misses_kitchen {
+    every mark in marks { squared_distance_from_kitchen(room.kitchen, mark) > 0 }
+  }
+
+  prove every pillar in room.pillars {
+    every mark in marks {
+      not pillar.shape().is_hit_by(mark, survey.plan.belt.half_width())
+        or strikes(pillar, mark, width)
+    }
+  } by {
+    near_its_shape(pillar, mark, survey.plan.belt.half_width(), width)
+  }
+}
+
+// A diner is a circle 500 mm across, and a place setting is one as wide as the counter is deep.
+spec fn is_roomy(spot: Spot, marks: [Point], plan: Plan) -> Bool {
+  (room, depth) = (plan.room, plan.counter.depth)
+  reach = (plan.belt.plate + plan.belt.gap + 20 + 3) / 2 + depth + 250
+  is_indoors(room, spot.stool, 500)
+    and squared_distance_from_kitchen(room.kitchen, spot.stool) >= 250 * 250
+    and 4 * squared_distance_from_kitchen(room.kitchen, spot.setting) >= depth * depth
+    and (every pillar in room.pillars {
+      not strikes(pillar, spot.stool, 500 + 3) and not strikes(pillar, spot.setting, depth + 3)
+    })
+    and (every mark in marks { squared_distance(spot.stool, mark) >= reach * reach })
+}
+
+// Wherever there's room for a diner, there's a seat, or one within a seat's width.
+pub proof fn no_roomy_place_goes_unused(survey: Survey, service: Service, spot: Spot) {
+  require survey.service == some(service), spot.mark < survey.track.poses(10.0).size
+  require spot == seating.spot_at(
+    survey.track.poses(10.0),
+    spot.mark,
+    survey.track.is_clockwise(),
+    survey.plan,
+  )
+
+  spec plan = survey.plan
+  spec width = plan.counter.seat_width
+  claim if is_roomy(spot, survey.marks.points, plan) {
+    any seat in service.seats {
+      squared_distance(seat.spot.stool, spot.stool) < width * width
+        or squared_distance(seat.spot.setting, spot.setting) < width * width
+    }
+  }
+
+  if is_roomy(spot, survey.marks.points, plan) {
+    roomy_is_free(spot, survey.marks.points, plan)
+    prove any taken in service.spots() { not seating.have_elbow_room(taken, spot, plan) }
+    prove any seat in service.seats { not seating.have_elbow_room(seat.spot, spot, plan) }
+  }
+}
+
+proof fn roomy_is_free(spot: Spot, marks: [Point], plan: Plan) {
+  require is_roomy(spot, marks, plan)
+  claim seating.is_free(spot, marks, plan)
+
+  spec depth = plan.counter.depth
+  smaller_square(2 * (depth / 2), depth)
+  smaller_square(
+    seating.counter_edge(plan) + 250,
+    (plan.belt.plate + plan.belt.gap + 20 + 3) / 2 + depth + 250,
+  )
+  prove every pillar in plan.room.pillars {
+    not pillar.shape().is_hit_by(spot.stool, 250)
+      and not pillar.shape().is_hit_by(spot.setting, depth / 2)
+  } by {
+    near_its_shape(pillar, spot.stool, 250, 500 + 3)
+    near_its_shape(pillar, spot.setting, depth / 2, depth + 3)
+  }
 }
