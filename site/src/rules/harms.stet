@@ -55,12 +55,9 @@ proof fn near_its_shape(pillar: Pillar, centre: Point, radius: Int, width: Int) 
 
   spec across = pillar.shape().core.gap_across(centre)
   spec down = pillar.shape().core.gap_down(centre)
-  if pillar.is_round {
-    smaller_square(2 * (pillar.shape().rounding + radius), pillar.size + width)
-  } else if pillar.shape().is_hit_by(centre, radius) {
+  if not pillar.is_round and pillar.shape().is_hit_by(centre, radius) {
     smaller_square(max(2 * (centre.x - pillar.x).abs() - pillar.size, 0), 2 * across + 1)
     smaller_square(max(2 * (centre.y - pillar.y).abs() - pillar.size, 0), 2 * down + 1)
-    smaller_square(2 * radius + 2, width)
     prove across < radius and down < radius
   }
 }
@@ -197,7 +194,6 @@ pub proof fn no_roomy_place_goes_unused(survey: Survey, service: Service, spot: 
 
   if is_roomy(spot, survey.marks.points, plan) {
     roomy_is_free(spot, survey.marks.points, plan)
-    prove any taken in service.spots() { not seating.have_elbow_room(taken, spot, plan) }
     prove any seat in service.seats { not seating.have_elbow_room(seat.spot, spot, plan) }
   }
 }
@@ -208,15 +204,10 @@ proof fn roomy_is_free(spot: Spot, marks: [Point], plan: Plan) {
 
   spec depth = plan.counter.depth
   smaller_square(2 * (depth / 2), depth)
-  smaller_square(
-    seating.counter_edge(plan) + 250,
-    (plan.belt.plate + plan.belt.gap + 20 + 3) / 2 + depth + 250,
-  )
   prove every pillar in plan.room.pillars {
     not pillar.shape().is_hit_by(spot.stool, 250)
       and not pillar.shape().is_hit_by(spot.setting, depth / 2)
   } by {
     near_its_shape(pillar, spot.stool, 250, 500 + 3)
-    near_its_shape(pillar, spot.setting, depth / 2, depth + 3)
   }
 }
