@@ -12,13 +12,32 @@ been tried only in Chromium.
     stet test           # runs the tests, many of them in Chromium
     stet release        # writes the site to site/dist
 
+## Questions for the owner
+
+1. **Should a seat count if nobody can get to it?** It does now. A loop that curls round a bay, and
+   whose counters meet across its mouth, is accepted with the bay's seats counted: 11 of 42 in one
+   trial. Leaving them out would need the doors and a least aisle width.
+2. **Where does a plate sit on a link?** Links are taken to bend with the track. If they're rigid
+   and a plate sits midway between two pins, plates come closer on tight bends. With 150 mm plates
+   and 80 mm links on a 150 mm radius, the page says 2.5 mm clear, but they'd overlap by 1.4 mm.
+   Rigid links would also leave some 7 mm of slack in the Namba loop. Ask the chain's maker.
+3. **Should the take-up look for a slide that's accepted?** It takes the shortest. A belt that's
+   drawn 4 mm clear of a pillar can slide 11 mm into it and be rejected, though 27 mm the other way
+   would do. For now, nudge the straight or choose another.
+4. **How much belt do the chefs need?** A centre line that only touches the kitchen reaches it, and
+   the waits start again from there. The alternative is a least length of belt inside.
+5. **Is a tenth of a millimetre fine enough for a link?** A chain of 31.75 mm can't be entered, and
+   rounding it is out by 25 mm over 500 links.
+
 ## Using it
 
 - Drag a **letter** to move a corner, and a **diamond** to set its bend's radius. Straights, pillars
   and the kitchen can be dragged too. Things move in steps of 50 mm, or 10 mm with Shift.
-- Click anything to type its measurements. A straight can be given another corner, or be made the
-  one that takes up the slack. Tab chooses a part and Enter goes to its measurements. The arrow keys
-  nudge, Delete removes and Escape cancels a drag.
+- Click anything to type its measurements. A pillar is measured to its centre, and the kitchen to its
+  north-west corner. A straight can be given another corner, or be made the one that takes up the slack.
+- Tab chooses a part, and Enter goes to its measurements. The arrow keys nudge, Delete removes and
+  Escape cancels a drag.
+- Making the room smaller pulls corners, pillars and the kitchen inside it. Only Undo puts them back.
 - Enter the plate size, link length and belt speed beside the plan. Point at a stool for its wait.
 - The plan is saved in the browser, and has Undo. **Layouts** has four to start from, and the link
   button copies an address that holds the whole plan. Opening either asks before it replaces your work.
@@ -32,10 +51,10 @@ These are the choices that the owner may want to overrule.
   number of links. If it can't, as between a left bend and a right one, the layout is rejected and a
   button finds a straight that can. Slides are tried every 5 mm, so one that's enough for only a
   moment between two of those may be missed. The shortest is taken, and the layout is judged where
-  that leaves it, even if a longer slide would have cleared a pillar.
+  that leaves it.
 - **Spacing.** Plates ride a whole number of links apart, and keep a least gap that the owner sets.
   Spare links widen one gap. The tightest bend is taken as a full circle, so a very short bend may
-  cost more room than it strictly needs.
+  cost more room than it strictly needs. So may a gap that's within 2.5 mm of the least.
 - **Laps.** A plate stays fresh for a time that the owner sets, and is taken off in the kitchen, so
   only whole laps count. A belt too slow for one fresh lap gets a warning, and isn't rejected.
 - **Waits** run from the last place that the belt was in the kitchen, since it may pass through twice.
@@ -59,7 +78,7 @@ track, its length, walking along it, and which way round it runs.
 
 | Rule | Proved | Only tested |
 |-|-|-|
-| The loop is a whole number of links, taken up in the chosen straight | The chain's pieces add up to exactly a whole number of the owner's links. Only the chosen straight's two corners move, and every other piece is as long as the track has it, rounded down to 0.1 mm. The button picks a straight for which a slide is found, if there is one. | That a slide is found when there should be one, and is the shortest, sideways and within 250 mm. That the track is as long as the chain, to 0.001 mm, is checked on every call. |
+| The loop is a whole number of links, taken up in the chosen straight | The chain's pieces add up to exactly a whole number of the owner's links. Only the chosen straight's two corners move, and every other piece is as long as the track has it, rounded down to 0.1 mm. The button picks a straight for which a slide is found, if there is one. | That a slide is found when there should be one, and is the shortest, sideways and within 250 mm. The take-up's own listed length, which gathers the others' rounding and so may be up to 5 mm over. That the track is as long as the chain, to 0.001 mm, is checked on every call. |
 | Plate spacing clears the tightest bend | On an accepted layout, the spacing passes the clearance formula for every bend's radius. It's the fewest links that do, the search for it always ends, and no two plates are fewer links apart, either way round. | That the formula, arc − arc³/24r², errs on the safe side of the true chord, and that no two plates touch as they ride generated layouts. |
 | A belt that crosses itself, hits a pillar or misses the kitchen is rejected | A layout is accepted exactly when its chain closes, no radius is too small, a mark is in the kitchen, and no mark is too near a pillar, a wall or another stretch of belt. Marks are on different stretches once they're three of the least radius apart along the belt, which is under half of the tightest circle. Any other layout has a fault listed, and each that's listed is real and names the right pillar or bend. | That the belt between the marks is clear too, to within 2 mm, and that it's rejected as crossing just when its edges overlap. That all of a layout's faults are listed, their wording, and where a crossing is ringed. |
 | Seats fit | Stools are a seat's width apart, and so are place settings. Diners are clear of the walls, pillars, kitchen and belt. No more could be added at any mark without moving one, so none that fits is left out. | Where a mark's stool and setting stand, and that this is outside the loop. The count isn't promised to be the most that any arrangement could reach. |
@@ -69,7 +88,9 @@ track, its length, walking along it, and which way round it runs.
 The rules and their claims share helpers, such as a pillar's shape. So harms.stet also proves, from
 the owner's own measurements, that on an accepted layout no plate at a mark touches a pillar or a
 wall, the belt enters the kitchen, no diner overlaps a pillar, a wall, the kitchen, the counter or a
-neighbour, and no plate outlasts its time.
+neighbour, and no plate outlasts its time. The other way about, it proves to within 3 mm that a belt
+isn't said to hit a pillar or a wall, or to miss the kitchen, unless it does, and that wherever
+there's room for a diner there's a seat, or one within a seat's width.
 
 model.tests is a second, slow version of the geometry, which calls none of the rules. Generated
 loops, rooms and edits are compared with it, whether they're accepted or rejected, for their slide,
