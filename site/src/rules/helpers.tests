@@ -1,3 +1,4 @@
+import ./belt { Belt }
 import ./plan { Corner, Kitchen, Loop, Plan, Room }
 
 pub fn route_through(corners: [(Int, Int)], radius: Int = 500, take_up: Size = 0) -> Loop {
@@ -14,5 +15,19 @@ pub fn oblong() -> Plan {
       kitchen: Kitchen { x: 0, y: 0, width: 2000, depth: 6000 },
     },
     route: route_through([(1000, 2000), (7000, 2000), (7000, 4000), (1000, 4000)], take_up: 3),
+  }
+}
+
+// A loop of 6 m by 3 m, which is 17,141.6 mm as drawn. Its east straight takes up the slack, by
+// sliding 10.8 mm west for 214 links, or else 29.2 mm east for 215.
+pub fn box() -> Plan {
+  Plan {
+    room: Room {
+      width: 10_000,
+      depth: 8000,
+      kitchen: Kitchen { x: 0, y: 0, width: 2000, depth: 8000 },
+    },
+    route: route_through([(1000, 2000), (7000, 2000), (7000, 5000), (1000, 5000)], take_up: 1),
+    belt: Belt { plate: 150, gap: 8, link: 80.0 },
   }
 }
