@@ -13,6 +13,15 @@ const hair = 2.0
 // The belt may cut this far into a corner of the kitchen between two marks.
 const graze = 6.0
 
+// A pass of 450 mm counts, give or take 20 mm, of which the model's own steps use 5.
+const may_count = 435
+const must_count = 465
+
+// The kitchen's edge is part of it. The tightest bend may stray 0.13 mm over that between two
+// marks.
+const may_be_inside = -0.13
+const must_be_inside = -1e-7
+
 // A loop that's all in one spot has no length, so it's far from everything.
 const far = 1e9
 
@@ -79,6 +88,9 @@ fn check_seats(plan: Plan, service: Service, bends: [Arc], ring: [Place]) {
   half = (F64(belt.plate + belt.gap) / 2.0).ceil() + 10.0
   is_clockwise = model.windings(ring, ring[0].at + ring[0].right * half) == 1
   is_forward = is_clockwise == (belt.direction == :clockwise)
+  longest = model.passes(ring, kitchen, may_be_inside)
+  shortest = model.passes(ring, kitchen, must_be_inside)
+  expect longest[2 * service.exit % ring.size] >= may_count
   for seat in service.seats {
     (stool, setting) = (Vector.of(seat.spot.stool), Vector.of(seat.spot.setting))
     place = 2 * seat.spot.mark % ring.size
@@ -91,8 +103,8 @@ fn check_seats(plan: Plan, service: Service, bends: [Arc], ring: [Place]) {
     expect model.distance(bends, stool) > half + depth + 250.0 - hair
 
     // The last mark in the kitchen may be short of its edge, and the ring's last step is short.
-    least = model.ridden(ring, place, is_forward, kitchen, -1.0) else panic("it misses the kitchen")
-    most = model.ridden(ring, place, is_forward, kitchen, graze) else ring.size * model.step
+    least = model.ridden(longest, place, is_forward, may_count) else panic("no pass counts")
+    most = model.ridden(shortest, place, is_forward, must_count) else ring.size * model.step
     expect least - 5 <= seat.distance <= most + 15
     expect F64(seat.wait).is_near(F64(seat.distance) / F64(belt.speed), 0.5001)
   }

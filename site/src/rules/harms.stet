@@ -80,12 +80,40 @@ pub proof fn no_plate_strikes_the_room(survey: Survey, mark: Point, pillar: Pill
   }
 }
 
-pub proof fn the_chefs_can_reach_the_belt(survey: Survey) {
-  require survey.service is not none
+spec fn is_within(kitchen: Kitchen, point: Point, depth: Int) -> Bool {
+  depth <= point.x - kitchen.x <= kitchen.width - depth
+    and depth <= point.y - kitchen.y <= kitchen.depth - depth
+}
 
-  spec kitchen = survey.plan.room.kitchen
-  claim any mark in survey.marks.points {
-    0 <= mark.x - kitchen.x <= kitchen.width and 0 <= mark.y - kitchen.y <= kitchen.depth
+// The mark is one of 46 in a row, 450 mm from first to last, that are all this deep in the kitchen.
+spec fn is_in_long_pass(survey: Survey, mark: Int, depth: Int) -> Bool {
+  marks = survey.marks.points
+  marks.size > 45
+    and (any before in 0..=45 {
+      every step in 0..=45 {
+        is_within(
+          survey.plan.room.kitchen,
+          marks[(mark - before + step).floor_mod(marks.size)],
+          depth,
+        )
+      }
+    })
+}
+
+// The mark where a plate was, this many steps before it reached the seat.
+spec fn before_seat(survey: Survey, service: Service, seat: Seat, steps: Int) -> Int {
+  at = if service.is_forward { seat.spot.mark - steps } else { seat.spot.mark + steps }
+  count = survey.marks.points.size
+  if at < 0 { at + count } else if at >= count { at - count } else { at }
+}
+
+// Plates go on and come off where the chefs have 450 mm of belt, and every wait starts from there.
+pub proof fn the_chefs_can_reach_the_belt(survey: Survey, service: Service, seat: Seat) {
+  require survey.service == some(service)
+
+  claim is_in_long_pass(survey, service.exit, 0)
+  claim if service.seats.has(seat) {
+    is_in_long_pass(survey, before_seat(survey, service, seat, seat.distance / 10), 0)
   }
 }
 

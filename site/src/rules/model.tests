@@ -171,11 +171,30 @@ pub fn windings(ring: [Place], point: Vector) -> Int {
   count
 }
 
-// How far a plate at this place has ridden since it was at least `depth` inside the kitchen.
-pub fn ridden(ring: [Place], place: Int, is_forward: Bool, kitchen: Kitchen, depth: F64) -> Int? {
-  for steps in 0..ring.size {
-    at = ring[(if is_forward { place - steps } else { place + steps }).floor_mod(ring.size)].at
-    if depth_in_kitchen(kitchen, at) >= depth { return steps * step }
+// For each place, the length of the unbroken stretch round it that's at least `depth` inside the
+// kitchen, to within a step. It's 0 for a place that isn't.
+pub fn passes(ring: [Place], kitchen: Kitchen, depth: F64) -> List<Int> {
+  inside = ring.map(place => depth_in_kitchen(kitchen, place.at) >= depth)
+  outside = inside.find(false) else return List.filled(ring.size, ring.size * step)
+  var lengths = List.filled(ring.size, 0), stretch = List<Int>()
+  for onward in 1..=ring.size {
+    place = (outside + onward) % ring.size
+    if inside[place] {
+      stretch.push(place)
+    } else {
+      for passed in stretch { lengths[passed] = stretch.size * step }
+      stretch.clear()
+    }
+  }
+
+  lengths
+}
+
+// How far a plate at this place has ridden since it was last in a pass that's at least this long.
+pub fn ridden(passes: [Int], place: Int, is_forward: Bool, least: Int) -> Int? {
+  for steps in 0..passes.size {
+    at = (if is_forward { place - steps } else { place + steps }).floor_mod(passes.size)
+    if passes[at] >= least { return steps * step }
   }
 
   none

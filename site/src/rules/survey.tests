@@ -2,7 +2,7 @@ import math { tau }
 import random
 import ./belt { Belt, ChainLength }
 import ./comparison { checked_survey }
-import ./helpers { oblong, route_through }
+import ./helpers { box, oblong, route_through }
 import ./plan { Corner, Counter, Kitchen, Loop, Pillar, Room }
 import ./vector { Vector }
 
@@ -226,4 +226,20 @@ test "random rooms are often accepted, and often rejected for each reason alone"
   expect verdicts.count(faults => faults is [:hits_pillar(_)]) >= 5
   expect verdicts.count(faults => faults is [:hits_wall(_)]) >= 5
   expect verdicts.count(faults => faults is [:misses_kitchen]) >= 5
+}
+
+type Reach = Int where 0 <= it <= 400
+
+// The kitchen has the box's west end. A bay, whose end is a half circle, reaches back toward it.
+test "however far a bay dips into the kitchen, the waits are as the model says" (
+  radius: Slack,
+  reach: Reach,
+  is_reversed: Bool,
+) {
+  (west, south) = (2005 - reach / 4, 3400 + 4 * radius)
+  bay = [(7000, 3000), (west, 3000), (west, south), (7000, south)]
+  corners = [(1000, 2000), (7000, 2000)] + bay[..] + [(7000, 6000), (1000, 6000)]
+  var plan = Plan { ..box(), route: route_through(corners, radius: 1000, take_up: 7) }
+  if is_reversed { plan.belt.direction = :anticlockwise }
+  expect checked_survey(plan).faults == []
 }
