@@ -24,9 +24,7 @@ been tried only in Chromium.
 3. **Should the take-up look for a slide that's accepted?** It takes the shortest. A belt that's
    drawn 4 mm clear of a pillar can slide 11 mm into it and be rejected, though 27 mm the other way
    would do. For now, nudge the straight or choose another.
-4. **How much belt do the chefs need?** A centre line that only touches the kitchen reaches it, and
-   the waits start again from there. The alternative is a least length of belt inside.
-5. **Is a tenth of a millimetre fine enough for a link?** A chain of 31.75 mm can't be entered, and
+4. **Is a tenth of a millimetre fine enough for a link?** A chain of 31.75 mm can't be entered, and
    rounding it is out by 25 mm over 500 links.
 
 ## Using it
@@ -41,6 +39,14 @@ been tried only in Chromium.
 - Enter the plate size, link length and belt speed beside the plan. Point at a stool for its wait.
 - The plan is saved in the browser, and has Undo. **Layouts** has four to start from, and the link
   button copies an address that holds the whole plan. Opening either asks before it replaces your work.
+
+## What the owner has decided
+
+- **The kitchen.** A pass is an unbroken stretch of the centre line in the kitchen, its edge included.
+  It counts if it's at least 450 mm long, and short passes aren't added together. A layout with no
+  pass that counts is rejected. Within 20 mm of that length, a pass may be judged either way.
+- **Waits** run from the end of the last pass that counts, since there may be several. Plates go on
+  and come off only in such a pass, and a seat that faces one has no wait.
 
 ## Where the brief was silent
 
@@ -57,8 +63,6 @@ These are the choices that the owner may want to overrule.
   cost more room than it strictly needs. So may a gap that's within 2.5 mm of the least.
 - **Laps.** A plate stays fresh for a time that the owner sets, and is taken off in the kitchen, so
   only whole laps count. A belt too slow for one fresh lap gets a warning, and isn't rejected.
-- **Waits** run from the last place that the belt was in the kitchen, since it may pass through twice.
-- **The kitchen** is reached if the belt's centre line enters it.
 - **The belt's width** is a plate, the gap and two 10 mm rails. Two stretches cross if their edges
   overlap. A layout is also rejected if it runs into a wall, or has a bend whose radius is under a
   link's length or leaves the inner rail less than 40 mm. Bends that don't fit are tightened,
@@ -71,31 +75,33 @@ These are the choices that the owner may want to overrule.
 
 The rules are in site/src/rules, which has no page in it. `Survey` puts them together, and its claims
 follow the owner's plan through to each figure. The track is worked out in floating point, and is
-then marked every 10 mm, to the nearest millimetre. The proofs are about whole numbers and those
-marks, and hold for calls that return. It's proved that the marks and radii that are judged are
-those of the track once its take-up has slid. **The trigonometry is only tested:** shaping the
-track, its length, walking along it, and which way round it runs.
+then marked every 10 mm, to the nearest millimetre. Passes through the kitchen go by the marks before
+they're rounded. The proofs are about whole numbers and those marks, and hold for calls that return.
+It's proved that the marks and radii that are judged are those of the track once its take-up has
+slid. **The trigonometry is only tested:** shaping the track, its length, walking along it, and which
+way round it runs.
 
 | Rule | Proved | Only tested |
 |-|-|-|
 | The loop is a whole number of links, taken up in the chosen straight | The chain's pieces add up to exactly a whole number of the owner's links. Only the chosen straight's two corners move, and every other piece is as long as the track has it, rounded down to 0.1 mm. The button picks a straight for which a slide is found, if there is one. | That a slide is found when there should be one, and is the shortest, sideways and within 250 mm. The take-up's own listed length, which gathers the others' rounding and so may be up to 5 mm over. That the track is as long as the chain, to 0.001 mm, is checked on every call. |
 | Plate spacing clears the tightest bend | On an accepted layout, the spacing passes the clearance formula for every bend's radius. It's the fewest links that do, the search for it always ends, and no two plates are fewer links apart, either way round. | That the formula, arc − arc³/24r², errs on the safe side of the true chord, and that no two plates touch as they ride generated layouts. |
-| A belt that crosses itself, hits a pillar or misses the kitchen is rejected | A layout is accepted exactly when its chain closes, no radius is too small, a mark is in the kitchen, and no mark is too near a pillar, a wall or another stretch of belt. Marks are on different stretches once they're three of the least radius apart along the belt, which is under half of the tightest circle. Any other layout has a fault listed, and each that's listed is real and names the right pillar or bend. | That the belt between the marks is clear too, to within 2 mm, and that it's rejected as crossing just when its edges overlap. That all of a layout's faults are listed, their wording, and where a crossing is ringed. |
+| A belt that crosses itself, hits a pillar or misses the kitchen is rejected | A layout is accepted exactly when its chain closes, no radius is too small, 46 marks in a row are in the kitchen, and no mark is too near a pillar, a wall or another stretch of belt. Marks are on different stretches once they're three of the least radius apart along the belt, which is under half of the tightest circle. Any other layout has a fault listed, and each that's listed is real and names the right pillar or bend. | That the belt between the marks is clear too, to within 2 mm, that those 46 marks are a pass of 450 mm, to within 20, and that it's rejected as crossing just when its edges overlap. That all of a layout's faults are listed, their wording, and where a crossing is ringed. |
 | Seats fit | Stools are a seat's width apart, and so are place settings. Diners are clear of the walls, pillars, kitchen and belt. No more could be added at any mark without moving one, so none that fits is left out. | Where a mark's stool and setting stand, and that this is outside the loop. The count isn't promised to be the most that any arrangement could reach. |
-| A plate comes off while it's fresh | Its laps fit in the time allowed, and one more wouldn't. If it has a fresh lap at all, the marked plate's age stays under the limit. | |
-| Each seat's wait | A seat's distance is 10 mm for each mark back to the nearest one upstream that's in the kitchen. Its wait is that distance at the belt's speed, to the nearest second. Seats are numbered in the order that a plate passes them, and the longest wait is the longest of these. | That upstream is the way that the owner chose, and that the distance is the true one. It may be some 20 mm too long, and a belt that only grazes the kitchen between two marks isn't counted as entering it. |
+| A plate comes off while it's fresh | Its laps fit in the time allowed, and one more wouldn't. It goes on and comes off in a pass that counts. If it has a fresh lap at all, the marked plate's age stays under the limit. | |
+| Each seat's wait | A seat's distance is 10 mm for each mark back to the nearest one upstream that's in a pass that counts. Its wait is that distance at the belt's speed, to the nearest second. Seats are numbered in the order that a plate passes them, and the longest wait is the longest of these. | That upstream is the way that the owner chose, and that the distance is the true one. It may be some 20 mm too long, and a belt that only grazes the kitchen between two marks isn't counted as entering it. |
 
 The rules and their claims share helpers, such as a pillar's shape. So harms.stet also proves, from
 the owner's own measurements, that on an accepted layout no plate at a mark touches a pillar or a
-wall, the belt enters the kitchen, no diner overlaps a pillar, a wall, the kitchen, the counter or a
-neighbour, and no plate outlasts its time. The other way about, it proves to within 3 mm that a belt
-isn't said to hit a pillar or a wall, or to miss the kitchen, unless it does, and that wherever
-there's room for a diner there's a seat, or one within a seat's width.
+wall, plates are loaded and every wait starts among 46 marks in a row that are in the kitchen, no diner
+overlaps a pillar, a wall, the kitchen, the counter or a neighbour, and no plate outlasts its time.
+The other way about, it proves that no such row of marks is called too short or left out of a wait.
+To within 3 mm, it proves that a belt isn't said to hit a pillar or a wall, or to miss the kitchen,
+unless it does, and that wherever there's room for a diner there's a seat, or one within a seat's width.
 
 model.tests is a second, slow version of the geometry, which calls none of the rules. Generated
 loops, rooms and edits are compared with it, whether they're accepted or rejected, for their slide,
-faults, marks, stools and waits. Either verdict passes within 2 mm of a limit, or 6 mm for the
-kitchen, and for a belt that already has too tight a bend.
+faults, marks, stools and waits. Either verdict passes within 2 mm of a limit, or 6 mm for missing the
+kitchen, and for a belt that already has too tight a bend, or 20 mm for the length of a pass.
 
 Nothing that the page draws is proved. Page tests drag, type, undo, reload and share, and read the
 figures, tables and drawings back against answers that were worked out by hand. One reads back the

@@ -1,5 +1,6 @@
 // How figures and faults are put to the owner.
 import ./rules/faults { Fault, whole_radius }
+import ./rules/passes { least_pass }
 import ./rules/plan { corner_name }
 import ./rules/survey { Survey }
 import ./rules/track { Bend }
@@ -30,6 +31,7 @@ pub fn explain(fault: Fault, survey: Survey) -> Text {
     :hits_pillar(pillar) => "The belt hits pillar {pillar + 1}."
     :hits_wall(_) => "The belt runs into a wall."
     :misses_kitchen => "The belt misses the kitchen."
+    :grazes_kitchen => "The belt needs at least {least_pass} mm in the kitchen in one stretch."
   }
 }
 

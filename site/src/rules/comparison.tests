@@ -66,6 +66,12 @@ fn check_faults(survey: Survey, bends: [Arc], ring: [Place]) {
   check_fault(faults.any(fault => fault is :hits_wall(_)), indoors - half, slack)
   reach = ring.map(place => model.depth_in_kitchen(room.kitchen, place.at)).max() else -far
   check_fault(faults.has(:misses_kitchen), reach, graze)
+  if faults.has(:misses_kitchen) or faults.has(:grazes_kitchen) {
+    expect faults.has(:misses_kitchen) != faults.has(:grazes_kitchen)
+    expect model.passes(ring, room.kitchen, must_be_inside).all(pass => pass < must_count)
+  } else {
+    expect model.passes(ring, room.kitchen, may_be_inside).any(pass => pass >= may_count)
+  }
 
   least_radius = max(half + 40.0, (F64(belt.link.units) / 10.0).ceil())
   for corner, bend in bends {

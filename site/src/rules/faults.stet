@@ -12,6 +12,7 @@ pub type Fault =
   | hits_pillar(pillar: Size)
   | hits_wall(at: Point)
   | misses_kitchen
+  | grazes_kitchen
 
 // A bend's radius in whole millimetres. A corner that doesn't turn has none.
 pub fn whole_radius(bend: Bend) -> Int? {
@@ -71,7 +72,7 @@ pub spec fn is_collision(fault: Fault, points: [Point], room: Room, belt: Belt) 
       })
     :hits_wall(at) => points.has(at) and not room.floor().holds(at, belt.half_width())
     :misses_kitchen => every point in points { not room.kitchen.box().has(point) }
-    :cannot_close | :too_tight(_) => false
+    :cannot_close | :too_tight(_) | :grazes_kitchen => false
   }
 }
 

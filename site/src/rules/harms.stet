@@ -3,10 +3,12 @@
 import ./chain { Chain }
 import ./faults { Fault }
 import ./geometry { Point }
+import ./passes
 import ./plan { Kitchen, Pillar, Plan, Room }
 import ./seating { Spot }
 import ./service { Seat, Service }
 import ./survey { Survey }
+import ./vector { Vector }
 
 spec fn squared_distance(a: Point, b: Point) -> Int {
   (a.x - b.x) * (a.x - b.x) + (a.y - b.y) * (a.y - b.y)
@@ -80,22 +82,18 @@ pub proof fn no_plate_strikes_the_room(survey: Survey, mark: Point, pillar: Pill
   }
 }
 
-spec fn is_within(kitchen: Kitchen, point: Point, depth: Int) -> Bool {
-  depth <= point.x - kitchen.x <= kitchen.width - depth
-    and depth <= point.y - kitchen.y <= kitchen.depth - depth
+spec fn is_within(kitchen: Kitchen, at: Vector, leeway: F64) -> Bool {
+  F64(kitchen.x) - leeway <= at.x <= F64(kitchen.x + kitchen.width) + leeway
+    and F64(kitchen.y) - leeway <= at.y <= F64(kitchen.y + kitchen.depth) + leeway
 }
 
-// The mark is one of 46 in a row, 450 mm from first to last, that are all this deep in the kitchen.
-spec fn is_in_long_pass(survey: Survey, mark: Int, depth: Int) -> Bool {
-  marks = survey.marks.points
-  marks.size > 45
+// The mark is one of 46 in a row, 450 mm from first to last, that are all in the kitchen.
+spec fn is_in_long_pass(survey: Survey, mark: Int, leeway: F64) -> Bool {
+  (poses, kitchen) = (survey.track.poses(10.0), survey.plan.room.kitchen)
+  poses.size > 45
     and (any before in 0..=45 {
       every step in 0..=45 {
-        is_within(
-          survey.plan.room.kitchen,
-          marks[(mark - before + step).floor_mod(marks.size)],
-          depth,
-        )
+        is_within(kitchen, poses[(mark - before + step).floor_mod(poses.size)].at, leeway)
       }
     })
 }
@@ -107,13 +105,35 @@ spec fn before_seat(survey: Survey, service: Service, seat: Seat, steps: Int) ->
   if at < 0 { at + count } else if at >= count { at - count } else { at }
 }
 
+proof fn loads_in_long_passes(survey: Survey, mark: Int) {
+  require 0 <= mark < survey.marks.points.size
+  claim if survey.can_load[mark] { is_in_long_pass(survey, mark, 0.001) }
+  claim if is_in_long_pass(survey, mark, 0.0) { survey.can_load[mark] }
+
+  spec kitchen = survey.plan.room.kitchen
+  prove every pose in survey.track.poses(10.0) {
+    (not passes.is_inside(kitchen, pose.at) or is_within(kitchen, pose.at, 0.001))
+      and (not is_within(kitchen, pose.at, 0.0) or passes.is_inside(kitchen, pose.at))
+  }
+}
+
 // Plates go on and come off where the chefs have 450 mm of belt, and every wait starts from there.
 pub proof fn the_chefs_can_reach_the_belt(survey: Survey, service: Service, seat: Seat) {
   require survey.service == some(service)
 
-  claim is_in_long_pass(survey, service.exit, 0)
+  spec kitchen = survey.plan.room.kitchen
+  claim any mark in survey.marks.points {
+    0 <= mark.x - kitchen.x <= kitchen.width and 0 <= mark.y - kitchen.y <= kitchen.depth
+  }
+
+  claim is_in_long_pass(survey, service.exit, 0.001)
   claim if service.seats.has(seat) {
-    is_in_long_pass(survey, before_seat(survey, service, seat, seat.distance / 10), 0)
+    is_in_long_pass(survey, before_seat(survey, service, seat, seat.distance / 10), 0.001)
+  }
+
+  loads_in_long_passes(survey, service.exit)
+  if service.seats.has(seat) {
+    loads_in_long_passes(survey, before_seat(survey, service, seat, seat.distance / 10))
   }
 }
 
@@ -161,8 +181,20 @@ pub proof fn no_plate_goes_stale(survey: Survey, service: Service, chain: Chain)
   claim service.laps * chain.links * belt.link.units <= belt.fresh_for * 60 * belt.speed * 10
 }
 
-// The claims above would all hold of a page that rejected every layout, or seated nobody. These two
-// are about being too strict, and allow 3 mm of width for rounding.
+// The claims above would all hold of a page that rejected every layout, or seated nobody. The rest
+// are about being too strict, and allow up to 3 mm for rounding.
+pub proof fn no_long_pass_is_overlooked(survey: Survey, mark: Size, seat: Seat) {
+  require mark < survey.marks.points.size, is_in_long_pass(survey, mark, 0.0)
+  claim not survey.faults.has(:grazes_kitchen)
+
+  // No wait runs back past it.
+  claim if survey.service is some(service) and service.seats.has(seat) {
+    every steps in 0..seat.distance / 10 { before_seat(survey, service, seat, steps) != mark }
+  }
+
+  loads_in_long_passes(survey, mark)
+}
+
 pub proof fn no_clear_belt_is_rejected(survey: Survey, fault: Fault) {
   require survey.faults.has(fault)
 

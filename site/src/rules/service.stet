@@ -1,6 +1,5 @@
 // How a layout that has been accepted serves its diners.
 import ./chain { Chain }
-import ./geometry { Point }
 import ./marks { Marks, mark_step }
 import ./plan { Plan }
 import ./seating { Spot }
@@ -22,7 +21,7 @@ pub data Service {
   pitch: Int,         // In links.
   plates: List<Int>,  // The link that each rides on.
   is_forward: Bool,   // Whether plates pass the corners in the order of their letters.
-  exit: Size,         // The mark where plates leave the kitchen.
+  exit: Size,         // The mark where fresh plates leave the kitchen.
   seats: List<Seat>,
   lap_seconds: Int,
   laps: Int,
@@ -30,12 +29,12 @@ pub data Service {
 
 pub spec fn Service.spots(self) -> [Spot] { @seats.map(seat => seat.spot) }
 
-// If the belt ever comes out of the kitchen, it does at `exit`.
-pub spec fn leaves_at(exit: Size, points: [Point], is_forward: Bool, plan: Plan) -> Bool {
-  in_kitchen = points.map(point => plan.room.kitchen.box().has(point))
-  exit < points.size
-    and (timing.is_exit(in_kitchen, exit, is_forward)
-      or (every mark in 0..points.size { not timing.is_exit(in_kitchen, mark, is_forward) }))
+// `exit` is in a pass that counts, and is the end of it if the belt ever comes out of the kitchen.
+pub spec fn leaves_at(exit: Size, can_load: [Bool], is_forward: Bool) -> Bool {
+  exit < can_load.size
+    and can_load[exit]
+    and (timing.is_exit(can_load, exit, is_forward)
+      or (every mark in 0..can_load.size { not timing.is_exit(can_load, mark, is_forward) }))
 }
 
 // Seats are numbered from 1, in the order that a plate passes them once it leaves the kitchen.
@@ -52,17 +51,16 @@ pub spec fn are_numbered(seats: [Seat], exit: Int, count: Int, is_forward: Bool)
     })
 }
 
-// A seat's distance runs back along the belt to the nearest mark that's in the kitchen, and its
+// A seat's distance runs back along the belt to the nearest mark in a pass that counts, and its
 // wait is the time that the belt takes to cover that, to the nearest second.
-pub spec fn is_timed(seat: Seat, points: [Point], is_forward: Bool, plan: Plan) -> Bool {
-  (mark, count, steps) = (seat.spot.mark, points.size, seat.distance / mark_step)
-  kitchen = plan.room.kitchen.box()
+pub spec fn is_timed(seat: Seat, can_load: [Bool], is_forward: Bool, plan: Plan) -> Bool {
+  (mark, count, steps) = (seat.spot.mark, can_load.size, seat.distance / mark_step)
   mark < count
     and 0 <= steps < count
     and seat.distance == steps * mark_step
-    and kitchen.has(points[timing.upstream(mark, steps, count, is_forward)])
+    and can_load[timing.upstream(mark, steps, count, is_forward)]
     and (every fewer in 0..steps {
-      not kitchen.has(points[timing.upstream(mark, fewer, count, is_forward)])
+      not can_load[timing.upstream(mark, fewer, count, is_forward)]
     })
     and 2 * (seat.wait * plan.belt.speed - seat.distance).abs() <= plan.belt.speed
 }
@@ -72,6 +70,7 @@ pub fn Service.new(
   chain: Chain,
   poses: [Pose],
   marks: Marks,
+  can_load: [Bool],
   tightest: TightestBend,
 ) -> Service {
   require tightest.radius >= plan.belt.least_radius()
@@ -82,8 +81,8 @@ pub fn Service.new(
   claim result.laps == timing.laps_while_fresh(chain.length(), plan.belt)
   claim result.lap_seconds == timing.seconds_to_ride(chain.length(), plan.belt)
   claim result.is_forward == (chain.track.is_clockwise() == (plan.belt.direction == :clockwise))
-  claim every seat in result.seats { is_timed(seat, marks.points, result.is_forward, plan) }
-  claim leaves_at(result.exit, marks.points, result.is_forward, plan)
+  claim every seat in result.seats { is_timed(seat, can_load, result.is_forward, plan) }
+  claim leaves_at(result.exit, can_load, result.is_forward)
   claim are_numbered(result.seats, result.exit, poses.size, result.is_forward)
   claim seating.fit(result.spots(), poses, marks.points, chain.track.is_clockwise(), plan)
   claim seating.fill_the_counter(
@@ -96,18 +95,19 @@ pub fn Service.new(
 
   is_clockwise = chain.track.is_clockwise()
   is_forward = is_clockwise == (plan.belt.direction == :clockwise)
-  in_kitchen = marks.points.map(point => plan.room.kitchen.box().has(point))
-  exit = timing.kitchen_exit(in_kitchen, is_forward) else 0
+  exit =
+    timing.kitchen_exit(can_load, is_forward) else can_load.find(true) else panic("no pass counts")
 
   // Seats are always set out in the corners' order, so that reversing the belt doesn't move them.
-  start = in_kitchen.find(true) else panic("the belt misses the kitchen")
+  start = marks.points.find_where(point => plan.room.kitchen.box().has(point))
+    else panic("the belt misses the kitchen")
   var spots = seating.set_out(poses, start, marks, is_clockwise, plan)
   spec chosen = spots
   spots.sort_by(
     spot => (if is_forward { spot.mark - exit } else { exit - spot.mark }).floor_mod(poses.size)
   )
 
-  seats = List.filled_by(spots.size, i => seat(i + 1, spots[i], in_kitchen, is_forward, plan))
+  seats = List.filled_by(spots.size, i => seat(i + 1, spots[i], can_load, is_forward, plan))
 
   // Every spot that was chosen becomes a seat, just once.
   prove seats.map(it => it.spot) == spots and is_permutation(spots, chosen)
@@ -126,9 +126,8 @@ pub fn Service.new(
   }
 }
 
-fn seat(number: Int, spot: Spot, in_kitchen: [Bool], is_forward: Bool, plan: Plan) -> Seat {
-  steps = timing.steps_from_kitchen(in_kitchen, spot.mark, is_forward)
-    else panic("the belt misses the kitchen")
+fn seat(number: Int, spot: Spot, can_load: [Bool], is_forward: Bool, plan: Plan) -> Seat {
+  steps = timing.steps_from_kitchen(can_load, spot.mark, is_forward) else panic("no pass counts")
   distance = steps * mark_step
   Seat { number, spot, distance, wait: timing.seconds_to_ride(distance * 10, plan.belt) }
 }

@@ -3,6 +3,7 @@ import ./chain { Chain }
 import ./faults { Fault }
 import ./geometry { Point }
 import ./marks { Marks, mark_step }
+import ./passes
 import ./plan { Plan }
 import ./seating
 import ./service { Service, TightestBend }
@@ -16,6 +17,7 @@ pub type Survey {
   pub readonly track: Track,  // The chain's, or else the loop as it was drawn.
   pub readonly radii: List<Int?>,
   pub readonly marks: Marks,
+  pub readonly can_load: List<Bool>,  // Whether each mark is in a pass that counts.
   pub readonly faults: List<Fault>,
   pub readonly service: Service?,
 }
@@ -25,15 +27,20 @@ pub type Survey {
   claim if @chain is none { identical(@track, chain.drawn_track(@plan.route)) }
   claim are_marks_of(@marks.points, @track.poses(F64(mark_step)))
   claim are_radii_of(@radii, @track)
+  claim @can_load == passes.loading_marks(@track.poses(F64(mark_step)), @plan.room.kitchen)
   // A layout is accepted just when it keeps every rule, and otherwise the owner is told why.
   claim (@service is not none) == @faults.is_empty()
   claim @faults.is_empty()
     == (@chain is not none
       and faults.can_bend(@radii, @plan.belt)
-      and faults.fits(@marks.points, @plan.room, @plan.belt))
+      and faults.fits(@marks.points, @plan.room, @plan.belt)
+      and @can_load.has(true))
   // Every fault that's listed is real, and names the right pillar or bend.
   claim every fault in @faults {
     (fault is :cannot_close and @chain is none)
+      or (fault is :grazes_kitchen
+        and not @can_load.has(true)
+        and (any point in @marks.points { @plan.room.kitchen.box().has(point) }))
       or faults.is_tight_bend(fault, @radii, @plan.belt)
       or faults.is_collision(fault, @marks.points, @plan.room, @plan.belt)
   }
@@ -74,9 +81,9 @@ pub type Survey {
   claim if @service is some(served) {
     served.is_forward == (@track.is_clockwise() == (@plan.belt.direction == :clockwise))
       and (every seat in served.seats {
-        service.is_timed(seat, @marks.points, served.is_forward, @plan)
+        service.is_timed(seat, @can_load, served.is_forward, @plan)
       })
-      and service.leaves_at(served.exit, @marks.points, served.is_forward, @plan)
+      and service.leaves_at(served.exit, @can_load, served.is_forward)
       and service.are_numbered(served.seats, served.exit, @marks.points.size, served.is_forward)
   }
 
@@ -97,13 +104,16 @@ pub fn Survey.new(take plan: Plan) -> Survey {
   poses = track.poses(F64(mark_step))
   marks = Marks(poses.map(pose => pose.at.rounded()))
   radii = faults.radii(track)
+  can_load = passes.loading_marks(poses, plan.room.kitchen)
 
-  var found = faults.collisions(marks, plan.room, plan.belt) + faults.tight_bends(radii, plan.belt)
+  var found = faults.collisions(marks, plan.room, plan.belt)
+  if not can_load.has(true) and not found.has(:misses_kitchen) { found.push(:grazes_kitchen) }
+  found += faults.tight_bends(radii, plan.belt)
   if closed is none { found.push(:cannot_close) }
 
   var service: Service? = none
   if found.is_empty() and closed is some(whole) {
-    accepted = Service(plan, whole, poses, marks, tightest_bend(radii))
+    accepted = Service(plan, whole, poses, marks, can_load, tightest_bend(radii))
     prove every bend in radii {
       if bend is some(radius) { spacing.clears(plan.belt, accepted.pitch, radius) }
     } by {
@@ -115,7 +125,7 @@ pub fn Survey.new(take plan: Plan) -> Survey {
     service = accepted
   }
 
-  Survey { plan, chain: closed, track, radii, marks, faults: found, service }
+  Survey { plan, chain: closed, track, radii, marks, can_load, faults: found, service }
 }
 
 fn tightest_bend(radii: [Int?]) -> TightestBend {

@@ -1,6 +1,6 @@
 import math { tau }
 import random
-import ./belt { Belt, ChainLength }
+import ./belt { Belt, ChainLength, Direction }
 import ./comparison { checked_survey }
 import ./helpers { box, oblong, route_through }
 import ./plan { Corner, Counter, Kitchen, Loop, Pillar, Room }
@@ -226,6 +226,7 @@ test "random rooms are often accepted, and often rejected for each reason alone"
   expect verdicts.count(faults => faults is [:hits_pillar(_)]) >= 5
   expect verdicts.count(faults => faults is [:hits_wall(_)]) >= 5
   expect verdicts.count(faults => faults is [:misses_kitchen]) >= 5
+  expect verdicts.count(faults => faults is [:grazes_kitchen]) >= 5
 }
 
 type Reach = Int where 0 <= it <= 400
@@ -242,4 +243,53 @@ test "however far a bay dips into the kitchen, the waits are as the model says" 
   var plan = Plan { ..box(), route: route_through(corners, radius: 1000, take_up: 7) }
   if is_reversed { plan.belt.direction = :anticlockwise }
   expect checked_survey(plan).faults == []
+}
+
+fn box_with(kitchen: Kitchen) -> Plan { Plan { ..box(), room: Room { ..box().room, kitchen } } }
+
+test "a pass counts from 450 mm, wherever it falls among the marks" {
+  for width in 1100..1500 by 3 {
+    // The belt comes in by the kitchen's south side, and leaves by its east, both on bend A.
+    survey = checked_survey(box_with(Kitchen { x: 0, y: 0, width, depth: 2300 }))
+    pass = 500.0 * ((F64(1500 - width) / 500.0).acos() - (200.0 / 500.0).asin())
+    if pass < 450.0 { expect survey.faults == [:grazes_kitchen] }
+    if pass >= 460.0 { expect survey.faults == [] }
+  }
+}
+
+test "a pass is whole though the marks start in the middle of it" {
+  // The first mark is at (1000, 2500), with some 250 mm of the pass on either side.
+  expect checked_survey(box_with(Kitchen { x: 0, y: 2250, width: 2000, depth: 500 })).faults == []
+}
+
+test "short passes aren't added together" {
+  // Bends A and B each have 363 mm in the kitchen, and the straight between them is outside
+  // it.
+  kitchen = Kitchen { x: 1100, y: 2010, width: 5800, depth: 500 }
+  expect checked_survey(box_with(kitchen)).faults == [:grazes_kitchen]
+}
+
+test "a belt along the kitchen's edge is in it, and one that drifts off it isn't" {
+  var plan = box_with(Kitchen { x: 3000, y: 5000, width: 2000, depth: 1000 })
+  expect checked_survey(plan).faults == []
+
+  // Where it meets the kitchen, the south straight is now some 0.3 to 0.7 mm short of it.
+  plan.route.corners[3].y = 4999
+  expect checked_survey(plan).faults == [:grazes_kitchen]
+}
+
+test "seats that face a pass have no wait" {
+  // The kitchen is inside the loop, and reaches the middle of the north straight.
+  seats = served(box_with(Kitchen { x: 2000, y: 2000, width: 3000, depth: 1000 })).seats
+  facing = seats.filter(seat => seat.spot.stool.y < 2000 and 2000 <= seat.spot.stool.x <= 5000)
+  expect facing.size == 5 and facing.all(seat => seat.wait == 0)
+}
+
+test "plates go on in the pass that counts, though a graze comes first" {
+  // Bend A grazes the kitchen for 322 mm, and the belt comes back to it on the east straight.
+  var plan = box_with(Kitchen { x: 1100, y: 2020, width: 7000, depth: 1500 })
+  plan.belt.direction = each(Direction.all)
+  survey = checked_survey(plan)
+  service = survey.service else panic("the layout was rejected")
+  expect survey.marks.points[service.exit].x > 6000
 }

@@ -11,30 +11,30 @@ pub fn upstream(mark: Int, steps: Int, count: Int, is_forward: Bool) -> Int {
   if at < 0 { at + count } else if at >= count { at - count } else { at }
 }
 
-// How many marks a plate has passed since it was last in the kitchen. A belt may go through the
-// kitchen more than once in a lap, and the chefs can load it at each pass.
-pub fn steps_from_kitchen(in_kitchen: [Bool], mark: Size, is_forward: Bool) -> Size? {
-  require mark < in_kitchen.size
-  spec count = in_kitchen.size
+// How many marks a plate has passed since the chefs could last load it. A belt may go through the
+// kitchen more than once in a lap, and they can load it at each pass that counts.
+pub fn steps_from_kitchen(can_load: [Bool], mark: Size, is_forward: Bool) -> Size? {
+  require mark < can_load.size
+  spec count = can_load.size
   claim if result is some(steps) {
-    steps < count and in_kitchen[upstream(mark, steps, count, is_forward)]
+    steps < count and can_load[upstream(mark, steps, count, is_forward)]
   }
 
   claim every fewer in 0..(result else count) {
-    not in_kitchen[upstream(mark, fewer, count, is_forward)]
+    not can_load[upstream(mark, fewer, count, is_forward)]
   }
 
-  for steps in 0..in_kitchen.size {
-    if in_kitchen[upstream(mark, steps, in_kitchen.size, is_forward)] { return steps }
+  for steps in 0..can_load.size {
+    if can_load[upstream(mark, steps, can_load.size, is_forward)] { return steps }
   }
 
   none
 }
 
-pub spec fn is_exit(in_kitchen: [Bool], mark: Int, is_forward: Bool) -> Bool {
-  require 0 <= mark < in_kitchen.size
+pub spec fn is_exit(can_load: [Bool], mark: Int, is_forward: Bool) -> Bool {
+  require 0 <= mark < can_load.size
 
-  last = in_kitchen.size - 1
+  last = can_load.size - 1
   next = if is_forward {
     if mark == last { 0 } else { mark + 1 }
   } else if mark == 0 {
@@ -43,20 +43,20 @@ pub spec fn is_exit(in_kitchen: [Bool], mark: Int, is_forward: Bool) -> Bool {
     mark - 1
   }
 
-  in_kitchen[mark] and not in_kitchen[next]
+  can_load[mark] and not can_load[next]
 }
 
-// The last mark in the kitchen before the belt comes out. It's none if the belt never does.
-pub fn kitchen_exit(in_kitchen: [Bool], is_forward: Bool) -> Size? {
-  spec count = in_kitchen.size
-  claim if result is some(exit) { exit < count and is_exit(in_kitchen, exit, is_forward) }
+// The last mark of a pass that counts. It's none if the belt never comes out of the kitchen.
+pub fn kitchen_exit(can_load: [Bool], is_forward: Bool) -> Size? {
+  spec count = can_load.size
+  claim if result is some(exit) { exit < count and is_exit(can_load, exit, is_forward) }
   claim if result is none {
-    every mark in 0..count { not is_exit(in_kitchen, mark, is_forward) }
+    every mark in 0..count { not is_exit(can_load, mark, is_forward) }
   }
 
-  for mark, is_inside in in_kitchen {
-    next = (mark + if is_forward { 1 } else { in_kitchen.size - 1 }) % in_kitchen.size
-    if is_inside and not in_kitchen[next] { return mark }
+  for mark, is_inside in can_load {
+    next = (mark + if is_forward { 1 } else { can_load.size - 1 }) % can_load.size
+    if is_inside and not can_load[next] { return mark }
   }
 
   none
@@ -103,12 +103,10 @@ pub fn progress(seconds: Int, lap: Int, belt: Belt) -> Progress {
 }
 
 test "a wait runs from the latest pass through the kitchen" {
-  in_kitchen = [true, true, false, false, false, true, false, false]
-  expect [2, 4, 6, 7].map(mark => steps_from_kitchen(in_kitchen, mark, true) else -1)
-    == [1, 3, 1, 2]
-  expect [2, 4, 6, 7].map(mark => steps_from_kitchen(in_kitchen, mark, false) else -1)
-    == [3, 1, 2, 1]
-  expect kitchen_exit(in_kitchen, true) == some(1) and kitchen_exit(in_kitchen, false) == some(0)
+  can_load = [true, true, false, false, false, true, false, false]
+  expect [2, 4, 6, 7].map(mark => steps_from_kitchen(can_load, mark, true) else -1) == [1, 3, 1, 2]
+  expect [2, 4, 6, 7].map(mark => steps_from_kitchen(can_load, mark, false) else -1) == [3, 1, 2, 1]
+  expect kitchen_exit(can_load, true) == some(1) and kitchen_exit(can_load, false) == some(0)
 }
 
 test "a lap that ends just as the plate's time is up still counts" {

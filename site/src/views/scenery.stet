@@ -77,7 +77,7 @@ pub view FaultMarkers(survey: Survey) {
         at = survey.track.legs[corner].bend.pose(0.5).at
         <circle class="fault" cx={at.x} cy={at.y} r="320"/>
       }
-      :misses_kitchen => <rect
+      :misses_kitchen | :grazes_kitchen => <rect
         class="fault"
         x={@kitchen.x}
         y={@kitchen.y}

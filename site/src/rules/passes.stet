@@ -1,0 +1,73 @@
+// Where the chefs can load the belt. A pass is an unbroken stretch of the centre line in the
+// kitchen, and only a long one counts.
+import ./marks { mark_step }
+import ./plan { Kitchen }
+import ./track { Pose }
+import ./vector { Vector }
+
+pub const least_pass = 450
+
+// From the first mark of the least pass to its last.
+const pass_steps = least_pass / mark_step
+
+// The kitchen's edge is part of it, and a belt that runs along it is this far off by rounding.
+const hair = 1e-6
+
+// This goes by where a mark is before it's rounded. Half a millimetre could add metres to a pass
+// that runs along the kitchen's edge.
+pub fn is_inside(kitchen: Kitchen, at: Vector) -> Bool {
+  box = kitchen.box()
+  F64(box.left) - hair <= at.x <= F64(box.right) + hair
+    and F64(box.top) - hair <= at.y <= F64(box.bottom) + hair
+}
+
+// For each mark, whether it's in a pass that counts.
+pub fn loading_marks(poses: [Pose], kitchen: Kitchen) -> List<Bool> {
+  claim result.size == poses.size
+  claim every mark, counts in result {
+    counts
+      == (poses.size > 45
+        and (any before in 0..=45 {
+          every step in 0..=45 {
+            is_inside(kitchen, poses[(mark - before + step).floor_mod(poses.size)].at)
+          }
+        }))
+  }
+
+  inside = poses.map(pose => is_inside(kitchen, pose.at))
+  List.filled_by(inside.size, mark => is_in_long_pass(inside, mark))
+}
+
+fn is_in_long_pass(inside: [Bool], mark: Size) -> Bool {
+  require mark < inside.size
+  claim result
+    == (inside.size > pass_steps
+      and (any before in 0..=pass_steps {
+        every step in 0..=pass_steps { inside[(mark - before + step).floor_mod(inside.size)] }
+      }))
+
+  prove every before in 0..=pass_steps { (mark - before + before).floor_mod(inside.size) == mark }
+  if inside.size <= pass_steps or not inside[mark] { return false }
+  for before in 0..=pass_steps {
+    invariant every tried in 0..before {
+      not (every step in 0..=pass_steps { inside[(mark - tried + step).floor_mod(inside.size)] })
+    }
+
+    if stays_inside(inside, mark - before) { return true }
+  }
+
+  false
+}
+
+fn stays_inside(inside: [Bool], first: Int) -> Bool {
+  require inside.size > 0
+  claim result == (every step in 0..=pass_steps { inside[(first + step).floor_mod(inside.size)] })
+
+  for step in 0..=pass_steps {
+    invariant every passed in 0..step { inside[(first + passed).floor_mod(inside.size)] }
+
+    if not inside[(first + step).floor_mod(inside.size)] { return false }
+  }
+
+  true
+}
