@@ -1,7 +1,7 @@
 import test_tabs { css, open_tab }
 import ./pages { enter, figure, open_oblong, open_plan, saved_plan, verdict }
 import ./rules/helpers { box, oblong, route_through }
-import ./rules/plan { Kitchen, Plan }
+import ./rules/plan { Kitchen, Pillar, Plan }
 import ./samples { Sample }
 
 with test_tabs
@@ -188,4 +188,27 @@ test "the waits go on rising past a bend that grazes the kitchen" {
   waits = tab.texts(css("#waits .wait"))
   expect waits == waits.sorted() and waits.last() == figure(tab, "wait").first()
   expect "5:15" <= figure(tab, "wait")[0] <= "5:35"
+}
+
+test "the take-up slides the longer way, if the shorter would hit a pillar" {
+  var plan = box()
+  plan.room.pillars = [Pillar { x: 6705, y: 3500, size: 400 }]
+  tab = open_plan(plan)
+  expect verdict(tab)
+    == "Accepted. Straight B–C slides 29.2 mm to add 58.4 mm, and the last link closes the loop."
+  expect figure(tab, "links") == ["215", "17,200 mm"] and figure(tab, "laps")[1] == "3:35 a lap"
+  expect tab.texts(css("#total")) == ["These add up to 17,200 mm, or 215 links of 80 mm."]
+  expect tab.attribute(css(".take-up path"), "d") == some("M 7029.2 2500.0 L 7029.2 4500.0")
+  expect (tab.attribute(css("#belt"), "d") else "").contains("L 7029.2 4500.0")
+}
+
+test "if both slides hit a pillar, the shorter is shown with its own faults" {
+  var plan = box()
+  plan.room.pillars = [
+    Pillar { x: 6705, y: 3500, size: 400 },
+    Pillar { x: 7300, y: 3500, size: 400 },
+  ]
+  tab = open_plan(plan)
+  expect verdict(tab) == "Rejected. The belt hits pillar 1." and figure(tab, "links")[0] == "214"
+  expect tab.attribute(css(".take-up path"), "d") == some("M 6989.2 2500.0 L 6989.2 4500.0")
 }
