@@ -1,5 +1,6 @@
 // Holds a survey to the model. The rules go by marks that are rounded to a millimetre, so either
 // verdict will do for a belt that's within a hair of a limit.
+import ./belt { Belt }
 import ./model { Arc, Place }
 import ./plan { Plan }
 import ./service { Service }
@@ -25,13 +26,11 @@ const must_be_inside = -1e-7
 // A loop that's all in one spot has no length, so it's far from everything.
 const far = 1e9
 
-// Surveys a plan, and expects just the faults, or else the seats and waits, that the model gives.
+// Surveys a plan, and expects just the slide and the faults, or else the seats and waits, that the
+// model gives.
 pub fn checked_survey(plan: Plan) -> Survey {
   survey = Survey(plan)
-  if survey.chain is none {
-    expect model.least_slide(plan.route, F64(plan.belt.link.units) / 10.0, lasting: 4) is none
-  }
-
+  check_slide(survey)
   expect survey.faults.has(:cannot_close) == (survey.chain is none)
   bends = model.arcs(plan.route, survey.chain?.slide else 0.0)
   ring = model.places(bends)
@@ -45,6 +44,41 @@ pub fn checked_survey(plan: Plan) -> Survey {
   survey
 }
 
+// The shorter of the two slides is taken, unless only the longer is accepted.
+fn check_slide(survey: Survey) {
+  (route, link) = (survey.plan.route, F64(survey.plan.belt.link.units) / 10.0)
+  taken = survey.chain?.slide else {
+    expect model.least_slide(route, link, lasting: 4) is none
+    return
+  }
+
+  side = 1.0.copysign(taken)
+  expect taken.abs() <= F64(model.least_slide_to(side, route, link, lasting: 4) else 250)
+  other = model.sure_slide_to(-side, route, link) else return
+  is_shorter = taken.abs() <= other.abs() + 1e-4
+  if survey.service is none { expect is_shorter }
+  if survey.service is none or not is_shorter { expect not must_accept(survey.plan, other) }
+}
+
+// Whether the belt keeps every rule by more than a hair, once it has slid this far.
+fn must_accept(plan: Plan, slide: F64) -> Bool {
+  (room, bends) = (plan.room, model.arcs(plan.route, slide))
+  ring = model.places(bends)
+  reach = half_width(plan.belt) + hair
+  model.doubled_corners(plan.route).is_empty()
+    and bends.all(bend => bend.turn.abs() < 1e-12 or bend.radius > least_radius(plan.belt) + 1e-5)
+    and ring.all(place => model.depth_in_room(room, place.at) > reach)
+    and ring.all(place => room.pillars.all(it => model.distance_from_pillar(it, place.at) > reach))
+    and model.passes(ring, room.kitchen, must_be_inside).any(pass => pass >= must_count)
+    and not model.runs_over_itself(bends, ring, 2.0 * half_width(plan.belt) + hair)
+}
+
+fn half_width(belt: Belt) -> F64 { (F64(belt.plate + belt.gap) / 2.0).ceil() + 10.0 }
+
+fn least_radius(belt: Belt) -> F64 {
+  max(half_width(belt) + 40.0, (F64(belt.link.units) / 10.0).ceil())
+}
+
 // The margin is how far the belt is from having the fault.
 fn check_fault(is_listed: Bool, margin: F64, slack: F64) {
   expect if is_listed { margin < slack } else { margin > -slack }
@@ -52,7 +86,7 @@ fn check_fault(is_listed: Bool, margin: F64, slack: F64) {
 
 fn check_faults(survey: Survey, bends: [Arc], ring: [Place]) {
   (faults, room, belt) = (survey.faults, survey.plan.room, survey.plan.belt)
-  half = (F64(belt.plate + belt.gap) / 2.0).ceil() + 10.0
+  half = half_width(belt)
 
   // The tip of a spike may lie half a step from any mark. Such a belt is rejected in any case.
   is_too_tight = faults.any(fault => fault is :too_tight(_))
@@ -73,10 +107,9 @@ fn check_faults(survey: Survey, bends: [Arc], ring: [Place]) {
     expect model.passes(ring, room.kitchen, may_be_inside).any(pass => pass >= may_count)
   }
 
-  least_radius = max(half + 40.0, (F64(belt.link.units) / 10.0).ceil())
   for corner, bend in bends {
     if bend.turn.abs() < 1e-6 { continue }
-    check_fault(faults.has(:too_tight(corner)), bend.radius - least_radius, 1e-5)
+    check_fault(faults.has(:too_tight(corner)), bend.radius - least_radius(belt), 1e-5)
     expect (bend.radius - F64(survey.radii[corner] else -9)).is_near(0.5, 0.501)
   }
 
@@ -91,7 +124,7 @@ fn check_faults(survey: Survey, bends: [Arc], ring: [Place]) {
 
 fn check_seats(plan: Plan, service: Service, bends: [Arc], ring: [Place]) {
   (belt, kitchen, depth) = (plan.belt, plan.room.kitchen, F64(plan.counter.depth))
-  half = (F64(belt.plate + belt.gap) / 2.0).ceil() + 10.0
+  half = half_width(belt)
   is_clockwise = model.windings(ring, ring[0].at + ring[0].right * half) == 1
   is_forward = is_clockwise == (belt.direction == :clockwise)
   longest = model.passes(ring, kitchen, may_be_inside)

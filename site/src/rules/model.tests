@@ -24,6 +24,17 @@ pub fn corners(route: Loop, slide: F64) -> List<Vector> {
   points
 }
 
+// The corners that are drawn in the same spot as the next.
+pub fn doubled_corners(route: Loop) -> List<Int> {
+  points = corners(route, 0.0)
+  var doubled = List<Int>()
+  for i, point in points {
+    if (points[(i + 1) % points.size] - point).length() == 0.0 { doubled.push(i) }
+  }
+
+  doubled
+}
+
 // The bend at each corner.
 pub fn arcs(route: Loop, slide: F64) -> List<Arc> {
   points = corners(route, slide)
@@ -67,21 +78,41 @@ pub fn length(bends: [Arc]) -> F64 {
   total
 }
 
-// The least slide either way, in whole millimetres, that takes the loop past a whole number of
-// links, and keeps it past for `lasting` more of the frame's 250.
-pub fn least_slide(route: Loop, link: F64, lasting: Int = 0) -> Int? {
-  drawn = (length(arcs(route, 0.0)) / link).floor()
+fn whole_links(route: Loop, link: F64, slide: F64) -> F64 {
+  (length(arcs(route, slide)) / link).floor()
+}
+
+// The least slide to one side, in whole millimetres, that takes the loop past a whole number of
+// links, and keeps it past for `lasting` more of the frame's 250. The side is 1 for right, or -1.
+pub fn least_slide_to(side: F64, route: Loop, link: F64, lasting: Int = 0) -> Int? {
+  drawn = whole_links(route, link, 0.0)
   for slide in 1..=250 {
-    for side in [1.0, -1.0] {
-      var at = slide
-      while (length(arcs(route, side * F64(at))) / link).floor() != drawn {
-        if at == min(slide + lasting, 250) { return slide }
-        at += 1
-      }
+    var at = slide
+    while whole_links(route, link, side * F64(at)) != drawn {
+      if at == min(slide + lasting, 250) { return slide }
+      at += 1
     }
   }
 
   none
+}
+
+pub fn least_slide(route: Loop, link: F64, lasting: Int = 0) -> Int? {
+  [1.0, -1.0].filter_map(side => least_slide_to(side, route, link, lasting: lasting)).min()
+}
+
+// The shortest slide to one side that gives whole links, found a decimal place at a time. It's none
+// if that lasts too briefly for the rules to be sure of finding it.
+pub fn sure_slide_to(side: F64, route: Loop, link: F64) -> F64? {
+  past = try least_slide_to(side, route, link)
+  if least_slide_to(side, route, link, lasting: 4) != some(past) { return none }
+  drawn = whole_links(route, link, 0.0)
+  var slide = side * F64(past - 1)
+  for stride in [1e-1, 1e-2, 1e-3, 1e-4, 1e-5, 1e-6, 1e-7, 1e-8] {
+    while whole_links(route, link, slide + side * stride) == drawn { slide += side * stride }
+  }
+
+  slide
 }
 
 // How far apart the model's places are. Every second one should have a mark.

@@ -293,3 +293,44 @@ test "plates go on in the pass that counts, though a graze comes first" {
   service = survey.service else panic("the layout was rejected")
   expect survey.marks.points[service.exit].x > 6000
 }
+
+type Obstacle = pillar_inside | pillar_outside | wall | kitchen_edge | tight_bends
+
+// Puts something this far from the box's take-up, which one of its slides may run into.
+fn obstructed(obstacle: Obstacle, spare: Int) -> Plan {
+  var plan = box()
+  edge = plan.belt.half_width() + spare
+  match obstacle {
+    :pillar_inside => plan.room.pillars = [Pillar { x: 6800 - edge, y: 3500, size: 400 }]
+    :pillar_outside => plan.room.pillars = [Pillar { x: 7200 + edge, y: 3500, size: 400 }]
+    :wall => plan.room.width = 7000 + edge
+    :kitchen_edge => plan.room.kitchen = Kitchen {
+      x: 7000 - spare,
+      y: 3000,
+      width: 900,
+      depth: 900,
+    }
+    :tight_bends => {
+      south = 2000 + 2 * plan.belt.least_radius() + spare
+      plan.route = route_through([(1000, 2000), (7000, 2000), (7000, south), (1000, south)])
+    }
+  }
+
+  plan
+}
+
+test "whatever is near the take-up, it takes the shorter slide unless only the longer is accepted" {
+  obstacle = each(Obstacle.all)
+  var longer_slides = 0
+  for link in [60, 75, 80, 90, 100, 110, 120] {
+    for spare in [-20, -5, 0, 5, 20] {
+      var plan = obstructed(obstacle, spare)
+      plan.belt.link = ChainLength.read("{link}") else panic("that's a length")
+      survey = checked_survey(plan)
+      taken_up = survey.chain?.taken_up else panic("it didn't close")
+      if taken_up.abs() > F64(link) / 2.0 { longer_slides += 1 }
+    }
+  }
+
+  expect longer_slides > 0
+}
