@@ -21,10 +21,7 @@ been tried only in Chromium.
    and a plate sits midway between two pins, plates come closer on tight bends. With 150 mm plates
    and 80 mm links on a 150 mm radius, the page says 2.5 mm clear, but they'd overlap by 1.4 mm.
    Rigid links would also leave some 7 mm of slack in the Namba loop. Ask the chain's maker.
-3. **Should the take-up look for a slide that's accepted?** It takes the shortest. A belt that's
-   drawn 4 mm clear of a pillar can slide 11 mm into it and be rejected, though 27 mm the other way
-   would do. For now, nudge the straight or choose another.
-4. **Is a tenth of a millimetre fine enough for a link?** A chain of 31.75 mm can't be entered, and
+3. **Is a tenth of a millimetre fine enough for a link?** A chain of 31.75 mm can't be entered, and
    rounding it is out by 25 mm over 500 links.
 
 ## Using it
@@ -47,6 +44,9 @@ been tried only in Chromium.
   pass that counts is rejected. Within 20 mm of that length, a pass may be judged either way.
 - **Waits** run from the end of the last pass that counts, since there may be several. Plates go on
   and come off only in such a pass, and a seat that faces one has no wait.
+- **Which way the take-up slides.** The shortest slide each way is found, and no others are tried. The
+  shorter is taken, unless the layout is accepted only at the longer. Every figure, fault and drawing
+  is of the slide that was taken.
 
 ## Where the brief was silent
 
@@ -56,8 +56,7 @@ These are the choices that the owner may want to overrule.
   slides sideways with its two bends, by up to 250 mm, and the loop grows or shrinks to a whole
   number of links. If it can't, as between a left bend and a right one, the layout is rejected and a
   button finds a straight that can. Slides are tried every 5 mm, so one that's enough for only a
-  moment between two of those may be missed. The shortest is taken, and the layout is judged where
-  that leaves it.
+  moment between two of those may be missed.
 - **Spacing.** Plates ride a whole number of links apart, and keep a least gap that the owner sets.
   Spare links widen one gap. The tightest bend is taken as a full circle, so a very short bend may
   cost more room than it strictly needs. So may a gap that's within 2.5 mm of the least.
@@ -83,7 +82,7 @@ way round it runs.
 
 | Rule | Proved | Only tested |
 |-|-|-|
-| The loop is a whole number of links, taken up in the chosen straight | The chain's pieces add up to exactly a whole number of the owner's links. Only the chosen straight's two corners move, and every other piece is as long as the track has it, rounded down to 0.1 mm. The button picks a straight for which a slide is found, if there is one. | That a slide is found when there should be one, and is the shortest, sideways and within 250 mm. The take-up's own listed length, which gathers the others' rounding and so may be up to 5 mm over. That the track is as long as the chain, to 0.001 mm, is checked on every call. |
+| The loop is a whole number of links, taken up in the chosen straight | The chain's pieces add up to exactly a whole number of the owner's links. Only the chosen straight's two corners move, and every other piece is as long as the track has it, rounded down to 0.1 mm. If either slide that's found is accepted, the layout is, and the longer is taken only if it alone is accepted. The button picks a straight for which a slide is found, if there is one. | That a slide is found each way that has one, and is that way's shortest, sideways and within 250 mm. The take-up's own listed length, which gathers the others' rounding and so may be up to 5 mm over. That the track is as long as the chain, to 0.001 mm, is checked on every call. |
 | Plate spacing clears the tightest bend | On an accepted layout, the spacing passes the clearance formula for every bend's radius. It's the fewest links that do, the search for it always ends, and no two plates are fewer links apart, either way round. | That the formula, arc − arc³/24r², errs on the safe side of the true chord, and that no two plates touch as they ride generated layouts. |
 | A belt that crosses itself, hits a pillar or misses the kitchen is rejected | A layout is accepted exactly when its chain closes, no radius is too small, 46 marks in a row are in the kitchen, and no mark is too near a pillar, a wall or another stretch of belt. Marks are on different stretches once they're three of the least radius apart along the belt, which is under half of the tightest circle. Any other layout has a fault listed, and each that's listed is real and names the right pillar or bend. | That the belt between the marks is clear too, to within 2 mm, that those 46 marks are a pass of 450 mm, to within 20, and that it's rejected as crossing just when its edges overlap. That all of a layout's faults are listed, their wording, and where a crossing is ringed. |
 | Seats fit | Stools are a seat's width apart, and so are place settings. Diners are clear of the walls, pillars, kitchen and belt. No more could be added at any mark without moving one, so none that fits is left out. | Where a mark's stool and setting stand, and that this is outside the loop. The count isn't promised to be the most that any arrangement could reach. |

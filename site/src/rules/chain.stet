@@ -34,9 +34,36 @@ pub fn Chain.length(self) -> Int { @links * @link.units }
 
 data Fit { links: Size, slide: F64 }
 
-// Returns none if no slide of the chosen straight gives a whole number of links, as when it lies
-// between a left bend and a right one, and gains on one side what it loses on the other.
-pub fn close(route: Loop, link: LinkLength) -> Chain? {
+type Way = right | left
+
+// The chain for the shortest slide each way, with the shorter first. There are none if no slide of
+// the chosen straight gives a whole number of links, as when it lies between a left bend and a
+// right one, and gains on one side what it loses on the other.
+pub fn closings(route: Loop, link: LinkLength) -> List<Chain> {
+  spec found = [close(route, link, :right), close(route, link, :left)]
+  claim result.size == found.count(closed => closed is not none)
+  claim every chain in result {
+    any closed in found { identical(closed, some(chain)) }
+  }
+
+  claim every closed in found {
+    closed is none or (any chain in result { identical(closed, some(chain)) })
+  }
+
+  claim if result is [shorter, longer] { not longer.slide.abs() < shorter.slide.abs() }
+
+  match (close(route, link, :right), close(route, link, :left)) {
+    (some(right), some(left)) => if left.slide.abs() < right.slide.abs() {
+      [left, right]
+    } else {
+      [right, left]
+    }
+    (some(only), none) | (none, some(only)) => [only]
+    (none, none) => []
+  }
+}
+
+fn close(route: Loop, link: LinkLength, way: Way) -> Chain? {
   claim if result is some(chain) { chain.link == link }
 
   // The track is the owner's, and only the take-up straight's two corners have moved.
@@ -53,7 +80,7 @@ pub fn close(route: Loop, link: LinkLength) -> Chain? {
       })
   }
 
-  Fit { links, slide } = try shortest_slide(route, F64(link.units) / 10.0)
+  Fit { links, slide } = try shortest_slide(route, F64(link.units) / 10.0, way)
   if links == 0 { return none }
   track = slid_track(route, slide)
   pieces = take_up(measure(track), 2 * route.take_up + 1, links * link.units)
@@ -94,27 +121,21 @@ fn slid_track(route: Loop, slide: F64) -> Track {
   Track(waypoints)
 }
 
-// Moves the frame out a notch at a time, each way, until the track passes a whole number of links.
-// The ends of its travel aren't enough to go by, since the loop may shrink and then grow again.
-fn shortest_slide(route: Loop, link: F64) -> Fit? {
+// Moves the frame out a notch at a time, until the track passes a whole number of links. The end of
+// its travel isn't enough to go by, since the loop may shrink and then grow again.
+fn shortest_slide(route: Loop, link: F64, way: Way) -> Fit? {
   claim if result is some(fit) {
     slid_track(route, fit.slide).length().is_near(F64(fit.links) * link, tolerance)
   }
 
   fewer = (drawn_track(route).length() / link).floor().to_int_clamped(0, 1_000_000)
+  step = F64(if way == :right { notch } else { -notch })
   for notches in 0..travel / notch {
-    var fits = List<Fit>()
-    for step in [F64(notch), F64(-notch)] {
-      (near, far) = (F64(notches) * step, F64(notches + 1) * step)
-      length = slid_track(route, far).length()
-      if F64(fewer) * link <= length < F64(fewer + 1) * link { continue }
-      links = if length < F64(fewer) * link { fewer } else { fewer + 1 }
-      if slide_for(route, F64(links) * link, near, far) is some(slide) {
-        fits.push(Fit { links, slide })
-      }
-    }
-
-    if fits.min_by(fit => fit.slide.abs()) is some(fit) { return fit }
+    (near, far) = (F64(notches) * step, F64(notches + 1) * step)
+    length = slid_track(route, far).length()
+    if F64(fewer) * link <= length < F64(fewer + 1) * link { continue }
+    links = if length < F64(fewer) * link { fewer } else { fewer + 1 }
+    if slide_for(route, F64(links) * link, near, far) is some(slide) { return Fit { links, slide } }
   }
 
   none

@@ -160,7 +160,7 @@ pub fn add_pillar(edit plan: Plan) {
 spec fn can_take_up(plan: Plan, straight: Size) -> Bool {
   require straight < plan.route.corners.size
 
-  chain.close(Loop { ..plan.route, take_up: straight }, plan.belt.link) is not none
+  not chain.closings(Loop { ..plan.route, take_up: straight }, plan.belt.link).is_empty()
 }
 
 // The straight that would take up the slack with the least slide.
@@ -180,7 +180,8 @@ pub fn best_take_up(plan: Plan) -> Size? {
     }
 
     route.take_up = take_up
-    closed = chain.close(route, plan.belt.link) else continue
+    closings = chain.closings(route, plan.belt.link)
+    closed = closings.first() else continue
     slides.push((take_up, closed.slide.abs()))
   }
 

@@ -22,7 +22,7 @@ pub type Survey {
   pub readonly service: Service?,
 }
   // What's judged is the belt that would be built: the owner's loop once its take-up has slid.
-  claim identical(@chain, chain.close(@plan.route, @plan.belt.link))
+  claim is_closing(@chain, @plan)
   claim if @chain is some(chain) { identical(@track, chain.track) }
   claim if @chain is none { identical(@track, chain.drawn_track(@plan.route)) }
   claim are_marks_of(@marks.points, @track.poses(F64(mark_step)))
@@ -87,6 +87,12 @@ pub type Survey {
       and service.are_numbered(served.seats, served.exit, @marks.points.size, served.is_forward)
   }
 
+// It's the chain for one of the take-up's two slides, or none if it has neither.
+spec fn is_closing(closed: Chain?, plan: Plan) -> Bool {
+  closings = chain.closings(plan.route, plan.belt.link)
+  identical(closed, closings.first()) or (closings.size > 1 and identical(closed, closings.get(1)))
+}
+
 spec fn are_marks_of(points: [Point], poses: [Pose]) -> Bool {
   points.size == poses.size and (every i, pose in poses { points[i] == pose.at.rounded() })
 }
@@ -96,10 +102,48 @@ spec fn are_radii_of(radii: [Int?], track: Track) -> Bool {
     and (every i, leg in track.legs { radii[i] == faults.whole_radius(leg.bend) })
 }
 
-pub fn Survey.new(take plan: Plan) -> Survey {
-  claim result.plan == old plan
+// Takes the shorter slide, unless only the longer is accepted.
+pub fn Survey.new(plan: Plan) -> Survey {
+  claim result.plan == plan
 
-  closed = chain.close(plan.route, plan.belt.link)
+  closings = chain.closings(plan.route, plan.belt.link)
+  shorter = judge(plan, closings.first())
+  if shorter.faults.is_empty() or closings.size < 2 { return shorter }
+  longer = judge(plan, closings[1])
+  if longer.faults.is_empty() { longer } else { shorter }
+}
+
+// `other` stands for the same plan, judged at either of its slides.
+pub proof fn no_good_slide_is_passed_over(other: Survey) {
+  claim if Survey(other.plan) returns taken {
+    taken.faults.is_empty() or not other.faults.is_empty()
+  }
+
+  // A longer slide is taken only to turn a rejection into an acceptance.
+  claim if Survey(other.plan) returns taken {
+    if taken.chain is some(chain)
+        and other.chain is some(rival)
+        and rival.slide.abs() < chain.slide.abs() {
+      taken.faults.is_empty() and not other.faults.is_empty()
+    }
+  }
+
+  if judge(other.plan, other.chain) returns again { same_verdict(again, other) }
+}
+
+proof fn same_verdict(one: Survey, other: Survey) {
+  require one.plan == other.plan, identical(one.chain, other.chain)
+  claim one.faults.is_empty() == other.faults.is_empty()
+
+  prove identical(one.plan, other.plan) and identical(one.track, other.track)
+  prove identical(one.marks.points, other.marks.points) and identical(one.radii, other.radii)
+  prove one.can_load == other.can_load
+}
+
+fn judge(take plan: Plan, take closed: Chain?) -> Survey {
+  proved require is_closing(closed, plan)
+  claim result.plan == old plan and identical(result.chain, old closed)
+
   track = closed?.track else chain.drawn_track(plan.route)
   poses = track.poses(F64(mark_step))
   marks = Marks(poses.map(pose => pose.at.rounded()))

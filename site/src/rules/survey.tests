@@ -69,12 +69,17 @@ test "a curl that's little wider than the tightest bend crosses itself" {
   expect survey.faults is [:crosses_itself(_)] and survey.service is none
 }
 
-// With 76.2 mm links the oblong's west straight slides 11 mm west, and with 100 mm, 21 mm east.
+// With 76.2 mm links the oblong's west straight slides 11 mm west, or else 27 mm east. With 100 mm
+// links it slides 21 mm east, or else 29 mm west.
 test "a pillar is judged against the belt once the take-up has slid" {
   var plan = oblong()
 
   // As drawn, the belt's edge is at x = 914, and this pillar ends at x = 910.
   plan.room.pillars = [Pillar { x: 710, y: 3000, size: 400 }]
+  expect Survey(plan).faults == [] and Survey(plan).chain?.links == some(198)
+
+  // Its other edge is at x = 1,086, and this one starts at x = 1,100.
+  plan.room.pillars.push(Pillar { x: 1300, y: 3000, size: 400 })
   expect Survey(plan).faults == [:hits_pillar(0)]
 
   // This one overlaps the belt as it's drawn, which then slides clear.
@@ -88,6 +93,10 @@ test "the kitchen is judged against the belt once the take-up has slid" {
   plan.room.kitchen.width = 995
   expect Survey(plan).faults == []
   (plan.room.kitchen.width, plan.belt.link) = (1010, 100.0)
+  expect Survey(plan).faults == [] and Survey(plan).chain?.links == some(152)
+
+  // This pillar is in the way of the longer slide.
+  plan.room.pillars = [Pillar { x: 700, y: 3000, size: 400 }]
   expect Survey(plan).faults == [:misses_kitchen]
 }
 
