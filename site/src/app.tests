@@ -1,7 +1,7 @@
 import test_tabs { css, open_tab }
 import ./pages { enter, figure, open_oblong, open_plan, saved_plan, verdict }
 import ./rules/helpers { box, oblong, route_through }
-import ./rules/plan { Kitchen, Pillar, Plan }
+import ./rules/plan { Corner, Kitchen, Pillar, Plan }
 import ./samples { Sample }
 
 with test_tabs
@@ -211,4 +211,17 @@ test "if both slides hit a pillar, the shorter is shown with its own faults" {
   tab = open_plan(plan)
   expect verdict(tab) == "Rejected. The belt hits pillar 1." and figure(tab, "links")[0] == "214"
   expect tab.attribute(css(".take-up path"), "d") == some("M 6989.2 2500.0 L 6989.2 4500.0")
+}
+
+test "two corners in one spot are rejected, on a straight that heads east or west" {
+  (after, y, names) = each((0, 2000, "B and C"), (2, 5000, "D and E"))
+  var plan = box()
+  for _ in 0..2 {
+    plan.route.corners.insert(after + 1, Corner { x: 4000, y, radius: 500 })
+  }
+
+  plan.route.take_up = if after == 0 { 3 } else { 1 }
+  tab = open_plan(plan)
+  expect verdict(tab) == "Rejected. Corners {names} are in the same spot."
+  expect ["cx", "cy"].map(it => tab.attribute(css(".fault"), it) else "") == ["4000", "{y}"]
 }
