@@ -1,6 +1,6 @@
 import ./rules/belt { Belt, ChainLength }
-import ./rules/helpers { oblong, route_through }
-import ./rules/plan { Plan }
+import ./rules/helpers { box, oblong, route_through }
+import ./rules/plan { Corner, Kitchen, Plan }
 import ./rules/spacing
 import ./rules/vector { Vector }
 
@@ -53,5 +53,44 @@ test "on any bend, what's said of a gap agrees with its figure and the least tha
       if said.ends_with("clear") { expect shown >= F64(belt.gap) }
       if said.ends_with("too fine a gap") { expect shown < F64(belt.gap) }
     }
+  }
+}
+
+// Turns a plan whose room is square, and has no pillars, a quarter clockwise.
+fn turn(edit plan: Plan) {
+  side = plan.room.width
+  for edit corner in plan.route.corners { (corner.x, corner.y) = (side - corner.y, corner.x) }
+  Kitchen { x, y, width, depth } = copy plan.room.kitchen
+  plan.room.kitchen = Kitchen { x: side - y - depth, y: x, width: depth, depth: width }
+}
+
+test "wherever two corners share a spot, the owner is told so, whichever way the room faces" {
+  // Corners B, E and G are in line with their neighbours, and the belt is slanted at E.
+  drawn = [
+    (1000, 2000), (4000, 2000), (7000, 2000), (7000, 4000), (6000, 5000), (5000, 6000),
+    (3000, 6000), (1000, 6000),
+  ]
+  var plan = Plan { ..box(), route: route_through(drawn) }
+  plan.room.depth = plan.room.width
+
+  // The last place puts a twin of A at the end of the list.
+  place = each(0..=drawn.size)
+  plan.route.corners.insert(place, Corner { ..plan.route.corners[place % drawn.size], radius: 300 })
+  next = plan.route.after(place)
+  (one, other) = (corner_name(place), corner_name(next))
+  for take_up in 0..plan.route.corners.size {
+    plan.route.take_up = take_up
+    var verdicts = Set<Text>()
+    for _ in 0..4 {
+      survey = Survey(plan)
+      said = survey.faults.map(fault => explain(fault, survey)).join(" ")
+      expect survey.service is none
+        and said.contains("Corners {one} and {other} are in the same spot.")
+      expect not said.contains("Bend {one}") and not said.contains("Bend {other}")
+      verdicts.add("{said} {survey.chain?.links else 0} {bend(survey, place)} {bend(survey, next)}")
+      turn(edit plan)
+    }
+
+    expect verdicts.size == 1
   }
 }
