@@ -47,6 +47,9 @@ been tried only in Chromium.
 - **Which way the take-up slides.** The shortest slide each way is found, and no others are tried. The
   shorter is taken, unless the layout is accepted only at the longer. Every figure, fault and drawing
   is of the slide that was taken.
+- **Two neighbouring corners that are drawn in one spot** reject the layout, whichever straight takes
+  up the slack, and aren't also called tight bends. If the straight between them is the take-up, it
+  slides across the way that the belt came to it.
 
 ## Where the brief was silent
 
@@ -64,8 +67,7 @@ These are the choices that the owner may want to overrule.
   only whole laps count. A belt too slow for one fresh lap gets a warning, and isn't rejected.
 - **The belt's width** is a plate, the gap and two 10 mm rails. Two stretches cross if their edges
   overlap. A layout is also rejected if it runs into a wall, or has a bend whose radius is under a
-  link's length or leaves the inner rail less than 40 mm. Bends that don't fit are tightened,
-  so two corners in one spot are usually rejected as too tight.
+  link's length or leaves the inner rail less than 40 mm. Bends that don't fit are tightened.
 - **Seats** are on the outside of the loop, and a diner takes up a circle 500 mm across. Aisles,
   doors and fire codes aren't checked.
 - Lengths run along the centre line, as if each link bent with it.
@@ -84,7 +86,7 @@ way round it runs.
 |-|-|-|
 | The loop is a whole number of links, taken up in the chosen straight | The chain's pieces add up to exactly a whole number of the owner's links. Only the chosen straight's two corners move, and every other piece is as long as the track has it, rounded down to 0.1 mm. If either slide that's found is accepted, the layout is, and the longer is taken only if it alone is accepted. The button picks a straight for which a slide is found, if there is one. | That a slide is found each way that has one, and is that way's shortest, sideways and within 250 mm. The take-up's own listed length, which gathers the others' rounding and so may be up to 5 mm over. That the track is as long as the chain, to 0.001 mm, is checked on every call. |
 | Plate spacing clears the tightest bend | On an accepted layout, the spacing passes the clearance formula for every bend's radius. It's the fewest links that do, the search for it always ends, and no two plates are fewer links apart, either way round. | That the formula, arc − arc³/24r², errs on the safe side of the true chord, and that no two plates touch as they ride generated layouts. |
-| A belt that crosses itself, hits a pillar or misses the kitchen is rejected | A layout is accepted exactly when its chain closes, no radius is too small, 46 marks in a row are in the kitchen, and no mark is too near a pillar, a wall or another stretch of belt. Marks are on different stretches once they're three of the least radius apart along the belt, which is under half of the tightest circle. Any other layout has a fault listed, and each that's listed is real and names the right pillar or bend. | That the belt between the marks is clear too, to within 2 mm, that those 46 marks are a pass of 450 mm, to within 20, and that it's rejected as crossing just when its edges overlap. That all of a layout's faults are listed, their wording, and where a crossing is ringed. |
+| A belt that crosses itself, hits a pillar or misses the kitchen is rejected | A layout is accepted exactly when its chain closes, no two neighbouring corners are in one spot, no radius is too small, 46 marks in a row are in the kitchen, and no mark is too near a pillar, a wall or another stretch of belt. Marks are on different stretches once they're three of the least radius apart along the belt, which is under half of the tightest circle. Any other layout has a fault listed, and each that's listed is real and names the right pillar or corner. A corner that shares its spot is never called too tight. | That the belt between the marks is clear too, to within 2 mm, that those 46 marks are a pass of 450 mm, to within 20, and that it's rejected as crossing just when its edges overlap. That all of a layout's faults are listed, their wording, and where a crossing is ringed. |
 | Seats fit | Stools are a seat's width apart, and so are place settings. Diners are clear of the walls, pillars, kitchen and belt. No more could be added at any mark without moving one, so none that fits is left out. | Where a mark's stool and setting stand, and that this is outside the loop. The count isn't promised to be the most that any arrangement could reach. |
 | A plate comes off while it's fresh | Its laps fit in the time allowed, and one more wouldn't. It goes on and comes off in a pass that counts. If it has a fresh lap at all, the marked plate's age stays under the limit. | |
 | Each seat's wait | A seat's distance is 10 mm for each mark back to the nearest one upstream that's in a pass that counts. Its wait is that distance at the belt's speed, to the nearest second. Seats are numbered in the order that a plate passes them, and the longest wait is the longest of these. | That upstream is the way that the owner chose, and that the distance is the true one. It may be some 20 mm too long, and a belt that only grazes the kitchen between two marks isn't counted as entering it. |

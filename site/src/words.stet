@@ -23,6 +23,8 @@ pub fn explain(fault: Fault, survey: Survey) -> Text {
   route = survey.plan.route
   match fault {
     :cannot_close => "Straight {route.straight_name(route.take_up)} can't take up the slack."
+    :same_spot(corner) =>
+      "Corners {corner_name(corner)} and {corner_name(route.after(corner))} are in the same spot."
     :too_tight(corner) => {
       least = survey.plan.belt.least_radius()
       "Bend {corner_name(corner)} is tighter than the {least} mm that this belt can take."
@@ -37,6 +39,10 @@ pub fn explain(fault: Fault, survey: Survey) -> Text {
 
 // How far a corner turns, and whether its bend had to be tightened to fit.
 pub fn bend(survey: Survey, corner: Size) -> Text {
+  if survey.plan.route.twin(corner) is some(twin) {
+    return "It's in the same spot as {corner_name(twin)}."
+  }
+
   radius = survey.radii[corner] else return "It's in line with its neighbours."
   turn = "It turns {survey.track.legs[corner].bend.turn.abs().to_degrees().to_fixed(0)}°"
   if radius == survey.plan.route.corners[corner].radius { return "{turn}." }

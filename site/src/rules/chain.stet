@@ -115,7 +115,14 @@ fn slid_track(route: Loop, slide: F64) -> Track {
   })
 
   (from, to) = (route.take_up, route.after(route.take_up))
-  shift = Vector.toward((waypoints[to].at - waypoints[from].at).heading()).turned_right() * slide
+
+  // A straight of no length points the way that the belt came to it.
+  var behind = from
+  while behind != to and route.is_doubled(behind) {
+    behind = (behind + waypoints.size - 1) % waypoints.size
+  }
+
+  shift = Vector.toward((waypoints[to].at - waypoints[behind].at).heading()).turned_right() * slide
   waypoints[from].at += shift
   waypoints[to].at += shift
   Track(waypoints)

@@ -89,7 +89,7 @@ fn check_faults(survey: Survey, bends: [Arc], ring: [Place]) {
   half = half_width(belt)
 
   // The tip of a spike may lie half a step from any mark. Such a belt is rejected in any case.
-  is_too_tight = faults.any(fault => fault is :too_tight(_))
+  is_too_tight = survey.radii.any(bend => bend is some(radius) and F64(radius) < least_radius(belt))
   slack = if is_too_tight { graze } else { hair }
   for index, pillar in room.pillars {
     nearest = ring.map(place => model.distance_from_pillar(pillar, place.at)).min() else far
@@ -107,7 +107,14 @@ fn check_faults(survey: Survey, bends: [Arc], ring: [Place]) {
     expect model.passes(ring, room.kitchen, may_be_inside).any(pass => pass >= may_count)
   }
 
+  doubled = model.doubled_corners(survey.plan.route)
   for corner, bend in bends {
+    expect faults.has(:same_spot(corner)) == doubled.has(corner)
+    if doubled.has(corner) or doubled.has((corner - 1).floor_mod(bends.size)) {
+      expect not faults.has(:too_tight(corner))
+      continue
+    }
+
     if bend.turn.abs() < 1e-6 { continue }
     check_fault(faults.has(:too_tight(corner)), bend.radius - least_radius(belt), 1e-5)
     expect (bend.radius - F64(survey.radii[corner] else -9)).is_near(0.5, 0.501)

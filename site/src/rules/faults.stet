@@ -2,11 +2,12 @@
 import ./belt { Belt }
 import ./geometry { Point, are_apart }
 import ./marks { Marks, mark_step }
-import ./plan { Room }
+import ./plan { Loop, Room }
 import ./track { Bend, Track }
 
 pub type Fault =
   | cannot_close
+  | same_spot(corner: Size)  // As the next corner.
   | too_tight(corner: Size)
   | crosses_itself(at: Point)
   | hits_pillar(pillar: Size)
@@ -72,7 +73,7 @@ pub spec fn is_collision(fault: Fault, points: [Point], room: Room, belt: Belt) 
       })
     :hits_wall(at) => points.has(at) and not room.floor().holds(at, belt.half_width())
     :misses_kitchen => every point in points { not room.kitchen.box().has(point) }
-    :cannot_close | :too_tight(_) | :grazes_kitchen => false
+    :cannot_close | :same_spot(_) | :too_tight(_) | :grazes_kitchen => false
   }
 }
 
@@ -83,13 +84,43 @@ pub spec fn is_tight_bend(fault: Fault, radii: [Int?], belt: Belt) -> Bool {
     and radius < belt.least_radius()
 }
 
-pub fn tight_bends(radii: [Int?], belt: Belt) -> List<Fault> {
+fn tight_bends(radii: [Int?], belt: Belt) -> List<Fault> {
   claim result.is_empty() == can_bend(radii, belt)
   claim every fault in result { is_tight_bend(fault, radii, belt) }
 
   var faults = List<Fault>()
   for corner, bend in radii {
     if bend is some(radius) and radius < belt.least_radius() { faults.push(:too_tight(corner)) }
+  }
+
+  faults
+}
+
+pub spec fn has_corners_apart(route: Loop) -> Bool {
+  every corner in 0..route.corners.size { not route.is_doubled(corner) }
+}
+
+// The corner really has this fault. One that has a twin has no bend to call too tight.
+pub spec fn is_bad_corner(fault: Fault, route: Loop, radii: [Int?], belt: Belt) -> Bool {
+  match fault {
+    :same_spot(corner) => corner < route.corners.size and route.is_doubled(corner)
+    :too_tight(corner) => is_tight_bend(fault, radii, belt) and route.twin(corner) is none
+    else => false
+  }
+}
+
+pub fn bad_corners(route: Loop, radii: [Int?], belt: Belt) -> List<Fault> {
+  require radii.size == route.corners.size
+  claim result.is_empty() == (has_corners_apart(route) and can_bend(radii, belt))
+  claim every fault in result { is_bad_corner(fault, route, radii, belt) }
+
+  var faults = List<Fault>()
+  for corner in 0..route.corners.size {
+    if route.is_doubled(corner) { faults.push(:same_spot(corner)) }
+  }
+
+  for fault in tight_bends(radii, belt) {
+    if fault is :too_tight(corner) and route.twin(corner) is none { faults.push(fault) }
   }
 
   faults

@@ -140,8 +140,10 @@ pub proof fn the_chefs_can_reach_the_belt(survey: Survey, service: Service, seat
 // Two corners in one spot are never built, and the owner isn't sent looking for a bend there.
 pub proof fn no_corner_hides_another(survey: Survey, corner: Size, next: Size) {
   spec corners = survey.plan.route.corners
+
   require corner < corners.size, next == (corner + 1) % corners.size
   require corners[corner].x == corners[next].x, corners[corner].y == corners[next].y
+
   claim survey.service is none
   claim not survey.faults.has(:too_tight(corner)) and not survey.faults.has(:too_tight(next))
 }

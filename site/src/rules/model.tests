@@ -18,7 +18,11 @@ fn right_of(a: Vector) -> Vector { Vector { x: -a.y, y: a.x } }
 pub fn corners(route: Loop, slide: F64) -> List<Vector> {
   var points = route.corners.map(it => Vector { x: F64(it.x), y: F64(it.y) })
   (from, to) = (route.take_up, (route.take_up + 1) % points.size)
-  shift = right_of(unit(points[to] - points[from])) * slide
+
+  // If it has no length, it goes by the nearest straight before it that has.
+  ways = (points[to..] + points[..to]).map(point => points[to] - point)
+  way = ways.last_where(it => it.length() > 0.0) else Vector {}
+  shift = right_of(unit(way)) * slide
   points[from] += shift
   points[to] += shift
   points

@@ -64,6 +64,17 @@ pub fn Room.floor(self) -> Box { Box { left: 0, top: 0, right: @width, bottom: @
 
 pub fn Loop.after(self, corner: Int) -> Size { (corner + 1) % @corners.size }
 
+// Whether a corner is drawn in the same spot as the next.
+pub fn Loop.is_doubled(self, corner: Size) -> Bool {
+  @corners[corner].point() == @corners[@after(corner)].point()
+}
+
+// A neighbour that's drawn in the same spot as this corner.
+pub fn Loop.twin(self, corner: Size) -> Size? {
+  before = if corner == 0 { @corners.size - 1 } else { corner - 1 }
+  if @is_doubled(corner) { @after(corner) } else if @is_doubled(before) { before } else { none }
+}
+
 pub fn corner_name(corner: Int) -> Text { "{Char(u8(65 + corner))}" }
 
 pub fn Loop.straight_name(self, straight: Int) -> Text {

@@ -32,16 +32,17 @@ pub type Survey {
   claim (@service is not none) == @faults.is_empty()
   claim @faults.is_empty()
     == (@chain is not none
+      and faults.has_corners_apart(@plan.route)
       and faults.can_bend(@radii, @plan.belt)
       and faults.fits(@marks.points, @plan.room, @plan.belt)
       and @can_load.has(true))
-  // Every fault that's listed is real, and names the right pillar or bend.
+  // Every fault that's listed is real, and names the right pillar or corner.
   claim every fault in @faults {
     (fault is :cannot_close and @chain is none)
       or (fault is :grazes_kitchen
         and not @can_load.has(true)
         and (any point in @marks.points { @plan.room.kitchen.box().has(point) }))
-      or faults.is_tight_bend(fault, @radii, @plan.belt)
+      or faults.is_bad_corner(fault, @plan.route, @radii, @plan.belt)
       or faults.is_collision(fault, @marks.points, @plan.room, @plan.belt)
   }
   // The chain is made of the links that the owner entered.
@@ -152,7 +153,7 @@ fn judge(take plan: Plan, take closed: Chain?) -> Survey {
 
   var found = faults.collisions(marks, plan.room, plan.belt)
   if not can_load.has(true) and not found.has(:misses_kitchen) { found.push(:grazes_kitchen) }
-  found += faults.tight_bends(radii, plan.belt)
+  found += faults.bad_corners(plan.route, radii, plan.belt)
   if closed is none { found.push(:cannot_close) }
 
   var service: Service? = none

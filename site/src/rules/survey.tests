@@ -115,7 +115,14 @@ test "a sharp corner can't be slipped in by putting two corners in one spot" {
   corner = each(0..4)
   plan.route.corners.insert(corner, copy plan.route.corners[corner])
   plan.route.take_up = (corner + 3) % 5
-  expect Survey(plan).faults.any(fault => fault is :too_tight(_))
+  expect checked_survey(plan).faults.has(:same_spot(corner))
+}
+
+test "three corners in one spot are two faults, and a tight bend elsewhere is still listed" {
+  tripled = [(1000, 2000), (7000, 2000), (7000, 5000), (4000, 5000), (4000, 5000), (4000, 5000)]
+  var plan = Plan { ..box(), route: route_through(tripled[..] + [(1000, 5000)], take_up: 1) }
+  plan.route.corners[0].radius = 100
+  expect checked_survey(plan).faults == [:same_spot(3), :same_spot(4), :too_tight(0)]
 }
 
 test "a belt that doubles straight back is rejected" {

@@ -142,3 +142,12 @@ test "from every part of the plan, Enter or Space leads to that part's own contr
 
   expect tab.count(css(".grip:focus")) == 0 and saved_plan(tab) == plan
 }
+
+test "a corner that's put on its neighbour says so, and isn't given a bend" {
+  tab = open_oblong()
+  tab.focus("Corner C")
+  enter(tab, "From north wall", "2000")
+  expect tab.is_visible("It's in the same spot as B.")
+  tab.focus("Corner B")
+  expect tab.is_visible("It's in the same spot as C.")
+}

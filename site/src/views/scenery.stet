@@ -73,6 +73,10 @@ pub view FaultMarkers(survey: Survey) {
         pillar = survey.plan.room.pillars[index]
         <circle class="fault" cx={pillar.x} cy={pillar.y} r={pillar.size * 3 / 4 + 100}/>
       }
+      :same_spot(corner) => {
+        at = survey.plan.route.corners[corner]
+        <circle class="fault" cx={at.x} cy={at.y} r="320"/>
+      }
       :too_tight(corner) => {
         at = survey.track.legs[corner].bend.pose(0.5).at
         <circle class="fault" cx={at.x} cy={at.y} r="320"/>
