@@ -1,7 +1,7 @@
 import test_tabs { css, open_tab }
-import ./pages { enter, figure, open_oblong, saved_plan }
+import ./pages { enter, figure, open_oblong, open_plan, saved_plan, verdict }
 import ./rules/belt { Belt }
-import ./rules/helpers { oblong }
+import ./rules/helpers { box, oblong }
 
 test "any belt comes back from a link as it was" (shared: Belt) {
   plan = Plan { ..oblong(), belt: shared }
@@ -39,4 +39,29 @@ test "a link that's cut short or breaks a limit is turned away" with test_tabs {
   tab = open_tab("/#plan={codec.base64_url(damaged)}")
   expect tab.is_visible("That link is damaged, so it wasn't opened.")
   expect tab.is_disabled("Undo")
+}
+
+test "a link of 31.75 mm is taken, shown, saved and shared exactly, and a finer one is refused"
+    with test_tabs {
+  set_time_limit(120s)
+  tab = open_plan(box())
+  enter(tab, "Link length", "31.75")
+  expect figure(tab, "links") == ["540", "17,145 mm"]
+  expect figure(tab, "spacing") == ["158.75 mm", "5 links · 108 plates"]
+  expect tab.texts(css("#total")) == ["These add up to 17,145 mm, or 540 links of 31.75 mm."]
+  expect verdict(tab)
+    == "Accepted. Straight B–C slides 1.7 mm to add 3.4 mm, and the last link closes the loop."
+
+  entered = saved_plan(tab)
+  for refused in ["31.755", "31.751", "19.99", "200.01"] {
+    enter(tab, "Link length", refused)
+    expect saved_plan(tab) == entered
+  }
+
+  tab.reload()
+  expect tab.value("Link length") == "31.75"
+  tab.click("Copy link")
+  (_, fragment) = (tab.copied() else "").cut('#')
+  friend = open_tab("/#{fragment else ""}", browser: "friend")
+  expect friend.value("Link length") == "31.75" and figure(friend, "links")[0] == "540"
 }
