@@ -1,4 +1,4 @@
-import test_tabs { css, open_tab }
+import test_tabs { css, open_blank_tab, open_tab }
 import ./pages { enter, figure, open_oblong, open_plan, saved_plan, verdict }
 import ./rules/belt { Belt }
 import ./rules/helpers { box, oblong }
@@ -64,4 +64,32 @@ test "a link of 31.75 mm is taken, shown, saved and shared exactly, and a finer 
   (_, fragment) = (tab.copied() else "").cut('#')
   friend = open_tab("/#{fragment else ""}", browser: "friend")
   expect friend.value("Link length") == "31.75" and figure(friend, "links")[0] == "540"
+}
+
+// The station stall, as it was written when links were kept to a tenth.
+fn older_stall(link: Str) -> Text {
+  [
+    `{"room":{"width":6200,"depth":3800,"kitchen":{"x":0,"y":0,"width":1400,"depth":3800},`,
+    `"pillars":[]},"route":{"corners":[{"x":600,"y":1300,"radius":400},`,
+    `{"x":4800,"y":1300,"radius":500},{"x":4800,"y":2500,"radius":500},`,
+    `{"x":600,"y":2500,"radius":400}],"take_up":3},"belt":{"plate":150,"gap":8,"link":LINK,`,
+    `"speed":80,"fresh_for":45,"direction":"clockwise"},"counter":{"depth":400,"seat_width":600}}`,
+  ].join("").replace("LINK", link)
+}
+
+test "a plan that was saved or shared with its link in tenths opens as it was" with test_tabs {
+  set_time_limit(120s)
+  (link, total) = each(
+    ("80.0", "These add up to 10,000 mm, or 125 links of 80 mm."),
+    ("76.2", "These add up to 10,058.4 mm, or 132 links of 76.2 mm."),
+  )
+  tab = open_blank_tab()
+  if each("saved", "shared") == "saved" {
+    tab.store(:local, "sushi-belt-plan", older_stall(link))
+    tab.visit("/")
+  } else {
+    tab.visit("/#plan={codec.base64_url(older_stall(link))}")
+  }
+
+  expect tab.texts(css("#total")) == [total] and figure(tab, "seats")[0] == "14"
 }

@@ -94,3 +94,31 @@ test "wherever two corners share a spot, the owner is told so, whichever way the
     expect verdicts.size == 1
   }
 }
+
+type Hundredths = Int where 2000 <= it <= 20_000
+
+// Reads a length such as "17,145.5 mm".
+fn hundredths_in(shown: Str) -> Int? {
+  (whole, fraction) = shown.replace(",", "").replace(" mm", "").cut('.')
+  "{whole}{(fraction else "").pad_end(2, fill: '0')}".to_int()
+}
+
+// The link starts as text, so that this doesn't rely on the type that keeps it.
+test "any link to a hundredth gives a loop, a spacing and a lap of just that link" (
+  hundredths: Hundredths,
+) {
+  typed = "{hundredths / 100}.{(hundredths % 100).zero_pad(2)}"
+  expect ChainLength.read("{typed}5") is none
+  var plan = box()
+  plan.belt.link = ChainLength.read(typed) else panic("{typed} was refused")
+  survey = Survey(plan)
+  (some(chain), some(service)) = (survey.chain, survey.service) else panic("it was rejected")
+  length = F64(chain.links * hundredths) / 100.0
+  expect survey.track.length().is_near(length, 0.001)
+  expect F64(service.lap_seconds).is_near(length / 80.0, 0.5001)
+  expect hundredths_in(chain_mm(chain.link.units)) == some(Int(hundredths))
+  expect hundredths_in(chain_mm(chain.length())) == some(chain.links * hundredths)
+
+  // On a radius of 500 mm, a chord of 158 mm is an arc of 158.66 mm, or 158.67 by the formula.
+  expect (service.pitch - 1) * hundredths < 15_867 <= service.pitch * hundredths
+}
