@@ -21,8 +21,6 @@ been tried only in Chromium.
    and a plate sits midway between two pins, plates come closer on tight bends. With 150 mm plates
    and 80 mm links on a 150 mm radius, the page says 2.5 mm clear, but they'd overlap by 1.4 mm.
    Rigid links would also leave some 7 mm of slack in the Namba loop. Ask the chain's maker.
-3. **Is a tenth of a millimetre fine enough for a link?** A chain of 31.75 mm can't be entered, and
-   rounding it is out by 25 mm over 500 links.
 
 ## Using it
 
@@ -50,6 +48,8 @@ been tried only in Chromium.
 - **Two neighbouring corners that are drawn in one spot** reject the layout, whichever straight takes
   up the slack, and aren't also called tight bends. If the straight between them is the take-up, it
   slides across the way that the belt came to it.
+- **A link** is from 20 to 200 mm, to a hundredth, and a finer length is refused. Links, chains and
+  spacings are shown exactly. Plans that were saved or shared with a link in tenths open as they were.
 
 ## Where the brief was silent
 

@@ -34,8 +34,12 @@ test "a link asks before it replaces saved work" with test_tabs {
 test "a link that's cut short or breaks a limit is turned away" with test_tabs {
   set_time_limit(120s)
   text = json.encode(oblong())
-  damaged =
-    each(text[..90], text.replace(`"take_up":3`, `"take_up":4`), text.replace("76.2", "0.0"))
+  damaged = each(
+    text[..90],
+    text.replace(`"take_up":3`, `"take_up":4`),
+    text.replace("76.2", "0.0"),
+    text.replace("76.20", "76.205"),
+  )
   tab = open_tab("/#plan={codec.base64_url(damaged)}")
   expect tab.is_visible("That link is damaged, so it wasn't opened.")
   expect tab.is_disabled("Undo")

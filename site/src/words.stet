@@ -13,10 +13,15 @@ pub fn clock(seconds: Int) -> Text {
 
 pub fn metres(millimetres: Int) -> Text { "{(F64(millimetres) / 1000.0).to_fixed(2)} m" }
 
-// A length of chain, which is given in tenths of a millimetre.
-pub fn chain_mm(tenths: Int) -> Text {
-  fraction = if tenths % 10 == 0 { "" } else { ".{tenths % 10}" }
-  "{(tenths / 10).with_commas()}{fraction} mm"
+// A length of chain, which is given in hundredths of a millimetre, with one decimal or else two.
+pub fn chain_figure(hundredths: Int) -> Text {
+  last_digit = if hundredths % 10 == 0 { "" } else { "{hundredths % 10}" }
+  "{(hundredths / 100).with_commas()}.{hundredths / 10 % 10}{last_digit}"
+}
+
+pub fn chain_mm(hundredths: Int) -> Text {
+  figure = chain_figure(hundredths)
+  "{figure.strip_suffix(".0") else figure} mm"
 }
 
 pub fn explain(fault: Fault, survey: Survey) -> Text {
@@ -90,4 +95,5 @@ pub fn warning(survey: Survey) -> Text? {
 }
 
 expect [0, 59, 425, 3600, 4025].map(clock) == ["0:00", "0:59", "7:05", "1:00:00", "1:07:05"]
-expect [0, 762, 800, 151_638].map(chain_mm) == ["0 mm", "76.2 mm", "80 mm", "15,163.8 mm"]
+expect [0, 7620, 8000, 1_516_380].map(chain_mm) == ["0 mm", "76.2 mm", "80 mm", "15,163.8 mm"]
+expect [3175, 2005, 1_717_675].map(chain_mm) == ["31.75 mm", "20.05 mm", "17,176.75 mm"]

@@ -27,7 +27,7 @@ test "whatever the link, the owner is told how far the belt has moved and how mu
   plan.route = each(oblong().route, jog(7930, 5350).route, route_through(in_line, take_up: 1))
   drawn = Vector.of(plan.route.corners[plan.route.take_up].point())
   for tenths in 200..=2000 {
-    plan.belt.link = ChainLength.units(tenths)
+    plan.belt.link = ChainLength.units(10 * tenths)
     survey = Survey(plan)
     chain = survey.chain else continue
     said = take_up(survey)

@@ -2,7 +2,7 @@
 //
 // No straight in a closed loop can change length alone. So the take-up straight sits on a frame
 // that slides sideways, carrying its two bends, until the track is just as long as the chain.
-import ./belt { LinkLength }
+import ./belt { LinkLength, in_mm }
 import ./plan { Loop }
 import ./track { Track, Waypoint }
 import ./vector { Vector }
@@ -23,13 +23,13 @@ pub type Chain {
   pub readonly slide: F64,     // How far the take-up straight has moved to its right.
   pub readonly taken_up: F64,  // How much longer that has made the loop.
 
-  // The length of each bend and then of the straight after it, in tenths of a millimetre.
+  // The length of each bend and then of the straight after it, in hundredths of a millimetre.
   pub readonly pieces: List<Int>,
 }
   claim @links >= 1 and @pieces.sum() == @links * @link.units
-  claim @track.length().is_near(F64(@links) * (F64(@link.units) / 10.0), tolerance)
+  claim @track.length().is_near(F64(@links) * in_mm(@link.units), tolerance)
 
-// In tenths of a millimetre.
+// In hundredths of a millimetre.
 pub fn Chain.length(self) -> Int { @links * @link.units }
 
 data Fit { links: Size, slide: F64 }
@@ -75,12 +75,12 @@ fn close(route: Loop, link: LinkLength, way: Way) -> Chain? {
   claim if result is some(chain) {
     chain.pieces.size == 2 * chain.track.legs.size
       and (every i, leg in chain.track.legs {
-        chain.pieces[2 * i] == tenths(leg.bend.length())
-          and (i == route.take_up or chain.pieces[2 * i + 1] == tenths(leg.straight))
+        chain.pieces[2 * i] == piece_length(leg.bend.length())
+          and (i == route.take_up or chain.pieces[2 * i + 1] == piece_length(leg.straight))
       })
   }
 
-  Fit { links, slide } = try shortest_slide(route, F64(link.units) / 10.0, way)
+  Fit { links, slide } = try shortest_slide(route, in_mm(link.units), way)
   if links == 0 { return none }
   track = slid_track(route, slide)
   pieces = take_up(measure(track), 2 * route.take_up + 1, links * link.units)
@@ -168,11 +168,15 @@ fn slide_for(route: Loop, length: F64, from: F64, to: F64) -> F64? {
 fn measure(track: Track) -> List<Int> {
   claim result.size == 2 * track.legs.size
   claim every i, leg in track.legs {
-    result[2 * i] == tenths(leg.bend.length()) and result[2 * i + 1] == tenths(leg.straight)
+    result[2 * i] == piece_length(leg.bend.length())
+      and result[2 * i + 1] == piece_length(leg.straight)
   }
 
-  track.legs.flat_map(leg => [tenths(leg.bend.length()), tenths(leg.straight)])
+  track.legs.flat_map(leg => [piece_length(leg.bend.length()), piece_length(leg.straight)])
 }
+
+// In hundredths of a millimetre, though a piece is only measured to a tenth.
+fn piece_length(length: F64) -> Int { 10 * tenths(length) }
 
 fn tenths(length: F64) -> Int {
   claim if 0.0 <= length <= 100_000.0 { -0.002 <= length * 10.0 - F64(result) <= 1.0 }

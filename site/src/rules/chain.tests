@@ -11,13 +11,13 @@ test "the take-up slides by half the slack, and nothing else moves" {
   expect chain.links == 151
   expect chain.taken_up.is_near(-41.59, 0.01) and chain.slide.is_near(20.80, 0.01)
   expect chain.track.legs.map(leg => leg.bend.corner.rounded().x) == [1021, 7000, 7000, 1021]
-  expect chain.pieces == [7853, 49_792, 7853, 10_000, 7853, 49_792, 7853, 10_004]
+  expect chain.pieces == [78_530, 497_920, 78_530, 100_000, 78_530, 497_920, 78_530, 100_040]
 }
 
 test "a link is added when that's nearer" {
   // 199 links of 76.2 mm are 15,163.8 mm.
   chain = shortest(Loop { ..oblong().route, take_up: 0 }, 76.2) else panic("it didn't close")
-  expect chain.links == 199 and chain.length() == 151_638
+  expect chain.links == 199 and chain.length() == 1_516_380
   expect chain.track.legs.map(leg => leg.bend.corner.rounded().y) == [1989, 1989, 4000, 4000]
 }
 
@@ -60,7 +60,7 @@ fn closes_as_the_model_does(route: Loop, link: LinkLength) -> Bool {
 
 // Slides are tried every 5 mm, so only one whose effect lasts for less than that may be missed.
 fn check_slide_to(side: F64, found: Chain?, route: Loop, link: LinkLength) {
-  link_mm = F64(link.units) / 10.0
+  link_mm = F64(link.units) / 100.0
   latest = model.least_slide_to(side, route, link_mm, lasting: 4)
   chain = found else {
     expect latest is none
@@ -76,12 +76,12 @@ fn check_slide_to(side: F64, found: Chain?, route: Loop, link: LinkLength) {
     expect (chain.track.legs[i].bend.corner - corner).length() < 1e-6
   }
 
-  expect chain.track.length().is_near(F64(chain.links * link.units) / 10.0, 0.001)
-  expect chain.taken_up.abs() <= F64(link.units) / 10.0 + 0.001
+  expect chain.track.length().is_near(F64(chain.links * link.units) / 100.0, 0.001)
+  expect chain.taken_up.abs() <= F64(link.units) / 100.0 + 0.001
   for i, leg in chain.track.legs {
     expect chain.pieces[2 * i + 1] >= 0
-    expect F64(chain.pieces[2 * i]).is_near(leg.bend.length() * 10.0, 1.0)
-    expect F64(chain.pieces[2 * i + 1]).is_near(leg.straight * 10.0, F64(chain.pieces.size))
+    expect F64(chain.pieces[2 * i]).is_near(leg.bend.length() * 100.0, 10.0)
+    expect F64(chain.pieces[2 * i + 1]).is_near(leg.straight * 100.0, 10.0 * F64(chain.pieces.size))
   }
 }
 

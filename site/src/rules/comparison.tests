@@ -46,7 +46,7 @@ pub fn checked_survey(plan: Plan) -> Survey {
 
 // The shorter of the two slides is taken, unless only the longer is accepted.
 fn check_slide(survey: Survey) {
-  (route, link) = (survey.plan.route, F64(survey.plan.belt.link.units) / 10.0)
+  (route, link) = (survey.plan.route, F64(survey.plan.belt.link.units) / 100.0)
   taken = survey.chain?.slide else {
     expect model.least_slide(route, link, lasting: 4) is none
     return
@@ -76,7 +76,7 @@ fn must_accept(plan: Plan, slide: F64) -> Bool {
 fn half_width(belt: Belt) -> F64 { (F64(belt.plate + belt.gap) / 2.0).ceil() + 10.0 }
 
 fn least_radius(belt: Belt) -> F64 {
-  max(half_width(belt) + 40.0, (F64(belt.link.units) / 10.0).ceil())
+  max(half_width(belt) + 40.0, (F64(belt.link.units) / 100.0).ceil())
 }
 
 // The margin is how far the belt is from having the fault.

@@ -189,7 +189,7 @@ pub proof fn no_plate_goes_stale(survey: Survey, service: Service, chain: Chain)
   require survey.service == some(service), identical(survey.chain, some(chain))
 
   spec belt = survey.plan.belt
-  claim service.laps * chain.links * belt.link.units <= belt.fresh_for * 60 * belt.speed * 10
+  claim service.laps * chain.links * belt.link.units <= belt.fresh_for * 60 * belt.speed * 100
 }
 
 // The claims above would all hold of a page that rejected every layout, or seated nobody. The rest

@@ -38,12 +38,8 @@ pub data Loop is Json {
   take_up: Size,  // The straight that takes up the slack.
 } where 3 <= corners.size <= most_corners and take_up < corners.size
 
-pub data Plan is Json {
-  room: Room,
-  route: Loop,
-  belt: Belt = Belt {},
-  counter: Counter = Counter {},
-}
+pub data Plan { room: Room, route: Loop, belt: Belt = Belt {}, counter: Counter = Counter {} }
+pub Plan is Json { is_saved = true }
 
 pub fn Corner.point(self) -> Point { Point { x: @x, y: @y } }
 

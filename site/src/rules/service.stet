@@ -1,4 +1,5 @@
 // How a layout that has been accepted serves its diners.
+import ./belt { in_mm, units_per_mm }
 import ./chain { Chain }
 import ./marks { Marks, mark_step }
 import ./plan { Plan }
@@ -129,7 +130,7 @@ pub fn Service.new(
 fn seat(number: Int, spot: Spot, can_load: [Bool], is_forward: Bool, plan: Plan) -> Seat {
   steps = timing.steps_from_kitchen(can_load, spot.mark, is_forward) else panic("no pass counts")
   distance = steps * mark_step
-  Seat { number, spot, distance, wait: timing.seconds_to_ride(distance * 10, plan.belt) }
+  Seat { number, spot, distance, wait: timing.seconds_to_ride(distance * units_per_mm, plan.belt) }
 }
 
 pub fn Service.longest_wait(self) -> Int? {
@@ -160,6 +161,6 @@ pub fn Service.along(self, mark: Int, ridden: F64) -> F64 {
 
 // Where each plate is once the first has ridden this far from the kitchen. The rest follow it.
 pub fn Service.plate_poses(self, chain: Chain, ridden: F64) -> List<Pose> {
-  link = F64(chain.link.units) / 10.0
+  link = in_mm(chain.link.units)
   @plates.map(on_link => chain.track.pose(@along(@exit, ridden - F64(on_link) * link)))
 }

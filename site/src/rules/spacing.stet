@@ -3,12 +3,13 @@
 // Two plates that are `arc` apart along the belt are only a chord apart on a bend, which is
 // 2r·sin(arc/2r). That's never less than arc − arc³/24r², and is within a hair of it on any bend
 // that a belt can take. So the rule uses the second form, which needs only whole numbers.
-import ./belt { Belt }
+import ./belt { Belt, in_mm, units_per_mm }
 
 // Whether plates that ride this many links apart keep their gap on a bend of this radius.
 pub fn clears(belt: Belt, links: Int, radius: Int) -> Bool {
-  // These are in tenths of a millimetre, as the link is.
-  (arc, needed, r) = (links * belt.link.units, belt.plate_room() * 10, radius * 10)
+  // These are in hundredths of a millimetre, as the link is.
+  (arc, needed, r) =
+    (links * belt.link.units, belt.plate_room() * units_per_mm, radius * units_per_mm)
   24 * r * r * (arc - needed) >= arc * arc * arc
 }
 
@@ -16,18 +17,18 @@ pub proof fn clears_wider(belt: Belt, links: Int, radius: Int, wider: Int) {
   require links >= 1, 0 < radius <= wider, clears(belt, links, radius)
   claim clears(belt, links, wider)
 
-  prove links * belt.link.units > belt.plate_room() * 10
+  prove links * belt.link.units > belt.plate_room() * units_per_mm
   prove radius * radius <= wider * wider
 }
 
 // Plates clear the tightest bend when they're two or three of its radii apart.
 proof fn a_diameter_clears(belt: Belt, links: Int) {
-  require belt.least_radius() * 20 <= links * belt.link.units <= belt.least_radius() * 30
+  require belt.least_radius() * 200 <= links * belt.link.units <= belt.least_radius() * 300
   claim clears(belt, links, belt.least_radius())
 
-  spec r = belt.least_radius() * 10
+  spec r = belt.least_radius() * units_per_mm
   spec arc = links * belt.link.units
-  spec needed = belt.plate_room() * 10
+  spec needed = belt.plate_room() * units_per_mm
 
   // The formula gives a chord of at least 5r/3 for such an arc, and no plate needs more than that.
   prove 3 * needed <= 5 * r
@@ -41,12 +42,12 @@ pub fn pitch_links(belt: Belt, tightest_radius: Int) -> Int {
   claim every fewer in 1..result { not clears(belt, fewer, tightest_radius) }
 
   // Plates never touch on a straight either.
-  claim result * belt.link.units > belt.plate * 10
+  claim result * belt.link.units > belt.plate * 100
 
   // There always is such a spacing, so the search can't hang the page.
   claim terminates
 
-  spec enough = (belt.least_radius() * 20).ceil_div(belt.link.units)
+  spec enough = (belt.least_radius() * 200).ceil_div(belt.link.units)
   proof a_diameter_clears(belt, enough)
   proof clears_wider(belt, enough, belt.least_radius(), tightest_radius)
 
@@ -80,7 +81,7 @@ pub fn plate_links(chain_links: Size, pitch: Int) -> List<Int> {
 
 // The room between the rims of two plates on a bend, which is negative if they overlap.
 pub fn gap_on_bend(belt: Belt, links: Int, radius: Int) -> F64 {
-  arc = F64(links * belt.link.units) / 10.0
+  arc = in_mm(links * belt.link.units)
   2.0 * F64(radius) * (arc / (2.0 * F64(radius))).sin() - F64(belt.plate)
 }
 

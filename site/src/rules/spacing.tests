@@ -29,9 +29,9 @@ test "the pitch keeps the gap by the exact chord, and is the least that does" (
 }
 
 test "every link length has a pitch on its tightest bend" {
-  for tenths in 200..=2000 {
+  for hundredths in 2000..=20_000 {
     for (plate, gap) in [(100, 1), (150, 2), (220, 25), (300, 50)] {
-      belt = Belt { plate, gap, link: ChainLength.units(tenths) }
+      belt = Belt { plate, gap, link: ChainLength.units(hundredths) }
       radius = belt.least_radius()
       expect gap_on_bend(belt, pitch_links(belt, radius), radius) >= F64(gap)
     }

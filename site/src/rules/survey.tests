@@ -189,7 +189,7 @@ fn random_plan(seed: Int) -> Plan {
   belt = Belt {
     plate: between(edit dice, 100, 300),
     gap: between(edit dice, 1, 50),
-    link: ChainLength.units(between(edit dice, 200, 2000)),
+    link: ChainLength.units(between(edit dice, 2000, 20_000)),
     speed: between(edit dice, 10, 300),
     direction: if dice.below(2) == 0 { :clockwise } else { :anticlockwise },
   }
@@ -341,7 +341,7 @@ test "whatever is near the take-up, it takes the shorter slide unless only the l
   for link in [60, 75, 80, 90, 100, 110, 120] {
     for spare in [-20, -5, 0, 5, 20] {
       var plan = obstructed(obstacle, spare)
-      plan.belt.link = ChainLength.read("{link}") else panic("that's a length")
+      plan.belt.link = ChainLength.units(100 * link)
       survey = checked_survey(plan)
       taken_up = survey.chain?.taken_up else panic("it didn't close")
       if taken_up.abs() > F64(link) / 2.0 { longer_slides += 1 }

@@ -1,5 +1,5 @@
 // How long a plate takes to reach a seat, and how long it may stay on the belt.
-import ./belt { Belt }
+import ./belt { Belt, units_per_mm }
 
 // The mark that a plate was at, `steps` marks before it reached this one.
 pub fn upstream(mark: Int, steps: Int, count: Int, is_forward: Bool) -> Int {
@@ -62,24 +62,25 @@ pub fn kitchen_exit(can_load: [Bool], is_forward: Bool) -> Size? {
   none
 }
 
-// To the nearest second. The distance is in tenths of a millimetre.
+// To the nearest second. The distance is in hundredths of a millimetre.
 pub fn seconds_to_ride(distance: Int, belt: Belt) -> Int {
   require distance >= 0
-  claim 2 * (result * belt.speed * 10 - distance).abs() <= belt.speed * 10
+  claim 2 * (result * belt.speed * 100 - distance).abs() <= belt.speed * 100
 
-  (distance + belt.speed * 5) / (belt.speed * 10)
+  speed = belt.speed * units_per_mm
+  (distance + speed / 2) / speed
 }
 
 // A plate is taken off as it passes through the kitchen, so only whole laps count. The lap's length
-// is in tenths of a millimetre.
+// is in hundredths of a millimetre.
 pub fn laps_while_fresh(lap: Int, belt: Belt) -> Int {
   require lap > 0
-  spec fresh_distance = belt.fresh_for * 60 * belt.speed * 10
+  spec fresh_distance = belt.fresh_for * 60 * belt.speed * 100
 
   // No plate is stale when it comes off, and none comes off while it could do another lap.
   claim result >= 0 and result * lap <= fresh_distance < (result + 1) * lap
 
-  belt.fresh_for * 60 * belt.speed * 10 / lap
+  belt.fresh_for * 60 * belt.speed * units_per_mm / lap
 }
 
 pub data Progress { lap: Int, age: Int }
@@ -96,10 +97,10 @@ pub fn progress(seconds: Int, lap: Int, belt: Belt) -> Progress {
   }
 
   // Until it's first swapped, it's as old as the time that has passed.
-  claim if seconds * belt.speed * 10 < laps * lap { result.age == seconds }
+  claim if seconds * belt.speed * 100 < laps * lap { result.age == seconds }
 
-  ridden = seconds * belt.speed * 10 % (max(laps_while_fresh(lap, belt), 1) * lap)
-  Progress { lap: ridden / lap + 1, age: ridden / (belt.speed * 10) }
+  ridden = seconds * belt.speed * units_per_mm % (max(laps_while_fresh(lap, belt), 1) * lap)
+  Progress { lap: ridden / lap + 1, age: ridden / (belt.speed * units_per_mm) }
 }
 
 test "a wait runs from the latest pass through the kitchen" {
@@ -111,15 +112,15 @@ test "a wait runs from the latest pass through the kitchen" {
 
 test "a lap that ends just as the plate's time is up still counts" {
   // At 80 mm/s, 48 m takes ten minutes.
-  expect laps_while_fresh(480_000, Belt { speed: 80, fresh_for: 30 }) == 3
-  expect laps_while_fresh(480_001, Belt { speed: 80, fresh_for: 30 }) == 2
-  expect laps_while_fresh(480_000, Belt { speed: 80, fresh_for: 9 }) == 0
+  expect laps_while_fresh(4_800_000, Belt { speed: 80, fresh_for: 30 }) == 3
+  expect laps_while_fresh(4_800_001, Belt { speed: 80, fresh_for: 30 }) == 2
+  expect laps_while_fresh(4_800_000, Belt { speed: 80, fresh_for: 9 }) == 0
 }
 
 test "a plate is replaced after its last lap" {
   // Laps of 100 m take 1,000 seconds, so two fit in 45 minutes.
   belt = Belt { speed: 100, fresh_for: 45 }
-  expect progress(999, 1_000_000, belt) == Progress { lap: 1, age: 999 }
-  expect progress(1999, 1_000_000, belt) == Progress { lap: 2, age: 1999 }
-  expect progress(2005, 1_000_000, belt) == Progress { lap: 1, age: 5 }
+  expect progress(999, 10_000_000, belt) == Progress { lap: 1, age: 999 }
+  expect progress(1999, 10_000_000, belt) == Progress { lap: 2, age: 1999 }
+  expect progress(2005, 10_000_000, belt) == Progress { lap: 1, age: 5 }
 }

@@ -1,5 +1,5 @@
 // Two plates on the tightest bend, at the spacing that was found and at one link closer.
-import ../rules/belt { Belt }
+import ../rules/belt { Belt, in_mm, units_per_mm }
 import ../rules/plan { corner_name, most_radius }
 import ../rules/service { Service }
 import ../rules/spacing
@@ -31,11 +31,11 @@ pub view CloseUp(belt: Belt, service: Service) {
 
 // The bend's centre is at the origin, and the plates are on either side of its top.
 view PlatePair(belt: Belt, radius: Int, links: Int, pitch: Int) {
-  live link_angle = (F64(belt.link.units) / 10.0 / F64(radius)).to_degrees()
+  live link_angle = (in_mm(belt.link.units) / F64(radius)).to_degrees()
   live half_angle = @link_angle * F64(links) / 2.0
 
   // Both pictures are framed for the wider pair, so that they're to the same scale.
-  live reach = (pitch * belt.link.units / 10 + belt.plate) * 3 / 5
+  live reach = (pitch * belt.link.units / units_per_mm + belt.plate) * 3 / 5
 
   <figure class.too-close={links < pitch}>
     <svg

@@ -48,7 +48,7 @@ pub view Pieces(chain: Chain, route: Loop) {
   <data_table.Table id="pieces" class="schedule" table={@table} label="Pieces" cards={false}>
     view cell(piece, field) {
       match field {
-        "length" => "{(piece.length / 10).with_commas()}.{piece.length % 10}"
+        "length" => "{words.chain_figure(piece.length)}"
         else => "{@table.cell_text(piece, field)}"
       }
     }

@@ -2,6 +2,7 @@
 import icons { Icon }
 import ../editor
 import ../playback
+import ../rules/belt { in_mm }
 import ../rules/chain { Chain }
 import ../rules/plan { Plan }
 import ../rules/service { Service }
@@ -17,7 +18,7 @@ pub view Plates(plan: Plan, chain: Chain, service: Service) {
   live ridden = playback.seconds * F64(plan.belt.speed)
   live poses = service.plate_poses(chain, @ridden)
   live outline = paths.outline(chain.track)
-  live link = F64(chain.link.units) / 10.0
+  live link = in_mm(chain.link.units)
 
   <g class="moving">
     <path

@@ -80,3 +80,16 @@ test "a gap that's a little over the least isn't called too fine" {
   // Five links are a chord of 351.5 mm there, which the spacing's formula takes for 349.6 mm.
   expect open_plan(plan).texts(css(".too-close span")) == ["51.5 mm is too near the limit"]
 }
+
+test "the pieces add up to a chain whose length has hundredths" {
+  tab = open_oblong()
+  enter(tab, "Link length", "31.75")
+  expect figure(tab, "links") == ["477", "15,144.75 mm"]
+  expect tab.texts(css("#total")) == ["These add up to 15,144.75 mm, or 477 links of 31.75 mm."]
+
+  // The take-up slides 1.58 mm west, and gathers what the other pieces lose by rounding.
+  expect tab.texts(css("#pieces tbody td")).chunks(3).map(row => row[2])
+    == ["785.3", "5,001.5", "785.3", "1,000.0", "785.3", "5,001.5", "785.3", "1,000.55"]
+  tab.focus("Straight D–A")
+  expect tab.has_text(css("#inspector"), "It's 1,000.55 mm between its bends.")
+}

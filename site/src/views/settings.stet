@@ -32,7 +32,7 @@ pub view BeltSettings() {
       <Field label="Link length">
         <input
           type="number"
-          step="0.1"
+          step="0.01"
           min="20"
           max="200"
           value={@belt.link}
