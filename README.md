@@ -12,15 +12,12 @@ been tried only in Chromium.
     stet test           # runs the tests, many of them in Chromium
     stet release        # writes the site to site/dist
 
-## Questions for the owner
+## Limits
 
-1. **Should a seat count if nobody can get to it?** It does now. A loop that curls round a bay, and
-   whose counters meet across its mouth, is accepted with the bay's seats counted: 11 of 42 in one
-   trial. Leaving them out would need the doors and a least aisle width.
-2. **Where does a plate sit on a link?** Links are taken to bend with the track. If they're rigid
-   and a plate sits midway between two pins, plates come closer on tight bends. With 150 mm plates
-   and 80 mm links on a 150 mm radius, the page says 2.5 mm clear, but they'd overlap by 1.4 mm.
-   Rigid links would also leave some 7 mm of slack in the Namba loop. Ask the chain's maker.
+- **A seat counts even if nobody can walk to it,** as in a bay whose counters meet across its mouth.
+- **A plate is centred over a pin of the chain, and lengths run along the centre line,** as if each
+  link bent with it. Plates that sat between the pins of rigid links would come closer on a bend than
+  the page says.
 
 ## Using it
 
@@ -70,7 +67,6 @@ These are the choices that the owner may want to overrule.
   link's length or leaves the inner rail less than 40 mm. Bends that don't fit are tightened.
 - **Seats** are on the outside of the loop, and a diner takes up a circle 500 mm across. Aisles,
   doors and fire codes aren't checked.
-- Lengths run along the centre line, as if each link bent with it.
 
 ## The rules, and how they're kept
 
@@ -88,8 +84,8 @@ way round it runs.
 | Plate spacing clears the tightest bend | On an accepted layout, the spacing passes the clearance formula for every bend's radius. It's the fewest links that do, the search for it always ends, and no two plates are fewer links apart, either way round. | That the formula, arc − arc³/24r², errs on the safe side of the true chord, and that no two plates touch as they ride generated layouts. |
 | A belt that crosses itself, hits a pillar or misses the kitchen is rejected | A layout is accepted exactly when its chain closes, no two neighbouring corners are in one spot, no radius is too small, 46 marks in a row are in the kitchen, and no mark is too near a pillar, a wall or another stretch of belt. Marks are on different stretches once they're three of the least radius apart along the belt, which is under half of the tightest circle. Any other layout has a fault listed, and each that's listed is real and names the right pillar or corner. A corner that shares its spot is never called too tight. | That the belt between the marks is clear too, to within 2 mm, that those 46 marks are a pass of 450 mm, to within 20, and that it's rejected as crossing just when its edges overlap. That all of a layout's faults are listed, their wording, and where a crossing is ringed. |
 | Seats fit | Stools are a seat's width apart, and so are place settings. Diners are clear of the walls, pillars, kitchen and belt. No more could be added at any mark without moving one, so none that fits is left out. | Where a mark's stool and setting stand, and that this is outside the loop. The count isn't promised to be the most that any arrangement could reach. |
-| A plate comes off while it's fresh | Its laps fit in the time allowed, and one more wouldn't. It goes on and comes off in a pass that counts. If it has a fresh lap at all, the marked plate's age stays under the limit. | |
-| Each seat's wait | A seat's distance is 10 mm for each mark back to the nearest one upstream that's in a pass that counts. Its wait is that distance at the belt's speed, to the nearest second. Seats are numbered in the order that a plate passes them, and the longest wait is the longest of these. | That upstream is the way that the owner chose, and that the distance is the true one. It may be some 20 mm too long, and a belt that only grazes the kitchen between two marks isn't counted as entering it. |
+| A plate comes off while it's fresh | Its laps fit in the time allowed, and one more wouldn't. The mark where it goes on and comes off is in a pass that counts. If it has a fresh lap at all, the marked plate's age stays under the limit. | |
+| Each seat's wait | A seat's distance is 10 mm for each mark back to the nearest one upstream that's in a pass that counts. Its wait is that distance at the belt's speed, to the nearest second. Seats are numbered in the order that a plate passes them, and the longest wait is the longest of these. | That upstream is the way that the owner chose, and that the distance is the true one. It may be some 20 mm too long, and a belt that only grazes the kitchen between two marks isn't counted as entering it. Nor is a pass broken where the belt is out of the kitchen only between two marks. |
 
 The rules and their claims share helpers, such as a pillar's shape. So harms.stet also proves, from
 the owner's own measurements, that on an accepted layout no plate at a mark touches a pillar or a
@@ -102,7 +98,7 @@ unless it does, and that wherever there's room for a diner there's a seat, or on
 model.tests is a second, slow version of the geometry, which calls none of the rules. Generated
 loops, rooms and edits are compared with it, whether they're accepted or rejected, for their slide,
 faults, marks, stools and waits. Either verdict passes within 2 mm of a limit, or 6 mm for missing the
-kitchen, and for a belt that already has too tight a bend, or 20 mm for the length of a pass.
+kitchen, and for a belt that already has too tight a bend. A pass is held to 450 mm within 20.
 
 Nothing that the page draws is proved. Page tests drag, type, undo, reload and share, and read the
 figures, tables and drawings back against answers that were worked out by hand. One reads back the
