@@ -46,13 +46,8 @@ fn is_in_long_pass(inside: [Bool], mark: Size) -> Bool {
         every step in 0..=pass_steps { inside[(mark - before + step).floor_mod(inside.size)] }
       }))
 
-  prove every before in 0..=pass_steps { (mark - before + before).floor_mod(inside.size) == mark }
   if inside.size <= pass_steps or not inside[mark] { return false }
   for before in 0..=pass_steps {
-    invariant every tried in 0..before {
-      not (every step in 0..=pass_steps { inside[(mark - tried + step).floor_mod(inside.size)] })
-    }
-
     if stays_inside(inside, mark - before) { return true }
   }
 

@@ -136,9 +136,7 @@ proof fn same_verdict(one: Survey, other: Survey) {
   require one.plan == other.plan, identical(one.chain, other.chain)
   claim one.faults.is_empty() == other.faults.is_empty()
 
-  prove identical(one.plan, other.plan) and identical(one.track, other.track)
   prove identical(one.marks.points, other.marks.points) and identical(one.radii, other.radii)
-  prove one.can_load == other.can_load
 }
 
 fn judge(take plan: Plan, take closed: Chain?) -> Survey {
