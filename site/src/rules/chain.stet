@@ -27,7 +27,7 @@ pub type Chain {
   pub readonly pieces: List<Int>,
 }
   claim @links >= 1 and @pieces.sum() == @links * @link.units
-  claim @track.length().is_near(F64(@links) * in_mm(@link.units), tolerance)
+  claim @track.length().is_near(F64(@links) * (F64(@link.units) / 100.0), tolerance)
 
 // In hundredths of a millimetre.
 pub fn Chain.length(self) -> Int { @links * @link.units }
@@ -75,8 +75,8 @@ fn close(route: Loop, link: LinkLength, way: Way) -> Chain? {
   claim if result is some(chain) {
     chain.pieces.size == 2 * chain.track.legs.size
       and (every i, leg in chain.track.legs {
-        chain.pieces[2 * i] == piece_length(leg.bend.length())
-          and (i == route.take_up or chain.pieces[2 * i + 1] == piece_length(leg.straight))
+        chain.pieces[2 * i] == 10 * tenths(leg.bend.length())
+          and (i == route.take_up or chain.pieces[2 * i + 1] == 10 * tenths(leg.straight))
       })
   }
 
@@ -164,19 +164,17 @@ fn slide_for(route: Loop, length: F64, from: F64, to: F64) -> F64? {
   if slid_track(route, near).length().is_near(length, tolerance) { near } else { none }
 }
 
-// Lengths are rounded down, so that the take-up straight is never left with less than nothing.
+// Lengths are rounded down to a tenth, so that the take-up straight is never left with less than
+// nothing.
 fn measure(track: Track) -> List<Int> {
   claim result.size == 2 * track.legs.size
   claim every i, leg in track.legs {
-    result[2 * i] == piece_length(leg.bend.length())
-      and result[2 * i + 1] == piece_length(leg.straight)
+    result[2 * i] == 10 * tenths(leg.bend.length())
+      and result[2 * i + 1] == 10 * tenths(leg.straight)
   }
 
-  track.legs.flat_map(leg => [piece_length(leg.bend.length()), piece_length(leg.straight)])
+  track.legs.flat_map(leg => [10 * tenths(leg.bend.length()), 10 * tenths(leg.straight)])
 }
-
-// In hundredths of a millimetre, though a piece is only measured to a tenth.
-fn piece_length(length: F64) -> Int { 10 * tenths(length) }
 
 fn tenths(length: F64) -> Int {
   claim if 0.0 <= length <= 100_000.0 { -0.002 <= length * 10.0 - F64(result) <= 1.0 }
