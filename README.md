@@ -72,8 +72,9 @@ These are the choices that the owner may want to overrule.
 
 The rules are in site/src/rules, which has no page in it. `Survey` puts them together, and its claims
 follow the owner's plan through to each figure. The track is worked out in floating point, and is
-then marked every 10 mm, to the nearest millimetre. Passes through the kitchen go by the marks before
-they're rounded. The proofs are about whole numbers and those marks, and hold for calls that return.
+then marked every 10 mm, to the nearest millimetre. A pass through the kitchen is measured by the
+marks before they're rounded, and may then end one mark further on, if that rounds into the kitchen.
+The proofs are about whole numbers and those marks, and hold for calls that return.
 It's proved that the marks and radii that are judged are those of the track once its take-up has
 slid. **The trigonometry is only tested:** shaping the track, its length, walking along it, and which
 way round it runs.
@@ -89,7 +90,7 @@ way round it runs.
 
 The rules and their claims share helpers, such as a pillar's shape. So harms.stet also proves, from
 the owner's own measurements, that on an accepted layout no plate at a mark touches a pillar or a
-wall, plates are loaded and every wait starts among 46 marks in a row that are in the kitchen, no diner
+wall, plates are loaded and every wait starts at or beside 46 marks in a row that are in the kitchen, no diner
 overlaps a pillar, a wall, the kitchen, the counter or a neighbour, and no plate outlasts its time.
 The other way about, it proves that no such row of marks is called too short or left out of a wait.
 To within 3 mm, it proves that a belt isn't said to hit a pillar or a wall, or to miss the kitchen,

@@ -9,3 +9,10 @@ test "every sample is accepted, but for the one that's there to be mended" {
 test "each sample has the faults, seats and waits that the model gives" {
   for sample in Sample.all { _ = checked_survey(sample.plan()) }
 }
+
+test "no seat of a sample has moved from the distance and wait that the owner knows" {
+  totals = Sample.all
+    .filter_map(sample => Survey(sample.plan()).service)
+    .map(served => (served.seats.sum(it => it.distance), served.seats.sum(it => it.wait)))
+  expect totals == [(689_950, 8629), (52_570, 658), (235_770, 2952)]
+}

@@ -136,7 +136,12 @@ fn check_seats(plan: Plan, service: Service, bends: [Arc], ring: [Place]) {
   is_forward = is_clockwise == (belt.direction == :clockwise)
   longest = model.passes(ring, kitchen, may_be_inside)
   shortest = model.passes(ring, kitchen, must_be_inside)
-  expect longest[2 * service.exit % ring.size] >= may_count
+
+  // A pass may end at the next mark along, if that rounds into the kitchen.
+  rounded = model.passes(ring, kitchen, -1.0)
+  exit = 2 * service.exit % ring.size
+  expect rounded[exit] >= may_count
+  expect model.ridden(longest, exit, is_forward, may_count) is some(0..=10)
   for seat in service.seats {
     (stool, setting) = (Vector.of(seat.spot.stool), Vector.of(seat.spot.setting))
     place = 2 * seat.spot.mark % ring.size
@@ -149,9 +154,14 @@ fn check_seats(plan: Plan, service: Service, bends: [Arc], ring: [Place]) {
     expect model.distance(bends, stool) > half + depth + 250.0 - hair
 
     // The last mark in the kitchen may be short of its edge, and the ring's last step is short.
-    least = model.ridden(longest, place, is_forward, may_count) else panic("no pass counts")
+    least = model.ridden(rounded, place, is_forward, may_count) else panic("no pass counts")
     most = model.ridden(shortest, place, is_forward, must_count) else ring.size * model.step
     expect least - 5 <= seat.distance <= most + 15
+
+    // Rounding adds no more than a mark to either end of a pass, however shallow its angle.
+    next = place + if is_forward { 2 } else { -2 }
+    exact = model.ridden(longest, next, is_forward, may_count) else panic("no pass counts")
+    expect exact - 25 <= seat.distance
     expect F64(seat.wait).is_near(F64(seat.distance) / F64(belt.speed), 0.5001)
   }
 }

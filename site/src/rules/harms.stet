@@ -98,6 +98,15 @@ spec fn is_in_long_pass(survey: Survey, mark: Int, leeway: F64) -> Bool {
     })
 }
 
+// The mark is in such a row, or else is the next one along and rounds into the kitchen.
+spec fn is_at_long_pass(survey: Survey, mark: Int) -> Bool {
+  (marks, last) = (survey.marks.points, survey.marks.points.size - 1)
+  is_in_long_pass(survey, mark, 0.001)
+    or (squared_distance_from_kitchen(survey.plan.room.kitchen, marks[mark]) == 0
+      and (is_in_long_pass(survey, if mark == 0 { last } else { mark - 1 }, 0.001)
+        or is_in_long_pass(survey, if mark == last { 0 } else { mark + 1 }, 0.001)))
+}
+
 // The mark where a plate was, this many steps before it reached the seat.
 spec fn before_seat(survey: Survey, service: Service, seat: Seat, steps: Int) -> Int {
   at = if service.is_forward { seat.spot.mark - steps } else { seat.spot.mark + steps }
@@ -107,10 +116,23 @@ spec fn before_seat(survey: Survey, service: Service, seat: Seat, steps: Int) ->
 
 proof fn loads_in_long_passes(survey: Survey, mark: Int) {
   require 0 <= mark < survey.marks.points.size
-  claim if survey.can_load[mark] { is_in_long_pass(survey, mark, 0.001) }
+  claim if survey.can_load[mark] { is_at_long_pass(survey, mark) }
   claim if is_in_long_pass(survey, mark, 0.0) { survey.can_load[mark] }
 
+  spec last = survey.marks.points.size - 1
+  finds_long_passes(survey, mark)
+  finds_long_passes(survey, if mark == 0 { last } else { mark - 1 })
+  finds_long_passes(survey, if mark == last { 0 } else { mark + 1 })
+}
+
+proof fn finds_long_passes(survey: Survey, mark: Int) {
+  require 0 <= mark < survey.marks.points.size
+
   spec kitchen = survey.plan.room.kitchen
+  spec counts = passes.long_passes(survey.track.poses(10.0), kitchen)
+  claim if counts[mark] { is_in_long_pass(survey, mark, 0.001) }
+  claim if is_in_long_pass(survey, mark, 0.0) { counts[mark] }
+
   prove every pose in survey.track.poses(10.0) {
     (not passes.is_inside(kitchen, pose.at) or is_within(kitchen, pose.at, 0.001))
       and (not is_within(kitchen, pose.at, 0.0) or passes.is_inside(kitchen, pose.at))
@@ -126,9 +148,9 @@ pub proof fn the_chefs_can_reach_the_belt(survey: Survey, service: Service, seat
     0 <= mark.x - kitchen.x <= kitchen.width and 0 <= mark.y - kitchen.y <= kitchen.depth
   }
 
-  claim is_in_long_pass(survey, service.exit, 0.001)
+  claim is_at_long_pass(survey, service.exit)
   claim if service.seats.has(seat) {
-    is_in_long_pass(survey, before_seat(survey, service, seat, seat.distance / 10), 0.001)
+    is_at_long_pass(survey, before_seat(survey, service, seat, seat.distance / 10))
   }
 
   loads_in_long_passes(survey, service.exit)

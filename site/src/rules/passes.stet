@@ -1,5 +1,6 @@
 // Where the chefs can load the belt. A pass is an unbroken stretch of the centre line in the
 // kitchen, and only a long one counts.
+import ./geometry { Point }
 import ./marks { mark_step }
 import ./plan { Kitchen }
 import ./track { Pose }
@@ -21,8 +22,21 @@ pub fn is_inside(kitchen: Kitchen, at: Vector) -> Bool {
     and F64(box.top) - hair <= at.y <= F64(box.bottom) + hair
 }
 
+// For each mark, whether the chefs can load there. A pass that counts also has the mark just beyond
+// either end, if that rounds into the kitchen, since distances go by the rounded marks.
+pub fn loading_marks(poses: [Pose], points: [Point], kitchen: Kitchen) -> List<Bool> {
+  require points.size == poses.size
+
+  (counts, box, last) = (long_passes(poses, kitchen), kitchen.box(), poses.size - 1)
+  List.filled_by(poses.size, mark => {
+    (before, after) =
+      (if mark == 0 { last } else { mark - 1 }, if mark == last { 0 } else { mark + 1 })
+    counts[mark] or (box.has(points[mark]) and (counts[before] or counts[after]))
+  })
+}
+
 // For each mark, whether it's in a pass that counts.
-pub fn loading_marks(poses: [Pose], kitchen: Kitchen) -> List<Bool> {
+pub fn long_passes(poses: [Pose], kitchen: Kitchen) -> List<Bool> {
   claim result.size == poses.size
   claim every mark, counts in result {
     counts

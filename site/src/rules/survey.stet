@@ -27,7 +27,8 @@ pub type Survey {
   claim if @chain is none { identical(@track, chain.drawn_track(@plan.route)) }
   claim are_marks_of(@marks.points, @track.poses(F64(mark_step)))
   claim are_radii_of(@radii, @track)
-  claim @can_load == passes.loading_marks(@track.poses(F64(mark_step)), @plan.room.kitchen)
+  claim @can_load
+    == passes.loading_marks(@track.poses(F64(mark_step)), @marks.points, @plan.room.kitchen)
   // A layout is accepted just when it keeps every rule, and otherwise the owner is told why.
   claim (@service is not none) == @faults.is_empty()
   claim @faults.is_empty()
@@ -147,7 +148,7 @@ fn judge(take plan: Plan, take closed: Chain?) -> Survey {
   poses = track.poses(F64(mark_step))
   marks = Marks(poses.map(pose => pose.at.rounded()))
   radii = faults.radii(track)
-  can_load = passes.loading_marks(poses, plan.room.kitchen)
+  can_load = passes.loading_marks(poses, marks.points, plan.room.kitchen)
 
   var found = faults.collisions(marks, plan.room, plan.belt)
   if not can_load.has(true) and not found.has(:misses_kitchen) { found.push(:grazes_kitchen) }
