@@ -70,14 +70,14 @@ These are the choices that the owner may want to overrule.
 
 ## The rules, and how they're kept
 
-The rules are in site/src/rules, which has no page in it. `Survey` puts them together, and its claims
-follow the owner's plan through to each figure. The track is worked out in floating point, and is
-then marked every 10 mm, to the nearest millimetre. A pass through the kitchen is measured by the
-marks before they're rounded, and may then end one mark further on, if that rounds into the kitchen.
-The proofs are about whole numbers and those marks, and hold for calls that return.
-It's proved that the marks and radii that are judged are those of the track once its take-up has
-slid. **The trigonometry is only tested:** shaping the track, its length, walking along it, and which
-way round it runs.
+The rules are in site/src/rules, which has no page in it. `Survey` puts them together, and its
+claims follow the owner's plan through to each figure. The track is worked out in floating point,
+and is then marked every 10 mm, to the nearest millimetre. A pass through the kitchen is measured by
+the marks before they're rounded, and may then end one mark further on, if that rounds into the
+kitchen. The proofs are about whole numbers and those marks, and hold for calls that return. It's
+proved that the marks and radii that are judged are those of the track once its take-up has slid.
+**The trigonometry is only tested:** shaping the track, its length, walking along it, and which way
+round it runs.
 
 | Rule | Proved | Only tested |
 |-|-|-|
@@ -90,22 +90,24 @@ way round it runs.
 
 The rules and their claims share helpers, such as a pillar's shape. So harms.stet also proves, from
 the owner's own measurements, that on an accepted layout no plate at a mark touches a pillar or a
-wall, plates are loaded and every wait starts at or beside 46 marks in a row that are in the kitchen, no diner
-overlaps a pillar, a wall, the kitchen, the counter or a neighbour, and no plate outlasts its time.
-The other way about, it proves that no such row of marks is called too short or left out of a wait.
-To within 3 mm, it proves that a belt isn't said to hit a pillar or a wall, or to miss the kitchen,
-unless it does, and that wherever there's room for a diner there's a seat, or one within a seat's width.
+wall, plates are loaded and every wait starts at or beside 46 marks in a row that are in the
+kitchen, no diner overlaps a pillar, a wall, the kitchen, the counter or a neighbour, and no plate
+outlasts its time. The other way about, it proves that no such row of marks is called too short or
+left out of a wait. To within 3 mm, it proves that a belt isn't said to hit a pillar or a wall, or
+to miss the kitchen, unless it does, and that wherever there's room for a diner there's a seat, or
+one within a seat's width.
 
 model.tests is a second, slow version of the geometry, which calls none of the rules. Generated
 loops, rooms and edits are compared with it, whether they're accepted or rejected, for their slide,
-faults, marks, stools and waits. Either verdict passes within 2 mm of a limit, or 6 mm for missing the
-kitchen, and for a belt that already has too tight a bend. A pass is held to 450 mm within 20.
+faults, marks, stools and waits. Either verdict passes within 2 mm of a limit, or 6 mm for missing
+the kitchen, and for a belt that already has too tight a bend. A pass is held to 450 mm within 20.
 
 Nothing that the page draws is proved. Page tests drag, type, undo, reload and share, and read the
 figures, tables and drawings back against answers that were worked out by hand. One reads back the
 number and wait of every seat in the largest room.
 
-A belt of 200 m with 300 seats works, but is jerky to drag.
+A belt of 200 m with 300 seats works, but is jerky to drag, and more so while it's rejected, since
+both slides are then judged.
 
 ## Stet's parts
 
