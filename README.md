@@ -14,7 +14,10 @@ been tried only in Chromium.
 
 ## Limits
 
-- **A seat counts even if nobody can walk to it,** as in a bay whose counters meet across its mouth.
+- **This is no check of fire codes.** It says whether a diner can walk to a seat, and nothing about
+  escape routes or how many exits a room needs.
+- **With no door, aisles aren't checked,** and a seat counts even if nobody can walk to it. The page
+  says so.
 - **A plate is centred over a pin of the chain, and lengths run along the centre line,** as if each
   link bent with it. Plates that sat between the pins of rigid links would come closer on a bend than
   the page says.
@@ -47,6 +50,18 @@ been tried only in Chromium.
   slides across the way that the belt came to it.
 - **A link** is from 20 to 200 mm, to a hundredth, and a finer length is refused. Links, chains and
   spacings are shown exactly. Plans that were saved or shared with a link in tenths open as they were.
+- **Doors.** A room has up to four, from 700 to 2,000 mm wide, which may overlap. Each is measured to
+  its centre from its wall's west or north end, and always lies wholly within that wall. Plans from
+  before there were doors open with none, and an aisle of 600 mm.
+- **A landing** is the floor just inside a door, as wide as it and 900 mm deep. No diner is put on
+  one. If the belt, the counter, a pillar or the kitchen overlaps one, the door is blocked and the
+  layout is rejected. Touching is allowed. The take-up goes by this fault as by any other.
+- **Aisles.** A walker is a circle as wide as the aisle, from 450 to 1,200 mm. It starts with its
+  centre anywhere on a landing, and never overlaps a wall, a pillar, the kitchen, the belt, the counter
+  or a diner. Every stool has a diner. A seat counts only if a walker can get within 150 mm of its
+  diner, and must count if one 50 mm wider could get within 75 mm. Any other is cut off.
+- **A seat that's cut off** has no number, and is left out of the count, the table and the waits. It
+  never rejects a layout or changes its slide. The verdict says how many there are.
 
 ## Where the brief was silent
 
@@ -65,8 +80,7 @@ These are the choices that the owner may want to overrule.
 - **The belt's width** is a plate, the gap and two 10 mm rails. Two stretches cross if their edges
   overlap. A layout is also rejected if it runs into a wall, or has a bend whose radius is under a
   link's length or leaves the inner rail less than 40 mm. Bends that don't fit are tightened.
-- **Seats** are on the outside of the loop, and a diner takes up a circle 500 mm across. Aisles,
-  doors and fire codes aren't checked.
+- **Seats** are on the outside of the loop, and a diner takes up a circle 500 mm across.
 
 ## The rules, and how they're kept
 
