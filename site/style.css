@@ -16,6 +16,7 @@
   --vermilion: light-dark(#c8402a, #ff7a62);
   --handle: light-dark(#2456c4, #7fa9ff);
   --take-up: light-dark(#0b7d75, #45d0c3);
+  --door: light-dark(#7a4fb0, #c3a2f0);
   --marked: #f0a800;
   --paper: light-dark(#f4eee1, #17161a);
   --panel: light-dark(#fffdf8, #211f24);

@@ -36,8 +36,8 @@ pub live chosen_corner = if @chosen is some(:corner(index) | :bend(index)) {
 
 pub live survey = Survey(@plan)
 
-pub live can_remove =
-  @chosen is some(:pillar(_)) or (@chosen_corner is not none and @plan.route.corners.size > 3)
+pub live can_remove = @chosen is some(:pillar(_) | :door(_))
+  or (@chosen_corner is not none and @plan.route.corners.size > 3)
 
 pub live can_undo = @history.can_undo()
 pub live can_redo = @history.can_redo()
@@ -90,10 +90,16 @@ pub fn add_pillar() {
   choose(Part.pillar(@plan.room.pillars.size - 1))
 }
 
+pub fn add_door() {
+  change(plan => edits.add_door(edit plan))
+  choose(Part.door(@plan.room.doors.size - 1))
+}
+
 pub fn remove_chosen() {
   if not @can_remove { return }
   match copy @chosen {
     some(:pillar(index)) => change(plan => _ = plan.room.pillars.remove(index))
+    some(:door(index)) => change(plan => _ = plan.room.doors.remove(index))
     some(:corner(index) | :bend(index)) =>
       change(plan => plan.route = edits.without_corner(plan.route, index))
     else => {}

@@ -2,6 +2,7 @@
 .grip:active { cursor: grabbing }
 .kitchen-size { cursor: nwse-resize }
 :is(.kitchen, .pillar):is(.chosen, :focus-visible) > rect { stroke: var(--handle); stroke-width: 55 }
+.door:is(.chosen, :focus-visible) rect { stroke: var(--handle); stroke-width: 40; stroke-dasharray: none }
 
 .straight path { fill: none; stroke: var(--handle); stroke-linecap: round; opacity: 0 }
 .straight:hover path { opacity: 0.25 }

@@ -33,7 +33,8 @@ html, body { background: var(--paper) }
 .panel { display: grid; align-content: start; gap: 0.65rem; padding: 0.8rem 1rem 1rem }
 .panel h2 { margin: 0; font-size: 1.1rem }
 .panel p { margin: 0 }
-.panel > header { display: flex; align-items: center; justify-content: space-between; height: 1.6rem }
+.panel > header { display: flex; align-items: center; gap: 0.4rem; height: 1.6rem }
+.panel > header h2 { margin-right: auto }
 .hint { color: var(--muted-foreground); font-size: 0.8rem }
 
 /* It's as tall as its tallest content, so that the fields below stay put. */
@@ -48,6 +49,7 @@ html, body { background: var(--paper) }
 .sign.for-bend { transform: rotate(45deg) scale(0.8) }
 .sign.for-straight { height: 0.35rem; background: light-dark(#3c414b, #9a9fa8) }
 .sign.for-pillar { background: #7d757b }
+.sign.for-door { border: 1px dashed var(--door); border-bottom: 3px solid var(--door) }
 
 .fields { display: grid; grid-template-columns: 1fr 1fr; gap: 0.5rem 0.7rem }
 .field { gap: 0.15rem; min-width: 0; margin: 0; font-weight: 400 }

@@ -26,6 +26,10 @@
 .pillar rect { fill: light-dark(#6e655f, #7d757b); stroke: light-dark(#3b3430, #aaa1a8); stroke-width: 20 }
 .pillar text { fill: #fff; dominant-baseline: central; font-size: 0.9em; font-weight: 600 }
 
+.opening { fill: var(--panel); stroke: var(--door); stroke-width: 30 }
+.landing { fill: var(--door); fill-opacity: 0.14; stroke: var(--door); stroke-width: 16; stroke-dasharray: 60 40 }
+.door text { fill: var(--door); dominant-baseline: central; font-weight: 700 }
+
 .stool { stroke: rgb(40 25 10 / 0.4); stroke-width: 14 }
 .seat text { fill: #2a2522; font-size: 180px; font-weight: 600; dominant-baseline: central }
 .stool:hover { stroke: var(--marked); stroke-width: 45 }

@@ -1,24 +1,38 @@
 // The changes that the owner makes to a plan.
 import ./chain
 import ./plan {
-  Corner, Loop, Pillar, Plan, Position, Radius, least_kitchen_side, most_corners, most_pillars,
-  most_radius,
+  Corner, Door, Loop, Pillar, Plan, Position, Radius, least_kitchen_side, most_corners, most_doors,
+  most_pillars, most_radius,
 }
 import ./vector { Vector, whole }
 
 // Something on the floor plan that can be taken hold of.
-pub type Part = corner(Size) | bend(Size) | straight(Size) | pillar(Size) | kitchen | kitchen_size
+pub type Part =
+  | corner(Size)
+  | bend(Size)
+  | straight(Size)
+  | pillar(Size)
+  | door(Size)
+  | kitchen
+  | kitchen_size
 
 pub fn has_part(plan: Plan, part: Part) -> Bool {
   match part {
     :corner(index) | :bend(index) | :straight(index) => index < plan.route.corners.size
     :pillar(index) => index < plan.room.pillars.size
+    :door(index) => index < plan.room.doors.size
     :kitchen | :kitchen_size => true
   }
 }
 
 // Brings back whatever is beyond the walls, where it couldn't be seen or reached.
 pub fn pull_indoors(edit plan: Plan) {
+  // Every door lies wholly within its wall.
+  claim every door in plan.room.doors {
+    length = if door.wall is :north | :south { plan.room.width } else { plan.room.depth }
+    door.width <= 2 * door.position <= 2 * length - door.width
+  }
+
   (width, depth) = (plan.room.width, plan.room.depth)
   for edit corner in plan.route.corners {
     (corner.x, corner.y) = (min(corner.x, width), min(corner.y, depth))
@@ -32,6 +46,13 @@ pub fn pull_indoors(edit plan: Plan) {
   (kitchen.width, kitchen.depth) = (min(kitchen.width, width), min(kitchen.depth, depth))
   kitchen.x = min(kitchen.x, width - kitchen.width)
   kitchen.y = min(kitchen.y, depth - kitchen.depth)
+
+  plan.room.doors = plan.room.doors.map(door => within_wall(door, plan.room.wall_length(door.wall)))
+}
+
+fn within_wall(door: Door, length: Int) -> Door {
+  half = (door.width + 1) / 2
+  Door { ..door, position: door.position.clamp(half, length - half) }
 }
 
 // Moves a part, to the nearest multiple of `grid`.
@@ -43,6 +64,11 @@ pub fn move_part(edit plan: Plan, part: Part, offset: Vector, grid: Int) {
     :pillar(index) => {
       edit pillar = plan.room.pillars[index]
       (pillar.x, pillar.y) = (moved(pillar.x, offset.x, grid), moved(pillar.y, offset.y, grid))
+    }
+    :door(index) => {
+      edit door = plan.room.doors[index]
+      along = if door.wall.runs_across() { offset.x } else { offset.y }
+      door.position = moved(door.position, along, grid)
     }
     :kitchen => {
       edit kitchen = plan.room.kitchen
@@ -155,6 +181,12 @@ pub fn add_pillar(edit plan: Plan) {
   }
 
   plan.room.pillars.push(Pillar { x: min(x, plan.room.width), y, size: 400 })
+}
+
+pub fn add_door(edit plan: Plan) {
+  require plan.room.doors.size < most_doors
+
+  plan.room.doors.push(Door { wall: :south, position: plan.room.width / 2 })
 }
 
 spec fn can_take_up(plan: Plan, straight: Size) -> Bool {

@@ -1,7 +1,7 @@
 import ./comparison { checked_survey }
 import ./helpers { oblong, route_through }
 import ./model
-import ./plan { Kitchen, RoomSide }
+import ./plan { Kitchen, RoomSide, Wall }
 import ./survey { Survey }
 
 fn after_moving(part: Part, x: F64, y: F64) -> Plan {
@@ -69,6 +69,16 @@ test "the kitchen keeps its size when it's moved, and its place when it's stretc
   expect stretched == Kitchen { x: 0, y: 0, width: 10_000, depth: 500 }
 }
 
+test "a door moves only along its wall, and stops with all of its width in it" {
+  (wall, moved_to, end) = each((Wall.north, 3150, 9549), (Wall.east, 2500, 5549))
+  var plan = oblong()
+  plan.room.doors = [Door { wall, position: 3000, width: 901 }]
+  for (x, y, position) in [(130.0, -510.0, moved_to), (9e4, 9e4, end), (-9e4, -9e4, 451)] {
+    move_part(edit plan, :door(0), Vector { x, y }, 50)
+    expect plan.room.doors == [Door { wall, position, width: 901 }]
+  }
+}
+
 test "a new corner leaves the loop as long as it was, and removing it undoes it" {
   route = oblong().route
   straight = each(0..4)
@@ -92,6 +102,7 @@ type Step =
   | split(Index)
   | remove(Index)
   | pillar
+  | door(Door)
   | resize(RoomSide, RoomSide)
 
 fn take_step(edit plan: Plan, step: Step) {
@@ -106,6 +117,10 @@ fn take_step(edit plan: Plan, step: Step) {
     }
     :remove(index) => if count > 3 { plan.route = without_corner(plan.route, index % count) }
     :pillar => if plan.room.pillars.size < most_pillars { add_pillar(edit plan) }
+    :door(door) => if plan.room.doors.size < most_doors {
+      plan.room.doors.push(door)
+      pull_indoors(edit plan)
+    }
     :resize(width, depth) => {
       (plan.room.width, plan.room.depth) = (width, depth)
       pull_indoors(edit plan)

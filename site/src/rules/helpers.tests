@@ -1,5 +1,5 @@
 import ./belt { Belt }
-import ./plan { Corner, Kitchen, Loop, Plan, Room }
+import ./plan { Corner, Door, Kitchen, Loop, Plan, Room, Wall }
 
 pub fn route_through(corners: [(Int, Int)], radius: Int = 500, take_up: Size = 0) -> Loop {
   Loop { corners: corners.map(((x, y)) => Corner { x, y, radius }), take_up }
@@ -30,4 +30,10 @@ pub fn box() -> Plan {
     route: route_through([(1000, 2000), (7000, 2000), (7000, 5000), (1000, 5000)], take_up: 1),
     belt: Belt { plate: 150, gap: 8, link: 80.0 },
   }
+}
+
+pub fn box_with_door(wall: Wall, position: Int) -> Plan {
+  var plan = box()
+  plan.room.doors = [Door { wall, position }]
+  plan
 }

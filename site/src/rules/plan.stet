@@ -6,8 +6,10 @@ import ./geometry { Box, Point, Shape }
 // Corners are lettered, so there's one for each letter at most.
 pub const most_corners = 26
 pub const most_pillars = 12
+pub const most_doors = 4
 pub const most_radius = 3000
 pub const least_kitchen_side = 500
+pub const landing_depth = 900
 
 pub type RoomSide = Int where 3000 <= it <= 20_000
 pub type Position = Int where 0 <= it <= 20_000
@@ -16,6 +18,7 @@ pub type Radius = Int where 50 <= it <= most_radius
 pub type PillarSize = Int where 100 <= it <= 2000
 pub type SeatWidth = Int where 500 <= it <= 1200
 pub type CounterDepth = Int where 300 <= it <= 800
+pub type DoorWidth = Int where 700 <= it <= 2000
 
 // Where two straights would meet, were it not for the bend between them.
 pub data Corner is Json { x: Position, y: Position, radius: Radius }
@@ -23,12 +26,18 @@ pub data Corner is Json { x: Position, y: Position, radius: Radius }
 pub data Pillar is Json { x: Position, y: Position, size: PillarSize, is_round: Bool = false }
 pub data Kitchen is Json { x: Position, y: Position, width: KitchenSide, depth: KitchenSide }
 
+pub type Wall is Json = north | east | south | west
+
+// Its position is how far its centre is from the wall's west or north end.
+pub data Door is Json { wall: Wall, position: Position, width: DoorWidth = 900 }
+
 pub data Room is Json {
   width: RoomSide,
   depth: RoomSide,
   kitchen: Kitchen,
   pillars: List<Pillar> = [],
-} where pillars.size <= most_pillars
+  doors: List<Door> = [],
+} where pillars.size <= most_pillars and doors.size <= most_doors
 
 pub data Counter is Json { depth: CounterDepth = 400, seat_width: SeatWidth = 600 }
 
@@ -57,6 +66,22 @@ pub fn Kitchen.box(self) -> Box {
 }
 
 pub fn Room.floor(self) -> Box { Box { left: 0, top: 0, right: @width, bottom: @depth } }
+
+pub fn Wall.runs_across(self) -> Bool { self is :north | :south }
+
+pub fn Room.wall_length(self, wall: Wall) -> RoomSide {
+  if wall.runs_across() { @width } else { @depth }
+}
+
+// The point that's this far into the room from the middle of a door.
+pub fn Room.inside_door(self, door: Door, distance: Int) -> Point {
+  match door.wall {
+    :north => Point { x: door.position, y: distance }
+    :east => Point { x: @width - distance, y: door.position }
+    :south => Point { x: door.position, y: @depth - distance }
+    :west => Point { x: distance, y: door.position }
+  }
+}
 
 pub fn Loop.after(self, corner: Int) -> Size { (corner + 1) % @corners.size }
 

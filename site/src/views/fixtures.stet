@@ -1,6 +1,10 @@
-// The kitchen and the pillars.
-import ../rules/plan { Kitchen, Pillar }
+// The kitchen, the pillars and the doors.
+import ../rules/plan { Door, Kitchen, Pillar, Room, landing_depth }
+import ../rules/track { Pose }
+import ../rules/vector { Vector }
 import ./grip { Grip }
+import ./paths
+import ./scenery { wall_thickness }
 
 pub view KitchenArea(kitchen: Kitchen) {
   live is_tall = kitchen.depth > kitchen.width
@@ -42,5 +46,26 @@ pub view PillarBlock(index: Size, pillar: Pillar) {
       rx={if pillar.is_round { pillar.size } else { 0 }}
     />
     <text>"P{index + 1}"</text>
+  </Grip>
+}
+
+// A gap in the wall, and the landing inside it.
+pub view Doorway(index: Size, door: Door, room: Room) {
+  live sill = Vector.of(room.inside_door(door, 0))
+  live middle = Vector.of(room.inside_door(door, landing_depth / 2))
+  live side = F64(-door.width) / 2.0
+
+  <Grip part={:door(index)} class="door" aria-label="Door {index + 1}">
+    <g transform={paths.placement(Pose { at: @sill, forward: @middle - @sill })}>
+      <rect class="landing" y={@side} width={landing_depth} height={door.width}/>
+      <rect
+        class="opening"
+        x={-wall_thickness}
+        y={@side}
+        width={wall_thickness}
+        height={door.width}
+      />
+    </g>
+    <text x={@middle.x} y={@middle.y}>"D{index + 1}"</text>
   </Grip>
 }

@@ -2,7 +2,7 @@
 import extra/zoomable { Zoomable }
 import ../editor
 import ./dishes { Dishes }
-import ./fixtures { KitchenArea, PillarBlock }
+import ./fixtures { Doorway, KitchenArea, PillarBlock }
 import ./handles { Handles, Straights, TakeUp }
 import ./plates { Plates }
 import ./scenery { Belt, Counter, FaultMarkers, Floor }
@@ -34,6 +34,7 @@ view Drawing() {
       <Counter survey={editor.survey}/>
     </g>
     <KitchenArea kitchen={@room.kitchen}/>
+    for index, door in @room.doors key index { <Doorway index={index} door={door} room={@room}/> }
     if editor.survey.service is some(service) { <Seats survey={editor.survey} service={service}/> }
     <TakeUp survey={editor.survey} unit={@unit}/>
     <Belt survey={editor.survey}/>

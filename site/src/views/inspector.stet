@@ -1,6 +1,6 @@
 // Exact measurements and actions for whatever is chosen on the floor plan.
 import ../editor { change }
-import ../rules/plan { corner_name, most_corners }
+import ../rules/plan { Wall, corner_name, most_corners }
 import ../words
 import ./field { Field }
 
@@ -10,6 +10,7 @@ pub view Inspector() {
       some(:corner(index) | :bend(index)) => <CornerDetails key={index} index={index}/>
       some(:straight(index)) => <StraightDetails index={index}/>
       some(:pillar(index)) => <PillarDetails key={index} index={index}/>
+      some(:door(index)) => <DoorDetails key={index} index={index}/>
       some(:kitchen | :kitchen_size) => <KitchenDetails/>
       none => <Instructions/>
     }
@@ -23,6 +24,7 @@ view Instructions() {
     <li><span class="sign for-bend"></span>"Drag a diamond to set a bend's radius."</li>
     <li><span class="sign for-straight"></span>"Click a straight to add a corner to it."</li>
     <li><span class="sign for-pillar"></span>"Straights, pillars and the kitchen move too."</li>
+    <li><span class="sign for-door"></span>"Drag a door along its wall."</li>
   </ul>
   <p class="hint">"Arrows nudge, finely with Shift. Enter edits."</p>
 }
@@ -150,6 +152,44 @@ view PillarDetails(index: Size) {
       />
       "Round"
     </label>
+  </div>
+}
+
+view DoorDetails(index: Size) {
+  door = editor.plan.room.doors.get(index) else return
+
+  <header>
+    <h2>"Door {index + 1}"</h2>
+    <button class="small" on.click={editor.remove_chosen()}>"Remove"</button>
+  </header>
+  <div class="fields">
+    <label class="field">
+      <span>"Wall"</span>
+      <select value={door.wall} on.change={change(it => it.room.doors[index].wall = value)}>
+        <option value={Wall.north.name}>"North"</option>
+        <option value={Wall.east.name}>"East"</option>
+        <option value={Wall.south.name}>"South"</option>
+        <option value={Wall.west.name}>"West"</option>
+      </select>
+    </label>
+    <Field label={if door.wall.runs_across() { "From west wall" } else { "From north wall" }}>
+      <input
+        type="number"
+        min="0"
+        max="20000"
+        value={door.position}
+        on.change={change(it => it.room.doors[index].position = value)}
+      />
+    </Field>
+    <Field label="Door width">
+      <input
+        type="number"
+        min="700"
+        max="2000"
+        value={door.width}
+        on.change={change(it => it.room.doors[index].width = value)}
+      />
+    </Field>
   </div>
 }
 

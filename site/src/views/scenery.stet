@@ -5,7 +5,7 @@ import ../rules/survey { Survey }
 import ../words
 import ./paths
 
-const wall_thickness = 90
+pub const wall_thickness = 90
 
 pub view Floor(room: Room) {
   <defs>

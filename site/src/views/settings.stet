@@ -1,7 +1,7 @@
 // The measurements that the owner enters.
 import ../editor { change }
 import ../rules/belt { Direction }
-import ../rules/plan { most_pillars }
+import ../rules/plan { most_doors, most_pillars }
 import ./field { Field }
 
 pub view BeltSettings() {
@@ -83,6 +83,9 @@ pub view RoomSettings() {
   <section class="panel" aria-labelledby="room-heading">
     <header>
       <h2 id="room-heading">"Room"</h2>
+      <button class="small" disabled={@room.doors.size == most_doors} on.click={editor.add_door()}>
+        "Add a door"
+      </button>
       <button
         class="small"
         disabled={@room.pillars.size == most_pillars}
