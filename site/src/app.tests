@@ -1,7 +1,7 @@
 import test_tabs { css, open_tab }
 import ./pages { enter, figure, open_oblong, open_plan, saved_plan, verdict }
-import ./rules/helpers { box, oblong, route_through }
-import ./rules/plan { Corner, Kitchen, Pillar, Plan }
+import ./rules/helpers { box, box_with_door, oblong, route_through }
+import ./rules/plan { Corner, Door, Kitchen, Pillar, Plan }
 import ./samples { Sample }
 
 with test_tabs
@@ -224,4 +224,46 @@ test "two corners in one spot are rejected, on a straight that heads east or wes
   tab = open_plan(plan)
   expect verdict(tab) == "Rejected. Corners {names} are in the same spot."
   expect ["cx", "cy"].map(it => tab.attribute(css(".fault"), it) else "") == ["4000", "{y}"]
+}
+
+test "a landing takes the place of stools, and is blocked once the counter is on it" {
+  tab = open_plan(box_with_door(:south, 4000))
+  enter(tab, "Room depth", "6700")
+  expect ["seats", "wait"].map(id => figure(tab, id)[0]) == ["20", "2:28"]
+  expect tab.count(css(".stool")) == 20
+  enter(tab, "Room depth", "6300")
+  expect verdict(tab) == "Rejected. Door 1 is blocked."
+}
+
+test "a door that opens onto the kitchen or a pillar is blocked, and its landing is marked" {
+  var plan = box_with_door(:south, 5000)
+  plan.room.doors.push(Door { wall: :west, position: 7000 })
+  tab = open_plan(plan)
+  expect verdict(tab) == "Rejected. Door 2 is blocked."
+  expect ["x", "y", "width", "height"].map(it => tab.attribute(css(".fault"), it) else "")
+    == ["0", "6550", "900", "900"]
+
+  tab.focus("Door 2")
+  tab.type("Wall", "South")
+  enter(tab, "From west wall", "2450")
+  expect verdict(tab).starts_with("Accepted.") and figure(tab, "seats")[0] == "22"
+  expect tab.count(css(".fault")) == 0
+
+  tab.click("Add a pillar")
+  enter(tab, "From north wall", "7000")
+  expect saved_plan(tab).room.pillars == [Pillar { x: 5000, y: 7000, size: 400 }]
+  expect verdict(tab) == "Rejected. Door 1 is blocked."
+}
+
+test "the take-up slides the longer way, if the shorter would block a door" {
+  var plan = box()
+  (plan.room.width, plan.route.corners[1].x, plan.route.corners[2].x) = (8400, 7020, 7020)
+  tab = open_plan(plan)
+  expect figure(tab, "links")[0] == "215"
+  expect verdict(tab).starts_with("Accepted. Straight B–C slides 9.2 mm to add 18.4 mm,")
+  tab.click("Add a door")
+  tab.type("Wall", "East")
+  enter(tab, "From north wall", "3500")
+  expect figure(tab, "links")[0] == "214"
+  expect verdict(tab).starts_with("Accepted. Straight B–C slides 30.8 mm to lose 61.6 mm,")
 }

@@ -39,6 +39,7 @@ pub fn explain(fault: Fault, survey: Survey) -> Text {
     :hits_wall(_) => "The belt runs into a wall."
     :misses_kitchen => "The belt misses the kitchen."
     :grazes_kitchen => "The belt needs at least {least_pass} mm in the kitchen in one stretch."
+    :door_blocked(door) => "Door {door + 1} is blocked."
   }
 }
 

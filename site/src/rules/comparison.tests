@@ -2,7 +2,7 @@
 // verdict will do for a belt that's within a hair of a limit.
 import ./belt { Belt }
 import ./model { Arc, Place }
-import ./plan { Plan }
+import ./plan { Door, Plan }
 import ./service { Service }
 import ./survey { Survey }
 import ./vector { Vector }
@@ -71,6 +71,15 @@ fn must_accept(plan: Plan, slide: F64) -> Bool {
     and ring.all(place => room.pillars.all(it => model.distance_from_pillar(it, place.at) > reach))
     and model.passes(ring, room.kitchen, must_be_inside).any(pass => pass >= must_count)
     and not model.runs_over_itself(bends, ring, 2.0 * half_width(plan.belt) + hair)
+    and room.doors.all(door => landing_margin(plan, door, ring) > hair)
+}
+
+// How far a door is from being blocked. Only the belt and its counter are allowed any slack.
+fn landing_margin(plan: Plan, door: Door, ring: [Place]) -> F64 {
+  landing = model.landing(door, plan.room)
+  if landing.is_built_on(plan.room) { return -far }
+  nearest = ring.map(place => landing.distance(place.at)).min() else far
+  nearest - half_width(plan.belt) - F64(plan.counter.depth)
 }
 
 fn half_width(belt: Belt) -> F64 { (F64(belt.plate + belt.gap) / 2.0).ceil() + 10.0 }
@@ -94,6 +103,10 @@ fn check_faults(survey: Survey, bends: [Arc], ring: [Place]) {
   for index, pillar in room.pillars {
     nearest = ring.map(place => model.distance_from_pillar(pillar, place.at)).min() else far
     check_fault(faults.has(:hits_pillar(index)), nearest - half, slack)
+  }
+
+  for index, door in room.doors {
+    check_fault(faults.has(:door_blocked(index)), landing_margin(survey.plan, door, ring), slack)
   }
 
   indoors = ring.map(place => model.depth_in_room(room, place.at)).min() else far
@@ -152,6 +165,7 @@ fn check_seats(plan: Plan, service: Service, bends: [Arc], ring: [Place]) {
     expect (ring[place].at + outward * (half + depth / 2.0) - setting).length() < hair
     expect (ring[place].at + outward * (half + depth + 270.0) - stool).length() < hair
     expect model.distance(bends, stool) > half + depth + 250.0 - hair
+    expect plan.room.doors.all(door => model.landing(door, plan.room).distance(stool) >= 250.0)
 
     // The last mark in the kitchen may be short of its edge, and the ring's last step is short.
     least = model.ridden(rounded, place, is_forward, may_count) else panic("no pass counts")

@@ -1,8 +1,10 @@
 // The reasons that a layout is rejected.
 import ./belt { Belt }
 import ./geometry { Point, are_apart }
+import ./landings { Landing }
 import ./marks { Marks, mark_step }
-import ./plan { Loop, Room }
+import ./plan { Door, Loop, Plan, Room }
+import ./seating { counter_edge }
 import ./track { Bend, Track }
 
 pub type Fault =
@@ -14,6 +16,7 @@ pub type Fault =
   | hits_wall(at: Point)
   | misses_kitchen
   | grazes_kitchen
+  | door_blocked(door: Size)
 
 // A bend's radius in whole millimetres. A corner that doesn't turn has none.
 pub fn whole_radius(bend: Bend) -> Int? {
@@ -73,7 +76,7 @@ pub spec fn is_collision(fault: Fault, points: [Point], room: Room, belt: Belt) 
       })
     :hits_wall(at) => points.has(at) and not room.floor().holds(at, belt.half_width())
     :misses_kitchen => every point in points { not room.kitchen.box().has(point) }
-    :cannot_close | :same_spot(_) | :too_tight(_) | :grazes_kitchen => false
+    :cannot_close | :same_spot(_) | :too_tight(_) | :grazes_kitchen | :door_blocked(_) => false
   }
 }
 
@@ -180,4 +183,39 @@ fn crossing(marks: Marks, belt: Belt) -> Point? {
   }
 
   none
+}
+
+// The belt is within the counter's edge, so one distance does for both.
+pub spec fn is_blocked(door: Door, points: [Point], plan: Plan) -> Bool {
+  landing = Landing(door, plan.room)
+  landing.overlaps_kitchen(plan.room.kitchen)
+    or (any pillar in plan.room.pillars { landing.overlaps_pillar(pillar) })
+    or (any point in points { landing.shape().is_hit_by(point, counter_edge(plan)) })
+}
+
+pub spec fn has_doors_clear(points: [Point], plan: Plan) -> Bool {
+  every door in plan.room.doors { not is_blocked(door, points, plan) }
+}
+
+pub spec fn is_blocked_door(fault: Fault, points: [Point], plan: Plan) -> Bool {
+  fault is :door_blocked(index)
+    and index < plan.room.doors.size
+    and is_blocked(plan.room.doors[index], points, plan)
+}
+
+pub fn blocked_doors(marks: Marks, plan: Plan) -> List<Fault> {
+  claim result.is_empty() == has_doors_clear(marks.points, plan)
+  claim every fault in result { is_blocked_door(fault, marks.points, plan) }
+
+  var faults = List<Fault>()
+  for index, door in plan.room.doors {
+    landing = Landing(door, plan.room)
+    if landing.overlaps_kitchen(plan.room.kitchen)
+        or plan.room.pillars.any(pillar => landing.overlaps_pillar(pillar))
+        or marks.hit(landing.shape(), counter_edge(plan)) is not none {
+      faults.push(:door_blocked(index))
+    }
+  }
+
+  faults
 }

@@ -1,6 +1,6 @@
 // A slow, plain model of the belt, for the rules to be compared with. It's written from the README,
 // and must never call the rules, or one slip would change both.
-import ./plan { Kitchen, Loop, Pillar, Room }
+import ./plan { Door, Kitchen, Loop, Pillar, Room }
 import ./vector { Vector }
 
 // A bend, from where it starts to where it ends. It turns right if `turn` is positive.
@@ -182,6 +182,45 @@ pub fn distance_from_pillar(pillar: Pillar, point: Vector) -> F64 {
   (offset, half) = (point - Vector { x: F64(pillar.x), y: F64(pillar.y) }, F64(pillar.size) / 2.0)
   if pillar.is_round { return offset.length() - half }
   Vector { x: max(offset.x.abs() - half, 0.0), y: max(offset.y.abs() - half, 0.0) }.length()
+}
+
+// An upright rectangle, by its north-west and south-east corners.
+pub data Patch { from: Vector, to: Vector }
+
+fn patch(west: F64, north: F64, width: F64, depth: F64) -> Patch {
+  Patch { from: Vector { x: west, y: north }, to: Vector { x: west + width, y: north + depth } }
+}
+
+pub fn landing(door: Door, room: Room) -> Patch {
+  (start, width) = (F64(door.position) - F64(door.width) / 2.0, F64(door.width))
+  match door.wall {
+    :north => patch(start, 0.0, width, 900.0)
+    :south => patch(start, F64(room.depth) - 900.0, width, 900.0)
+    :west => patch(0.0, start, 900.0, width)
+    :east => patch(F64(room.width) - 900.0, start, 900.0, width)
+  }
+}
+
+pub fn kitchen_floor(kitchen: Kitchen) -> Patch {
+  patch(F64(kitchen.x), F64(kitchen.y), F64(kitchen.width), F64(kitchen.depth))
+}
+
+pub fn Patch.distance(self, point: Vector) -> F64 {
+  (point - Vector { x: point.x.clamp(@from.x, @to.x), y: point.y.clamp(@from.y, @to.y) }).length()
+}
+
+fn Patch.overlaps(self, other: Patch) -> Bool {
+  max(@from.x, other.from.x) < min(@to.x, other.to.x)
+    and max(@from.y, other.from.y) < min(@to.y, other.to.y)
+}
+
+// Whether the kitchen or a pillar is on it.
+pub fn Patch.is_built_on(self, room: Room) -> Bool {
+  @overlaps(kitchen_floor(room.kitchen)) or room.pillars.any(pillar => {
+    (x, y, size) = (F64(pillar.x), F64(pillar.y), F64(pillar.size))
+    if pillar.is_round { return @distance(Vector { x, y }) < size / 2.0 }
+    @overlaps(patch(x - size / 2.0, y - size / 2.0, size, size))
+  })
 }
 
 // These two are negative for a point that's outside.

@@ -1,7 +1,8 @@
 // Where diners sit. The counter runs round the outside of the loop, and the inside is for staff.
 import ./geometry { Point, Shape, are_apart }
+import ./landings { Landing }
 import ./marks { Marks }
-import ./plan { Plan }
+import ./plan { Door, Plan }
 import ./track { Pose }
 
 // A seated diner takes up a circle, and sits a little back from the counter.
@@ -54,10 +55,15 @@ fn is_in_the_way(shape: Shape, spot: Spot, plan: Plan) -> Bool {
   shape.is_hit_by(spot.stool, diner_radius) or shape.is_hit_by(spot.setting, plan.counter.depth / 2)
 }
 
+fn is_on_landing(door: Door, spot: Spot, plan: Plan) -> Bool {
+  Landing(door, plan.room).shape().is_hit_by(spot.stool, diner_radius)
+}
+
 pub spec fn is_free(spot: Spot, belt: [Point], plan: Plan) -> Bool {
   plan.room.floor().holds(spot.stool, diner_radius)
     and not is_in_the_way(Shape { core: plan.room.kitchen.box() }, spot, plan)
     and (every pillar in plan.room.pillars { not is_in_the_way(pillar.shape(), spot, plan) })
+    and (every door in plan.room.doors { not is_on_landing(door, spot, plan) })
     and (every point in belt {
       are_apart(spot.stool, point, counter_edge(plan) + diner_radius)
     })
@@ -69,6 +75,7 @@ fn has_room(spot: Spot, marks: Marks, plan: Plan) -> Bool {
   plan.room.floor().holds(spot.stool, diner_radius)
     and not is_in_the_way(Shape { core: plan.room.kitchen.box() }, spot, plan)
     and not plan.room.pillars.any(pillar => is_in_the_way(pillar.shape(), spot, plan))
+    and not plan.room.doors.any(door => is_on_landing(door, spot, plan))
     and marks.hit(spot.stool.shape(), counter_edge(plan) + diner_radius) is none
 }
 

@@ -36,8 +36,9 @@ pub type Survey {
       and faults.has_corners_apart(@plan.route)
       and faults.can_bend(@radii, @plan.belt)
       and faults.fits(@marks.points, @plan.room, @plan.belt)
+      and faults.has_doors_clear(@marks.points, @plan)
       and @can_load.has(true))
-  // Every fault that's listed is real, and names the right pillar or corner.
+  // Every fault that's listed is real, and names the right pillar, corner or door.
   claim every fault in @faults {
     (fault is :cannot_close and @chain is none)
       or (fault is :grazes_kitchen
@@ -45,6 +46,7 @@ pub type Survey {
         and (any point in @marks.points { @plan.room.kitchen.box().has(point) }))
       or faults.is_bad_corner(fault, @plan.route, @radii, @plan.belt)
       or faults.is_collision(fault, @marks.points, @plan.room, @plan.belt)
+      or faults.is_blocked_door(fault, @marks.points, @plan)
   }
   // The chain is made of the links that the owner entered.
   claim if @chain is some(chain) { chain.link == @plan.belt.link }
@@ -153,6 +155,7 @@ fn judge(take plan: Plan, take closed: Chain?) -> Survey {
   var found = faults.collisions(marks, plan.room, plan.belt)
   if not can_load.has(true) and not found.has(:misses_kitchen) { found.push(:grazes_kitchen) }
   found += faults.bad_corners(plan.route, radii, plan.belt)
+  found += faults.blocked_doors(marks, plan)
   if closed is none { found.push(:cannot_close) }
 
   var service: Service? = none

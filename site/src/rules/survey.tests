@@ -3,7 +3,7 @@ import random
 import ./belt { Belt, ChainLength, Direction }
 import ./comparison { checked_survey }
 import ./helpers { box, oblong, route_through }
-import ./plan { Corner, Counter, Kitchen, Loop, Pillar, Room }
+import ./plan { Corner, Counter, Door, Kitchen, Loop, Pillar, Room, Wall }
 import ./vector { Vector }
 
 fn served(plan: Plan) -> Service { Survey(plan).service else panic("the layout was rejected") }
@@ -243,6 +243,28 @@ test "random rooms are often accepted, and often rejected for each reason alone"
   expect verdicts.count(faults => faults is [:hits_wall(_)]) >= 5
   expect verdicts.count(faults => faults is [:misses_kitchen]) >= 5
   expect verdicts.count(faults => faults is [:grazes_kitchen]) >= 5
+}
+
+fn random_plan_with_doors(seed: Int) -> Plan {
+  var plan = random_plan(seed), dice = random.new(~seed)
+  for _ in 0..max(dice.below(5), 1) {
+    (wall, width) = (Wall.all[dice.below(4)], between(edit dice, 700, 2000))
+    half = (width + 1) / 2
+    position = between(edit dice, half, plan.room.wall_length(wall) - half)
+    plan.room.doors.push(Door { wall, position, width })
+  }
+
+  plan
+}
+
+test "any room with doors is judged as the model says" (seed: Int) {
+  _ = checked_survey(random_plan_with_doors(seed))
+}
+
+test "random doors are often clear, and often all that's wrong" {
+  surveys = List.filled_by(300, seed => Survey(random_plan_with_doors(seed)))
+  expect surveys.count(survey => survey.faults is []) >= 30
+  expect surveys.count(survey => survey.faults is [:door_blocked(_)]) >= 15
 }
 
 type Reach = Int where 0 <= it <= 400

@@ -1,4 +1,5 @@
 // The parts of the floor plan that are only there to be looked at.
+import ../rules/landings { Landing }
 import ../rules/plan { Room }
 import ../rules/seating
 import ../rules/survey { Survey }
@@ -62,7 +63,7 @@ pub view Belt(survey: Survey) {
   <path id="belt" class="belt" d={@outline} stroke-width={@width - 20}/>
 }
 
-// Rings each place where the belt goes wrong.
+// Rings each place where the layout goes wrong.
 pub view FaultMarkers(survey: Survey) {
   live kitchen = survey.plan.room.kitchen
 
@@ -88,6 +89,16 @@ pub view FaultMarkers(survey: Survey) {
         width={@kitchen.width}
         height={@kitchen.depth}
       />
+      :door_blocked(index) => {
+        box = Landing(survey.plan.room.doors[index], survey.plan.room).shape().core
+        <rect
+          class="fault"
+          x={box.left}
+          y={box.top}
+          width={box.right - box.left}
+          height={box.bottom - box.top}
+        />
+      }
       :cannot_close => {}
     }
   }
