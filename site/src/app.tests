@@ -266,4 +266,6 @@ test "the take-up slides the longer way, if the shorter would block a door" {
   enter(tab, "From north wall", "3500")
   expect figure(tab, "links")[0] == "214"
   expect verdict(tab).starts_with("Accepted. Straight B–C slides 30.8 mm to lose 61.6 mm,")
+  expect figure(tab, "seats")[0] == "2"
+    and verdict(tab).ends_with(" But 18 seats can't be reached.")
 }

@@ -90,9 +90,14 @@ pub fn take_up(survey: Survey) -> Text {
 // What the owner should know about a layout that keeps the rules but would be no use.
 pub fn warning(survey: Survey) -> Text? {
   service = try survey.service
-  if service.seats.is_empty() { return "But there's no room for a seat along the counter." }
+  if service.stools.is_empty() { return "But there's no room for a seat along the counter." }
   if service.laps > 0 { return none }
   "But a plate goes stale before it finishes one lap. Speed up the belt, or shorten the loop."
+}
+
+pub fn cut_off(survey: Survey) -> Text? {
+  count = try survey.service?.cut_off.size
+  if count == 0 { none } else { "But {count.with_noun("seat")} can't be reached." }
 }
 
 expect [0, 59, 425, 3600, 4025].map(clock) == ["0:00", "0:59", "7:05", "1:00:00", "1:07:05"]

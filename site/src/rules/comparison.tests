@@ -40,7 +40,11 @@ pub fn checked_survey(plan: Plan) -> Survey {
   }
 
   check_faults(survey, bends, ring)
-  if survey.service is some(service) { check_seats(plan, service, bends, ring) }
+  if survey.service is some(service) {
+    check_seats(plan, service, bends, ring)
+    check_aisles(plan, service, bends)
+  }
+
   survey
 }
 
@@ -155,9 +159,9 @@ fn check_seats(plan: Plan, service: Service, bends: [Arc], ring: [Place]) {
   exit = 2 * service.exit % ring.size
   expect rounded[exit] >= may_count
   expect model.ridden(longest, exit, is_forward, may_count) is some(0..=10)
-  for seat in service.seats {
-    (stool, setting) = (Vector.of(seat.spot.stool), Vector.of(seat.spot.setting))
-    place = 2 * seat.spot.mark % ring.size
+  for spot in service.stools {
+    (stool, setting) = (Vector.of(spot.stool), Vector.of(spot.setting))
+    place = 2 * spot.mark % ring.size
 
     // The setting is in the middle of the counter, and the diner sits outside it, 20 mm back.
     expect model.windings(ring, stool) == 0
@@ -166,6 +170,10 @@ fn check_seats(plan: Plan, service: Service, bends: [Arc], ring: [Place]) {
     expect (ring[place].at + outward * (half + depth + 270.0) - stool).length() < hair
     expect model.distance(bends, stool) > half + depth + 250.0 - hair
     expect plan.room.doors.all(door => model.landing(door, plan.room).distance(stool) >= 250.0)
+  }
+
+  for seat in service.seats {
+    place = 2 * seat.spot.mark % ring.size
 
     // The last mark in the kitchen may be short of its edge, and the ring's last step is short.
     least = model.ridden(rounded, place, is_forward, may_count) else panic("no pass counts")
@@ -177,5 +185,34 @@ fn check_seats(plan: Plan, service: Service, bends: [Arc], ring: [Place]) {
     exact = model.ridden(longest, next, is_forward, may_count) else panic("no pass counts")
     expect exact - 25 <= seat.distance
     expect F64(seat.wait).is_near(F64(seat.distance) / F64(belt.speed), 0.5001)
+  }
+}
+
+fn check_aisles(plan: Plan, service: Service, bends: [Arc]) {
+  counted = service.stools.filter(spot => not service.cut_off.has(spot))
+  expect service.seats.map(seat => seat.spot) == counted
+  expect counted.size + service.cut_off.size == service.stools.size
+  if plan.room.doors.is_empty() {
+    expect service.cut_off == []
+    return
+  }
+
+  diners = service.stools.map(spot => Vector.of(spot.stool))
+  floor = model.tiles(plan.room, bends, half_width(plan.belt) + F64(plan.counter.depth), diners)
+  landings = plan.room.doors.map(door => model.landing(door, plan.room))
+  (radius, slack) = (F64(plan.room.aisle) / 2.0, model.tile_reach)
+
+  // Wherever the owner's walker can go, one that's a little slimmer can follow on the tiles.
+  may_visit = model.walk(floor, landings, radius - slack, slack)
+  for spot in counted {
+    diner = Vector.of(spot.stool)
+    expect may_visit.any(at => (at - diner).length() <= radius + 150.0 + 250.0 + slack)
+  }
+
+  // The quarter is for what a step between two tiles may cut off a corner.
+  must_visit = model.walk(floor, landings, radius + 25.25, 0.0)
+  for spot in service.cut_off {
+    diner = Vector.of(spot.stool)
+    expect not must_visit.any(at => (at - diner).length() <= radius + 25.0 + 75.0 + 250.0)
   }
 }

@@ -22,6 +22,13 @@ pub fn Landing.shape(self) -> Shape {
   Shape { core: Box { left: x - across, top: y - down, right: x + across, bottom: y + down } }
 }
 
+pub fn Landing.nearest(self, point: Point) -> Point {
+  Point {
+    x: point.x.clamp(@centre.x - @width / 2, @centre.x + @width / 2),
+    y: point.y.clamp(@centre.y - @depth / 2, @centre.y + @depth / 2),
+  }
+}
+
 pub fn Landing.overlaps_kitchen(self, kitchen: Kitchen) -> Bool {
   (own, other) = (@shape().core, kitchen.box())
   own.left < other.right

@@ -273,3 +273,43 @@ pub fn ridden(passes: [Int], place: Int, is_forward: Bool, least: Int) -> Int? {
 
   none
 }
+
+// The floor is sampled in the middle of square tiles this wide.
+const tile = 20
+
+// No place is further than this from the middle of its tile.
+pub const tile_reach = 14.15
+
+// `clearance` is the distance to the nearest thing that a walker mustn't overlap.
+pub data Tile { at: Vector, clearance: F64 }
+
+pub fn tiles(room: Room, bends: [Arc], counter_edge: F64, diners: [Vector]) -> List<List<Tile>> {
+  kitchen = kitchen_floor(room.kitchen)
+  List.filled_by(room.depth / tile, row => List.filled_by(room.width / tile, column => {
+    at = Vector { x: F64(column * tile + tile / 2), y: F64(row * tile + tile / 2) }
+    var clearance = min(depth_in_room(room, at), kitchen.distance(at))
+    for pillar in room.pillars { clearance = min(clearance, distance_from_pillar(pillar, at)) }
+    for diner in diners { clearance = min(clearance, (at - diner).length() - 250.0) }
+    Tile { at, clearance: min(clearance, distance(bends, at) - counter_edge) }
+  }))
+}
+
+// The tiles that a walker of this radius can get to, if it starts within `slack` of a landing.
+pub fn walk(floor: [List<Tile>], landings: [Patch], radius: F64, slack: F64) -> List<Vector> {
+  var waiting = List<(Int, Int)>(), visited = List<Vector>()
+  for y, row in floor {
+    for x, it in row {
+      if landings.any(landing => landing.distance(it.at) <= slack) { waiting.push((x, y)) }
+    }
+  }
+
+  var is_seen = floor.map(row => List.filled(row.size, false))
+  while waiting.pop() is some((x, y)) {
+    if is_seen[y][x] or floor[y][x].clearance < radius { continue }
+    is_seen[y][x] = true
+    visited.push(floor[y][x].at)
+    waiting.extend([(x - 1, y), (x + 1, y), (x, y - 1), (x, y + 1)])
+  }
+
+  visited
+}

@@ -19,6 +19,7 @@ pub type PillarSize = Int where 100 <= it <= 2000
 pub type SeatWidth = Int where 500 <= it <= 1200
 pub type CounterDepth = Int where 300 <= it <= 800
 pub type DoorWidth = Int where 700 <= it <= 2000
+pub type AisleWidth = Int where 450 <= it <= 1200
 
 // Where two straights would meet, were it not for the bend between them.
 pub data Corner is Json { x: Position, y: Position, radius: Radius }
@@ -37,6 +38,7 @@ pub data Room is Json {
   kitchen: Kitchen,
   pillars: List<Pillar> = [],
   doors: List<Door> = [],
+  aisle: AisleWidth = 600,
 } where pillars.size <= most_pillars and doors.size <= most_doors
 
 pub data Counter is Json { depth: CounterDepth = 400, seat_width: SeatWidth = 600 }

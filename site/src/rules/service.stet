@@ -1,4 +1,5 @@
 // How a layout that has been accepted serves its diners.
+import ./aisles { Access }
 import ./belt { in_mm, units_per_mm }
 import ./chain { Chain }
 import ./marks { Marks, mark_step }
@@ -19,11 +20,13 @@ pub data TightestBend { corner: Size, radius: Int }
 
 pub data Service {
   tightest: TightestBend,
-  pitch: Int,         // In links.
-  plates: List<Int>,  // The link that each rides on.
-  is_forward: Bool,   // Whether plates pass the corners in the order of their letters.
-  exit: Size,         // The mark where fresh plates leave the kitchen.
+  pitch: Int,          // In links.
+  plates: List<Int>,   // The link that each rides on.
+  is_forward: Bool,    // Whether plates pass the corners in the order of their letters.
+  exit: Size,          // The mark where fresh plates leave the kitchen.
+  stools: List<Spot>,  // All that are set out, whether or not they can be reached.
   seats: List<Seat>,
+  cut_off: List<Spot>,
   lap_seconds: Int,
   laps: Int,
 }
@@ -85,14 +88,16 @@ pub fn Service.new(
   claim every seat in result.seats { is_timed(seat, can_load, result.is_forward, plan) }
   claim leaves_at(result.exit, can_load, result.is_forward)
   claim are_numbered(result.seats, result.exit, poses.size, result.is_forward)
-  claim seating.fit(result.spots(), poses, marks.points, chain.track.is_clockwise(), plan)
+  claim seating.fit(result.stools, poses, marks.points, chain.track.is_clockwise(), plan)
   claim seating.fill_the_counter(
-    result.spots(),
+    result.stools,
     poses,
     marks.points,
     chain.track.is_clockwise(),
     plan,
   )
+  claim result.spots() == Access(plan, marks.points, result.stools).reached
+  claim result.cut_off == Access(plan, marks.points, result.stools).cut_off
 
   is_clockwise = chain.track.is_clockwise()
   is_forward = is_clockwise == (plan.belt.direction == :clockwise)
@@ -108,10 +113,11 @@ pub fn Service.new(
     spot => (if is_forward { spot.mark - exit } else { exit - spot.mark }).floor_mod(poses.size)
   )
 
-  seats = List.filled_by(spots.size, i => seat(i + 1, spots[i], can_load, is_forward, plan))
+  Access { reached, cut_off } = Access(plan, marks.points, spots)
+  seats = List.filled_by(reached.size, i => seat(i + 1, reached[i], can_load, is_forward, plan))
 
-  // Every spot that was chosen becomes a seat, just once.
-  prove seats.map(it => it.spot) == spots and is_permutation(spots, chosen)
+  // Every spot that's reached becomes a seat, just once.
+  prove seats.map(it => it.spot) == reached and is_permutation(spots, chosen)
   proof seating.order_is_ignored(chosen, spots, poses, marks.points, is_clockwise, plan)
 
   pitch = spacing.pitch_links(plan.belt, tightest.radius)
@@ -121,7 +127,9 @@ pub fn Service.new(
     plates: spacing.plate_links(chain.links, pitch),
     is_forward,
     exit,
+    stools: spots,
     seats,
+    cut_off,
     lap_seconds: timing.seconds_to_ride(chain.length(), plan.belt),
     laps: timing.laps_while_fresh(chain.length(), plan.belt),
   }

@@ -1,4 +1,5 @@
 // Puts the rules together, to accept or reject a plan.
+import ./aisles { Access }
 import ./chain { Chain }
 import ./faults { Fault }
 import ./geometry { Point }
@@ -69,17 +70,22 @@ pub type Survey {
     service.laps == timing.laps_while_fresh(chain.length(), @plan.belt)
       and service.lap_seconds == timing.seconds_to_ride(chain.length(), @plan.belt)
   }
-  // The seats fit and none is left out.
+  // The stools fit and none is left out.
   claim if @service is some(served) {
     poses = @track.poses(F64(mark_step))
-    seating.fit(served.spots(), poses, @marks.points, @track.is_clockwise(), @plan)
+    seating.fit(served.stools, poses, @marks.points, @track.is_clockwise(), @plan)
       and seating.fill_the_counter(
-        served.spots(),
+        served.stools,
         poses,
         @marks.points,
         @track.is_clockwise(),
         @plan,
       )
+  }
+  // The seats are the stools that can be reached, with a diner on every one.
+  claim if @service is some(served) {
+    access = Access(@plan, @marks.points, served.stools)
+    served.spots() == access.reached and served.cut_off == access.cut_off
   }
   // Each waits for its own distance from the kitchen, the way that the owner runs the belt.
   claim if @service is some(served) {

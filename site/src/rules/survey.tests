@@ -247,6 +247,7 @@ test "random rooms are often accepted, and often rejected for each reason alone"
 
 fn random_plan_with_doors(seed: Int) -> Plan {
   var plan = random_plan(seed), dice = random.new(~seed)
+  plan.room.aisle = between(edit dice, 450, 1200)
   for _ in 0..max(dice.below(5), 1) {
     (wall, width) = (Wall.all[dice.below(4)], between(edit dice, 700, 2000))
     half = (width + 1) / 2
@@ -258,13 +259,16 @@ fn random_plan_with_doors(seed: Int) -> Plan {
 }
 
 test "any room with doors is judged as the model says" (seed: Int) {
+  set_time_limit(120s)
   _ = checked_survey(random_plan_with_doors(seed))
 }
 
-test "random doors are often clear, and often all that's wrong" {
+test "random doors are often clear, often all that's wrong, and often reach only some seats" {
   surveys = List.filled_by(300, seed => Survey(random_plan_with_doors(seed)))
   expect surveys.count(survey => survey.faults is []) >= 30
   expect surveys.count(survey => survey.faults is [:door_blocked(_)]) >= 15
+  expect surveys.filter_map(it => it.service).count(it => it.seats.size > 0 and it.cut_off.size > 0)
+    >= 15
 }
 
 type Reach = Int where 0 <= it <= 400

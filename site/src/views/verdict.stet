@@ -8,11 +8,12 @@ import ../words
 pub view Verdict() {
   live survey = editor.survey
   live warning = words.warning(@survey)
+  live cut_off = words.cut_off(@survey)
 
   <div
     class="verdict"
     class.is-rejected={@survey.service is none}
-    class.has-warning={@warning is not none}
+    class.has-warning={@warning is not none or @cut_off is not none}
   >
     <Icon name={if @survey.service is none { icons.circle_x } else { icons.circle_check }}/>
     <p id="verdict" role="status">
@@ -22,6 +23,7 @@ pub view Verdict() {
       } else {
         <strong>"Accepted. "</strong>
         {@warning else words.take_up(@survey)}
+        if @cut_off is some(sentence) { " {sentence}" }
       }
     </p>
     if @survey.chain is none {
