@@ -61,7 +61,8 @@ test "each field takes the whole of the range that it offers" {
   set_time_limit(120s)
   tab = open_oblong()
   belt = ["Plate size", "Least gap", "Link length", "Belt speed", "Fresh for"]
-  for field in belt[..] + ["Room width", "Room depth", "Seat width", "Counter depth"] {
+  for field in belt[..]
+      + ["Room width", "Room depth", "Seat width", "Counter depth", "Aisle width"] {
     for limit in ["min", "max"] {
       before = saved_plan(tab)
       enter(tab, field, tab.attribute(field, limit) else panic("a field has no limit"))
@@ -266,6 +267,7 @@ test "the take-up slides the longer way, if the shorter would block a door" {
   enter(tab, "From north wall", "3500")
   expect figure(tab, "links")[0] == "214"
   expect verdict(tab).starts_with("Accepted. Straight B–C slides 30.8 mm to lose 61.6 mm,")
+  expect tab.count(css(".stool")) == 20 and tab.count(css(".cut-off")) == 18
   expect figure(tab, "seats")[0] == "2"
     and verdict(tab).ends_with(" But 18 seats can't be reached.")
 }

@@ -1,7 +1,7 @@
 import test_tabs { css, open_blank_tab, open_tab }
 import ./pages { enter, figure, open_oblong, open_plan, saved_plan, verdict }
 import ./rules/belt { Belt }
-import ./rules/helpers { box, oblong }
+import ./rules/helpers { box, box_with_door, oblong }
 
 test "any belt comes back from a link as it was" (shared: Belt) {
   plan = Plan { ..oblong(), belt: shared }
@@ -96,4 +96,54 @@ test "a plan that was saved or shared with its link in tenths opens as it was" w
   }
 
   expect tab.texts(css("#total")) == [total] and figure(tab, "seats")[0] == "14"
+}
+
+test "a door and the aisle are the same after a reload, and in a link" with test_tabs {
+  set_time_limit(120s)
+  tab = open_plan(box())
+  enter(tab, "Aisle width", "750")
+  tab.click("Add a door")
+  enter(tab, "From west wall", "9500")
+  tab.reload()
+  tab.focus("Door 1")
+  expect ["Aisle width", "Wall", "From west wall"].map(it => tab.value(it))
+    == ["750", "south", "9500"]
+
+  tab.click("Copy link")
+  (_, fragment) = (tab.copied() else "").cut('#')
+  var expected = box_with_door(:south, 9500)
+  expected.room.aisle = 750
+  expect saved_plan(open_tab("/#{fragment else ""}", browser: "friend")) == expected
+}
+
+test "a link can't bring a fifth door, or leave one beyond its wall" with test_tabs {
+  set_time_limit(120s)
+  door = `{"wall":"east","position":19000,"width":900}`
+  text = json.encode(box_with_door(:east, 19_000))
+  expect read_plan(codec.base64_url(text.replace(door, [door; 5].join(",")))) is none
+  expect saved_plan(open_tab("/#plan={codec.base64_url(text)}")) == box_with_door(:east, 7550)
+}
+
+// The box, as the last release before doors wrote it.
+const box_before_doors = [
+  `{"room":{"width":10000,"depth":8000,"kitchen":{"x":0,"y":0,"width":2000,"depth":8000},`,
+  `"pillars":[]},"route":{"corners":[{"x":1000,"y":2000,"radius":500},`,
+  `{"x":7000,"y":2000,"radius":500},{"x":7000,"y":5000,"radius":500},`,
+  `{"x":1000,"y":5000,"radius":500}],"take_up":1},"belt":{"stet_version":2,"plate":150,"gap":8,`,
+  `"link":80.00,"speed":80,"fresh_for":45,"direction":"clockwise"},`,
+  `"counter":{"depth":400,"seat_width":600}}`,
+].join("")
+
+test "a plan from before doors opens with none, and an aisle of 600 mm" with test_tabs {
+  set_time_limit(120s)
+  tab = open_blank_tab()
+  if each("saved", "shared") == "saved" {
+    tab.store(:local, "sushi-belt-plan", box_before_doors)
+    tab.visit("/")
+  } else {
+    tab.visit("/#plan={codec.base64_url(box_before_doors)}")
+  }
+
+  expect tab.count(css(".door")) == 0 and tab.value("Aisle width") == "600"
+  expect ["links", "seats", "wait"].map(id => figure(tab, id)[0]) == ["214", "22", "2:30"]
 }

@@ -79,4 +79,5 @@ html, body { background: var(--paper) }
 .verdict.has-warning { --tone: light-dark(#9a6200, #f2b64d) }
 .verdict.is-rejected { --tone: var(--vermilion) }
 .verdict p { flex: 1; margin: 0 }
+.verdict .hint { flex: none }
 .verdict :is(strong, svg) { flex: none; color: var(--tone) }

@@ -23,6 +23,8 @@
   .figures > div:nth-child(3) { border-left: 0 }
   .figures .figure { font-size: 1.35rem; line-height: 1.6rem }
 
+  .verdict { flex-wrap: wrap; row-gap: 0.2rem }
+  .verdict .hint { width: 100% }
   .handle > * { transform: scale(1.6) }
   .report .panel { min-height: 0 }
   .playback { flex-wrap: wrap }

@@ -7,6 +7,8 @@ import ../rules/vector { Vector }
 import ../words
 import ./paths
 
+const stool_radius = diner_radius - 45
+
 // Runs from the green of tea, for no wait, to the red of tuna, for the longest.
 pub fn wait_hue(wait: Int, longest: Int) -> Int { 135 - 110 * wait / max(longest, 1) }
 
@@ -14,6 +16,17 @@ pub view Seats(survey: Survey, service: Service) {
   var pointed_at: Int? = none
   live longest = service.longest_wait() else 0
 
+  for spot in service.cut_off key spot.mark {
+    <circle
+      class="stool cut-off"
+      role="img"
+      aria-label="A seat that can't be reached"
+      data-tip="Can't be reached from a door"
+      cx={spot.stool.x}
+      cy={spot.stool.y}
+      r={stool_radius}
+    />
+  }
   for seat in service.seats {
     <Stool
       seat={seat}
@@ -57,7 +70,7 @@ view Stool(seat: Seat, hue: Int, ...g) {
       data-tip="Waits {words.clock(seat.wait)}, {words.metres(seat.distance)} from the kitchen"
       cx={seat.spot.stool.x}
       cy={seat.spot.stool.y}
-      r={diner_radius - 45}
+      r={stool_radius}
       fill="oklch(0.82 0.12 {hue})"
     />
     <text x={seat.spot.stool.x} y={seat.spot.stool.y}>"{seat.number}"</text>

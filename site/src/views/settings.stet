@@ -131,6 +131,15 @@ pub view RoomSettings() {
           on.change={change(it => it.counter.depth = value)}
         />
       </Field>
+      <Field label="Aisle width">
+        <input
+          type="number"
+          min="450"
+          max="1200"
+          value={@room.aisle}
+          on.change={change(it => it.room.aisle = value)}
+        />
+      </Field>
     </div>
   </section>
 }

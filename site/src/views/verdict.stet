@@ -29,6 +29,9 @@ pub view Verdict() {
     if @survey.chain is none {
       <button class="small" on.click={move_take_up()}>"Find a straight that can"</button>
     }
+    if @survey.plan.room.doors.is_empty() {
+      <p class="hint">"Aisles aren't checked until there's a door."</p>
+    }
   </div>
 }
 
