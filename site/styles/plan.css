@@ -10,6 +10,10 @@
 .grid.faint { stroke-width: 4 }
 .dimension { fill: var(--muted-foreground) }
 
+.aisles, .aisle-middles { fill: none; stroke: var(--door); stroke-opacity: 0.13 }
+.aisles { stroke-linecap: round }
+.aisle-middles { stroke-linecap: square }
+
 .counter, .counter-edge, .rails, .belt { fill: none; stroke-linejoin: round }
 .counter-edge { stroke: light-dark(#c39b62, #6d5230) }
 .counter { stroke: light-dark(#ebcf9f, #94744a) }

@@ -55,13 +55,17 @@ pub fn gets_to(flood: Flood, spot: Spot, room: Room) -> Bool {
   flood.comes_within(room.aisle / 2 + arms_length + diner_radius, spot.stool)
 }
 
-pub data Access { reached: List<Spot>, cut_off: List<Spot> = [] }
+pub data Access {
+  reached: List<Spot>,
+  cut_off: List<Spot> = [],
+  walkable: List<(Point, Point)> = [],  // Lines, a pitch apart, that a walker's centre can get to.
+}
 
 // With no door, nothing is checked.
 pub fn Access.new(plan: Plan, belt: [Point], stools: [Spot]) -> Access {
   if plan.room.doors.is_empty() { return Access { reached: stools } }
   flood = explore(course(plan, belt, stools), plan.room)
-  var access = Access { reached: [] }
+  var access = Access { reached: [], walkable: flood.runs() }
   for spot in stools {
     if gets_to(flood, spot, plan.room) {
       access.reached.push(spot)

@@ -100,3 +100,17 @@ pub fn Flood.comes_within(self, distance: Size, target: Point) -> Bool {
 
   false
 }
+
+// Each unbroken run of the flood along a row, from its first node to its last.
+pub fn Flood.runs(self) -> List<(Point, Point)> {
+  var runs = List<(Point, Point)>(), first = 0
+  for node, length in @lengths {
+    if length == 0 {
+      first = node + 1
+    } else if not @has(node + 1) {
+      runs.push((point(first), point(node)))
+    }
+  }
+
+  runs
+}

@@ -2,6 +2,7 @@
 import ./aisles { Access }
 import ./belt { in_mm, units_per_mm }
 import ./chain { Chain }
+import ./geometry { Point }
 import ./marks { Marks, mark_step }
 import ./plan { Plan }
 import ./seating { Spot }
@@ -27,6 +28,7 @@ pub data Service {
   stools: List<Spot>,  // All that are set out, whether or not they can be reached.
   seats: List<Seat>,
   cut_off: List<Spot>,
+  walkable: List<(Point, Point)>,
   lap_seconds: Int,
   laps: Int,
 }
@@ -113,7 +115,7 @@ pub fn Service.new(
     spot => (if is_forward { spot.mark - exit } else { exit - spot.mark }).floor_mod(poses.size)
   )
 
-  Access { reached, cut_off } = Access(plan, marks.points, spots)
+  Access { reached, cut_off, walkable } = Access(plan, marks.points, spots)
   seats = List.filled_by(reached.size, i => seat(i + 1, reached[i], can_load, is_forward, plan))
 
   // Every spot that's reached becomes a seat, just once.
@@ -130,6 +132,7 @@ pub fn Service.new(
     stools: spots,
     seats,
     cut_off,
+    walkable,
     lap_seconds: timing.seconds_to_ride(chain.length(), plan.belt),
     laps: timing.laps_while_fresh(chain.length(), plan.belt),
   }

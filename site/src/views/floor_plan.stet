@@ -5,7 +5,7 @@ import ./dishes { Dishes }
 import ./fixtures { Doorway, KitchenArea, PillarBlock }
 import ./handles { Handles, Straights, TakeUp }
 import ./plates { Plates }
-import ./scenery { Belt, Counter, FaultMarkers, Floor }
+import ./scenery { Aisles, Belt, Counter, FaultMarkers, Floor }
 import ./seats { Seats }
 
 pub view FloorPlan() {
@@ -31,6 +31,9 @@ view Drawing() {
   >
     <g role="presentation" on.click={editor.choose(none)}>
       <Floor room={@room}/>
+      if editor.survey.service is some(service) and not service.walkable.is_empty() {
+        <Aisles walkable={service.walkable} width={@room.aisle}/>
+      }
       <Counter survey={editor.survey}/>
     </g>
     <KitchenArea kitchen={@room.kitchen}/>

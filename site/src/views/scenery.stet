@@ -1,4 +1,6 @@
 // The parts of the floor plan that are only there to be looked at.
+import ../rules/geometry { Point }
+import ../rules/grid
 import ../rules/landings { Landing }
 import ../rules/plan { Room }
 import ../rules/seating
@@ -41,6 +43,15 @@ pub view Floor(room: Room) {
   >
     {words.metres(room.depth)}
   </text>
+}
+
+// All the floor that a walker can cover. Where its centre can go is darker, and that narrows to
+// nothing at a pinch, even one that can be reached from both sides.
+pub view Aisles(walkable: [(Point, Point)], width: Int) {
+  live lines = walkable.map(((from, to)) => "M {from.x} {from.y} H {to.x}").join(" ")
+
+  <path class="aisles" d={@lines} stroke-width={width}/>
+  <path class="aisle-middles" d={@lines} stroke-width={grid.pitch}/>
 }
 
 // The counter is a wide stroke along the track, whose inner half is then painted over.

@@ -140,6 +140,9 @@ pub view RoomSettings() {
           on.change={change(it => it.room.aisle = value)}
         />
       </Field>
+      if not @room.doors.is_empty() {
+        <p class="hint beside">"Floor that can be reached is shaded."</p>
+      }
     </div>
   </section>
 }
