@@ -1,12 +1,13 @@
 // Layouts to start from.
 import ./rules/belt { Belt }
-import ./rules/plan { Corner, Kitchen, Loop, Pillar, Plan, Room }
+import ./rules/plan { Corner, Door, Kitchen, Loop, Pillar, Plan, Room }
 
 pub table Sample | title: Str        | note: Str {
   namba          | "Namba horseshoe" | "Two arms, one of them round a pillar"
   stall          | "Station stall"   | "The smallest loop that's worth having"
   tenma          | "Tenma island"    | "Twice through the kitchen in each lap"
   refit          | "Dotonbori refit" | "Rejected as it stands. Can you mend it?"
+  umeda          | "Umeda arcade"    | "A door, and an aisle to every seat"
 }
 
 const usual_belt = Belt { plate: 150, gap: 8, link: 80.0 }
@@ -17,6 +18,7 @@ pub fn Sample.plan(self) -> Plan {
     :stall => stall()
     :tenma => tenma()
     :refit => refit()
+    :umeda => umeda()
   }
 }
 
@@ -74,4 +76,19 @@ fn refit() -> Plan {
   kitchen = Kitchen { x: 3000, y: 0, width: 4000, depth: 1100 }
   route = through([(1500, 1700, 600), (8500, 1700, 600), (8500, 5000, 600), (1500, 5000, 600)])
   Plan { room: Room { width: 10_000, depth: 7000, kitchen, pillars }, route, belt: usual_belt }
+}
+
+fn umeda() -> Plan {
+  pillars = [Pillar { x: 7200, y: 6000, size: 500, is_round: true }]
+  doors = [Door { wall: :south, position: 9500, width: 1400 }]
+  kitchen = Kitchen { x: 0, y: 0, width: 1700, depth: 8000 }
+  route = through([
+    (900, 1900, 450), (10_000, 1900, 600), (10_000, 3500, 600), (4400, 3500, 700),
+    (4400, 6100, 600), (900, 6100, 450),
+  ])
+  Plan {
+    room: Room { width: 12_000, depth: 8000, kitchen, pillars, doors },
+    route,
+    belt: usual_belt,
+  }
 }

@@ -11,8 +11,14 @@ test "each sample has the faults, seats and waits that the model gives" {
 }
 
 test "no seat of a sample has moved from the distance and wait that the owner knows" {
-  totals = Sample.all
+  totals = [Sample.namba, :stall, :tenma, :refit]
     .filter_map(sample => Survey(sample.plan()).service)
     .map(served => (served.seats.sum(it => it.distance), served.seats.sum(it => it.wait)))
   expect totals == [(689_950, 8629), (52_570, 658), (235_770, 2952)]
+}
+
+test "only Umeda has a door, and it has at least 30 seats with none cut off" {
+  expect Sample.all.filter(sample => sample.plan().room.doors.size > 0) == [Sample.umeda]
+  service = Survey(umeda()).service else panic("it was rejected")
+  expect service.seats.size >= 30 and service.cut_off == []
 }
