@@ -18,40 +18,32 @@ pub fn Course.is_open(self, at: Point) -> Bool {
   @floor.holds(at, @radius) and not @obstacles.any(shape => shape.is_hit_by(at, @radius))
 }
 
-// Whether the circle can stand at each node.
+// Whether the circle can stand at each node. An obstacle closes one run of each row that's near it,
+// so no node is tried against them all.
 pub fn Course.open_nodes(self) -> List<Bool> {
-  var open = List<Bool>()
-  for row in 0..=@floor.bottom / pitch { open.extend(@open_row(row * pitch)) }
-  open
-}
+  // Where the longest of the closed runs that start at each node ends.
+  var ends = List.filled((@floor.bottom / pitch + 1) * columns, i32(0))
+  for shape in @obstacles { close_runs(edit ends, shape, @radius) }
 
-// Each obstacle closes one run of a row, so no node is tried against them all.
-fn Course.open_row(self, y: Int) -> List<Bool> {
-  // Where the longest of the runs that start at each column ends.
-  var ends = List.filled(columns, 0)
-  for shape in @obstacles {
-    (from, to) = closed_run(shape, @radius, y) else continue
-    if from < columns { ends[from] = max(ends[from], to) }
-  }
-
-  var open = List<Bool>(), closed_until = 0
-  for column, end in ends {
-    closed_until = max(closed_until, end)
-    open.push(column >= closed_until and @floor.holds(Point { x: column * pitch, y }, @radius))
+  var open = List.filled(ends.size, false), closed_until = 0
+  for node, end in ends {
+    closed_until = max(closed_until, Int(end))
+    open[node] = node >= closed_until and @floor.holds(point(node), @radius)
   }
 
   open
 }
 
-// The columns, `from..to`, at which a circle in this row would overlap the shape.
-fn closed_run(shape: Shape, radius: Int, y: Int) -> (Size, Int)? {
-  (reach, down) = (shape.rounding + radius, shape.core.gap_down(Point { x: 0, y }))
-  if down >= reach { return none }
-  across = (reach * reach - down * down - 1).isqrt()
-  (
-    max((shape.core.left - across).ceil_div(pitch), 0),
-    (shape.core.right + across).floor_div(pitch) + 1,
-  )
+fn close_runs(edit ends: List<i32>, shape: Shape, radius: Int) {
+  (box, reach) = (shape.core, shape.rounding + radius)
+  for row in max(box.top - reach, 0) / pitch..=(box.bottom + reach) / pitch {
+    down = max(max(box.top - row * pitch, row * pitch - box.bottom), 0)
+    if down >= reach { continue }
+    across = (reach * reach - down * down - 1).isqrt()
+    from = row * columns + max(box.left - across + pitch - 1, 0) / pitch
+    to = row * columns + min(max(box.right + across + pitch, 0) / pitch, columns)
+    if from < ends.size { ends[from] = max(ends[from], i32(to)) }
+  }
 }
 
 // The open nodes that can be reached from some starts, by steps along a row or a column.
@@ -59,11 +51,11 @@ pub type Flood {
   pub readonly open: List<Bool>,
 
   // How many nodes there are on the way that was found to each, or 0 if there's none.
-  pub readonly lengths: List<Size>,
+  pub readonly lengths: List<i32>,
 }
 
 pub fn Flood.new(take open: List<Bool>) -> Flood {
-  Flood { lengths: List.filled(open.size, 0), open }
+  Flood { lengths: List.filled(open.size, i32(0)), open }
 }
 
 pub fn Flood.has(self, node: Int) -> Bool { 0 <= node < @lengths.size and @lengths[node] > 0 }
