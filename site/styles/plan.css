@@ -37,6 +37,7 @@
 .stool { stroke: rgb(40 25 10 / 0.4); stroke-width: 14 }
 .cut-off { fill: none; stroke: var(--muted-foreground); stroke-width: 24; pointer-events: all }
 .seat text { fill: #2a2522; font-size: 180px; font-weight: 600; dominant-baseline: central }
+.number-tab { stroke-width: 270; stroke-linecap: round; pointer-events: none }
 .stool:hover { stroke: var(--marked); stroke-width: 45 }
 .way { fill: none; stroke: var(--marked); stroke-linejoin: round; pointer-events: none }
 .setting { pointer-events: none }

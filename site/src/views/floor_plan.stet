@@ -38,7 +38,9 @@ view Drawing() {
     </g>
     <KitchenArea kitchen={@room.kitchen}/>
     for index, door in @room.doors key index { <Doorway index={index} door={door} room={@room}/> }
-    if editor.survey.service is some(service) { <Seats survey={editor.survey} service={service}/> }
+    if editor.survey.service is some(service) {
+      <Seats survey={editor.survey} service={service} unit={@unit}/>
+    }
     <TakeUp survey={editor.survey} unit={@unit}/>
     <Belt survey={editor.survey}/>
     <Dishes plate={editor.plan.belt.plate}/>

@@ -1,11 +1,25 @@
 // What the owner takes hold of to reshape the loop.
 import ../editor
 import ../rules/chain
+import ../rules/geometry { Point }
 import ../rules/plan { Plan, corner_name }
 import ../rules/survey { Survey }
 import ../rules/track { Bend, Leg }
 import ./grip { Grip }
+import ./numbers { Disc }
 import ./paths
+
+// On a phone, media.css draws the handles at 8/5 of their size.
+const phone = "(max-width: 38rem)"
+
+pub var are_enlarged = Window.matches_media(phone)
+
+task watch_width {
+  loop {
+    await Window.wait_for(["resize"])
+    @are_enlarged = Window.matches_media(phone)
+  }
+}
 
 fn straight_path(leg: Leg) -> Text { paths.line(leg.bend.end(), leg.pose(leg.length()).at) }
 
@@ -38,6 +52,27 @@ pub view TakeUp(survey: Survey, unit: Int) {
   </g>
 }
 
+fn letter_radius(unit: Int) -> Int { unit * 6 / 5 }
+fn diamond_radius(unit: Int) -> Int { unit * 4 / 5 }
+
+// What the handles below cover, with their outlines.
+pub fn discs(plan: Plan, unit: Int) -> List<Disc> {
+  (kitchen, outline) = (plan.room.kitchen.box(), unit / 6)
+  var covered: List<Disc> = [
+    Disc { centre: Point { x: kitchen.right, y: kitchen.bottom }, radius: unit },
+  ]
+  for leg in chain.drawn_track(plan.route).legs {
+    covered.push(Disc { centre: leg.bend.corner.rounded(), radius: letter_radius(unit) + outline })
+    if leg.bend.is_straight() { continue }
+    covered.push(Disc {
+      centre: leg.bend.centre().rounded(),
+      radius: diamond_radius(unit) + outline,
+    })
+  }
+
+  covered
+}
+
 // Handles go by the loop as it was drawn, so that they don't twitch as the take-up slides.
 pub view Handles(plan: Plan, unit: Int) {
   live legs = chain.drawn_track(plan.route).legs
@@ -66,7 +101,7 @@ pub view Handles(plan: Plan, unit: Int) {
       transform="translate({corner.x} {corner.y})"
     >
       <circle class="reach" r={unit}/>
-      <circle r={unit * 6 / 5}/>
+      <circle r={letter_radius(unit)}/>
       <text>{corner_name(index)}</text>
     </Grip>
   }
@@ -83,7 +118,7 @@ fn is_in_the_way(index: Size, legs: [Leg], unit: Int) -> Bool {
 view BendHandle(index: Size, bend: Bend, unit: Int) {
   live is_chosen = editor.chosen_corner == some(index)
   live centre = bend.centre()
-  live size = unit * 4 / 5
+  live size = diamond_radius(unit)
 
   <g class="guides" class.shown={@is_chosen}>
     <path d="{paths.line(bend.start(), bend.corner)} L {paths.pair(bend.end())}"/>

@@ -1,10 +1,13 @@
 // The stools, which are coloured by how long each waits for a plate.
+import ../rules/geometry { Point }
 import ../rules/seating { diner_radius }
 import ../rules/service { Seat, Service }
 import ../rules/survey { Survey }
 import ../rules/track { Pose }
 import ../rules/vector { Vector }
 import ../words
+import ./handles
+import ./numbers
 import ./paths
 
 const stool_radius = diner_radius - 45
@@ -12,9 +15,11 @@ const stool_radius = diner_radius - 45
 // Runs from the green of tea, for no wait, to the red of tuna, for the longest.
 pub fn wait_hue(wait: Int, longest: Int) -> Int { 135 - 110 * wait / max(longest, 1) }
 
-pub view Seats(survey: Survey, service: Service) {
+pub view Seats(survey: Survey, service: Service, unit: Int) {
   var pointed_at: Int? = none
   live longest = service.longest_wait() else 0
+  live handle_unit = if handles.are_enlarged { unit * 8 / 5 } else { unit }
+  live places = numbers.places(service.seats, handles.discs(survey.plan, @handle_unit), survey)
 
   for spot in service.cut_off key spot.mark {
     <circle
@@ -30,6 +35,7 @@ pub view Seats(survey: Survey, service: Service) {
   for seat in service.seats {
     <Stool
       seat={seat}
+      number_at={@places[seat.number - 1]}
       hue={wait_hue(seat.wait, @longest)}
       on.pointerenter={@pointed_at = seat.number}
       on.pointerleave={@pointed_at = none}
@@ -55,7 +61,7 @@ fn way_to(seat: Seat, service: Service, survey: Survey) -> Text {
   "M {points.join(" L ")}"
 }
 
-view Stool(seat: Seat, hue: Int, ...g) {
+view Stool(seat: Seat, number_at: Point, hue: Int, ...g) {
   live setting = Vector.of(seat.spot.setting)
   live facing = Pose { at: @setting, forward: @setting - Vector.of(seat.spot.stool) }
 
@@ -73,6 +79,13 @@ view Stool(seat: Seat, hue: Int, ...g) {
       r={stool_radius}
       fill="oklch(0.82 0.12 {hue})"
     />
-    <text x={seat.spot.stool.x} y={seat.spot.stool.y}>"{seat.number}"</text>
+    if number_at != seat.spot.stool {
+      <path
+        class="number-tab"
+        d={paths.line(Vector.of(seat.spot.stool), Vector.of(number_at))}
+        stroke="oklch(0.82 0.12 {hue})"
+      />
+    }
+    <text x={number_at.x} y={number_at.y}>"{seat.number}"</text>
   </g>
 }
