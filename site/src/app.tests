@@ -140,6 +140,17 @@ test "the page fits a phone" {
   expect not tab.overflows_horizontally(css(".figures > div"))
 }
 
+test "the zoom buttons are clear of the walls, in a window of any shape" {
+  set_time_limit(120s)
+  tab = open_plan(Sample.tenma.plan())
+  for (width, height) in [
+    (1280, 800), (1440, 1000), (1000, 900), (1920, 1400), (800, 1100), (390, 800),
+  ] {
+    tab.resize(width, height)
+    expect not tab.bounding_box(css(".zoomable-buttons")).overlaps(tab.bounding_box(css(".walls")))
+  }
+}
+
 test "clicking and typing at random never breaks the page" {
   set_time_limit(120s)
   tab = open_oblong()

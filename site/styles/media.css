@@ -4,9 +4,9 @@
   .desk { grid-template-columns: minmax(0, 1fr) }
   .sidebar { grid-template: none / repeat(auto-fit, minmax(min(17rem, 100%), 1fr)) }
 
-  /* The zoom buttons get a strip of their own, so that they don't cover the room. */
+  /* The zoom buttons move their strip to below the room. */
   .viewport { height: min(68vw + 2.6rem, 85dvh) }
-  #plan { padding-bottom: 2.6rem }
+  #plan { padding: 0 0 2.6rem }
   .viewport .zoomable-buttons { flex-direction: row }
 }
 

@@ -1,8 +1,11 @@
 /* The floor plan. Lengths here are millimetres of floor, unless a stroke is non-scaling. */
 .viewport { position: relative; height: max(22rem, 100dvh - 16rem) }
 #plan { display: block; width: 100%; height: 100%; user-select: none; touch-action: none }
-.viewport .zoomable-buttons { flex-direction: column }
 #plan text { text-anchor: middle; pointer-events: none }
+
+/* The zoom buttons get a strip of their own, so that they don't cover the room. */
+#plan { padding-right: 2.6rem }
+.viewport .zoomable-buttons { flex-direction: column }
 
 .walls { fill: light-dark(#3b3430, #6a6168) }
 .floor { fill: light-dark(#fbf7ec, #26242a) }
