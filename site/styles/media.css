@@ -26,7 +26,6 @@
   .verdict { flex-wrap: wrap; row-gap: 0.2rem }
   .verdict .hint { width: 100% }
   .handle > * { transform: scale(1.6) }
-  .report .panel { min-height: 0 }
   .playback { flex-wrap: wrap }
   .playback p { margin: 0 }
   .playback .wait-scale { order: 0; margin-left: auto }

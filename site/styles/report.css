@@ -5,8 +5,8 @@
   gap: 0.9rem;
 }
 
-/* A panel keeps its height while the layout is rejected, so that the page doesn't scroll in a drag. */
-.report .panel { grid-template-columns: minmax(0, 1fr); min-height: 23rem }
+.pending { margin: 0; text-align: center }
+.report .panel { grid-template-columns: minmax(0, 1fr) }
 .schedule { --background: var(--panel); font-variant-numeric: tabular-nums }
 @media screen { .schedule { max-height: 17rem } }
 .schedule :is(td, th) { height: auto; padding-block: 0.3rem }

@@ -59,7 +59,23 @@ test "a rejected layout has no report to build from" {
   tab = open_oblong()
   enter(tab, "Room depth", "4000")
   expect tab.count(css(".report :is(table, figure)")) == 0
-    and tab.count(css(".report .pending")) == 3
+    and tab.count(css(".report .pending")) == 1
+  expect tab.count(css(".report .panel")) == 0 and tab.bounding_box(css(".report")).height < 50.0
+}
+
+test "the plan stays under the pointer when a drag gets it rejected on a scrolled page" {
+  tab = open_oblong()
+  tab.resize(1366, 800)
+  top = tab.bounding_box(css("#floor")).y
+  tab.scroll_by(css("html"), 0.0, 148.0)
+  tab.point_at(css("#plan"), 7000.0, 4000.0)
+  floor = tab.bounding_box(css("#floor"))
+  expect floor.y.is_near(top - 148.0, 1.0)
+  tab.pointer_down()
+  tab.point_at(css("#plan"), 4000.0, 1000.0)
+  expect tab.count(css(".report .pending")) == 1 and tab.bounding_box(css("#floor")) == floor
+  tab.pointer_up()
+  expect tab.bounding_box(css(".report")).height < 50.0
 }
 
 test "the close-up's plates are as far apart as its caption says" {
