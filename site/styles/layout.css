@@ -38,7 +38,7 @@ html, body { background: var(--paper) }
 .hint { color: var(--muted-foreground); font-size: 0.8rem }
 
 /* It's as tall as its tallest content, so that the fields below stay put. */
-.inspector { min-height: 12.2rem }
+.inspector { min-height: 13rem }
 .inspector:focus-visible { outline: 2px solid var(--handle) }
 .beside { align-self: end; display: flex; align-items: center; min-height: 2rem }
 .instructions { display: grid; gap: 0.3rem; margin: 0; padding: 0; list-style: none }
