@@ -42,6 +42,7 @@ view CornerDetails(index: Size) {
     <Field label="From west wall">
       <input
         type="number"
+        placeholder="Number"
         min="0"
         max="20000"
         value={corner.x}
@@ -51,6 +52,7 @@ view CornerDetails(index: Size) {
     <Field label="From north wall">
       <input
         type="number"
+        placeholder="Number"
         min="0"
         max="20000"
         value={corner.y}
@@ -60,6 +62,7 @@ view CornerDetails(index: Size) {
     <Field label="Bend radius">
       <input
         type="number"
+        placeholder="Number"
         min="50"
         max="3000"
         value={corner.radius}
@@ -119,6 +122,7 @@ view PillarDetails(index: Size) {
     <Field label="From west wall">
       <input
         type="number"
+        placeholder="Number"
         min="0"
         max="20000"
         value={pillar.x}
@@ -128,6 +132,7 @@ view PillarDetails(index: Size) {
     <Field label="From north wall">
       <input
         type="number"
+        placeholder="Number"
         min="0"
         max="20000"
         value={pillar.y}
@@ -137,6 +142,7 @@ view PillarDetails(index: Size) {
     <Field label="Pillar size">
       <input
         type="number"
+        placeholder="Number"
         min="100"
         max="2000"
         value={pillar.size}
@@ -175,6 +181,7 @@ view DoorDetails(index: Size) {
     <Field label={if door.wall.runs_across() { "From west wall" } else { "From north wall" }}>
       <input
         type="number"
+        placeholder="Number"
         min="0"
         max="20000"
         value={door.position}
@@ -184,6 +191,7 @@ view DoorDetails(index: Size) {
     <Field label="Door width">
       <input
         type="number"
+        placeholder="Number"
         min="700"
         max="2000"
         value={door.width}
@@ -201,6 +209,7 @@ view KitchenDetails() {
     <Field label="From west wall">
       <input
         type="number"
+        placeholder="Number"
         min="0"
         max="20000"
         value={@kitchen.x}
@@ -210,6 +219,7 @@ view KitchenDetails() {
     <Field label="From north wall">
       <input
         type="number"
+        placeholder="Number"
         min="0"
         max="20000"
         value={@kitchen.y}
@@ -219,6 +229,7 @@ view KitchenDetails() {
     <Field label="Kitchen width">
       <input
         type="number"
+        placeholder="Number"
         min="500"
         max="20000"
         value={@kitchen.width}
@@ -228,6 +239,7 @@ view KitchenDetails() {
     <Field label="Kitchen depth">
       <input
         type="number"
+        placeholder="Number"
         min="500"
         max="20000"
         value={@kitchen.depth}

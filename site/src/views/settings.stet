@@ -14,6 +14,7 @@ pub view BeltSettings() {
       <Field label="Plate size">
         <input
           type="number"
+          placeholder="Number"
           min="100"
           max="300"
           value={@belt.plate}
@@ -23,6 +24,7 @@ pub view BeltSettings() {
       <Field label="Least gap">
         <input
           type="number"
+          placeholder="Number"
           min="1"
           max="50"
           value={@belt.gap}
@@ -32,6 +34,7 @@ pub view BeltSettings() {
       <Field label="Link length">
         <input
           type="number"
+          placeholder="Number"
           step="0.01"
           min="20"
           max="200"
@@ -42,6 +45,7 @@ pub view BeltSettings() {
       <Field label="Belt speed" unit="mm/s">
         <input
           type="number"
+          placeholder="Number"
           min="10"
           max="300"
           value={@belt.speed}
@@ -51,6 +55,7 @@ pub view BeltSettings() {
       <Field label="Fresh for" unit="min">
         <input
           type="number"
+          placeholder="Number"
           min="1"
           max="240"
           value={@belt.fresh_for}
@@ -98,6 +103,7 @@ pub view RoomSettings() {
       <Field label="Room width">
         <input
           type="number"
+          placeholder="Number"
           min="3000"
           max="20000"
           value={@room.width}
@@ -107,6 +113,7 @@ pub view RoomSettings() {
       <Field label="Room depth">
         <input
           type="number"
+          placeholder="Number"
           min="3000"
           max="20000"
           value={@room.depth}
@@ -116,6 +123,7 @@ pub view RoomSettings() {
       <Field label="Seat width">
         <input
           type="number"
+          placeholder="Number"
           min="500"
           max="1200"
           value={@counter.seat_width}
@@ -125,6 +133,7 @@ pub view RoomSettings() {
       <Field label="Counter depth">
         <input
           type="number"
+          placeholder="Number"
           min="300"
           max="800"
           value={@counter.depth}
@@ -134,6 +143,7 @@ pub view RoomSettings() {
       <Field label="Aisle width">
         <input
           type="number"
+          placeholder="Number"
           min="450"
           max="1200"
           value={@room.aisle}
