@@ -190,7 +190,8 @@ fn check_seats(plan: Plan, service: Service, bends: [Arc], ring: [Place]) {
 
 fn check_aisles(plan: Plan, service: Service, bends: [Arc]) {
   counted = service.stools.filter(spot => not service.cut_off.has(spot))
-  expect service.seats.map(seat => seat.spot) == counted
+  expect service.seats.map(seat => seat.spot).sorted_by(it => it.mark)
+    == counted.sorted_by(it => it.mark)
   expect counted.size + service.cut_off.size == service.stools.size
   if plan.room.doors.is_empty() {
     expect service.cut_off == []

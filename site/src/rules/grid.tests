@@ -3,12 +3,14 @@ type Length = Int where 0 <= it <= 400
 
 test "a node is open just when the circle can stand there" (
   shapes: [(Place, Place, Length, Length, Length)],
-  radius: Length,
+  radius: Radius,
 ) {
-  obstacles = shapes[..min(shapes.size, 4)].map(((left, top, width, depth, rounding)) => Shape {
-    core: Box { left, top, right: left + width, bottom: top + depth },
-    rounding,
-  })
+  obstacles: List<Obstacle> = shapes[..min(shapes.size, 4)].map(
+    ((left, top, width, depth, rounding)) => Shape {
+      core: Box { left, top, right: left + width, bottom: top + depth },
+      rounding,
+    }
+  )
 
   course = Course { floor: Box { left: 0, top: 0, right: 1810, bottom: 1500 }, obstacles, radius }
   expect course.open_nodes() == List.filled_by(51 * columns, node => course.is_open(point(node)))
@@ -16,9 +18,9 @@ test "a node is open just when the circle can stand there" (
 
 // A partition crosses the room at y = 1,500, with a gap whose middle is at x = 1,500.
 fn flood_past_gap(gap: Int) -> Flood {
-  obstacles = [(0, 1500 - gap / 2), (1500 + gap / 2, 20_000)].map(((left, right)) => Shape {
-    core: Box { left, top: 1500, right, bottom: 1500 },
-  })
+  obstacles: List<Obstacle> = [(0, 1500 - gap / 2), (1500 + gap / 2, 20_000)].map(
+    ((left, right)) => Shape { core: Box { left, top: 1500, right, bottom: 1500 } }
+  )
 
   floor = Box { left: 0, top: 0, right: 20_000, bottom: 3000 }
   var flood = Flood(Course { floor, obstacles, radius: 300 }.open_nodes())
@@ -28,7 +30,7 @@ fn flood_past_gap(gap: Int) -> Flood {
 
 test "a flood goes through a gap as wide as its circle, and no narrower" {
   beyond = Point { x: 19_680, y: 2700 }
-  expect flood_past_gap(600).comes_within(0, beyond)
-  expect not flood_past_gap(598).comes_within(1499, beyond)
-  expect flood_past_gap(598).comes_within(1500, beyond)
+  expect flood_past_gap(600).node_within(0, beyond) is not none
+  expect flood_past_gap(598).node_within(1499, beyond) is none
+  expect flood_past_gap(598).node_within(1500, beyond) is not none
 }

@@ -1,14 +1,20 @@
 // What must never happen to the owner. The claims are written from the owner's own measurements,
 // and use none of the helpers that the rules share with their claims.
+import ./aisles
 import ./chain { Chain }
 import ./faults { Fault }
-import ./geometry { Point }
+import ./geometry { Point, Shape }
+import ./grid { Course, Flood }
+import ./landings { Landing }
 import ./passes
-import ./plan { Kitchen, Pillar, Plan, Room }
+import ./plan { Door, Kitchen, Pillar, Plan, Room }
 import ./seating { Spot }
 import ./service { Seat, Service }
 import ./survey { Survey }
 import ./vector { Vector }
+
+part harms/doors
+part harms/walks
 
 spec fn squared_distance(a: Point, b: Point) -> Int {
   (a.x - b.x) * (a.x - b.x) + (a.y - b.y) * (a.y - b.y)
@@ -170,12 +176,24 @@ pub proof fn no_corner_hides_another(survey: Survey, corner: Size, next: Size) {
   claim not survey.faults.has(:too_tight(corner)) and not survey.faults.has(:too_tight(next))
 }
 
+// So what's said of every stool holds for every seat.
+pub proof fn each_stool_counts_or_is_cut_off(survey: Survey, service: Service) {
+  require survey.service == some(service)
+  claim every seat in service.seats { service.stools.has(seat.spot) }
+  claim is_permutation(service.spots() + service.cut_off, service.stools)
+  claim if survey.plan.room.doors.is_empty() { service.cut_off.is_empty() }
+
+  prove every i in 0..service.seats.size {
+    service.stools.has((service.spots() + service.cut_off)[i])
+  }
+}
+
 // A diner is a circle 500 mm across.
-pub proof fn no_diner_is_squeezed(survey: Survey, service: Service, seat: Seat, pillar: Pillar) {
-  require survey.service == some(service), service.seats.has(seat)
+pub proof fn no_diner_is_squeezed(survey: Survey, service: Service, spot: Spot, pillar: Pillar) {
+  require survey.service == some(service), service.stools.has(spot)
 
   spec room = survey.plan.room
-  spec stool = seat.spot.stool
+  spec stool = spot.stool
   claim is_indoors(room, stool, 500)
   claim if room.pillars.has(pillar) { not strikes(pillar, stool, 500) }
   claim squared_distance_from_kitchen(room.kitchen, stool) >= 250 * 250
@@ -184,7 +202,7 @@ pub proof fn no_diner_is_squeezed(survey: Survey, service: Service, seat: Seat, 
   spec reach = survey.plan.belt.plate / 2 + 10 + survey.plan.counter.depth + 250
   claim every mark in survey.marks.points { squared_distance(stool, mark) >= reach * reach }
 
-  prove seating.is_free(seat.spot, survey.marks.points, survey.plan)
+  prove seating.is_free(spot, survey.marks.points, survey.plan)
   smaller_square(reach, seating.counter_edge(survey.plan) + 250)
   if room.pillars.has(pillar) { clear_of_its_shape(pillar, stool, 250, 500) }
 }
@@ -195,15 +213,15 @@ pub proof fn no_two_diners_share_a_place(
   earlier: Size,
   later: Size,
 ) {
-  require survey.service == some(service), earlier < later < service.seats.size
+  require survey.service == some(service), earlier < later < service.stools.size
 
   spec width = survey.plan.counter.seat_width
-  spec one = service.seats[earlier].spot
-  spec other = service.seats[later].spot
+  spec one = service.stools[earlier]
+  spec other = service.stools[later]
   claim squared_distance(one.stool, other.stool) >= width * width
   claim squared_distance(one.setting, other.setting) >= width * width
 
-  prove seating.have_elbow_room(service.spots()[earlier], service.spots()[later], survey.plan)
+  prove seating.have_elbow_room(one, other, survey.plan)
 }
 
 // A plate that does all of its laps is still fresh as it comes off.
@@ -263,10 +281,11 @@ spec fn is_roomy(spot: Spot, marks: [Point], plan: Plan) -> Bool {
     and (every pillar in room.pillars {
       not strikes(pillar, spot.stool, 500 + 3) and not strikes(pillar, spot.setting, depth + 3)
     })
+    and (every door in room.doors { not landing_of(door, room).is_struck(spot.stool, 500 + 3) })
     and (every mark in marks { squared_distance(spot.stool, mark) >= reach * reach })
 }
 
-// Wherever there's room for a diner, there's a seat, or one within a seat's width.
+// Wherever there's room for a diner, there's a stool, or one within a seat's width.
 pub proof fn no_roomy_place_goes_unused(survey: Survey, service: Service, spot: Spot) {
   require survey.service == some(service), spot.mark < survey.track.poses(10.0).size
   require spot == seating.spot_at(
@@ -279,15 +298,15 @@ pub proof fn no_roomy_place_goes_unused(survey: Survey, service: Service, spot: 
   spec plan = survey.plan
   spec width = plan.counter.seat_width
   claim if is_roomy(spot, survey.marks.points, plan) {
-    any seat in service.seats {
-      squared_distance(seat.spot.stool, spot.stool) < width * width
-        or squared_distance(seat.spot.setting, spot.setting) < width * width
+    any taken in service.stools {
+      squared_distance(taken.stool, spot.stool) < width * width
+        or squared_distance(taken.setting, spot.setting) < width * width
     }
   }
 
   if is_roomy(spot, survey.marks.points, plan) {
     roomy_is_free(spot, survey.marks.points, plan)
-    prove any seat in service.seats { not seating.have_elbow_room(seat.spot, spot, plan) }
+    prove any taken in service.stools { not seating.have_elbow_room(taken, spot, plan) }
   }
 }
 
@@ -302,5 +321,11 @@ proof fn roomy_is_free(spot: Spot, marks: [Point], plan: Plan) {
       and not pillar.shape().is_hit_by(spot.setting, depth / 2)
   } by {
     near_its_shape(pillar, spot.stool, 250, 500 + 3)
+  }
+
+  prove every door in plan.room.doors {
+    not Landing(door, plan.room).shape().is_hit_by(spot.stool, 250)
+  } by {
+    near_its_landing(door, plan.room, spot.stool, 250, 500 + 3)
   }
 }

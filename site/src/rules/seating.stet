@@ -154,18 +154,3 @@ pub fn set_out(
 
   choose_seats(spots(poses, start, is_clockwise, plan), marks, plan)
 }
-
-pub proof fn order_is_ignored(
-  seats: [Spot],
-  sorted: [Spot],
-  poses: [Pose],
-  belt: [Point],
-  is_clockwise: Bool,
-  plan: Plan,
-) {
-  require is_permutation(sorted, seats)
-  require fit(seats, poses, belt, is_clockwise, plan)
-  require fill_the_counter(seats, poses, belt, is_clockwise, plan)
-  claim fit(sorted, poses, belt, is_clockwise, plan)
-  claim fill_the_counter(sorted, poses, belt, is_clockwise, plan)
-}

@@ -98,8 +98,7 @@ pub fn Service.new(
     chain.track.is_clockwise(),
     plan,
   )
-  claim result.spots() == Access(plan, marks.points, result.stools).reached
-  claim result.cut_off == Access(plan, marks.points, result.stools).cut_off
+  claim aisles.are_sorted_out(result.spots(), result.cut_off, plan, marks.points, result.stools)
 
   is_clockwise = chain.track.is_clockwise()
   is_forward = is_clockwise == (plan.belt.direction == :clockwise)
@@ -109,18 +108,18 @@ pub fn Service.new(
   // Seats are always set out in the corners' order, so that reversing the belt doesn't move them.
   start = marks.points.find_where(point => plan.room.kitchen.box().has(point))
     else panic("the belt misses the kitchen")
-  var spots = seating.set_out(poses, start, marks, is_clockwise, plan)
-  spec chosen = spots
+  stools = seating.set_out(poses, start, marks, is_clockwise, plan)
+  Access { reached, cut_off, walkable } = Access(plan, marks.points, stools)
+  var spots = copy reached
   spots.sort_by(
     spot => (if is_forward { spot.mark - exit } else { exit - spot.mark }).floor_mod(poses.size)
   )
 
-  Access { reached, cut_off, walkable } = Access(plan, marks.points, spots)
-  seats = List.filled_by(reached.size, i => seat(i + 1, reached[i], can_load, is_forward, plan))
+  seats = List.filled_by(spots.size, i => seat(i + 1, spots[i], can_load, is_forward, plan))
 
   // Every spot that's reached becomes a seat, just once.
-  prove seats.map(it => it.spot) == reached and is_permutation(spots, chosen)
-  proof seating.order_is_ignored(chosen, spots, poses, marks.points, is_clockwise, plan)
+  prove seats.map(it => it.spot) == spots and is_permutation(spots, reached)
+  proof aisles.order_is_ignored(reached, spots, cut_off, plan, marks.points, stools)
 
   pitch = spacing.pitch_links(plan.belt, tightest.radius)
   Service {
@@ -129,7 +128,7 @@ pub fn Service.new(
     plates: spacing.plate_links(chain.links, pitch),
     is_forward,
     exit,
-    stools: spots,
+    stools,
     seats,
     cut_off,
     walkable,

@@ -1,5 +1,5 @@
 // Puts the rules together, to accept or reject a plan.
-import ./aisles { Access }
+import ./aisles
 import ./chain { Chain }
 import ./faults { Fault }
 import ./geometry { Point }
@@ -84,8 +84,7 @@ pub type Survey {
   }
   // The seats are the stools that can be reached, with a diner on every one.
   claim if @service is some(served) {
-    access = Access(@plan, @marks.points, served.stools)
-    served.spots() == access.reached and served.cut_off == access.cut_off
+    aisles.are_sorted_out(served.spots(), served.cut_off, @plan, @marks.points, served.stools)
   }
   // Each waits for its own distance from the kitchen, the way that the owner runs the belt.
   claim if @service is some(served) {

@@ -2,7 +2,7 @@ import test_tabs { BrowserTab, css }
 import ../pages { enter, figure, open_oblong, open_plan }
 import ../rules/comparison { checked_survey }
 import ../rules/helpers { oblong, route_through }
-import ../rules/plan { Kitchen, Pillar, Plan, Room }
+import ../rules/plan { Door, Kitchen, Pillar, Plan, Room }
 
 with test_tabs
 
@@ -103,4 +103,23 @@ test "every seat of the largest layout is drawn, counted and listed with its own
     at = seats[number - 1].spot.stool
     expect stool(tab, number) == (Int(at.x), Int(at.y))
   }
+}
+
+test "the largest layout counts the seats that the model does, once it has doors" {
+  set_time_limit(120s)
+  var plan = comb()
+  for edit corner in plan.route.corners { corner.x = min(corner.x, 18_000) }
+  plan.room.doors =
+    List.filled_by(4, i => Door { wall: :east, position: 1000 + 6000 * i, width: 2000 })
+  plan.room.aisle = 450
+
+  // The middle bay is widened, and the rest are too narrow to walk down.
+  for corner in [12, 13] { plan.route.corners[corner].y += 200 }
+  service = checked_survey(plan).service else panic("the comb was rejected")
+  expect service.seats.size > 50 and service.cut_off.size > 200
+
+  tab = open_plan(plan)
+  tab.click("Pause")
+  expect figure(tab, "seats")[0] == "{service.seats.size}"
+  expect tab.count(css(".cut-off")) == service.cut_off.size
 }
