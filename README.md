@@ -24,15 +24,18 @@ been tried only in Chromium.
 
 ## Using it
 
-- Drag a **letter** to move a corner, and a **diamond** to set its bend's radius. Straights, pillars
-  and the kitchen can be dragged too. Things move in steps of 50 mm, or 10 mm with Shift.
+- Drag a **letter** to move a corner, and a **diamond** to set its bend's radius. Straights, pillars,
+  doors and the kitchen can be dragged too. Things move in steps of 50 mm, or 10 mm with Shift.
 - Click anything to type its measurements. A pillar is measured to its centre, and the kitchen to its
   north-west corner. A straight can be given another corner, or be made the one that takes up the slack.
 - Tab chooses a part, and Enter goes to its measurements. The arrow keys nudge, Delete removes and
   Escape cancels a drag.
-- Making the room smaller pulls corners, pillars and the kitchen inside it. Only Undo puts them back.
+- Making the room smaller pulls corners, pillars, doors and the kitchen inside it. Only Undo puts
+  them back.
+- **Add a door** to have the aisles checked. The floor that a walker can cover is shaded, and is darker
+  where its centre can go, which narrows to nothing at a pinch. Stools that are cut off are hollow.
 - Enter the plate size, link length and belt speed beside the plan. Point at a stool for its wait.
-- The plan is saved in the browser, and has Undo. **Layouts** has four to start from, and the link
+- The plan is saved in the browser, and has Undo. **Layouts** has five to start from, and the link
   button copies an address that holds the whole plan. Opening either asks before it replaces your work.
 
 ## What the owner has decided
@@ -81,6 +84,9 @@ These are the choices that the owner may want to overrule.
   overlap. A layout is also rejected if it runs into a wall, or has a bend whose radius is under a
   link's length or leaves the inner rail less than 40 mm. Bends that don't fit are tightened.
 - **Seats** are on the outside of the loop, and a diner takes up a circle 500 mm across.
+- **A door** keeps its position when its wall is changed, as far as that wall allows. The counter runs
+  all round the loop, so where it sticks out of the kitchen it can block a door or an aisle.
+- **A seat's number** moves aside from a letter or a diamond that would cover it.
 
 ## The rules, and how they're kept
 
@@ -97,8 +103,10 @@ round it runs.
 |-|-|-|
 | The loop is a whole number of links, taken up in the chosen straight | The chain's pieces add up to exactly a whole number of the owner's links. Only the chosen straight's two corners move, and every other piece is as long as the track has it, rounded down to 0.1 mm. If either slide that's found is accepted, the layout is, and the longer is taken only if it alone is accepted. The button picks a straight for which a slide is found, if there is one. | That a slide is found each way that has one, and is that way's shortest, sideways and within 250 mm. The take-up's own listed length, which gathers the others' rounding and so may be up to 5 mm over. That the track is as long as the chain, to 0.001 mm, is checked on every call. |
 | Plate spacing clears the tightest bend | On an accepted layout, the spacing passes the clearance formula for every bend's radius. It's the fewest links that do, the search for it always ends, and no two plates are fewer links apart, either way round. | That the formula, arc − arc³/24r², errs on the safe side of the true chord, and that no two plates touch as they ride generated layouts. |
-| A belt that crosses itself, hits a pillar or misses the kitchen is rejected | A layout is accepted exactly when its chain closes, no two neighbouring corners are in one spot, no radius is too small, 46 marks in a row are in the kitchen, and no mark is too near a pillar, a wall or another stretch of belt. Marks are on different stretches once they're three of the least radius apart along the belt, which is under half of the tightest circle. Any other layout has a fault listed, and each that's listed is real and names the right pillar or corner. A corner that shares its spot is never called too tight. | That the belt between the marks is clear too, to within 2 mm, that those 46 marks are a pass of 450 mm, to within 20, and that it's rejected as crossing just when its edges overlap. That all of a layout's faults are listed, their wording, and where a crossing is ringed. |
-| Seats fit | Stools are a seat's width apart, and so are place settings. Diners are clear of the walls, pillars, kitchen and belt. No more could be added at any mark without moving one, so none that fits is left out. | Where a mark's stool and setting stand, and that this is outside the loop. The count isn't promised to be the most that any arrangement could reach. |
+| A belt that crosses itself, hits a pillar or misses the kitchen is rejected | A layout is accepted exactly when its chain closes, no two neighbouring corners are in one spot, no radius is too small, 46 marks in a row are in the kitchen, no mark is too near a pillar, a wall or another stretch of belt, and no door is blocked. Marks are on different stretches once they're three of the least radius apart along the belt, which is under half of the tightest circle. Any other layout has a fault listed, and each that's listed is real and names the right pillar, corner or door. A corner that shares its spot is never called too tight. | That the belt between the marks is clear too, to within 2 mm, that those 46 marks are a pass of 450 mm, to within 20, and that it's rejected as crossing just when its edges overlap. That all of a layout's faults are listed, their wording, and where a crossing is ringed. |
+| Stools fit, whether or not they can be reached | Stools are a seat's width apart, and so are place settings. Diners are clear of the walls, pillars, kitchen, landings and belt. No more could be added at any mark without moving one, so none that fits is left out. | Where a mark's stool and setting stand, and that this is outside the loop. The count isn't promised to be the most that any arrangement could reach. |
+| On an accepted layout, every landing is clear | No pillar, kitchen or diner overlaps a landing, and nor does the belt or its counter at any mark. A door isn't called blocked unless one of those but a diner does, to within 3 mm. Pulling a plan indoors leaves each door wholly within its wall. | That the counter between the marks is clear too, to within 2 mm, and that the page pulls the plan indoors after each change. |
+| Every seat that's counted can be walked to | Each stool is a seat or else is cut off, and with no door none is cut off. With one, every seat has a walk from a landing to within 150 mm of its diner, in steps of at most 30 mm, after each of which a walker 3 mm wider than the aisle overlaps nothing. A stool is a seat if a walker 50 mm wider can get within 75 mm by steps of 1 mm. The belt and counter go by their marks. | That the 3 mm covers what's between two steps, and between two marks. The shading. |
 | A plate comes off while it's fresh | Its laps fit in the time allowed, and one more wouldn't. The mark where it goes on and comes off is in a pass that counts. If it has a fresh lap at all, the marked plate's age stays under the limit. | |
 | Each seat's wait | A seat's distance is 10 mm for each mark back to the nearest one upstream that's in a pass that counts. Its wait is that distance at the belt's speed, to the nearest second. Seats are numbered in the order that a plate passes them, and the longest wait is the longest of these. | That upstream is the way that the owner chose, and that the distance is the true one. It may be some 20 mm too long, and a belt that only grazes the kitchen between two marks isn't counted as entering it. Nor is a pass broken where the belt is out of the kitchen only between two marks. |
 
@@ -108,20 +116,22 @@ wall, plates are loaded and every wait starts at or beside 46 marks in a row tha
 kitchen, no diner overlaps a pillar, a wall, the kitchen, the counter or a neighbour, and no plate
 outlasts its time. The other way about, it proves that no such row of marks is called too short or
 left out of a wait. To within 3 mm, it proves that a belt isn't said to hit a pillar or a wall, or
-to miss the kitchen, unless it does, and that wherever there's room for a diner there's a seat, or
-one within a seat's width.
+to miss the kitchen, unless it does, and that wherever there's room for a diner there's a stool, or
+one within a seat's width. Its parts in harms/ prove the rows on landings and walks in the same way.
 
 model.tests is a second, slow version of the geometry, which calls none of the rules. Generated
 loops, rooms and edits are compared with it, whether they're accepted or rejected, for their slide,
 faults, marks, stools and waits. Either verdict passes within 2 mm of a limit, or 6 mm for missing
 the kitchen, and for a belt that already has too tight a bend. A pass is held to 450 mm within 20.
+The model walks a 20 mm grid of its own, so it would miss an aisle that's under 30 mm too narrow.
+aisles.tests tries gaps that are 1 or 2 mm too narrow, at any angle.
 
 Nothing that the page draws is proved. Page tests drag, type, undo, reload and share, and read the
 figures, tables and drawings back against answers that were worked out by hand. One reads back the
 number and wait of every seat in the largest room.
 
 A belt of 200 m with 300 seats works, but is jerky to drag, and more so while it's rejected, since
-both slides are then judged.
+both slides are then judged. A door adds some 35 ms to each of its moves, and 7 ms to a sample's.
 
 ## Stet's parts
 
