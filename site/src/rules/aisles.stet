@@ -72,7 +72,6 @@ fn explore(course: Course, room: Room) -> Flood {
   var flood = Flood(course.open_nodes())
   spec open = flood.open
   for done, door in room.doors {
-    invariant flood.open == open
     invariant every node in 0..open.size {
       not flood.is_start(node) or is_entrance(node, course, room)
     }
@@ -116,7 +115,6 @@ fn enter(edit flood: Flood, landing: Landing, course: Course) {
 
     for node in row * columns + west..row * columns + east {
       invariant has_entered(flood, node, landing, course)
-      invariant has_entered_only(flood, old flood, landing, course)
 
       if flood.could_gain(node) and is_first_step(grid.point(node), landing, course) {
         flood.start_at(node)
@@ -208,9 +206,4 @@ pub proof fn order_is_ignored(
 ) {
   require is_permutation(sorted, reached), are_sorted_out(reached, cut_off, plan, belt, stools)
   claim are_sorted_out(sorted, cut_off, plan, belt, stools)
-
-  prove every spot in sorted { reached.has(spot) }
-  prove every flood: Flood {
-    if divides(flood, reached, cut_off, plan.room) { divides(flood, sorted, cut_off, plan.room) }
-  }
 }

@@ -33,7 +33,6 @@ pub fn Course.open_nodes(self) -> List<Bool> {
   // Where the longest of the closed runs that start at each node ends.
   var ends = List.filled((@floor.bottom / pitch + 1) * columns, i32(0))
   for done, shape in @obstacles {
-    invariant ends.size == (@floor.bottom / pitch + 1) * columns
     invariant every node in 0..ends.size {
       is_closed(ends, node) == (any i in 0..done { @obstacles[i].is_hit_by(point(node), @radius) })
     }
@@ -49,7 +48,6 @@ pub fn Course.open_nodes(self) -> List<Bool> {
       and (every done in 0..node { open[done] == @is_open(point(done)) })
 
     closed_until = max(closed_until, Int(end))
-    prove (node < closed_until) == is_closed(ends, node)
     open[node] = node >= closed_until and @floor.holds(point(node), @radius)
   }
 
@@ -76,7 +74,6 @@ fn close_runs(edit ends: List<i32>, shape: Obstacle, radius: Radius) {
   }
 
   for row in first..last + 1 {
-    invariant ends.size == (old ends).size
     invariant every node in 0..ends.size {
       is_closed(ends, node)
         == (is_closed(old ends, node)
@@ -98,26 +95,18 @@ fn close_run(edit ends: List<i32>, shape: Obstacle, radius: Radius, row: Size) {
 
   (box, reach) = (shape.core, shape.rounding + radius)
   down = max(max(box.top - row * pitch, row * pitch - box.bottom), 0)
-  if down >= reach {
-    prove every node in 0..ends.size {
-      node / columns != row or not shape.is_hit_by(point(node), radius)
-    } by {
-      within_reach(shape, point(node), radius)
-    }
-
-    return
-  }
+  if down >= reach { return }
 
   across = (reach * reach - down * down - 1).isqrt()
   from = row * columns + max(box.left - across + pitch - 1, 0) / pitch
   to = row * columns + min(max(box.right + across + pitch, 0) / pitch, columns)
+
+  // The run is just those nodes of this row where the circle would overlap the shape.
   prove every node in 0..ends.size {
     (from <= node < to) == (node / columns == row and shape.is_hit_by(point(node), radius))
   } by {
     squares_keep_order(box.gap_across(point(node)), across)
     squares_keep_order(across + 1, box.gap_across(point(node)))
-    prove (from <= node < to) == (node / columns == row and box.gap_across(point(node)) <= across)
-    prove node / columns != row or box.gap_down(point(node)) == down
   }
 
   add_run(edit ends, from, i32(to))
@@ -294,10 +283,6 @@ pub fn Flood.node_within(self, distance: Size, target: Point) -> Int? {
   }
 
   for row in north..south {
-    invariant every done in 0..min(row * columns, @open.size) {
-      not (@has(done) and is_within(distance, point(done), target))
-    }
-
     for node in row * columns + west..row * columns + east {
       invariant every done in 0..min(node, @open.size) {
         not (@has(done) and is_within(distance, point(done), target))

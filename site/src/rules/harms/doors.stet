@@ -97,25 +97,6 @@ proof fn rounded_gaps(x: Int, y: Int, across: Int, down: Int, radius: Int, width
   spec is_struck = across * across + down * down < width * width
   claim if width <= 2 * radius and is_struck { is_hit }
   claim if width >= 2 * radius + 2 and is_hit { is_struck }
-
-  smaller_square(2 * x, across)
-  smaller_square(2 * y, down)
-  smaller_square(across, 2 * x + 1)
-  smaller_square(down, 2 * y + 1)
-  if width <= 2 * radius { smaller_square(width, 2 * radius) }
-  if width >= 2 * radius + 2 { smaller_square(2 * radius + 2, width) }
-  prove if is_hit { x < radius and y < radius }
-}
-
-proof fn same_pillar_on_landing(door: Door, room: Room, pillar: Pillar) {
-  claim Landing(door, room).overlaps_pillar(pillar) == landing_of(door, room).has_pillar(pillar)
-
-  spec landing = Landing(door, room)
-  spec centre = Point { x: pillar.x, y: pillar.y }
-  prove landing_of(door, room).gap_across(centre)
-    == max(2 * (pillar.x - landing.centre.x).abs() - landing.width, 0)
-  prove landing_of(door, room).gap_down(centre)
-    == max(2 * (pillar.y - landing.centre.y).abs() - landing.depth, 0)
 }
 
 proof fn blocked_is_obstructed(survey: Survey, door: Door) {
@@ -128,12 +109,6 @@ proof fn blocked_is_obstructed(survey: Survey, door: Door) {
   spec width = plan.belt.plate + plan.belt.gap + 20 + 2 * plan.counter.depth
   spec landing = Landing(door, plan.room)
   spec exact = landing_of(door, plan.room)
-  prove landing.overlaps_kitchen(plan.room.kitchen) == exact.has_kitchen(plan.room.kitchen)
-  prove every pillar in plan.room.pillars {
-    landing.overlaps_pillar(pillar) == exact.has_pillar(pillar)
-  } by {
-    same_pillar_on_landing(door, plan.room, pillar)
-  }
 
   prove every mark in survey.marks.points {
     if landing.shape().is_hit_by(mark, edge) {

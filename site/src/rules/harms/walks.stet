@@ -112,7 +112,6 @@ proof fn retraces(
 
     smaller_square(2 * (room.aisle / 2 + 400), room.aisle + 803)
     prove is_on_a_landing(room, start)
-    prove is_walk(survey, service, walk, room.aisle + 3, 150, diner) and has_steps_of(30, walk)
   }
 }
 
@@ -128,22 +127,11 @@ proof fn follows_the_way(course: Course, flood: Flood, room: Room, way: [Int], s
 
   smaller_square((grid.point(way[0]).x - start.x).abs(), 16)
   smaller_square((grid.point(way[0]).y - start.y).abs(), 16)
+
+  // No step goes off the end of a row, since nobody can stand on the west wall.
   prove every i in 1..way.size {
     squared_distance(grid.point(way[i - 1]), grid.point(way[i])) == 900
-  } by {
-    a_pitch_apart(way[i - 1], way[i])
   }
-}
-
-// No step goes off the end of a row, since nobody can stand on the west wall.
-proof fn a_pitch_apart(one: Int, other: Int) {
-  require 0 <= one < 500_000, 0 <= other < 500_000, grid.are_adjacent(one, other)
-  require grid.point(one).x > 0, grid.point(other).x > 0
-  claim squared_distance(grid.point(one), grid.point(other)) == 900
-
-  spec across = (grid.point(one).x - grid.point(other).x).abs()
-  spec down = (grid.point(one).y - grid.point(other).y).abs()
-  prove (across == 30 and down == 0) or (across == 0 and down == 30)
 }
 
 spec fn is_course_of(survey: Survey, service: Service, course: Course) -> Bool {
@@ -158,9 +146,6 @@ proof fn near_a_circle(centre: Point, rounding: Int, at: Point, radius: Int, wid
   spec is_hit = Shape { core: centre.box(), rounding }.is_hit_by(at, radius)
   claim if width <= span and not is_hit { is_outside(at, centre, width) }
   claim if width >= span and is_hit { not is_outside(at, centre, width) }
-
-  prove is_hit == (squared_distance(at, centre) < (rounding + radius) * (rounding + radius))
-  smaller_square(min(width, span), max(width, span))
 }
 
 proof fn open_is_clear(survey: Survey, service: Service, course: Course, at: Point) {
@@ -252,7 +237,6 @@ proof fn wide_is_roomy(survey: Survey, service: Service, course: Course, at: Poi
   spec radius = course.radius + 22
   spec edge = seating.counter_edge(plan)
   smaller_square(2 * radius, width)
-  prove not Shape { core: plan.room.kitchen.box() }.is_hit_by(at, radius)
   prove every pillar in plan.room.pillars { not pillar.shape().is_hit_by(at, radius) } by {
     near_its_shape(pillar, at, radius, width)
   }
@@ -271,8 +255,6 @@ proof fn wide_is_roomy(survey: Survey, service: Service, course: Course, at: Poi
 
   prove every spot in service.stools {
     not Shape { core: spot.stool.box(), rounding: 250 }.is_hit_by(at, radius)
-  } by {
-    near_a_circle(spot.stool, 250, at, radius, 500 + width)
   }
 }
 
@@ -310,7 +292,6 @@ proof fn open_beside(course: Course, at: Point, near: Point) {
 
   prove every shape in course.obstacles { not shape.is_hit_by(near, course.radius) } by {
     spec box = shape.core
-    prove not shape.is_hit_by(at, course.radius + 22)
     half_a_diagonal(
       box.gap_across(near),
       box.gap_down(near),
@@ -325,7 +306,6 @@ proof fn its_node_is_open(course: Course, flood: Flood, room: Room, at: Point) {
   require aisles.is_explored(flood, course, room), is_roomy_on(course, at)
   claim 0 <= nearest_node(at) < flood.open.size and flood.open[nearest_node(at)]
 
-  beside_its_node(at)
   open_beside(course, at, grid.point(nearest_node(at)))
 }
 
@@ -336,7 +316,6 @@ proof fn enters_beside(course: Course, flood: Flood, room: Room, at: Point) {
   claim flood.has(nearest_node(at))
 
   beside_its_node(at)
-  its_node_is_open(course, flood, room, at)
   spec to = grid.point(nearest_node(at))
   prove every door in room.doors {
     if landing_of(door, room).gap_across(at) == 0 and landing_of(door, room).gap_down(at) == 0 {
@@ -345,8 +324,6 @@ proof fn enters_beside(course: Course, flood: Flood, room: Room, at: Point) {
   } by {
     open_beside(course, at, Landing(door, room).nearest(to))
   }
-
-  prove aisles.is_entrance(nearest_node(at), course, room)
 }
 
 proof fn steps_to_a_neighbour(from: Point, to: Point) {
@@ -376,7 +353,6 @@ proof fn stays_within_reach(at: Point, diner: Point, aisle: Int) {
   spec near = grid.point(nearest_node(at))
   claim grid.is_within(aisle / 2 + 400, near, diner)
 
-  beside_its_node(at)
   smaller_square(aisle + 700, 2 * (aisle / 2 + 378))
   half_a_diagonal(
     (at.x - diner.x).abs(),
