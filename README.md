@@ -65,27 +65,38 @@ been tried only in Chromium.
   diner, and must count if one 50 mm wider could get within 75 mm. Any other is cut off.
 - **A seat that's cut off** has no number, and is left out of the count, the table and the waits. It
   never rejects a layout or changes its slide. The verdict says how many there are.
+- **A door** keeps its position when its wall is changed, as far as that wall allows. The counter runs
+  all round the loop, so where it sticks out of the kitchen it can block a door or an aisle.
+- **Plates on the belt.** The belt is filled unless the owner asks for a number of plates, from 1 to
+  2,000. Those are spread evenly: counting the marked plate as 0, plate k rides k × links ÷ plates
+  links behind it, rounded down. The spacing that's shown is then the shortest distance along the belt
+  from one plate to the next, and a diner's wait between plates is the longest, at the belt's speed.
+  The links, seats, waits from the kitchen and laps stay as they are. The number is 60 at first, and
+  is kept while the belt is filled. Older plans and the samples open filled.
 
 ## Where the brief was silent
 
 These are the choices that the owner may want to overrule.
 
+- **More plates than fit.** The owner may ask for more than a full belt holds, or shorten the loop
+  afterwards. Plates must still clear the tightest bend, so only as many as a full belt holds are put
+  out, spread evenly, and the verdict says so. The layout isn't rejected. The number that was asked
+  for is kept, and the rest are put out once there's room.
 - **Taking up slack.** No straight in a closed loop can change length alone. So the chosen straight
   slides sideways with its two bends, by up to 250 mm, and the loop grows or shrinks to a whole
   number of links. If it can't, as between a left bend and a right one, the layout is rejected and a
   button finds a straight that can. Slides are tried every 5 mm, so one that's enough for only a
   moment between two of those may be missed.
 - **Spacing.** Plates ride a whole number of links apart, and keep a least gap that the owner sets.
-  Spare links widen one gap. The tightest bend is taken as a full circle, so a very short bend may
-  cost more room than it strictly needs. So may a gap that's within 2.5 mm of the least.
+  On a filled belt, spare links widen one gap. The tightest bend is taken as a full circle, so a very
+  short bend may cost more room than it strictly needs. So may a gap that's within 2.5 mm of the least.
+  The close-up of that bend shows how closely plates can ride, however few are put out.
 - **Laps.** A plate stays fresh for a time that the owner sets, and is taken off in the kitchen, so
   only whole laps count. A belt too slow for one fresh lap gets a warning, and isn't rejected.
 - **The belt's width** is a plate, the gap and two 10 mm rails. Two stretches cross if their edges
   overlap. A layout is also rejected if it runs into a wall, or has a bend whose radius is under a
   link's length or leaves the inner rail less than 40 mm. Bends that don't fit are tightened.
 - **Seats** are on the outside of the loop, and a diner takes up a circle 500 mm across.
-- **A door** keeps its position when its wall is changed, as far as that wall allows. The counter runs
-  all round the loop, so where it sticks out of the kitchen it can block a door or an aisle.
 - **A seat's number** moves aside from a letter or a diamond that would cover it.
 
 ## The rules, and how they're kept
