@@ -12,6 +12,7 @@ pub type PlateSize = Int where 100 <= it <= 300
 pub type PlateGap = Int where 1 <= it <= 50
 pub type Speed = Int where 10 <= it <= 300
 pub type Minutes = Int where 1 <= it <= 240
+pub type PlateCount = Int where 1 <= it <= 2000
 
 pub type Direction is Json = clockwise | anticlockwise
 
@@ -28,6 +29,8 @@ pub data Belt {
   speed: Speed = 80,  // In millimetres a second.
   fresh_for: Minutes = 45,
   direction: Direction = :clockwise,
+  is_filled: Bool = true,
+  plates_wanted: PlateCount = 60,  // This counts only while the belt isn't filled.
 }
 
 pub Belt is Json {

@@ -26,8 +26,8 @@ const must_be_inside = -1e-7
 // A loop that's all in one spot has no length, so it's far from everything.
 const far = 1e9
 
-// Surveys a plan, and expects just the slide and the faults, or else the seats and waits, that the
-// model gives.
+// Surveys a plan, and expects just the slide and the faults, or else the seats, waits and plates,
+// that the model gives.
 pub fn checked_survey(plan: Plan) -> Survey {
   survey = Survey(plan)
   check_slide(survey)
@@ -43,6 +43,8 @@ pub fn checked_survey(plan: Plan) -> Survey {
   if survey.service is some(service) {
     check_seats(plan, service, bends, ring)
     check_aisles(plan, service, bends)
+    links = survey.chain?.links else panic("there's no chain")
+    expect service.plates == model.plates(plan.belt, links, service.pitch)
   }
 
   survey

@@ -1,5 +1,6 @@
 // A slow, plain model of the belt, for the rules to be compared with. It's written from the README,
 // and must never call the rules, or one slip would change both.
+import ./belt { Belt }
 import ./plan { Door, Kitchen, Loop, Pillar, Room }
 import ./vector { Vector }
 
@@ -312,4 +313,17 @@ pub fn walk(floor: [List<Tile>], landings: [Patch], radius: F64, slack: F64) -> 
   }
 
   visited
+}
+
+// How many links behind the marked plate each one rides, if they can't be closer than `pitch`.
+pub fn plates(belt: Belt, links: Int, pitch: Int) -> List<Int> {
+  var count = 0
+  while (count + 1) * pitch <= links and (belt.is_filled or count < belt.plates_wanted) {
+    count += 1
+  }
+
+  List.filled_by(count, k => {
+    if belt.is_filled { return k * pitch }
+    (F64(k * links) / F64(count)).floor().to_int() else panic("it's no number")
+  })
 }

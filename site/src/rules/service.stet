@@ -21,7 +21,7 @@ pub data TightestBend { corner: Size, radius: Int }
 
 pub data Service {
   tightest: TightestBend,
-  pitch: Int,          // In links.
+  pitch: Int,          // The fewest links apart that plates may ride.
   plates: List<Int>,   // The link that each rides on.
   is_forward: Bool,    // Whether plates pass the corners in the order of their letters.
   exit: Size,          // The mark where fresh plates leave the kitchen.
@@ -83,7 +83,7 @@ pub fn Service.new(
   claim result.tightest == tightest
   claim result.pitch >= 1 and spacing.clears(plan.belt, result.pitch, tightest.radius)
   claim result.pitch == spacing.pitch_links(plan.belt, tightest.radius)
-  claim result.plates == spacing.plate_links(chain.links, result.pitch)
+  claim result.plates == spacing.plate_links(plan.belt, chain.links, result.pitch)
   claim result.laps == timing.laps_while_fresh(chain.length(), plan.belt)
   claim result.lap_seconds == timing.seconds_to_ride(chain.length(), plan.belt)
   claim result.is_forward == (chain.track.is_clockwise() == (plan.belt.direction == :clockwise))
@@ -125,7 +125,7 @@ pub fn Service.new(
   Service {
     tightest,
     pitch,
-    plates: spacing.plate_links(chain.links, pitch),
+    plates: spacing.plate_links(plan.belt, chain.links, pitch),
     is_forward,
     exit,
     stools,

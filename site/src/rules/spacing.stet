@@ -62,8 +62,8 @@ pub fn pitch_links(belt: Belt, tightest_radius: Int) -> Int {
   links
 }
 
-// The link that each plate rides on. Links that are left over widen the gap behind the last plate.
-pub fn plate_links(chain_links: Size, pitch: Int) -> List<Int> {
+// The link that each plate rides on, counting back from the marked plate's.
+pub fn plate_links(belt: Belt, chain_links: Size, pitch: Int) -> List<Int> {
   require pitch >= 1
 
   // No two plates are closer than the pitch, whichever way round the loop it's measured.
@@ -73,10 +73,38 @@ pub fn plate_links(chain_links: Size, pitch: Int) -> List<Int> {
     }
   }
 
-  // There isn't room for one more.
-  claim result.size * pitch <= chain_links < (result.size + 1) * pitch
+  // There are as many as the owner wants, or else there isn't room for one more.
+  claim result.size * pitch <= chain_links
+  claim belt.is_filled or result.size <= belt.plates_wanted
+  claim (not belt.is_filled and result.size == belt.plates_wanted)
+    or chain_links < (result.size + 1) * pitch
 
-  List.filled_by(chain_links / pitch, plate => plate * pitch)
+  claim every plate, link in result {
+    link == if belt.is_filled { plate * pitch } else { plate * chain_links / result.size }
+  }
+
+  most = chain_links / pitch
+
+  // Links that are left over widen the gap behind the last plate.
+  if belt.is_filled { return List.filled_by(most, plate => plate * pitch) }
+
+  // Any more would ride too close to clear the tightest bend.
+  count = min(belt.plates_wanted, most)
+  List.filled_by(count, plate => plate * chain_links / count)
+}
+
+// How many links it is from a plate to the one behind it. The first is behind the last.
+fn links_behind(plates: [Int], plate: Size, chain_links: Size) -> Int {
+  next = if plate + 1 < plates.size { plates[plate + 1] } else { plates[0] + chain_links }
+  next - plates[plate]
+}
+
+// The distances between neighbouring plates, in links.
+pub data Spread { shortest: Int, longest: Int }
+
+pub fn spread(plates: [Int], chain_links: Size) -> Spread? {
+  distances = List.filled_by(plates.size, plate => links_behind(plates, plate, chain_links))
+  Spread { shortest: try distances.min(), longest: try distances.max() }
 }
 
 // The room between the rims of two plates on a bend, which is negative if they overlap.

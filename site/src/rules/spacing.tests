@@ -1,4 +1,4 @@
-import ./belt { ChainLength }
+import ./belt { ChainLength, PlateCount }
 
 type Extra = Int where 0 <= it <= 3000
 
@@ -38,5 +38,23 @@ test "every link length has a pitch on its tightest bend" {
   }
 }
 
-expect plate_links(11, 3) == [0, 3, 6]
-expect plate_links(12, 3) == [0, 3, 6, 9]
+expect plate_links(Belt {}, 11, 3) == [0, 3, 6]
+expect plate_links(Belt {}, 12, 3) == [0, 3, 6, 9]
+
+fn wanting(plates: PlateCount) -> Belt { Belt { is_filled: false, plates_wanted: plates } }
+
+test "the plates that are asked for are spread evenly, on whole links" {
+  expect plate_links(wanting(60), 214, 2)[..6] == [0, 3, 7, 10, 14, 17]
+  expect plate_links(wanting(4), 214, 2) == [0, 53, 107, 160]
+  expect plate_links(wanting(1), 214, 2) == [0]
+}
+
+test "no more are put out than a full belt holds, and those are spread evenly too" {
+  expect plate_links(wanting(each(3, 4, 11, 12, 2000)), 11, 3) == [0, 3, 7]
+}
+
+test "the distance from the last plate round to the first counts like any other" {
+  expect spread([0, 3, 6], 11) == some(Spread { shortest: 3, longest: 5 })
+  expect spread([0, 4, 8], 11) == some(Spread { shortest: 3, longest: 4 })
+  expect spread([0], 214) == some(Spread { shortest: 214, longest: 214 })
+}

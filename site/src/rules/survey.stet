@@ -57,13 +57,13 @@ pub type Survey {
       if bend is some(radius) { spacing.clears(@plan.belt, service.pitch, radius) }
     }
   }
-  // One link fewer wouldn't do on some bend, and the plates are set out that far apart.
+  // One link fewer wouldn't do on some bend, and the plates are set out at least that far apart.
   claim if @service is some(service) and @chain is some(chain) {
     service.tightest.corner < @radii.size
       and @radii[service.tightest.corner] == some(service.tightest.radius)
       and service.tightest.radius >= @plan.belt.least_radius()
       and service.pitch == spacing.pitch_links(@plan.belt, service.tightest.radius)
-      and service.plates == spacing.plate_links(chain.links, service.pitch)
+      and service.plates == spacing.plate_links(@plan.belt, chain.links, service.pitch)
   }
   // Laps are those of this chain, at the owner's speed.
   claim if @service is some(service) and @chain is some(chain) {

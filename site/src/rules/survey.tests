@@ -167,6 +167,25 @@ test "a star is judged as the model says, and no plate touches another or the pi
   }
 }
 
+test "the number of plates changes nothing else, and however many are wanted, none touch" (
+  belt: Belt,
+  ridden: u16,
+) {
+  filled = Survey(Plan { ..box(), belt: Belt { ..belt, is_filled: true } })
+  counted = checked_survey(Plan { ..box(), belt: Belt { ..belt, is_filled: false } })
+  expect counted.faults == filled.faults and counted.chain == filled.chain
+  (some(full), some(service), some(chain)) =
+    (filled.service, counted.service, counted.chain) else panic("the box was rejected")
+  expect Service { ..service, plates: full.plates } == full
+  expect service.plates.size == min(belt.plates_wanted, full.plates.size)
+
+  plates = service.plate_poses(chain, F64(ridden))
+  for i, plate in plates {
+    next = plates[(i + 1) % plates.size]
+    expect plates.size == 1 or (next.at - plate.at).length() >= F64(belt.plate + belt.gap) - 0.01
+  }
+}
+
 test "on any belt, a curl is a crossing and a hairpin isn't" (belt: Belt, slack: Slack) {
   radius = belt.least_radius() + slack
   (x, y) = (5000 - 2 * radius, 2000 - 2 * radius)
