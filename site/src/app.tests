@@ -60,7 +60,8 @@ test "a measurement that's out of range or half typed changes nothing" {
 test "each field takes the whole of the range that it offers" {
   set_time_limit(120s)
   tab = open_oblong()
-  belt = ["Plate size", "Least gap", "Link length", "Belt speed", "Fresh for"]
+  tab.click("Fill the belt")
+  belt = ["Plate size", "Least gap", "Link length", "Belt speed", "Fresh for", "Plates on the belt"]
   for field in belt[..]
       + ["Room width", "Room depth", "Seat width", "Counter depth", "Aisle width"] {
     for limit in ["min", "max"] {

@@ -1,7 +1,7 @@
 import test_tabs { css, open_blank_tab, open_tab }
 import ./pages { enter, figure, open_oblong, open_plan, saved_plan, verdict }
 import ./rules/belt { Belt }
-import ./rules/helpers { box, box_with_door, oblong }
+import ./rules/helpers { box, box_with_door, oblong, with_plates }
 
 test "any belt comes back from a link as it was" (shared: Belt) {
   plan = Plan { ..oblong(), belt: shared }
@@ -146,4 +146,45 @@ test "a plan from before doors opens with none, and an aisle of 600 mm" with tes
 
   expect tab.count(css(".door")) == 0 and tab.value("Aisle width") == "600"
   expect ["links", "seats", "wait"].map(id => figure(tab, id)[0]) == ["214", "22", "2:30"]
+}
+
+test "the number of plates and the tick are the same after a reload, and in a link" with test_tabs {
+  set_time_limit(120s)
+  tab = open_plan(box())
+  tab.click("Fill the belt")
+  enter(tab, "Plates on the belt", "40")
+  is_filled = each(false, true)
+  if is_filled { tab.click("Fill the belt") }
+  tab.reload()
+  tab.click("Copy link")
+  (_, fragment) = (tab.copied() else "").cut('#')
+  friend = open_tab("/#{fragment else ""}", browser: "friend")
+  for opened in [tab, friend] {
+    expect opened.is_checked("Fill the belt") == is_filled
+    if is_filled { opened.click("Fill the belt") }
+    expect figure(opened, "spacing") == ["400 mm", "5 or 6 links · 40 plates"]
+    expect saved_plan(opened) == with_plates(box(), 40)
+  }
+}
+
+test "a plan from before plates could be counted opens filled, with 60 in hand" with test_tabs {
+  set_time_limit(120s)
+  (older, note) = each(
+    (
+      box_before_doors.replace(`"pillars":[]`, `"pillars":[],"doors":[],"aisle":600`),
+      "2 links · 107 plates",
+    ),
+    (older_stall("80.0"), "2 links · 62 plates"),
+  )
+  tab = open_blank_tab()
+  if each("saved", "shared") == "saved" {
+    tab.store(:local, "sushi-belt-plan", older)
+    tab.visit("/")
+  } else {
+    tab.visit("/#plan={codec.base64_url(older)}")
+  }
+
+  expect tab.is_checked("Fill the belt") and figure(tab, "spacing")[1] == note
+  tab.click("Fill the belt")
+  expect tab.value("Plates on the belt") == "60"
 }

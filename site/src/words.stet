@@ -24,6 +24,12 @@ pub fn chain_mm(hundredths: Int) -> Text {
   "{figure.strip_suffix(".0") else figure} mm"
 }
 
+// Such as "3 or 4 links", or "3 links" if they're the same.
+pub fn links_apart(shortest: Int, longest: Int) -> Text {
+  if shortest == longest { return shortest.with_noun("link") }
+  "{shortest.with_commas()} or {longest.with_noun("link")}"
+}
+
 pub fn explain(fault: Fault, survey: Survey) -> Text {
   route = survey.plan.route
   match fault {
@@ -103,3 +109,5 @@ pub fn cut_off(survey: Survey) -> Text? {
 expect [0, 59, 425, 3600, 4025].map(clock) == ["0:00", "0:59", "7:05", "1:00:00", "1:07:05"]
 expect [0, 7620, 8000, 1_516_380].map(chain_mm) == ["0 mm", "76.2 mm", "80 mm", "15,163.8 mm"]
 expect [3175, 2005, 1_717_675].map(chain_mm) == ["31.75 mm", "20.05 mm", "17,176.75 mm"]
+expect [links_apart(1, 1), links_apart(1, 2)] == ["1 link", "1 or 2 links"]
+expect links_apart(1703, 1704) == "1,703 or 1,704 links"

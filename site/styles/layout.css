@@ -55,7 +55,7 @@ html, body { background: var(--paper) }
 .field { gap: 0.15rem; min-width: 0; margin: 0; font-weight: 400 }
 .field > :first-child { color: var(--muted-foreground); font-size: 0.8rem }
 .field :is(input, select) { width: 100%; min-width: 0; font-variant-numeric: tabular-nums }
-.field.whole-row { grid-column: 1 / -1 }
+.beside + .field { grid-column: 1 / -1 }
 .field .input:has(:invalid) { border-color: var(--vermilion) }
 
 /* Nothing above the floor plan may change height, or the plan would jump during a drag. */

@@ -1,4 +1,4 @@
-import ./belt { Belt }
+import ./belt { Belt, PlateCount }
 import ./plan { Corner, Door, Kitchen, Loop, Plan, Room, Wall }
 
 pub fn route_through(corners: [(Int, Int)], radius: Int = 500, take_up: Size = 0) -> Loop {
@@ -36,4 +36,8 @@ pub fn box_with_door(wall: Wall, position: Int) -> Plan {
   var plan = box()
   plan.room.doors = [Door { wall, position }]
   plan
+}
+
+pub fn with_plates(plan: Plan, wanted: PlateCount) -> Plan {
+  Plan { ..plan, belt: Belt { ..plan.belt, is_filled: false, plates_wanted: wanted } }
 }

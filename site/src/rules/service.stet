@@ -6,7 +6,7 @@ import ./geometry { Point }
 import ./marks { Marks, mark_step }
 import ./plan { Plan }
 import ./seating { Spot }
-import ./spacing
+import ./spacing { Spread }
 import ./timing
 import ./track { Pose }
 
@@ -23,6 +23,7 @@ pub data Service {
   tightest: TightestBend,
   pitch: Int,          // The fewest links apart that plates may ride.
   plates: List<Int>,   // The link that each rides on.
+  spread: Spread?,     // It's none on a filled belt, whose plates go by the pitch.
   is_forward: Bool,    // Whether plates pass the corners in the order of their letters.
   exit: Size,          // The mark where fresh plates leave the kitchen.
   stools: List<Spot>,  // All that are set out, whether or not they can be reached.
@@ -84,6 +85,8 @@ pub fn Service.new(
   claim result.pitch >= 1 and spacing.clears(plan.belt, result.pitch, tightest.radius)
   claim result.pitch == spacing.pitch_links(plan.belt, tightest.radius)
   claim result.plates == spacing.plate_links(plan.belt, chain.links, result.pitch)
+  claim result.spread
+    == if plan.belt.is_filled { none } else { spacing.spread(result.plates, chain.links) }
   claim result.laps == timing.laps_while_fresh(chain.length(), plan.belt)
   claim result.lap_seconds == timing.seconds_to_ride(chain.length(), plan.belt)
   claim result.is_forward == (chain.track.is_clockwise() == (plan.belt.direction == :clockwise))
@@ -122,10 +125,12 @@ pub fn Service.new(
   proof aisles.order_is_ignored(reached, spots, cut_off, plan, marks.points, stools)
 
   pitch = spacing.pitch_links(plan.belt, tightest.radius)
+  plates = spacing.plate_links(plan.belt, chain.links, pitch)
   Service {
     tightest,
     pitch,
-    plates: spacing.plate_links(plan.belt, chain.links, pitch),
+    plates,
+    spread: if plan.belt.is_filled { none } else { spacing.spread(plates, chain.links) },
     is_forward,
     exit,
     stools,

@@ -4,6 +4,7 @@
 // 2r·sin(arc/2r). That's never less than arc − arc³/24r², and is within a hair of it on any bend
 // that a belt can take. So the rule uses the second form, which needs only whole numbers.
 import ./belt { Belt, in_mm, units_per_mm }
+import ./timing
 
 // Whether plates that ride this many links apart keep their gap on a bend of this radius.
 pub fn clears(belt: Belt, links: Int, radius: Int) -> Bool {
@@ -105,6 +106,11 @@ pub data Spread { shortest: Int, longest: Int }
 pub fn spread(plates: [Int], chain_links: Size) -> Spread? {
   distances = List.filled_by(plates.size, plate => links_behind(plates, plate, chain_links))
   Spread { shortest: try distances.min(), longest: try distances.max() }
+}
+
+// The longest that a diner waits from one plate to the next, in seconds.
+pub fn Spread.wait(self, belt: Belt) -> Int {
+  timing.seconds_to_ride(@longest * belt.link.units, belt)
 }
 
 // The room between the rims of two plates on a bend, which is negative if they overlap.

@@ -65,6 +65,11 @@ pub type Survey {
       and service.pitch == spacing.pitch_links(@plan.belt, service.tightest.radius)
       and service.plates == spacing.plate_links(@plan.belt, chain.links, service.pitch)
   }
+  // Unless the belt is filled, the distances that are shown are those between these plates.
+  claim if @service is some(service) and @chain is some(chain) {
+    service.spread
+      == if @plan.belt.is_filled { none } else { spacing.spread(service.plates, chain.links) }
+  }
   // Laps are those of this chain, at the owner's speed.
   claim if @service is some(service) and @chain is some(chain) {
     service.laps == timing.laps_while_fresh(chain.length(), @plan.belt)

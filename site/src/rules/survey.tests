@@ -176,7 +176,7 @@ test "the number of plates changes nothing else, and however many are wanted, no
   expect counted.faults == filled.faults and counted.chain == filled.chain
   (some(full), some(service), some(chain)) =
     (filled.service, counted.service, counted.chain) else panic("the box was rejected")
-  expect Service { ..service, plates: full.plates } == full
+  expect Service { ..service, plates: full.plates, spread: none } == full
   expect service.plates.size == min(belt.plates_wanted, full.plates.size)
 
   plates = service.plate_poses(chain, F64(ridden))

@@ -28,12 +28,14 @@ pub view Figures() {
 
 view ServiceFigures(service: Service) {
   live belt = editor.plan.belt
+  live shortest = service.spread?.shortest else service.pitch
+  live longest = service.spread?.longest else service.pitch
 
   <Figure
     id="spacing"
     name="Plate spacing"
-    figure={words.chain_mm(service.pitch * @belt.link.units)}
-    note="{service.pitch.with_noun("link")} · {service.plates.size.with_noun("plate")}"
+    figure={words.chain_mm(@shortest * @belt.link.units)}
+    note="{words.links_apart(@shortest, @longest)} · {service.plates.size.with_noun("plate")}"
   />
   <Figure
     id="seats"

@@ -1,7 +1,9 @@
 import test_tabs { BrowserTab, css, open_blank_tab, wait }
-import ../pages { enter, open_oblong, open_plan }
-import ../rules/helpers { oblong, route_through }
+import ../pages { enter, figure, open_oblong, open_plan, saved_plan, verdict }
+import ../rules/helpers { box, oblong, route_through, with_plates }
+import ../rules/model
 import ../rules/vector { Vector }
+import ../samples { Sample }
 
 with test_tabs
 
@@ -76,4 +78,128 @@ test "the belt starts paused for someone who has asked for less motion" {
   tab.set_reduced_motion(true)
   tab.visit("/")
   expect tab.is_visible("Play")
+}
+
+// The spacing, its note, and any line about the wait between plates.
+fn spacing_shown(tab: BrowserTab) -> List<Text> {
+  figure(tab, "spacing") + tab.texts(css("#plate-wait"))
+}
+
+fn wait_line(time: Str) -> Text { "A diner waits up to {time} between plates." }
+
+// How many links behind the marked plate each of the first few is drawn, on the box's belt.
+fn links_behind_marked(tab: BrowserTab, plates: Int, is_clockwise: Bool = true) -> List<Int> {
+  // Its take-up slides 10.8 mm west, which is to the right of B–C.
+  ring = model.places(model.arcs(box().route, 10.8))
+  steps = List.filled_by(plates + 1, i => {
+    at = place(tab, if i == 0 { ".marked" } else { ".plate:nth-of-type({i})" })
+    ring.find_where(it => (it.at - at).length() < 3.0) else panic("a plate is off the belt")
+  })
+
+  steps[1..].map(step => {
+    behind = if is_clockwise { steps[0] - step } else { step - steps[0] }
+    distance = behind.floor_mod(ring.size) * model.step
+    links = (distance + 40) / 80
+    expect (distance - 80 * links).abs() <= 2 * model.step
+    links
+  })
+}
+
+test "unticking Fill the belt spreads 60 plates, and changes no other figure" {
+  tab = open_plan(box())
+  tab.click("Pause")
+  expect tab.is_checked("Fill the belt") and not tab.is_visible("Plates on the belt")
+  expect spacing_shown(tab) == ["160 mm", "2 links · 107 plates"]
+  (said, waits) = (verdict(tab), tab.texts(css("#waits td")))
+
+  tab.click("Fill the belt")
+  expect tab.value("Plates on the belt") == "60" and tab.count(css(".plate")) == 60
+  expect spacing_shown(tab) == ["240 mm", "3 or 4 links · 60 plates", wait_line("0:04")]
+  expect links_behind_marked(tab, 6) == [0, 3, 7, 10, 14, 17]
+  expect ["links", "seats", "wait", "laps"].map(id => figure(tab, id)[0])
+    == ["214", "22", "2:30", "12"]
+  expect verdict(tab) == said and tab.texts(css("#waits td")) == waits
+}
+
+test "four plates ride behind the marked one, whichever way the belt runs" {
+  tab = open_plan(with_plates(box(), 4))
+  direction = each("Clockwise", "Anticlockwise")
+  tab.type("Direction", direction)
+  wait(1s)
+  expect tab.count(css(".plate")) == 4
+  expect links_behind_marked(tab, 4, is_clockwise: direction == "Clockwise") == [0, 53, 107, 160]
+  expect spacing_shown(tab) == ["4,240 mm", "53 or 54 links · 4 plates", wait_line("0:54")]
+  enter(tab, "Belt speed", "40")
+  expect spacing_shown(tab)[2] == wait_line("1:48")
+}
+
+test "one plate is a whole lap from itself" {
+  tab = open_plan(with_plates(box(), 60))
+  enter(tab, "Plates on the belt", "1")
+  expect spacing_shown(tab) == ["17,120 mm", "214 links · 1 plate", wait_line("3:34")]
+  expect tab.count(css(".plate")) == 1 and links_behind_marked(tab, 1) == [0]
+}
+
+test "a longer loop spreads the same plates further apart" {
+  tab = open_plan(with_plates(box(), 60))
+  for corner in ["Corner B", "Corner C"] {
+    tab.focus(corner)
+    enter(tab, "From west wall", "9000")
+  }
+
+  expect figure(tab, "links")[0] == "264" and tab.count(css(".plate")) == 60
+  expect spacing_shown(tab) == ["320 mm", "4 or 5 links · 60 plates", wait_line("0:05")]
+}
+
+test "each sample opens filled, and can be given a number of plates" {
+  expect Sample.all.all(sample => sample.plan().belt.is_filled)
+  (sample, plates, spacing, note, time) = each(
+    (Sample.namba, 149, "240 mm", "3 links · 149 plates", "0:03"),
+    (Sample.tenma, 100, "228.6 mm", "3 or 4 links · 100 plates", "0:04"),
+  )
+  tab = open_plan(sample.plan())
+  tab.click("Fill the belt")
+  enter(tab, "Plates on the belt", "{plates}")
+  expect spacing_shown(tab) == [spacing, note, wait_line(time)]
+  expect tab.count(css(".plate")) == plates
+}
+
+test "the number is kept while it's hidden, and both it and the tick can be undone" {
+  tab = open_plan(with_plates(box(), 60))
+  enter(tab, "Plates on the belt", "40")
+  tab.click("Fill the belt")
+  expect spacing_shown(tab) == ["160 mm", "2 links · 107 plates"]
+  expect tab.count(css(".plate")) == 107 and not tab.is_visible("Plates on the belt")
+
+  tab.click(each("Fill the belt", "Undo"))
+  expect not tab.is_checked("Fill the belt") and tab.value("Plates on the belt") == "40"
+  expect figure(tab, "spacing") == ["400 mm", "5 or 6 links · 40 plates"]
+  while not tab.is_disabled("Undo") { tab.click("Undo") }
+  expect tab.value("Plates on the belt") == "60" and tab.count(css(".plate")) == 60
+}
+
+test "a number of plates that's out of range, not whole or missing is refused" {
+  plan = with_plates(box(), 40)
+  tab = open_plan(plan)
+  (typed, reason) = each(
+    ("0", "greater than or equal to 1"),
+    ("2001", "less than or equal to 2000"),
+    ("12.5", "12 and 13"),
+    ("", "can't be left empty"),
+  )
+  tab.type("Plates on the belt", typed)
+  tab.press("tab")
+  expect tab.screen()
+    .lines()
+    .any(it => it.starts_with("Plates on the belt") and it.contains(reason))
+  expect tab.value("Plates on the belt") == "40" and tab.count(css(".plate")) == 40
+  expect saved_plan(tab) == plan and tab.is_disabled("Undo")
+}
+
+test "Fill the belt stays under the pointer as its field comes and goes" {
+  tab = open_plan(box())
+  tab.resize(1280, 900)
+  before = tab.bounding_box("Fill the belt")
+  tab.click("Fill the belt")
+  expect tab.bounding_box("Fill the belt") == before
 }

@@ -19,7 +19,7 @@ pub view Report() {
     if editor.survey.service is some(service) and editor.survey.chain is some(chain) {
       <section class="panel" aria-labelledby="waits-heading">
         <h2 id="waits-heading">"Each seat's wait"</h2>
-        <Waits service={service}/>
+        <Waits belt={editor.plan.belt} service={service}/>
       </section>
       <section class="panel" aria-labelledby="bend-heading">
         <h2 id="bend-heading">"Plates on the tightest bend"</h2>

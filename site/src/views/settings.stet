@@ -69,7 +69,7 @@ pub view BeltSettings() {
           <option value={Direction.anticlockwise.name}>"Anticlockwise"</option>
         </select>
       </label>
-      <label class="field whole-row">
+      <label class="field">
         <span>"Take-up straight"</span>
         <select value={@route.take_up} on.change={editor.take_up_in(value)}>
           for straight in 0..@route.corners.size {
@@ -77,6 +77,26 @@ pub view BeltSettings() {
           }
         </select>
       </label>
+      <label class="beside">
+        <input
+          type="checkbox"
+          checked={@belt.is_filled}
+          on.change={change(it => it.belt.is_filled = checked)}
+        />
+        "Fill the belt"
+      </label>
+      if not @belt.is_filled {
+        <Field label="Plates on the belt" unit="">
+          <input
+            type="number"
+            placeholder="Number"
+            min="1"
+            max="2000"
+            value={@belt.plates_wanted}
+            on.change={change(it => it.belt.plates_wanted = value)}
+          />
+        </Field>
+      }
     </div>
   </section>
 }

@@ -1,6 +1,7 @@
 // Each seat's wait from the kitchen.
 import fields
 import extra/data_table
+import ../rules/belt { Belt }
 import ../rules/service { Service }
 import ../words
 import ./seats { wait_hue }
@@ -11,7 +12,7 @@ Row is fields.Fields
 // This is more seats than the largest room could hold.
 const one_page = 2000
 
-pub view Waits(service: Service) {
+pub view Waits(belt: Belt, service: Service) {
   var query = data_table.Query { page_size: one_page }
   live rows = service.seats.map(it => Row { seat: it.number, distance: it.distance, wait: it.wait })
   live longest = service.longest_wait() else 0
@@ -25,6 +26,9 @@ pub view Waits(service: Service) {
 
   if service.mean_wait() is some(mean) {
     <p id="mean-wait">"A plate takes {words.clock(mean)} on average to come from the kitchen."</p>
+  }
+  if service.spread is some(spread) {
+    <p id="plate-wait">"A diner waits up to {words.clock(spread.wait(belt))} between plates."</p>
   }
   <data_table.Table
     id="waits"
