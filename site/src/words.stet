@@ -106,6 +106,12 @@ pub fn cut_off(survey: Survey) -> Text? {
   if count == 0 { none } else { "But {count.with_noun("seat")} can't be reached." }
 }
 
+pub fn too_many_plates(survey: Survey) -> Text? {
+  (belt, count) = (survey.plan.belt, try survey.service?.plates.size)
+  if belt.is_filled or count == belt.plates_wanted { return none }
+  "But there's room for only {count.with_commas()} of the {belt.plates_wanted.with_commas()} plates."
+}
+
 expect [0, 59, 425, 3600, 4025].map(clock) == ["0:00", "0:59", "7:05", "1:00:00", "1:07:05"]
 expect [0, 7620, 8000, 1_516_380].map(chain_mm) == ["0 mm", "76.2 mm", "80 mm", "15,163.8 mm"]
 expect [3175, 2005, 1_717_675].map(chain_mm) == ["31.75 mm", "20.05 mm", "17,176.75 mm"]

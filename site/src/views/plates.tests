@@ -203,3 +203,41 @@ test "Fill the belt stays under the pointer as its field comes and goes" {
   tab.click("Fill the belt")
   expect tab.bounding_box("Fill the belt") == before
 }
+
+test "more plates than fit aren't put out, and the verdict says so" {
+  tab = open_plan(with_plates(box(), 107))
+  accepted = verdict(tab)
+  expect accepted.ends_with("closes the loop.") and tab.count(css(".has-warning")) == 0
+
+  (wanted, written) = each((108, "108"), (2000, "2,000"))
+  enter(tab, "Plates on the belt", "{wanted}")
+  expect verdict(tab) == "{accepted} But there's room for only 107 of the {written} plates."
+  expect spacing_shown(tab) == ["160 mm", "2 links · 107 plates", wait_line("0:02")]
+  expect tab.count(css(".plate")) == 107 and tab.count(css(".has-warning")) == 1
+  expect saved_plan(tab) == with_plates(box(), wanted)
+
+  tab.click("Fill the belt")
+  expect verdict(tab) == accepted and tab.count(css(".has-warning")) == 0
+}
+
+test "a tighter bend leaves room for fewer plates, and the rest come back with a wider one" {
+  tab = open_plan(with_plates(box(), 100))
+  tab.focus("Corner A")
+
+  // The loop is now 216 links, and plates need three on this bend.
+  enter(tab, "Bend radius", "200")
+  expect verdict(tab).ends_with(" But there's room for only 72 of the 100 plates.")
+  expect figure(tab, "spacing") == ["240 mm", "3 links · 72 plates"]
+  expect tab.count(css(".plate")) == 72 and tab.value("Plates on the belt") == "100"
+
+  enter(tab, "Bend radius", "500")
+  expect figure(tab, "spacing") == ["160 mm", "2 or 3 links · 100 plates"]
+  expect tab.count(css(".plate")) == 100 and verdict(tab).ends_with("closes the loop.")
+}
+
+test "a rejected belt carries none of the plates that are wanted, and says nothing of them" {
+  tab = open_plan(with_plates(box(), 2000))
+  enter(tab, "Room depth", "5000")
+  expect verdict(tab) == "Rejected. The belt runs into a wall."
+  expect spacing_shown(tab) == ["–", ""] and tab.count(css(".plate")) == 0
+}

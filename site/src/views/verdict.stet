@@ -9,11 +9,12 @@ pub view Verdict() {
   live survey = editor.survey
   live warning = words.warning(@survey)
   live cut_off = words.cut_off(@survey)
+  live too_many = words.too_many_plates(@survey)
 
   <div
     class="verdict"
     class.is-rejected={@survey.service is none}
-    class.has-warning={@warning is not none or @cut_off is not none}
+    class.has-warning={@warning is not none or @cut_off is not none or @too_many is not none}
   >
     <Icon name={if @survey.service is none { icons.circle_x } else { icons.circle_check }}/>
     <p id="verdict" role="status">
@@ -24,6 +25,7 @@ pub view Verdict() {
         <strong>"Accepted. "</strong>
         {@warning else words.take_up(@survey)}
         if @cut_off is some(sentence) { " {sentence}" }
+        if @too_many is some(sentence) { " {sentence}" }
       }
     </p>
     if @survey.chain is none {
