@@ -60,7 +60,7 @@ html, body { background: var(--paper) }
 
 /* Nothing above the floor plan may change height, or the plan would jump during a drag. */
 .figures { display: grid; grid-template-columns: repeat(5, 1fr); gap: 0; margin: 0; border-bottom: 1px solid var(--border) }
-.figures > div { min-width: 0; padding: 0.55rem 1rem; white-space: nowrap }
+.figures > div { padding: 0.55rem 0.2rem 0.55rem min(1rem, 1.1vw); white-space: nowrap }
 .figures > div + div { border-left: 1px solid var(--border) }
 .figures dd { margin: 0 }
 .figures dt, .figures .note { height: 1.15rem; color: var(--muted-foreground); font-size: 0.8rem; font-weight: 400 }

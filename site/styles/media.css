@@ -17,9 +17,10 @@
   .toolbar { gap: 0 }
   .desk { gap: 0.6rem; padding: 0.6rem 0.5rem 2rem }
 
-  .figures { grid-template-columns: repeat(6, 1fr) }
-  .figures > div { grid-column: span 2; padding: 0.4rem 0.7rem }
-  .figures > :nth-child(-n + 2) { grid-column: span 3; border-bottom: 1px solid var(--border) }
+  .figures { grid-template-columns: repeat(3, 1fr) }
+  .figures > div { padding: 0.4rem 0.7rem }
+  .figures > #spacing { grid-column: span 2 }
+  .figures > :nth-child(-n + 2) { border-bottom: 1px solid var(--border) }
   .figures > div:nth-child(3) { border-left: 0 }
   .figures .figure { font-size: 1.35rem; line-height: 1.6rem }
 

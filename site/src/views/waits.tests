@@ -1,7 +1,7 @@
 import test_tabs { BrowserTab, css }
 import ../pages { enter, figure, open_oblong, open_plan }
 import ../rules/comparison { checked_survey }
-import ../rules/helpers { oblong, route_through }
+import ../rules/helpers { oblong, route_through, with_plates }
 import ../rules/plan { Door, Kitchen, Pillar, Plan, Room }
 
 with test_tabs
@@ -122,4 +122,35 @@ test "the largest layout counts the seats that the model does, once it has doors
   tab.click("Pause")
   expect figure(tab, "seats")[0] == "{service.seats.size}"
   expect tab.count(css(".cut-off")) == service.cut_off.size
+}
+
+// The smallest plates and links, of which the largest layout has room for over 2,000.
+fn fine_comb(wanted: Int) -> Plan {
+  var plan = with_plates(comb(), wanted)
+  (plan.belt.plate, plan.belt.gap, plan.belt.link) = (100, 1, 20.41)
+  plan
+}
+
+test "the largest layout has as many plates drawn as its note says" {
+  set_time_limit(120s)
+  plan = fine_comb(2000)
+  links = checked_survey(plan).chain?.links else panic("the comb doesn't close")
+  expect 5 * 2000 < links < 6 * 2000
+
+  tab = open_plan(plan)
+  tab.click("Pause")
+  expect figure(tab, "spacing") == ["102.05 mm", "5 or 6 links · 2,000 plates"]
+  expect tab.count(css(".plate")) == 2000
+}
+
+test "the longest spacing and note stay clear of the next figure, in a window of any width" {
+  set_time_limit(120s)
+  tab = open_plan(fine_comb(2))
+  tab.click("Pause")
+  expect figure(tab, "spacing")[1].size >= "5,000 or 5,001 links · 2 plates".size
+  for width in [1280, 1000, 620, 360] {
+    tab.resize(width, 800)
+    expect not tab.overflows_horizontally(css(".figures > div"))
+    expect not tab.overflows_horizontally(css(".figures"))
+  }
 }
