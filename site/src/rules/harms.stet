@@ -1,6 +1,7 @@
 // What must never happen to the owner. The claims are written from the owner's own measurements,
 // and use none of the helpers that the rules share with their claims.
 import ./aisles
+import ./belt { Belt }
 import ./chain { Chain }
 import ./faults { Fault }
 import ./geometry { Point, Shape }
@@ -9,11 +10,13 @@ import ./landings { Landing }
 import ./passes
 import ./plan { Door, Kitchen, Pillar, Plan, Room }
 import ./seating { Spot }
+import ./spacing
 import ./service { Seat, Service }
 import ./survey { Survey }
 import ./vector { Vector }
 
 part harms/doors
+part harms/plates
 part harms/walks
 
 spec fn squared_distance(a: Point, b: Point) -> Int {

@@ -85,8 +85,13 @@ pub fn Service.new(
   claim result.pitch >= 1 and spacing.clears(plan.belt, result.pitch, tightest.radius)
   claim result.pitch == spacing.pitch_links(plan.belt, tightest.radius)
   claim result.plates == spacing.plate_links(plan.belt, chain.links, result.pitch)
-  claim result.spread
-    == if plan.belt.is_filled { none } else { spacing.spread(result.plates, chain.links) }
+  claim spacing.is_plate_count(result.plates.size, plan.belt, chain.links, result.pitch)
+  claim if plan.belt.is_filled {
+    result.spread is none
+  } else {
+    spacing.is_spread_of(result.spread, result.plates, chain.links)
+  }
+
   claim result.laps == timing.laps_while_fresh(chain.length(), plan.belt)
   claim result.lap_seconds == timing.seconds_to_ride(chain.length(), plan.belt)
   claim result.is_forward == (chain.track.is_clockwise() == (plan.belt.direction == :clockwise))

@@ -63,6 +63,13 @@ pub fn pitch_links(belt: Belt, tightest_radius: Int) -> Int {
   links
 }
 
+// There are as many plates as the owner wants, or else there isn't room for one more.
+pub spec fn is_plate_count(count: Int, belt: Belt, chain_links: Int, pitch: Int) -> Bool {
+  count * pitch <= chain_links
+    and (belt.is_filled or count <= belt.plates_wanted)
+    and ((not belt.is_filled and count == belt.plates_wanted) or chain_links < (count + 1) * pitch)
+}
+
 // The link that each plate rides on, counting back from the marked plate's.
 pub fn plate_links(belt: Belt, chain_links: Size, pitch: Int) -> List<Int> {
   require pitch >= 1
@@ -74,12 +81,9 @@ pub fn plate_links(belt: Belt, chain_links: Size, pitch: Int) -> List<Int> {
     }
   }
 
-  // There are as many as the owner wants, or else there isn't room for one more.
-  claim result.size * pitch <= chain_links
-  claim belt.is_filled or result.size <= belt.plates_wanted
-  claim (not belt.is_filled and result.size == belt.plates_wanted)
-    or chain_links < (result.size + 1) * pitch
+  claim is_plate_count(result.size, belt, chain_links, pitch)
 
+  // Unless they fill the belt, they're spread evenly.
   claim every plate, link in result {
     link == if belt.is_filled { plate * pitch } else { plate * chain_links / result.size }
   }
@@ -94,22 +98,36 @@ pub fn plate_links(belt: Belt, chain_links: Size, pitch: Int) -> List<Int> {
   List.filled_by(count, plate => plate * chain_links / count)
 }
 
-// How many links it is from a plate to the one behind it. The first is behind the last.
-fn links_behind(plates: [Int], plate: Size, chain_links: Size) -> Int {
-  next = if plate + 1 < plates.size { plates[plate + 1] } else { plates[0] + chain_links }
-  next - plates[plate]
-}
-
 // The distances between neighbouring plates, in links.
 pub data Spread { shortest: Int, longest: Int }
 
+// How many links it is from a plate back to the next. The marked plate follows the last.
+spec fn links_behind(plates: [Int], plate: Int, chain_links: Int) -> Int {
+  require 0 <= plate < plates.size
+
+  (if plate == plates.size - 1 { chain_links } else { plates[plate + 1] }) - plates[plate]
+}
+
+pub spec fn is_spread_of(found: Spread?, plates: [Int], chain_links: Int) -> Bool {
+  Spread { shortest, longest } = found else return plates.is_empty()
+  (every plate in 0..plates.size {
+    shortest <= links_behind(plates, plate, chain_links) <= longest
+  })
+    and (any plate in 0..plates.size { links_behind(plates, plate, chain_links) == shortest })
+    and (any plate in 0..plates.size { links_behind(plates, plate, chain_links) == longest })
+}
+
 pub fn spread(plates: [Int], chain_links: Size) -> Spread? {
-  distances = List.filled_by(plates.size, plate => links_behind(plates, plate, chain_links))
+  claim is_spread_of(result, plates, chain_links)
+
+  distances = List.filled_by(plates.size, i => (plates.get(i + 1) else chain_links) - plates[i])
   Spread { shortest: try distances.min(), longest: try distances.max() }
 }
 
 // The longest that a diner waits from one plate to the next, in seconds.
 pub fn Spread.wait(self, belt: Belt) -> Int {
+  claim 2 * (result * belt.speed * 100 - @longest * belt.link.units).abs() <= belt.speed * 100
+
   timing.seconds_to_ride(@longest * belt.link.units, belt)
 }
 

@@ -64,11 +64,15 @@ pub type Survey {
       and service.tightest.radius >= @plan.belt.least_radius()
       and service.pitch == spacing.pitch_links(@plan.belt, service.tightest.radius)
       and service.plates == spacing.plate_links(@plan.belt, chain.links, service.pitch)
+      and spacing.is_plate_count(service.plates.size, @plan.belt, chain.links, service.pitch)
   }
   // Unless the belt is filled, the distances that are shown are those between these plates.
   claim if @service is some(service) and @chain is some(chain) {
-    service.spread
-      == if @plan.belt.is_filled { none } else { spacing.spread(service.plates, chain.links) }
+    if @plan.belt.is_filled {
+      service.spread is none
+    } else {
+      spacing.is_spread_of(service.spread, service.plates, chain.links)
+    }
   }
   // Laps are those of this chain, at the owner's speed.
   claim if @service is some(service) and @chain is some(chain) {
