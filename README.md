@@ -35,6 +35,7 @@ been tried only in Chromium.
 - **Add a door** to have the aisles checked. The floor that a walker can cover is shaded, and is darker
   where its centre can go, which narrows to nothing at a pinch. Stools that are cut off are hollow.
 - Enter the plate size, link length and belt speed beside the plan. Point at a stool for its wait.
+- Untick **Fill the belt** to say how many plates are on it, and see how long a diner waits between them.
 - The plan is saved in the browser, and has Undo. **Layouts** has five to start from, and the link
   button copies an address that holds the whole plan. Opening either asks before it replaces your work.
 
@@ -113,7 +114,8 @@ round it runs.
 | Rule | Proved | Only tested |
 |-|-|-|
 | The loop is a whole number of links, taken up in the chosen straight | The chain's pieces add up to exactly a whole number of the owner's links. Only the chosen straight's two corners move, and every other piece is as long as the track has it, rounded down to 0.1 mm. If either slide that's found is accepted, the layout is, and the longer is taken only if it alone is accepted. The button picks a straight for which a slide is found, if there is one. | That a slide is found each way that has one, and is that way's shortest, sideways and within 250 mm. The take-up's own listed length, which gathers the others' rounding and so may be up to 5 mm over. That the track is as long as the chain, to 0.001 mm, is checked on every call. |
-| Plate spacing clears the tightest bend | On an accepted layout, the spacing passes the clearance formula for every bend's radius. It's the fewest links that do, the search for it always ends, and no two plates are fewer links apart, either way round. | That the formula, arc − arc³/24r², errs on the safe side of the true chord, and that no two plates touch as they ride generated layouts. |
+| Plate spacing clears the tightest bend | On an accepted layout, a filled belt's spacing passes the clearance formula for every bend's radius. It's the fewest links that do, and the search for it always ends. However many plates are asked for, no two are fewer links apart, either way round. | That the formula, arc − arc³/24r², errs on the safe side of the true chord, and that no two plates touch as they ride generated layouts. |
+| The plates that are asked for are spread evenly | All of them are put out if they fit at that spacing, and otherwise as many as do. Plate k rides k × links ÷ plates links behind the marked one, rounded down. No two distances between neighbours differ by more than a link, counting the one from the last plate to the first. The shortest and longest are those of these plates, and the wait between plates is the longest at the belt's speed, to the nearest second. | That the page shows those figures, draws as many plates as its note says, and says when some don't fit. That the number of plates changes no verdict, link, seat, wait from the kitchen or lap. |
 | A belt that crosses itself, hits a pillar or misses the kitchen is rejected | A layout is accepted exactly when its chain closes, no two neighbouring corners are in one spot, no radius is too small, 46 marks in a row are in the kitchen, no mark is too near a pillar, a wall or another stretch of belt, and no door is blocked. Marks are on different stretches once they're three of the least radius apart along the belt, which is under half of the tightest circle. Any other layout has a fault listed, and each that's listed is real and names the right pillar, corner or door. A corner that shares its spot is never called too tight. | That the belt between the marks is clear too, to within 2 mm, that those 46 marks are a pass of 450 mm, to within 20, and that it's rejected as crossing just when its edges overlap. That all of a layout's faults are listed, their wording, and where a crossing is ringed. |
 | Stools fit, whether or not they can be reached | Stools are a seat's width apart, and so are place settings. Diners are clear of the walls, pillars, kitchen, landings and belt. No more could be added at any mark without moving one, so none that fits is left out. | Where a mark's stool and setting stand, and that this is outside the loop. The count isn't promised to be the most that any arrangement could reach. |
 | On an accepted layout, every landing is clear | No pillar, kitchen or diner overlaps a landing, and nor does the belt or its counter at any mark. A door isn't called blocked unless one of those but a diner does, to within 3 mm. Pulling a plan indoors leaves each door wholly within its wall. | That the counter between the marks is clear too, to within 2 mm, and that the page pulls the plan indoors after each change. |
@@ -128,14 +130,15 @@ kitchen, no diner overlaps a pillar, a wall, the kitchen, the counter or a neigh
 outlasts its time. The other way about, it proves that no such row of marks is called too short or
 left out of a wait. To within 3 mm, it proves that a belt isn't said to hit a pillar or a wall, or
 to miss the kitchen, unless it does, and that wherever there's room for a diner there's a stool, or
-one within a seat's width. Its parts in harms/ prove the rows on landings and walks in the same way.
+one within a seat's width. Its parts in harms/ prove the rows on landings and walks in the same way,
+and that plates are neither crowded nor bunched.
 
 model.tests is a second, slow version of the geometry, which calls none of the rules. Generated
 loops, rooms and edits are compared with it, whether they're accepted or rejected, for their slide,
-faults, marks, stools and waits. Either verdict passes within 2 mm of a limit, or 6 mm for missing
-the kitchen, and for a belt that already has too tight a bend. A pass is held to 450 mm within 20.
-The model walks a 20 mm grid of its own, so it would miss an aisle that's under 30 mm too narrow.
-aisles.tests tries gaps that are 1 or 2 mm too narrow, at any angle.
+faults, marks, stools, waits and plates. Either verdict passes within 2 mm of a limit, or 6 mm for
+missing the kitchen, and for a belt that already has too tight a bend. A pass is held to 450 mm
+within 20. The model walks a 20 mm grid of its own, so it would miss an aisle that's under 30 mm too
+narrow. aisles.tests tries gaps that are 1 or 2 mm too narrow, at any angle.
 
 Nothing that the page draws is proved. Page tests drag, type, undo, reload and share, and read the
 figures, tables and drawings back against answers that were worked out by hand. One reads back the
