@@ -103,46 +103,103 @@ These are the choices that the owner may want to overrule.
 ## The rules, and how they're kept
 
 The rules are in site/src/rules, which has no page in it. `Survey` puts them together, and its
-claims follow the owner's plan through to each figure. The track is worked out in floating point,
-and is then marked every 10 mm, to the nearest millimetre. A pass through the kitchen is measured by
-the marks before they're rounded, and may then end one mark further on, if that rounds into the
-kitchen. The proofs are about whole numbers and those marks, and hold for calls that return. It's
-proved that the marks and radii that are judged are those of the track once its take-up has slid.
-**The trigonometry is only tested:** shaping the track, its length, walking along it, and which way
-round it runs.
+claims follow the owner's plan through to each figure.
 
-| Rule | Proved | Only tested |
-|-|-|-|
-| The loop is a whole number of links, taken up in the chosen straight | The chain's pieces add up to exactly a whole number of the owner's links. Only the chosen straight's two corners move, and every other piece is as long as the track has it, rounded down to 0.1 mm. If either slide that's found is accepted, the layout is, and the longer is taken only if it alone is accepted. The button picks a straight for which a slide is found, if there is one. | That a slide is found each way that has one, and is that way's shortest, sideways and within 250 mm. The take-up's own listed length, which gathers the others' rounding and so may be up to 5 mm over. That the track is as long as the chain, to 0.001 mm, is checked on every call. |
-| Plate spacing clears the tightest bend | On an accepted layout, a filled belt's spacing passes the clearance formula for every bend's radius. It's the fewest links that do, and the search for it always ends. However many plates are asked for, no two are fewer links apart, either way round. | That the formula, arc − arc³/24r², errs on the safe side of the true chord, and that no two plates touch as they ride generated layouts. |
-| The plates that are asked for are spread evenly | All of them are put out if they fit at that spacing, and otherwise as many as do. Plate k rides k × links ÷ plates links behind the marked one, rounded down. No two distances between neighbours differ by more than a link, counting the one from the last plate to the first. The shortest and longest are those of these plates, and the wait between plates is the longest at the belt's speed, to the nearest second. | That the page shows those figures, draws as many plates as its note says, and says when some don't fit. That the number of plates changes no verdict, link, seat, wait from the kitchen or lap. |
-| A belt that crosses itself, hits a pillar or misses the kitchen is rejected | A layout is accepted exactly when its chain closes, no two neighbouring corners are in one spot, no radius is too small, 46 marks in a row are in the kitchen, no mark is too near a pillar, a wall or another stretch of belt, and no door is blocked. Marks are on different stretches once they're three of the least radius apart along the belt, which is under half of the tightest circle. Any other layout has a fault listed, and each that's listed is real and names the right pillar, corner or door. A corner that shares its spot is never called too tight. | That the belt between the marks is clear too, to within 2 mm, that those 46 marks are a pass of 450 mm, to within 20, and that it's rejected as crossing just when its edges overlap. That all of a layout's faults are listed, their wording, and where a crossing is ringed. |
-| Stools fit, whether or not they can be reached | Stools are a seat's width apart, and so are place settings. Diners are clear of the walls, pillars, kitchen, landings and belt. No more could be added at any mark without moving one, so none that fits is left out. | Where a mark's stool and setting stand, and that this is outside the loop. The count isn't promised to be the most that any arrangement could reach. |
-| On an accepted layout, every landing is clear | No pillar, kitchen or diner overlaps a landing, and nor does the belt or its counter at any mark. A door isn't called blocked unless one of those but a diner does, to within 3 mm. Pulling a plan indoors leaves each door wholly within its wall. | That the counter between the marks is clear too, to within 2 mm, and that the page pulls the plan indoors after each change. |
-| Every seat that's counted can be walked to | Each stool is a seat or else is cut off, and with no door none is cut off. With one, every seat has a walk from a landing to within 150 mm of its diner, in steps of at most 30 mm, after each of which a walker 3 mm wider than the aisle overlaps nothing. A stool is a seat if a walker 50 mm wider can get within 75 mm by steps of 1 mm. The belt and counter go by their marks. | That the 3 mm covers what's between two steps, and between two marks. The shading. |
-| A plate comes off while it's fresh | Its laps fit in the time allowed, and one more wouldn't. The mark where it goes on and comes off is in a pass that counts. If it has a fresh lap at all, the marked plate's age stays under the limit. | |
-| Each seat's wait | A seat's distance is 10 mm for each mark back to the nearest one upstream that's in a pass that counts. Its wait is that distance at the belt's speed, to the nearest second. Seats are numbered in the order that a plate passes them, and the longest wait is the longest of these. | That upstream is the way that the owner chose, and that the distance is the true one. It may be some 20 mm too long, and a belt that only grazes the kitchen between two marks isn't counted as entering it. Nor is a pass broken where the belt is out of the kitchen only between two marks. |
+### What no proof covers
 
-The rules and their claims share helpers, such as a pillar's shape. So harms.stet also proves, from
-the owner's own measurements, that on an accepted layout no plate at a mark touches a pillar or a
-wall, plates are loaded and every wait starts at or beside 46 marks in a row that are in the
-kitchen, no diner overlaps a pillar, a wall, the kitchen, the counter or a neighbour, and no plate
-outlasts its time. The other way about, it proves that no such row of marks is called too short or
-left out of a wait. To within 3 mm, it proves that a belt isn't said to hit a pillar or a wall, or
-to miss the kitchen, unless it does, and that wherever there's room for a diner there's a stool, or
-one within a seat's width. Its parts in harms/ prove the rows on landings and walks in the same way,
-and that plates are neither crowded nor bunched.
+- **The belt's shape is only tested.** That's its bends, its length, which way round it runs, and
+  where stools and plates stand along it. The proofs go by the shape that was worked out, once the
+  take-up has slid.
+- **A bend may be tightened more than it needs to be** (see REVIEWS.md). The spacing and "too tight"
+  are proved of the tightened radius, so the page may give too few plates, or reject a layout that fits.
+- **Clearances are proved only at the marks.** These are points every 10 mm along the belt's centre
+  line, to the nearest millimetre. Tests check the belt and counter between them, to within 2 mm.
+- **The page is only tested:** what it shows and draws, and dragging, typing, Undo, saving and sharing.
+- A proof is about the answer that's given. It doesn't rule out a crash or a hang.
 
-model.tests is a second, slow version of the geometry, which calls none of the rules. Generated
-loops, rooms and edits are compared with it, whether they're accepted or rejected, for their slide,
+### What's proved of each rule
+
+**The loop is a whole number of links, taken up in the chosen straight.**
+- Proved: The pieces add up to a whole number of links, and only that straight's two corners move.
+  Every other piece is listed at its length, rounded down to 0.1 mm.
+- Proved: If either slide that's found is accepted, the layout is. The longer is taken only if it alone
+  is accepted. The button picks a straight that has a slide, though the layout may still be rejected.
+- Checked on every call: The track is as long as the chain, to 0.001 mm.
+- Only tested: Finding the shortest slide each way, sideways and within 250 mm, and so whether a straight
+  really "can't take up the slack". The take-up's own listed length, which may be up to 5 mm over.
+
+**Plate spacing clears the tightest bend.**
+- Proved: A filled belt's spacing is the fewest links that pass the clearance formula on every bend, and
+  there always is one. However many plates are asked for, no two are fewer links apart.
+- Only tested: That passing the formula, arc − arc³/24r², keeps real plates their least gap apart.
+
+**The plates that are asked for are spread evenly.**
+- Proved: All of them are put out if they fit, and otherwise as many as do. Plate k rides
+  k × links ÷ plates links behind the marked one, rounded down, and no two distances between neighbours
+  differ by more than a link. The spacing and the wait between plates are those of these plates.
+- Only tested: That the number of plates changes no verdict, link, seat, wait from the kitchen or lap.
+
+**A belt that crosses itself, hits a pillar or misses the kitchen is rejected.**
+- Proved: A layout is accepted exactly when all of these hold.
+  - A slide was found that closes the chain.
+  - No two neighbouring corners are in one spot, and no bend is too tight.
+  - The belt is clear of the pillars, the walls and its own other stretches. Marks are on different
+    stretches once they're three of the least radius apart along the belt.
+  - It has a pass that counts, which is 46 marks in a row in the kitchen.
+  - No door is blocked.
+- Proved: Any other layout has a fault listed. Each that's listed breaks one of those conditions, and
+  names the right pillar, corner or door. A corner that shares its spot is never called too tight.
+- Only tested: That every fault is listed, and that "crosses itself" means just that the belt's edges
+  overlap. That 46 marks are a pass of 450 mm, to within 20.
+
+**Stools fit, whether or not they can be reached.**
+- Proved: Stools are at least a seat's width apart, and so are place settings. Diners are clear of the
+  walls, pillars, kitchen, landings, belt and counter. No stool and setting could be added at any mark
+  without moving another. **Another arrangement may still seat more.**
+- Only tested: That stools are outside the loop.
+
+**On an accepted layout, every landing is clear.**
+- Proved: No pillar, kitchen, belt, counter or diner overlaps a landing. A door is called blocked only if
+  a pillar, the kitchen, the belt or the counter is on its landing, to within 3 mm. Pulling a plan
+  indoors leaves each door wholly within its wall.
+- Only tested: That the page pulls the plan indoors after each change.
+
+**Once there's a door, every seat that's counted can be walked to.**
+- Proved: Each stool is a seat or else is cut off. A walker 3 mm wider than the aisle can get from a
+  landing to within 150 mm of each seat's diner, and overlaps nothing after each step of up to 30 mm.
+  A stool is never cut off if a walker 50 mm wider could get within 75 mm, or if there's no door.
+- Only tested: That the 3 mm is enough to keep the walker clear between two steps.
+
+**A plate comes off while it's fresh, if the belt is fast enough for one lap.**
+- Proved: Its laps fit in the time allowed, and one more wouldn't. It goes on and comes off in a pass
+  that counts, and the marked plate's age stays under the limit.
+- Only tested: The warning for a slower belt, which is accepted with 0 laps, and whose plates go stale.
+
+**Each seat's wait runs from the kitchen.**
+- Proved: A seat's distance is 10 mm for each mark back to the last pass that counts. Its wait is that
+  distance at the belt's speed, to the nearest second. Seats are numbered in the order that a plate
+  passes them, and the longest wait is the longest of theirs.
+- Only tested: That this is the true distance, which it may exceed by some 20 mm. A belt that enters or
+  leaves the kitchen only between two marks isn't noticed to.
+
+### How the rules are checked again
+
+The rules and their claims share helpers, such as a pillar's shape, so one slip could change both.
+harms.stet and harms/ therefore prove the main rules again from the owner's own measurements: those
+on pillars, walls, passes, diners, landings, walks, plates and laps. They also prove that the page
+isn't too strict about pillars, walls, passes, doors or room for a stool, to within 3 mm.
+
+model.tests is a second, slow version of the geometry, which calls none of the rules, though it
+tightens bends in the same way. Generated loops, rooms and edits are compared with it, for their slide,
 faults, marks, stools, waits and plates. Either verdict passes within 2 mm of a limit, or 6 mm for
-missing the kitchen, and for a belt that already has too tight a bend. A pass is held to 450 mm
-within 20. The model walks a 20 mm grid of its own, so it would miss an aisle that's under 30 mm too
-narrow. aisles.tests tries gaps that are 1 or 2 mm too narrow, at any angle.
+missing the kitchen or where a bend is already too tight. The model walks a 20 mm grid, so it would miss
+an aisle that's under 30 mm too narrow. aisles.tests tries gaps that are 1 or 2 mm too narrow, at any
+angle.
 
-Nothing that the page draws is proved. Page tests drag, type, undo, reload and share, and read the
-figures, tables and drawings back against answers that were worked out by hand. One reads back the
-number and wait of every seat in the largest room.
+Page tests read the figures, tables and drawings back against answers that were worked out by hand.
+One reads back the number and wait of every seat in the largest room.
+
+### Speed
 
 A belt of 200 m with 300 seats works, but is jerky to drag, and more so while it's rejected, since
 both slides are then judged. A door adds some 35 ms to each of its moves, and 7 ms to a sample's.
