@@ -72,3 +72,77 @@ These aren't counted as bugs. README.md or a claim names the first four as gaps.
    or "Fill the belt" has the focus. No message says so, though Undo brings it back.
 6. **A saved plan that can't be read is replaced by Namba horseshoe without a word.** This was seen
    only by cutting the saved text short by hand.
+
+## 2027-01-09, second review, at 890dee2
+
+Two bugs were found, both on a touch screen. No new fault was found in the rules. The code hasn't
+changed since the review above, so its bug is still open.
+
+### What was tried
+
+All of this was on the site that `stet release` builds, in Chromium. Touch was Chromium's emulation of
+it, and no real phone or tablet was tried.
+
+- 700 edited samples, with slanting straights, any take-up and links from 20 to 200. Separate code tried
+  slides every 0.25 mm, and agreed on the 52 that can't close. It also agreed with the slides and the
+  pieces' lengths on the 515 that were accepted. It tightens bends as the page does.
+- Each of those was mirrored east to west, and about a diagonal. No figure or verdict changed.
+- The close-up's advice on radii was followed 531 times. It held wherever the bends fitted and the
+  layout was still accepted.
+- A corner added to each straight of each sample, and removed again. Double clicks, sorted tables across
+  a change of layout, and printing Umeda arcade in dark mode.
+- Full-width digits from a Japanese keyboard, the wheel over a field, and entries that are pulled indoors.
+- Links that are old, from a later version, cancelled or followed by a full stop. Going Back to a page
+  whose plan another tab had changed meanwhile. None lost any work.
+- A press on the middle of every handle and pillar of the samples, on a desk, a tablet and a phone.
+
+### Bug 1: on a touch screen, a typed measurement is lost or ignored when the plan is touched next
+
+**Input.** Namba horseshoe, on a touch screen of 1180 by 820 or 390 by 844. Tap corner B, and type 250
+for "Bend radius". Without pressing Enter, tap corner C.
+
+**The right answer.** B has a radius of 250, which gives 449 links, "240 mm" and "3 links · 149 plates".
+That's what the same steps give with a mouse, as inspector.tests requires, and what a tap on the bare
+floor gives.
+
+**What it did.** The 250 is thrown away with no message, and there's nothing to undo. B is still 600,
+and the page says 447 links, "160 mm" and "2 links · 223 plates". B's field is no longer shown, so the
+loss is easy to miss. A pillar's size and the kitchen's width are lost in the same way, so someone who
+taps from pillar to pillar, typing in a survey, gets a verdict on the old sizes.
+
+**A field that stays in view disagrees with the figures.** On the tablet, type 200 for "Plate size",
+and then drag pillar 4 south by 40 pixels. The pillar moves and the plan is saved, but with plates of
+150. The field still reads 200, beside "Accepted" and a spacing of "160 mm", at which those plates would
+overlap. With a mouse, the same steps give "240 mm". Enter, or a tap on the floor, puts it right.
+
+### Bug 2: on a phone, dragging a diamond or a pillar can move something else
+
+**Input.** Namba horseshoe, on a touch screen of 390 by 844. Put a finger on the very middle of each of
+these, and drag it 20 pixels west, starting from the sample each time. No other handle is drawn there.
+
+**The right answer.** The part under the finger changes. README.md says that a diamond sets its bend's
+radius, and that pillars can be dragged. With a mouse on a desk, each of these is the one that's chosen.
+
+**What it did.**
+
+| Dragged | What changed instead |
+|-|-|
+| H's diamond | Corner H moves from x = 8000 to 7350, and two seats go. |
+| I's diamond | Corner I moves from x = 8000 to 7350, and two seats go. |
+| B's diamond | C's radius goes from 600 to 920. |
+| Pillar 1 | D's radius goes from 500 to 270, and 223 plates become 149. |
+
+A tap chooses the same wrong part. Zooming in doesn't help, and nor does choosing the corner first. B's
+diamond also gives C's in Station stall and Umeda arcade. On a tablet of 820 by 1180, H's diamond in
+Namba gives I's. Undo puts each back.
+
+### For the owner to decide
+
+These aren't counted as bugs.
+
+1. **A pinch to zoom reshapes the belt, if a finger lands on a part.** On the phone, a third of Namba's
+   floor is some part or its unseen rim. Spread two fingers north and south from (6500, 3700), which is
+   bare floor, and (5000, 5200), which is on G–H. Nothing zooms, and the plan is saved as "Rejected. The
+   belt crosses itself." grip.tests has a second finger leave a drag alone, so it may be meant.
+2. **While the plan is zoomed in, Tab chooses parts that are out of view,** and the view doesn't follow.
+   In Umeda arcade, zoom in twice and Tab to corner A.
