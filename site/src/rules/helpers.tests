@@ -32,6 +32,15 @@ pub fn box() -> Plan {
   }
 }
 
+// The box with a step in its south side. D–E is 600 mm long, which is too short for its two bends.
+// F and G are `x` from the west wall, and F has its own radius.
+pub fn step(x: Int, radius: Int) -> Plan {
+  east_end = [(1000, 2000), (7000, 2000), (7000, 5000), (5000, 5000), (5000, 4400)]
+  var route = route_through(east_end[..] + [(x, 4400), (x, 6000), (1000, 6000)], take_up: 7)
+  route.corners[5].radius = radius
+  Plan { ..box(), route }
+}
+
 pub fn box_with_door(wall: Wall, position: Int) -> Plan {
   var plan = box()
   plan.room.doors = [Door { wall, position }]

@@ -2,7 +2,7 @@ import math { tau }
 import random
 import ./belt { Belt, ChainLength, Direction }
 import ./comparison { checked_survey }
-import ./helpers { box, oblong, route_through }
+import ./helpers { box, oblong, route_through, step }
 import ./plan { Corner, Counter, Door, Kitchen, Loop, Pillar, Room, Wall }
 import ./vector { Vector }
 
@@ -108,6 +108,18 @@ test "the spacing is for the radius that's left once the take-up has slid" {
   survey = Survey(Plan { ..oblong(), route: route_through(ends, radius: 190), belt })
   expect survey.radii == [183, 183, 183, 183]
   expect survey.service?.pitch == some(3)
+}
+
+test "a bend with straight on both sides has its radius, whichever way round it's lettered" {
+  var plan = step(4100, 500)
+  survey = checked_survey(plan)
+  chain = survey.chain else panic("it didn't close")
+  expect survey.radii == [500, 500, 500, 300, 300, 500, 500, 500] and chain.links == 246
+
+  // These are E–F and F–G.
+  expect chain.pieces[9] == 10_000 and chain.pieces[11] == 60_000
+  plan.route.corners.reverse()
+  expect checked_survey(plan).radii == survey.radii.reversed()
 }
 
 test "a sharp corner can't be slipped in by putting two corners in one spot" {
