@@ -40,6 +40,14 @@ pub fn doubled_corners(route: Loop) -> List<Int> {
   doubled
 }
 
+// Two bends on too short a side give way in proportion, but if the neighbour took less than that,
+// this one gets the room that's left, up to what it wants.
+fn room_on(side: Vector, wanted: F64, neighbour_wanted: F64, neighbour_took: F64) -> F64 {
+  both = wanted + neighbour_wanted
+  if both <= side.length() { return wanted }
+  min(max(side.length() * wanted / both, side.length() - neighbour_took), wanted)
+}
+
 // The bend at each corner.
 pub fn arcs(route: Loop, slide: F64) -> List<Arc> {
   points = corners(route, slide)
@@ -50,7 +58,7 @@ pub fn arcs(route: Loop, slide: F64) -> List<Arc> {
     cross(before, sides[i]).atan2(before.dot(sides[i]))
   })
 
-  // No bend takes more than the whole of a side, and two that overlap are tightened in proportion.
+  // No bend takes more than the whole of a side.
   wanted = List.filled_by(
     count,
     i => min(
@@ -58,15 +66,24 @@ pub fn arcs(route: Loop, slide: F64) -> List<Arc> {
       min(sides[(i + count - 1) % count].length(), sides[i].length()),
     ),
   )
-  crowding = List.filled_by(count, i => {
-    both = wanted[i] + wanted[(i + 1) % count]
-    if both > sides[i].length() { both / sides[i].length() } else { 1.0 }
-  })
+
+  // Each bend answers what its neighbours took, until that has gone all round the loop and back.
+  var setbacks = copy wanted
+  for _ in 0..2 * count {
+    answers = List.filled_by(count, i => {
+      (before, after) = ((i + count - 1) % count, (i + 1) % count)
+      min(
+        room_on(sides[before], wanted[i], wanted[before], setbacks[before]),
+        room_on(sides[i], wanted[i], wanted[after], setbacks[after]),
+      )
+    })
+
+    if answers == setbacks { break }
+    setbacks = answers
+  }
 
   List.filled_by(count, i => {
-    before = (i + count - 1) % count
-    squeeze = max(crowding[before], crowding[i])
-    setback = wanted[i] / squeeze
+    (before, setback) = ((i + count - 1) % count, setbacks[i])
     radius = if turns[i] == 0.0 { 0.0 } else { setback / (turns[i].abs() / 2.0).tan() }
     from = points[i] - unit(sides[before]) * setback
     centre = from + right_of(unit(sides[before])) * radius.copysign(turns[i])
