@@ -74,6 +74,10 @@ been tried only in Chromium.
   from one plate to the next, and a diner's wait between plates is the longest, at the belt's speed.
   The links, seats, waits from the kitchen and laps stay as they are. The number is 60 at first, and
   is kept while the belt is filled. Older plans and the samples open filled.
+- **Bends that don't fit.** Two bends on too short a side give way in proportion. If one is tightened
+  further by its other side, its neighbour gets the room that's left, up to the radius that it asked
+  for. So a bend is tighter than was asked only if no straight is left on one side of it. The radii
+  don't depend on how the loop is lettered.
 
 ## Where the brief was silent
 
@@ -96,7 +100,7 @@ These are the choices that the owner may want to overrule.
   only whole laps count. A belt too slow for one fresh lap gets a warning, and isn't rejected.
 - **The belt's width** is a plate, the gap and two 10 mm rails. Two stretches cross if their edges
   overlap. A layout is also rejected if it runs into a wall, or has a bend whose radius is under a
-  link's length or leaves the inner rail less than 40 mm. Bends that don't fit are tightened.
+  link's length or leaves the inner rail less than 40 mm.
 - **Seats** are on the outside of the loop, and a diner takes up a circle 500 mm across.
 - **A seat's number** moves aside from a letter or a diamond that would cover it.
 
@@ -110,8 +114,8 @@ claims follow the owner's plan through to each figure.
 - **The belt's shape is only tested.** That's its bends, its length, which way round it runs, and
   where stools and plates stand along it. The proofs go by the shape that was worked out, once the
   take-up has slid.
-- **A bend may be tightened more than it needs to be** (see REVIEWS.md). The spacing and "too tight"
-  are proved of the tightened radius, so the page may give too few plates, or reject a layout that fits.
+- **How far a bend is tightened is only tested,** on generated loops. The spacing and "too tight" are
+  proved of the tightened radius.
 - **Clearances are proved only at the marks.** These are points every 10 mm along the belt's centre
   line, to the nearest millimetre. Tests check the belt and counter between them, to within 2 mm.
 - **The page is only tested:** what it shows and draws, and dragging, typing, Undo, saving and sharing.
@@ -189,12 +193,11 @@ harms.stet and harms/ therefore prove the main rules again from the owner's own 
 on pillars, walls, passes, diners, landings, walks, plates and laps. They also prove that the page
 isn't too strict about pillars, walls, passes, doors or room for a stool, to within 3 mm.
 
-model.tests is a second, slow version of the geometry, which calls none of the rules, though it
-tightens bends in the same way. Generated loops, rooms and edits are compared with it, for their slide,
-faults, marks, stools, waits and plates. Either verdict passes within 2 mm of a limit, or 6 mm for
-missing the kitchen or where a bend is already too tight. The model walks a 20 mm grid, so it would miss
-an aisle that's under 30 mm too narrow. aisles.tests tries gaps that are 1 or 2 mm too narrow, at any
-angle.
+model.tests is a second, slow version of the geometry, which calls none of the rules. Generated loops,
+rooms and edits are compared with it, for their slide, radii, faults, marks, stools, waits and plates.
+Either verdict passes within 2 mm of a limit, or 6 mm for missing the kitchen or where a bend is already
+too tight. The model walks a 20 mm grid, so it would miss an aisle that's under 30 mm too narrow.
+aisles.tests tries gaps that are 1 or 2 mm too narrow, at any angle.
 
 Page tests read the figures, tables and drawings back against answers that were worked out by hand.
 One reads back the number and wait of every seat in the largest room.

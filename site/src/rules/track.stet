@@ -53,12 +53,8 @@ pub fn Track.new(waypoints: [Waypoint]) -> Track {
   sides = List.filled_by(count, i => waypoints[(i + 1) % count].at - waypoints[i].at)
   wanted =
     List.filled_by(count, i => bend_between(sides[(i + count - 1) % count], waypoints[i], sides[i]))
-  shares = List.filled_by(
-    count,
-    i => share(sides[i].length(), wanted[i].setback + wanted[(i + 1) % count].setback),
-  )
-  bends =
-    List.filled_by(count, i => wanted[i].scaled(min(shares[(i + count - 1) % count], shares[i])))
+  shares = share_out(sides.map(side => side.length()), wanted.map(bend => bend.setback))
+  bends = List.filled_by(count, i => wanted[i].scaled(shares[i]))
 
   Track {
     legs: List.filled_by(count, i => Leg {
@@ -75,6 +71,38 @@ fn bend_between(side_in: Vector, waypoint: Waypoint, side_out: Vector) -> Bend {
   setback = waypoint.radius * (turn.abs() / 2.0).tan()
   bend = Bend { corner: waypoint.at, radius: waypoint.radius, turn, heading, setback }
   bend.scaled(share(min(side_in.length(), side_out.length()), setback))
+}
+
+// How much of the setback that it wants each bend gets, from 0 to 1. All the bends widen together,
+// in proportion, and each stops when one of its sides is full. So a bend whose neighbour stopped
+// early goes on into the room that's left.
+fn share_out(sides: [F64], wanted: [F64]) -> List<F64> {
+  count = sides.size
+  var stopped_at = List<F64?>.filled(count, none)
+
+  // Each round stops at least one bend.
+  for _ in 0..count {
+    full_at = List.filled_by(count, side => {
+      var room = sides[side], widening = 0.0
+      for bend in [side, (side + 1) % count] {
+        match stopped_at[bend] {
+          some(part) => room -= wanted[bend] * part
+          none => widening += wanted[bend]
+        }
+      }
+
+      share(max(room, 0.0), widening)
+    })
+
+    first = full_at.min() else break
+    if first == 1.0 { break }
+    for bend in 0..count {
+      is_full = min(full_at[(bend + count - 1) % count], full_at[bend]) == first
+      if is_full and stopped_at[bend] is none { stopped_at[bend] = first }
+    }
+  }
+
+  stopped_at.map(part => part else 1.0)
 }
 
 // How much of what's wanted there's room for, from 0 to 1.
