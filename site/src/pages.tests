@@ -6,8 +6,22 @@ import ./rules/plan { Plan }
 
 const storage_key = "sushi-belt-plan"
 
-pub fn open_plan(plan: Plan) -> BrowserTab {
+pub table Screen | width: Int | height: Int {
+  phone | 390 | 844
+  tablet | 1180 | 820
+}
+
+pub fn open_plan(plan: Plan) -> BrowserTab { visit_with(open_blank_tab(), plan) }
+
+// Opens it on a touch screen.
+pub fn open_on(screen: Screen, plan: Plan) -> BrowserTab {
   tab = open_blank_tab()
+  tab.add_touch_screen()
+  tab.resize(screen.width, screen.height)
+  visit_with(tab, plan)
+}
+
+fn visit_with(tab: BrowserTab, plan: Plan) -> BrowserTab {
   tab.store(:local, storage_key, json.encode(plan))
 
   // Every frame redraws the plates, so fewer of them make for quicker tests.
@@ -27,6 +41,28 @@ pub fn enter(tab: BrowserTab, field: Str, text: Str) {
   tab.type(field, text)
   tab.press("enter")
 }
+
+// These put a finger on the floor plan, whose coordinates are millimetres.
+pub fn touch(tab: BrowserTab, at: (Int, Int), finger: Int = 1) {
+  tab.finger_down(css("#plan"), F64(at.0), F64(at.1), finger: finger)
+}
+
+pub fn slide(tab: BrowserTab, to: (Int, Int), finger: Int = 1) {
+  tab.finger_move(css("#plan"), F64(to.0), F64(to.1), finger: finger)
+}
+
+pub fn tap(tab: BrowserTab, at: (Int, Int)) {
+  touch(tab, at)
+  tab.finger_up()
+}
+
+pub fn swipe(tab: BrowserTab, from: (Int, Int), to: (Int, Int)) {
+  touch(tab, from)
+  slide(tab, to)
+  tab.finger_up()
+}
+
+pub fn chosen(tab: BrowserTab) -> Text { tab.name_of(css(".grip.chosen")) }
 
 // A figure and the note beneath it.
 pub fn figure(tab: BrowserTab, id: Str) -> List<Text> { tab.texts(css("#{id} dd")) }

@@ -1,7 +1,8 @@
 import test_tabs { css }
-import ../pages { enter, open_plan, saved_plan }
+import ../pages { Screen, chosen, enter, figure, open_on, open_plan, saved_plan, swipe, tap }
 import ../rules/helpers { box, box_with_door }
 import ../rules/plan { Pillar }
+import ../samples { Sample }
 
 with test_tabs
 
@@ -31,4 +32,38 @@ test "Enter in an empty field says so too, and no other entry is called empty" {
     enter(tab, "Plate size", typed)
     expect tab.is_visible("Plate size can't be left empty, so it hasn't changed.") == (typed == "")
   }
+}
+
+test "a radius that's typed is entered when another corner is tapped" {
+  set_time_limit(120s)
+  tab = open_on(each(Screen.all), Sample.namba.plan())
+  tap(tab, (9400, 1300))
+  tab.type("Bend radius", "250")
+  tap(tab, (9400, 2900))
+  expect saved_plan(tab).route.corners[1..3].map(corner => Int(corner.radius)) == [250, 600]
+  expect chosen(tab) == "Corner C" and tab.value("Bend radius") == "600"
+  expect figure(tab, "links")[0] == "449"
+  expect figure(tab, "spacing") == ["240 mm", "3 links · 149 plates"]
+}
+
+test "a radius that's too small is refused when another corner is tapped" {
+  set_time_limit(120s)
+  tab = open_on(each(Screen.all), Sample.namba.plan())
+  tap(tab, (9400, 1300))
+  tab.type("Bend radius", "5")
+  tap(tab, (9400, 2900))
+  expect tab.has_text(css("body"), "too small")
+  expect saved_plan(tab) == Sample.namba.plan() and chosen(tab) == "Corner C"
+}
+
+test "a plate size that's typed is entered before a finger drags, as a step of its own" {
+  tab = open_on(:tablet, Sample.namba.plan())
+  tab.type("Plate size", "200")
+  swipe(tab, (9900, 5200), (9900, 5800))
+  var expected = Sample.namba.plan()
+  (expected.belt.plate, expected.room.pillars[3].y) = (200, 5800)
+  expect saved_plan(tab) == expected and figure(tab, "spacing")[0] == "240 mm"
+  tab.click("Undo")
+  expected.room.pillars[3].y = 5200
+  expect saved_plan(tab) == expected and tab.value("Plate size") == "200"
 }
