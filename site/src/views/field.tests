@@ -1,23 +1,35 @@
-import test_tabs { css }
-import ../pages { Screen, chosen, enter, figure, open_on, open_plan, saved_plan, swipe, tap }
-import ../rules/helpers { box, box_with_door }
-import ../rules/plan { Pillar }
+import test_tabs { BrowserTab, css }
+import ../pages { Screen, chosen, enter, figure, open_on, open_plan, saved_plan, swipe, tap, touch }
+import ../rules/helpers { box, box_with_door, with_plates }
+import ../rules/plan { Pillar, Plan }
 import ../samples { Sample }
 
 with test_tabs
 
-test "every field that's left empty says so, and gets its value back" {
-  set_time_limit(120s)
-  var plan = box_with_door(:south, 5000)
+// It has something for every field.
+fn furnished() -> Plan {
+  var plan = with_plates(box_with_door(:south, 5000), 60)
   plan.room.pillars = [Pillar { x: 4000, y: 3500, size: 400 }]
-  tab = open_plan(plan)
-  tab.click("Pause")
-  part = each("Corner B", "Pillar 1", "Door 1", "Kitchen", "Plate size")
-  tab.focus(part)
-  panel = if part == "Plate size" { ".sidebar" } else { "#inspector" }
+  plan
+}
+
+// Giving these the focus, one by one, shows every field.
+const owners: List<Text> = ["Corner B", "Pillar 1", "Door 1", "Kitchen", "Plate size"]
+
+fn fields_of(tab: BrowserTab, owner: Str) -> List<Text> {
+  tab.focus(owner)
+  panel = if owner == "Plate size" { ".sidebar" } else { "#inspector" }
   labels = tab.texts(css("{panel} .field:has(input) > :first-child"))
   expect labels.size >= 2
-  for label in labels {
+  labels
+}
+
+test "every field that's left empty says so, and gets its value back" {
+  set_time_limit(120s)
+  plan = furnished()
+  tab = open_plan(plan)
+  tab.click("Pause")
+  for label in fields_of(tab, each(owners)) {
     before = tab.value(label)
     tab.type(label, "")
     tab.press("tab")
@@ -66,4 +78,73 @@ test "a plate size that's typed is entered before a finger drags, as a step of i
   tab.click("Undo")
   expected.room.pillars[3].y = 5200
   expect saved_plan(tab) == expected and tab.value("Plate size") == "200"
+}
+
+// Each kind of part, and where it is.
+const parts: List<(Text, (Int, Int))> = [
+  ("Corner C", (7000, 5000)), ("Bend A", (1500, 2500)), ("Straight C–D", (4000, 5000)),
+  ("Pillar 1", (4000, 3500)), ("Door 1", (5000, 7600)), ("Kitchen", (600, 6500)),
+  ("Kitchen size", (2000, 8000)),
+]
+
+test "in every field, touching a part does what Enter would have done" {
+  set_time_limit(120s)
+  plan = furnished()
+  tab = open_on(:tablet, plan)
+  tab.click("Pause")
+  first = each(0..owners.size)
+  for index, label in fields_of(tab, owners[first]) {
+    number = tab.value(label).to_float() else panic("it's no number")
+    typed = (if label == "Kitchen depth" { number - 1.0 } else { number + 1.0 }).to_fixed(0)
+    (name, at) = parts[(first + index) % parts.size]
+    tab.focus(owners[first])
+    tab.type(label, typed)
+    tap(tab, at)
+    touched = saved_plan(tab)
+    expect touched != plan and chosen(tab) == name
+
+    tab.click("Undo")
+    expect saved_plan(tab) == plan
+    tab.focus(owners[first])
+    enter(tab, label, typed)
+    expect saved_plan(tab) == touched
+    tab.click("Undo")
+  }
+}
+
+test "wherever the plan is touched, a bad entry is refused as it would be by a key" {
+  set_time_limit(120s)
+  plan = furnished()
+  tab = open_on(:tablet, plan)
+  tab.click("Pause")
+  (label, typed, words) = each(
+    ("Bend radius", "", "Bend radius can't be left empty"),
+    ("Bend radius", "3001", "too large"),
+    ("Plate size", "5", "too small"),
+  )
+  for at in parts.map(part => part.1) + [(8500, 3500)] {
+    tab.focus("Corner B")
+    before = tab.value(label)
+    expect not tab.has_text(css("body"), words)
+    tab.type(label, typed)
+    touch(tab, at)
+    expect tab.has_text(css("body"), words)
+    tab.finger_up()
+    tab.focus("Corner B")
+    expect tab.value(label) == before and saved_plan(tab) == plan
+    tab.reload()
+  }
+}
+
+test "a tap stays a tap, though what was typed moves its part from under the finger" {
+  tab = open_on(:tablet, furnished())
+  tab.type("Room width", "20000")
+  (frame, pillar) = (tab.bounding_box(css(".viewport")), tab.bounding_box("Pillar 1"))
+  (x, y) = (pillar.x + pillar.width / 2.0 - frame.x, pillar.y + pillar.height / 2.0 - frame.y)
+  tab.finger_down(css(".viewport"), x, y)
+  tab.finger_move(css(".viewport"), x + 2.0, y)
+  tab.finger_up()
+  var expected = furnished()
+  expected.room.width = 20_000
+  expect saved_plan(tab) == expected and chosen(tab) == "Pillar 1"
 }
