@@ -28,6 +28,8 @@ been tried only in Chromium.
   doors and the kitchen can be dragged too. Things move in steps of 50 mm, or 10 mm with Shift.
 - Click anything to type its measurements. A pillar is measured to its centre, and the kitchen to its
   north-west corner. A straight can be given another corner, or be made the one that takes up the slack.
+- What's typed is entered by Enter, by leaving its field, or by touching the plan. It goes to the part
+  that it was typed for, and is a step of its own for Undo.
 - Tab chooses a part, and Enter goes to its measurements. The arrow keys nudge, Delete removes and
   Escape cancels a drag.
 - Making the room smaller pulls corners, pillars, doors and the kitchen inside it. Only Undo puts

@@ -7,8 +7,8 @@ import ./rules/plan { Plan }
 const storage_key = "sushi-belt-plan"
 
 pub table Screen | width: Int | height: Int {
-  phone | 390 | 844
-  tablet | 1180 | 820
+  phone          | 390        | 844
+  tablet         | 1180       | 820
 }
 
 pub fn open_plan(plan: Plan) -> BrowserTab { visit_with(open_blank_tab(), plan) }

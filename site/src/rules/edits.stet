@@ -1,4 +1,5 @@
 // The changes that the owner makes to a plan.
+import json { Json }
 import ./chain
 import ./plan {
   Corner, Door, Loop, Pillar, Plan, Position, Radius, least_kitchen_side, most_corners, most_doors,
@@ -7,7 +8,7 @@ import ./plan {
 import ./vector { Vector, whole }
 
 // Something on the floor plan that can be taken hold of.
-pub type Part =
+pub type Part is Json =
   | corner(Size)
   | bend(Size)
   | straight(Size)

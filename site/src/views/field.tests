@@ -10,6 +10,7 @@ with test_tabs
 fn furnished() -> Plan {
   var plan = with_plates(box_with_door(:south, 5000), 60)
   plan.room.pillars = [Pillar { x: 4000, y: 3500, size: 400 }]
+  plan.room.kitchen.depth = 7000
   plan
 }
 
@@ -64,7 +65,7 @@ test "a radius that's too small is refused when another corner is tapped" {
   tap(tab, (9400, 1300))
   tab.type("Bend radius", "5")
   tap(tab, (9400, 2900))
-  expect tab.has_text(css("body"), "too small")
+  expect tab.has_text(css("body"), "Bend radius mm: Value must be greater than or equal to 50.")
   expect saved_plan(tab) == Sample.namba.plan() and chosen(tab) == "Corner C"
 }
 
@@ -84,7 +85,7 @@ test "a plate size that's typed is entered before a finger drags, as a step of i
 const parts: List<(Text, (Int, Int))> = [
   ("Corner C", (7000, 5000)), ("Bend A", (1500, 2500)), ("Straight C–D", (4000, 5000)),
   ("Pillar 1", (4000, 3500)), ("Door 1", (5000, 7600)), ("Kitchen", (600, 6500)),
-  ("Kitchen size", (2000, 8000)),
+  ("Kitchen size", (2000, 7000)),
 ]
 
 test "in every field, touching a part does what Enter would have done" {
@@ -95,7 +96,7 @@ test "in every field, touching a part does what Enter would have done" {
   first = each(0..owners.size)
   for index, label in fields_of(tab, owners[first]) {
     number = tab.value(label).to_float() else panic("it's no number")
-    typed = (if label == "Kitchen depth" { number - 1.0 } else { number + 1.0 }).to_fixed(0)
+    typed = (number + 1.0).to_fixed(0)
     (name, at) = parts[(first + index) % parts.size]
     tab.focus(owners[first])
     tab.type(label, typed)
@@ -119,8 +120,8 @@ test "wherever the plan is touched, a bad entry is refused as it would be by a k
   tab.click("Pause")
   (label, typed, words) = each(
     ("Bend radius", "", "Bend radius can't be left empty"),
-    ("Bend radius", "3001", "too large"),
-    ("Plate size", "5", "too small"),
+    ("Bend radius", "3001", "must be less than or equal to 3000"),
+    ("Plate size", "5", "must be greater than or equal to 100"),
   )
   for at in parts.map(part => part.1) + [(8500, 3500)] {
     tab.focus("Corner B")

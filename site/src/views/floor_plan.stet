@@ -1,5 +1,4 @@
 // The room as seen from above.
-import extra/zoomable { Zoomable }
 import ../editor
 import ./dishes { Dishes }
 import ./fixtures { Doorway, KitchenArea, PillarBlock }
@@ -7,11 +6,10 @@ import ./handles { Handles, Straights, TakeUp }
 import ./plates { Plates }
 import ./scenery { Aisles, Belt, Counter, FaultMarkers, Floor }
 import ./seats { Seats }
+import ./viewport { Viewport }
 
 pub view FloorPlan() {
-  <div class="viewport">
-    <Zoomable label="Zoom and pan" fills={true} most={6.0}><Drawing/></Zoomable>
-  </div>
+  <Viewport><Drawing/></Viewport>
 }
 
 view Drawing() {
@@ -29,7 +27,7 @@ view Drawing() {
     role="group"
     aria-label="Floor plan"
   >
-    <g role="presentation" on.click={editor.choose(none)}>
+    <g role="presentation" on.click={viewport.click_floor()}>
       <Floor room={@room}/>
       if editor.survey.service is some(service) and not service.walkable.is_empty() {
         <Aisles walkable={service.walkable} width={@room.aisle}/>
