@@ -1,5 +1,7 @@
-import test_tabs { css }
-import ../pages { chosen, open_on, saved_plan, swipe, tap }
+import test_tabs { BoundingBox, BrowserTab, css }
+import ../pages { Screen, chosen, open_on, open_plan, saved_plan, swipe, tap }
+import ../rules/helpers { box, box_with_door, route_through }
+import ../rules/plan { Door, Kitchen, Pillar, Plan, Room, corner_name }
 import ../samples { Sample }
 
 with test_tabs
@@ -34,4 +36,148 @@ test "on a phone, a tap chooses the diamond or the pillar that it's on" {
     tap(tab, at)
     expect chosen(tab) == name and tab.name_of(css(":focus")) == name
   }
+}
+
+// Every kind of part, in and near one another, in the middle of a room where handles are large.
+fn huddle() -> Plan {
+  pillars = [
+    Pillar { x: 7600, y: 4300, size: 900 },
+    Pillar { x: 8100, y: 4700, size: 800, is_round: true },
+    Pillar { x: 10_900, y: 3600, size: 700 },
+  ]
+  doors = [
+    Door { wall: :north, position: 8000, width: 2000 },
+    Door { wall: :north, position: 9300 },
+  ]
+  kitchen = Kitchen { x: 5000, y: 2000, width: 1800, depth: 1800 }
+  corners = [(7400, 1300), (10_000, 1300), (10_000, 3300), (7400, 3300)]
+  Plan {
+    room: Room { width: 18_000, depth: 5500, kitchen, pillars, doors },
+    route: route_through(corners, radius: 600),
+  }
+}
+
+type Outline = square | circle | diamond
+
+// A part as it's seen, in pixels of the window.
+data Seen { name: Text, outline: Outline, box: BoundingBox }
+
+// How far a point is outside it, or a little less.
+fn Seen.distance(self, at: Vector) -> F64 {
+  (half_width, half_height) = (@box.width / 2.0, @box.height / 2.0)
+  (x, y) = ((at.x - @box.x - half_width).abs(), (at.y - @box.y - half_height).abs())
+  match @outline {
+    :square => max(x - half_width, y - half_height)
+    :circle => Vector { x, y }.length() - half_width
+    :diamond => (x + y - half_width) / 2.0.sqrt()
+  }
+}
+
+// The parts that are drawn as shapes of their own, with the topmost last.
+fn seen_parts(tab: BrowserTab, plan: Plan) -> List<Seen> {
+  var parts = List<(Text, Outline)>()
+  for i in 0..plan.room.doors.size { parts.push(("Door {i + 1}", :square)) }
+  for i, pillar in plan.room.pillars {
+    parts.push(("Pillar {i + 1}", if pillar.is_round { :circle } else { :square }))
+  }
+
+  parts.push(("Kitchen size", :square))
+  for i in 0..plan.route.corners.size { parts.push(("Bend {corner_name(i)}", :diamond)) }
+  for i in 0..plan.route.corners.size { parts.push(("Corner {corner_name(i)}", :circle)) }
+  boxes = tab.bounding_boxes(css(".landing, .pillar > rect, .handle > :not(.reach, text)"))
+  expect boxes.size == parts.size
+  List.filled_by(parts.size, i => Seen { name: parts[i].0, outline: parts[i].1, box: boxes[i] })
+}
+
+// Presses each part at these shares of its width and height, and expects to get whichever part is
+// on top there.
+fn press_every_part(tab: BrowserTab, plan: Plan, spots: [(F64, F64)], by_finger: Bool) {
+  (parts, frame) = (seen_parts(tab, plan), tab.bounding_box(css(".viewport")))
+  var pressed = 0
+  for part in parts {
+    for (across, down) in spots {
+      at = Vector {
+        x: part.box.x + part.box.width * across,
+        y: part.box.y + part.box.height * down,
+      }
+
+      (x, y) = (at.x - frame.x, at.y - frame.y)
+      top = parts.last_where(it => it.distance(at) < 3.0) else panic("nothing is there")
+
+      // A point on an outline could go either way, and zooming in puts some out of view.
+      if top.distance(at) > -1.0 or not (0.0 < x < frame.width and 0.0 < y < frame.height) {
+        continue
+      }
+
+      if by_finger {
+        tab.finger_down(css(".viewport"), x, y)
+        tab.finger_up()
+      } else {
+        tab.point_at(css(".viewport"), x, y)
+        tab.pointer_down()
+        tab.pointer_up()
+      }
+
+      expect chosen(tab) == top.name
+      pressed += 1
+
+      // A chosen corner hides any diamond that's in the way of its own.
+      tab.press("escape")
+    }
+  }
+
+  expect pressed >= parts.size * spots.size / 2 and saved_plan(tab) == plan
+}
+
+test "on a phone, the middle of each part of a sample takes whatever is on top there" {
+  set_time_limit(120s)
+  plan = each(Sample.namba, Sample.stall, Sample.umeda).plan()
+  tab = open_on(:phone, plan)
+  tab.click("Pause")
+  press_every_part(tab, plan, [(0.5, 0.5)], true)
+}
+
+const off_centre: List<(F64, F64)> = [(0.25, 0.5), (0.75, 0.5), (0.5, 0.25), (0.5, 0.75)]
+
+test "a finger takes the part that's on top, at any size or zoom" {
+  set_time_limit(120s)
+  (screen, is_zoomed) = each((Screen.phone, false), (Screen.phone, true), (Screen.tablet, false))
+  tab = open_on(screen, huddle())
+  if is_zoomed {
+    tab.click("Zoom in")
+    test_tabs.wait(1s)
+  }
+
+  press_every_part(tab, huddle(), off_centre, true)
+}
+
+test "a mouse takes the part that's on top too" {
+  set_time_limit(120s)
+  tab = open_plan(huddle())
+  tab.resize(390, 800)
+  press_every_part(tab, huddle(), off_centre, false)
+}
+
+test "a near miss takes a handle, from the floor, a straight or the kitchen" {
+  tab = open_on(:phone, box())
+  for (name, at) in [
+    ("Corner B", (7450, 2000)), ("Corner C", (6560, 5000)), ("Corner A", (550, 2000)),
+    ("Bend B", (6120, 2500)),
+  ] {
+    tap(tab, at)
+    expect chosen(tab) == name
+  }
+}
+
+test "where the belt runs over a landing, the door is taken right up to its edge" {
+  var plan = box_with_door(:south, 4000)
+  plan.room.depth = 5500
+  plan.room.kitchen.depth = 5500
+  tab = open_on(:tablet, plan)
+
+  // The belt's edge is at y = 5,089, and its straight can be taken as far as 5,134.
+  tap(tab, (4000, 5110))
+  expect chosen(tab) == "Door 1"
+  tap(tab, (4000, 5060))
+  expect chosen(tab) == "Straight C–D"
 }
