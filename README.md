@@ -26,6 +26,8 @@ been tried only in Chromium.
 
 - Drag a **letter** to move a corner, and a **diamond** to set its bend's radius. Straights, pillars,
   doors and the kitchen can be dragged too. Things move in steps of 50 mm, or 10 mm with Shift.
+- A press on a letter, diamond, pillar or door takes that part, or the one on top where they overlap.
+  Elsewhere, a near miss takes a handle.
 - Click anything to type its measurements. A pillar is measured to its centre, and the kitchen to its
   north-west corner. A straight can be given another corner, or be made the one that takes up the slack.
 - What's typed is entered by Enter, by leaving its field, or by touching the plan. It goes to the part

@@ -5,7 +5,7 @@
 .door:is(.chosen, :focus-visible) rect { stroke: var(--handle); stroke-width: 40; stroke-dasharray: none }
 
 .straight path { fill: none; stroke: var(--handle); stroke-linecap: round; opacity: 0 }
-.straight:hover path { opacity: 0.25 }
+.straight.pointed-at path { opacity: 0.25 }
 .straight:is(.chosen, :focus-visible) path { opacity: 0.45 }
 
 .take-up { pointer-events: none }
@@ -20,8 +20,8 @@
 }
 
 .handle text { fill: var(--handle); font-size: 0.95em; font-weight: 700; dominant-baseline: central }
-.handle:is(:hover, .chosen, :focus-visible) > * { fill: var(--handle) }
-.handle:is(:hover, .chosen, :focus-visible) > text { fill: var(--panel) }
+.handle:is(.pointed-at, .chosen, :focus-visible) > * { fill: var(--handle) }
+.handle:is(.pointed-at, .chosen, :focus-visible) > text { fill: var(--panel) }
 
 /* An unseen rim makes a small handle easier to hit. */
 #plan .reach { fill: transparent; stroke: transparent; stroke-width: 10px }

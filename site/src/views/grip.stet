@@ -10,10 +10,16 @@ pub fn grid(is_fine: Bool) -> Int {
   if is_fine { 10 } else { 50 }
 }
 
+// The part that the mouse would take. :hover can't say, since it goes by the unseen rims.
+var pointed_at: Part? = none
+
+pub fn light_up(part: Part?) { @pointed_at = part }
+
 pub view Grip(part: Part, children: view(), ...g) {
   <g
     class="grip"
     class.chosen={editor.chosen == some(part)}
+    class.pointed-at={@pointed_at == some(part)}
     data-part={json.encode(part)}
     role="button"
     tabindex="0"
@@ -23,6 +29,23 @@ pub view Grip(part: Part, children: view(), ...g) {
   >
     children()
   </g>
+}
+
+// Handles and straights have unseen rims, which catch a near miss.
+const rims = ".reach, .straight > path"
+
+// What a rim mustn't catch a press on. The belt is here because it's drawn over the doors.
+const shapes = ".handle > :not(.reach), .pillar > rect, .door rect, .rails"
+
+// The Grip that a pointer is on. That's the one whose shape is on top there, or else whose rim is.
+pub fn under(event: browser.PointerEvent) -> Element? {
+  target = try event.target?.as<Element>()
+  if target.matches(rims) {
+    stack = document.elements_from_point(event.client_x, event.client_y)
+    if stack.first_where(it => it.matches(shapes))?.closest(".grip") is some(drawn) { return drawn }
+  }
+
+  target.closest(".grip")
 }
 
 // The part that a Grip's element stands for.

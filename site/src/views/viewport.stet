@@ -20,6 +20,7 @@ pub view Viewport(children: view()) {
     class="viewport"
     on.mount={element.on_pointerdown(pressed => press(pressed), capture: true)}
     on.pointermove={follow(event)}
+    on.pointerleave={grip.light_up(none)}
     on.pointerup={editor.drop(event.id)}
     on.pointercancel={editor.cancel_drag()}
   >
@@ -29,7 +30,7 @@ pub view Viewport(children: view()) {
 
 fn press(event: browser.PointerEvent) {
   if event.button != 0 { return }
-  pressed = event.target?.as<Element>()?.closest(".grip")
+  pressed = grip.under(event)
   @is_on_part = pressed is not none
   if pressed is some(held) {
     // Otherwise the whole plan would pan as well, and a tap would give the focus to whatever is
@@ -67,6 +68,10 @@ fn locate(pixel: Vector) -> (Vector, F64)? {
 }
 
 fn follow(event: PointerEvent) {
+  if not event.touch and browser.event_of(event.handle)?.as<browser.PointerEvent>() is some(moved) {
+    grip.light_up(grip.under(moved).map(grip.part_of))
+  }
+
   pixel = Vector { x: event.client_x, y: event.client_y }
   if editor.is_dragging and locate(pixel) is some((at, scale)) {
     editor.drag_to(event.id, at, grip.grid(event.shift), slop_pixels * scale)

@@ -44,6 +44,7 @@ fn huddle() -> Plan {
     Pillar { x: 7600, y: 4300, size: 900 },
     Pillar { x: 8100, y: 4700, size: 800, is_round: true },
     Pillar { x: 10_900, y: 3600, size: 700 },
+    Pillar { x: 9050, y: 1550, size: 500 },
   ]
   doors = [
     Door { wall: :north, position: 8000, width: 2000 },
@@ -114,6 +115,7 @@ fn press_every_part(tab: BrowserTab, plan: Plan, spots: [(F64, F64)], by_finger:
         tab.finger_up()
       } else {
         tab.point_at(css(".viewport"), x, y)
+        expect tab.name_of(css(".pointed-at")) == top.name
         tab.pointer_down()
         tab.pointer_up()
       }
@@ -151,7 +153,7 @@ test "a finger takes the part that's on top, at any size or zoom" {
   press_every_part(tab, huddle(), off_centre, true)
 }
 
-test "a mouse takes the part that's on top too" {
+test "a mouse lights up the part that's on top, and takes it" {
   set_time_limit(120s)
   tab = open_plan(huddle())
   tab.resize(390, 800)
