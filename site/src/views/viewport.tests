@@ -1,5 +1,7 @@
 import test_tabs { BoundingBox, BrowserTab, css }
-import ../pages { Screen, chosen, open_on, open_plan, saved_plan, swipe, tap }
+import ../pages {
+  Screen, chosen, figure, open_on, open_plan, saved_plan, slide, swipe, tap, touch, verdict,
+}
 import ../rules/helpers { box, box_with_door, route_through }
 import ../rules/plan { Door, Kitchen, Pillar, Plan, Room, corner_name }
 import ../samples { Sample }
@@ -182,4 +184,49 @@ test "where the belt runs over a landing, the door is taken right up to its edge
   expect chosen(tab) == "Door 1"
   tap(tab, (4000, 5060))
   expect chosen(tab) == "Straight C–D"
+}
+
+fn floor_width(tab: BrowserTab) -> F64 { tab.bounding_box(css("#floor")).width }
+
+fn expect_namba_untouched(tab: BrowserTab) {
+  expect figure(tab, "links")[0] == "447" and verdict(tab).starts_with("Accepted.")
+  expect saved_plan(tab) == Sample.namba.plan() and tab.is_disabled("Undo")
+}
+
+test "a pinch zooms, though one of its fingers is on a straight" {
+  set_time_limit(120s)
+  (on_floor, on_straight) = each((1, 2), (2, 1))
+  tab = open_on(:phone, Sample.namba.plan())
+  width = floor_width(tab)
+  for finger in [1, 2] {
+    touch(tab, if finger == on_floor { (6500, 3700) } else { (5000, 5200) }, finger: finger)
+  }
+
+  slide(tab, (6500, 2700), finger: on_floor)
+  slide(tab, (5000, 6200), finger: on_straight)
+  tab.finger_up(finger: 1)
+  tab.finger_up(finger: 2)
+  expect_namba_untouched(tab)
+  expect floor_width(tab) > 1.3 * width
+}
+
+test "a second finger puts back what the first had dragged, until both have lifted" {
+  set_time_limit(120s)
+  var plan = Sample.namba.plan()
+  tab = open_on(:phone, plan)
+  belt = tab.attribute(css("#belt"), "d")
+  touch(tab, (5000, 5200))
+  slide(tab, (5000, 4700))
+  expect tab.attribute(css("#belt"), "d") != belt
+  touch(tab, (6500, 3700), finger: 2)
+  expect tab.attribute(css("#belt"), "d") == belt
+  expect_namba_untouched(tab)
+  tab.finger_up(finger: 2)
+  slide(tab, (5000, 4200))
+  tab.finger_up()
+  expect_namba_untouched(tab)
+
+  swipe(tab, (5000, 5200), (5000, 5000))
+  (plan.route.corners[6].y, plan.route.corners[7].y) = (5000, 5000)
+  expect saved_plan(tab) == plan
 }
