@@ -230,3 +230,83 @@ test "a second finger puts back what the first had dragged, until both have lift
   (plan.route.corners[6].y, plan.route.corners[7].y) = (5000, 5000)
   expect saved_plan(tab) == plan
 }
+
+// Every kind of thing that a finger can land on.
+const landing_places: List<Text> = [
+  `[aria-label="Corner B"]`,
+  `[aria-label="Bend D"]`,
+  `[aria-label="Straight C–D"]`,
+  ".pillar",
+  ".landing",
+  ".kitchen > rect",
+  ".kitchen-size",
+  `[aria-label^="Seat 3,"] .stool`,
+  "#floor",
+  ".viewport",
+]
+
+// Its middle, in pixels of the viewport. For that itself, it's a corner that the plan doesn't
+// reach.
+fn landing_point(tab: BrowserTab, place: Str) -> Vector {
+  if place == ".viewport" { return Vector { x: 20.0, y: 1.0 } }
+  (box, frame) = (tab.bounding_box(css(place)), tab.bounding_box(css(".viewport")))
+  Vector { x: box.x + box.width / 2.0 - frame.x, y: box.y + box.height / 2.0 - frame.y }
+}
+
+fn put_finger(tab: BrowserTab, finger: Int, at: Vector) {
+  tab.finger_down(css(".viewport"), at.x, at.y, finger: finger)
+}
+
+fn move_finger(tab: BrowserTab, finger: Int, to: Vector) {
+  tab.finger_move(css(".viewport"), to.x, to.y, finger: finger)
+}
+
+test "wherever two fingers land, the plan grows as they spread, and no part changes" {
+  set_time_limit(120s)
+  var plan = box_with_door(:south, 5000)
+  plan.room.pillars = [Pillar { x: 3000, y: 3500, size: 500 }]
+  tab = open_on(:phone, plan)
+  tab.click("Pause")
+  (width, belt) = (floor_width(tab), tab.attribute(css("#belt"), "d"))
+  first = each(0..landing_places.size)
+
+  // The first finger may have dragged before the second lands, and either may lift first.
+  for (apart, dragged, lifts_first) in [(1, 0.0, 1), (2, 20.0, 2), (5, 20.0, 1)] {
+    start = landing_point(tab, landing_places[first])
+    other = landing_point(tab, landing_places[(first + apart) % landing_places.size])
+    put_finger(tab, 1, start)
+    anchor = start + Vector { x: dragged, y: dragged }
+    move_finger(tab, 1, anchor)
+    put_finger(tab, 2, other)
+    move_finger(tab, 2, anchor + (other - anchor) * 1.2)
+    expect floor_width(tab).is_near(1.2 * width, 0.02 * width)
+
+    // The finger that stays drags nothing, and nor does another that joins it.
+    tab.finger_up(finger: lifts_first)
+    move_finger(tab, 3 - lifts_first, Vector { x: 150.0, y: 150.0 })
+    straight = landing_point(tab, `[aria-label="Straight A–B"]`)
+    put_finger(tab, 3, straight)
+    move_finger(tab, 3, straight - Vector { y: 20.0 })
+    expect tab.attribute(css("#belt"), "d") == belt
+    tab.finger_up(finger: 3 - lifts_first)
+    tab.finger_up(finger: 3)
+    expect saved_plan(tab) == plan and tab.is_disabled("Undo")
+    tab.click("Zoom out")
+    test_tabs.wait(1s)
+    expect floor_width(tab).is_near(width, 0.1)
+  }
+}
+
+test "a pinch that begins on a part keeps the floor under both fingers" {
+  tab = open_on(:tablet, box())
+  tab.click("Zoom in")
+  test_tabs.wait(1s)
+  (bend, straight) = (`[aria-label="Bend B"]`, `[aria-label="Straight C–D"]`)
+  (first, second) = (landing_point(tab, bend), landing_point(tab, straight))
+  put_finger(tab, 1, first)
+  put_finger(tab, 2, second)
+  move_finger(tab, 1, first + (first - second) * 0.1)
+  move_finger(tab, 2, second + (second - first) * 0.2)
+  expect (landing_point(tab, bend) - (first + (first - second) * 0.1)).length() < 2.0
+  expect (landing_point(tab, straight) - (second + (second - first) * 0.2)).length() < 2.0
+}
