@@ -28,6 +28,8 @@ been tried only in Chromium.
   doors and the kitchen can be dragged too. Things move in steps of 50 mm, or 10 mm with Shift.
 - A press on a letter, diamond, pillar or door takes that part, or the one on top where they overlap.
   Elsewhere, a near miss takes a handle.
+- Two fingers zoom the plan, wherever they land. The second cancels any drag that the first began, and
+  leaves nothing to undo. No part is dragged until both have lifted.
 - Click anything to type its measurements. A pillar is measured to its centre, and the kitchen to its
   north-west corner. A straight can be given another corner, or be made the one that takes up the slack.
 - What's typed is entered by Enter, by leaving its field, or by touching the plan. It goes to the part

@@ -7,6 +7,9 @@
 #plan { padding-right: 2.6rem }
 .viewport .zoomable-buttons { flex-direction: column }
 
+/* The zoom buttons leave the picture easing, which would lag behind the fingers. */
+.viewport.pinched .zoomable-picture { transition: none }
+
 .walls { fill: light-dark(#3b3430, #6a6168) }
 .floor { fill: light-dark(#fbf7ec, #26242a) }
 .grid { fill: none; stroke: light-dark(#e2d9c4, #36333b); stroke-width: 14 }

@@ -1,10 +1,10 @@
-// The frame round the floor plan. It hears every pointer, and drags the part that's pressed. Other
-// presses are left to the Zoomable inside it.
+// The frame round the floor plan. It hears every pointer first, and decides what each gesture does.
 import browser
 import page
+import extra/gestures
 import extra/zoomable { Zoomable }
+import extra/zoomable/zoom { Extent, Zoom }
 import ../editor
-import ../rules/edits { Part }
 import ../rules/vector { Vector }
 import ./field
 import ./grip
@@ -12,35 +12,70 @@ import ./grip
 // A press that moves by fewer pixels than this is a click.
 const slop_pixels = 4.0
 
-// Whether the latest press was on a part.
-var is_on_part = false
+const most_zoom = 6.0
+
+// A gesture lasts until all of its fingers have lifted.
+type Gesture =
+  | pan    // It began on no part, and is left to the Zoomable however many fingers join it.
+  | drag   // It began on a part, and the Zoomable doesn't hear of it.
+  | pinch  // It began as a drag, and another finger has joined it.
+
+var gesture = Gesture.pan
+var pointers = gestures.Pointers.new()
+var view_point = Zoom.new()
 
 pub view Viewport(children: view()) {
   <div
     class="viewport"
-    on.mount={element.on_pointerdown(pressed => press(pressed), capture: true)}
+    class.pinched={@gesture == :pinch}
+    on.mount={element.on_pointerdown(pressed => press(pressed, element), capture: true)}
     on.pointermove={follow(event)}
     on.pointerleave={grip.light_up(none)}
-    on.pointerup={editor.drop(event.id)}
-    on.pointercancel={editor.cancel_drag()}
+    on.pointerup={lift(event)}
+    on.pointercancel={cancel(event)}
   >
-    <Zoomable label="Zoom and pan" fills={true} most={6.0}>children()</Zoomable>
+    <Zoomable label="Zoom and pan" zoom={edit @view_point} fills={true} most={most_zoom}>
+      children()
+    </Zoomable>
   </div>
 }
 
-fn press(event: browser.PointerEvent) {
+fn press(event: browser.PointerEvent, frame: Element) {
   if event.button != 0 { return }
-  pressed = grip.under(event)
-  @is_on_part = pressed is not none
-  if pressed is some(held) {
+  note_pointer(event, frame)
+  is_first = @pointers.count() == 1
+  pressed = if is_first { grip.under(event) } else { none }
+  if is_first {
+    @gesture = if pressed is none { :pan } else { :drag }
+  } else if @gesture == :drag {
+    @gesture = :pinch
+    editor.cancel_drag()
+  }
+
+  if @gesture != :pan {
     // Otherwise the whole plan would pan as well, and a tap would give the focus to whatever is
     // under it by then.
     event.stop_propagation()
     event.prevent_default()
-    held.set_pointer_capture(event.pointer_id)
+    (pressed else frame).set_pointer_capture(event.pointer_id)
   }
 
   take_hold(pressed, event.pointer_id, Vector { x: event.client_x, y: event.client_y })
+}
+
+fn note_pointer(event: browser.PointerEvent, frame: Element) {
+  // No other finger is down, even if one was never heard to lift.
+  if event.is_primary { @pointers = gestures.Pointers.new() }
+
+  corner = frame.get_bounding_client_rect()
+  @pointers.press(PointerEvent {
+    id: event.pointer_id,
+    x: event.client_x - corner.x,
+    y: event.client_y - corner.y,
+    client_x: event.client_x,
+    client_y: event.client_y,
+    touch: event.pointer_type == "touch",
+  })
 }
 
 action take_hold(pressed: Element?, pointer: Int, pixel: Vector) {
@@ -52,8 +87,8 @@ action take_hold(pressed: Element?, pointer: Int, pixel: Vector) {
   if editor.is_dragging { return }
   held.focus(prevent_scroll: true)
 
-  // The pointer may have lifted meanwhile.
-  if held.has_pointer_capture(pointer) and locate(pixel) is some((at, _)) {
+  // Meanwhile the pointer may have lifted, or been joined by another.
+  if held.has_pointer_capture(pointer) and @gesture == :drag and locate(pixel) is some((at, _)) {
     editor.grab(grip.part_of(held), pointer, at)
   }
 }
@@ -72,13 +107,29 @@ fn follow(event: PointerEvent) {
     grip.light_up(grip.under(moved).map(grip.part_of))
   }
 
+  if @pointers.move(event) is some(motion) and @gesture == :pinch {
+    picture = page.rect(".zoomable-fit") else return
+    (across, down) = (Extent(event.width, picture.width), Extent(event.height, picture.height))
+    @view_point.follow(motion, across, down, most_zoom)
+  }
+
   pixel = Vector { x: event.client_x, y: event.client_y }
   if editor.is_dragging and locate(pixel) is some((at, scale)) {
     editor.drag_to(event.id, at, grip.grid(event.shift), slop_pixels * scale)
   }
 }
 
+fn lift(event: PointerEvent) {
+  @pointers.lift(event)
+  editor.drop(event.id)
+}
+
+fn cancel(event: PointerEvent) {
+  @pointers.cancel(event)
+  editor.cancel_drag()
+}
+
 // A tap on a part ends as a click on the floor, if what was typed has moved that part away.
 pub fn click_floor() {
-  if not @is_on_part { editor.choose(none) }
+  if @gesture == :pan { editor.choose(none) }
 }

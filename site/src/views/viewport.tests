@@ -240,7 +240,7 @@ const landing_places: List<Text> = [
   ".landing",
   ".kitchen > rect",
   ".kitchen-size",
-  `[aria-label^="Seat 3,"] .stool`,
+  ".stool",
   "#floor",
   ".viewport",
 ]
@@ -248,8 +248,8 @@ const landing_places: List<Text> = [
 // Its middle, in pixels of the viewport. For that itself, it's a corner that the plan doesn't
 // reach.
 fn landing_point(tab: BrowserTab, place: Str) -> Vector {
-  if place == ".viewport" { return Vector { x: 20.0, y: 1.0 } }
-  (box, frame) = (tab.bounding_box(css(place)), tab.bounding_box(css(".viewport")))
+  if place == ".viewport" { return Vector { x: 150.0, y: 1.0 } }
+  (box, frame) = (tab.bounding_boxes(css(place))[0], tab.bounding_box(css(".viewport")))
   Vector { x: box.x + box.width / 2.0 - frame.x, y: box.y + box.height / 2.0 - frame.y }
 }
 
@@ -265,7 +265,9 @@ test "wherever two fingers land, the plan grows as they spread, and no part chan
   set_time_limit(120s)
   var plan = box_with_door(:south, 5000)
   plan.room.pillars = [Pillar { x: 3000, y: 3500, size: 500 }]
+  (plan.room.depth, plan.room.kitchen.depth) = (6500, 6500)
   tab = open_on(:phone, plan)
+  expect tab.bounding_box(css("#plan")).y > tab.bounding_box(css(".viewport")).y + 2.0
   tab.click("Pause")
   (width, belt) = (floor_width(tab), tab.attribute(css("#belt"), "d"))
   first = each(0..landing_places.size)
@@ -275,7 +277,10 @@ test "wherever two fingers land, the plan grows as they spread, and no part chan
     start = landing_point(tab, landing_places[first])
     other = landing_point(tab, landing_places[(first + apart) % landing_places.size])
     put_finger(tab, 1, start)
-    anchor = start + Vector { x: dragged, y: dragged }
+
+    // One finger that moves on the strip scrolls the page, since it isn't on the plan.
+    is_on_strip = landing_places[first] == ".viewport"
+    anchor = if is_on_strip { start } else { start + Vector { x: dragged, y: dragged } }
     move_finger(tab, 1, anchor)
     put_finger(tab, 2, other)
     move_finger(tab, 2, anchor + (other - anchor) * 1.2)
