@@ -1,6 +1,7 @@
 import test_tabs { css }
 import ../pages { enter, figure, open_oblong, open_plan }
-import ../rules/helpers { oblong }
+import ../rules/helpers { oblong, with_plates }
+import ../samples { Sample }
 
 with test_tabs
 
@@ -36,6 +37,16 @@ test "the advice on widening the bends is right to the millimetre" {
   expect tab.texts(css("#advice")) == ["This spacing holds down to a radius of 608 mm."]
   enter(tab, "Bend radius", "607")
   expect figure(tab, "spacing")[0] == "228.6 mm"
+}
+
+test "the advice says which spacing its radius is for, whether or not the belt is filled" {
+  (plan, radius) = each(
+    (with_plates(Sample.namba.plan(), 4), 293),
+    (Sample.namba.plan(), 293),
+    (Sample.tenma.plan(), 142),
+  )
+  expect open_plan(plan).texts(css("#advice"))
+    == ["Plates can ride as close as 2 links apart, down to a radius of {radius} mm."]
 }
 
 test "a link that's longer than a plate has no closer spacing to show" {
