@@ -1,6 +1,7 @@
 import test_tabs { css }
 import ../pages { enter, figure, open_oblong, open_plan }
-import ../rules/helpers { oblong, with_plates }
+import ../rules/helpers { box, oblong, with_plates }
+import ../rules/survey { Survey }
 import ../samples { Sample }
 
 with test_tabs
@@ -47,6 +48,22 @@ test "the advice says which spacing its radius is for, whether or not the belt i
   )
   expect open_plan(plan).texts(css("#advice"))
     == ["Plates can ride as close as 2 links apart, down to a radius of {radius} mm."]
+}
+
+test "however many plates are out, the advice is true of the spacing that it names" {
+  set_time_limit(120s)
+  var plan = box()
+  plan.belt.link = each(31.75, 80.0, 200.0)
+  wanted = each(2, 60, 2000)
+  tab = open_plan(with_plates(plan, wanted))
+  numbers = tab.texts(css("#advice"))[0].words().list().filter_map(word => word.to_int())
+  [links, radius, ..] = numbers else panic("the advice doesn't name a spacing and a radius")
+
+  // On a filled belt, a bend of that radius has that spacing, and a tighter one doesn't.
+  for (tried, is_enough) in [(radius, true), (radius - 1, false)] {
+    plan.route.corners[0].radius = tried
+    expect (Survey(plan).service?.pitch == some(links)) == is_enough
+  }
 }
 
 test "a link that's longer than a plate has no closer spacing to show" {
