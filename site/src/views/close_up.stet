@@ -21,7 +21,8 @@ pub view CloseUp(belt: Belt, service: Service) {
   </div>
   <p id="advice">
     if spacing.radius_for(belt, @pitch, @radius) is some(least) {
-      "This spacing holds down to a radius of {least.with_commas()} mm."
+      "Plates can ride as close as {@pitch.with_noun("link")} apart,"
+      " down to a radius of {least.with_commas()} mm."
     }
     if spacing.radius_for(belt, @pitch - 1, most_radius) is some(wider) {
       " Widen every bend to {wider.with_commas()} mm, and plates can ride a link closer."

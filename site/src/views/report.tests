@@ -35,7 +35,8 @@ test "the advice on widening the bends is right to the millimetre" {
   }
 
   expect figure(tab, "spacing")[0] == "152.4 mm"
-  expect tab.texts(css("#advice")) == ["This spacing holds down to a radius of 608 mm."]
+  expect tab.texts(css("#advice"))
+    == ["Plates can ride as close as 2 links apart, down to a radius of 608 mm."]
   enter(tab, "Bend radius", "607")
   expect figure(tab, "spacing")[0] == "228.6 mm"
 }
