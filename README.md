@@ -5,7 +5,7 @@ how closely plates can ride on the bends, and fits seats along the counter. It g
 wait from the kitchen, and the laps that a plate gets before it has to come off.
 
 It's a web page with no server, written in Stet. Stet's pages are experimental, and this one has
-been tried only in Chromium.
+been tried only in Chromium. Touch has been tried only in Chromium's emulation of it.
 
     stet run --watch    # serves it at http://127.0.0.1:8080 (needs Node 22.15 or later)
     stet prove          # proves the claims
@@ -21,6 +21,13 @@ been tried only in Chromium.
 - **A plate is centred over a pin of the chain, and lengths run along the centre line,** as if each
   link bent with it. Plates that sat between the pins of rigid links would come closer on a bend than
   the page says.
+- **Lettering a loop differently may change its seats** by one or two.
+- **A very slight bend costs as much spacing as a full one** of its radius.
+- **"Find a straight that can" looks only at closing the chain.** The layout may be rejected with the
+  straight that it picks, and accepted with another.
+- **Backspace removes the chosen part,** wherever the focus is, except while typing in a field.
+- **Tab doesn't move a zoomed view,** so it may choose a part that's out of sight.
+- **A saved plan that can't be read gives way to the first sample,** with no message.
 
 ## Using it
 
@@ -80,6 +87,10 @@ been tried only in Chromium.
   from one plate to the next, and a diner's wait between plates is the longest, at the belt's speed.
   The links, seats, waits from the kitchen and laps stay as they are. The number is 60 at first, and
   is kept while the belt is filled. Older plans and the samples open filled.
+- **More plates than fit.** The owner may ask for more than a full belt holds, or shorten the loop
+  afterwards. Plates must still clear the tightest bend, so only as many as a full belt holds are put
+  out, spread evenly, and the verdict says so. The layout isn't rejected. The number that was asked
+  for is kept, and the rest are put out once there's room.
 - **Bends that don't fit.** Two bends on too short a side give way in proportion. If one is tightened
   further by its other side, its neighbour gets the room that's left, up to the radius that it asked
   for. So a bend is tighter than was asked only if no straight is left on one side of it. The radii
@@ -89,10 +100,6 @@ been tried only in Chromium.
 
 These are the choices that the owner may want to overrule.
 
-- **More plates than fit.** The owner may ask for more than a full belt holds, or shorten the loop
-  afterwards. Plates must still clear the tightest bend, so only as many as a full belt holds are put
-  out, spread evenly, and the verdict says so. The layout isn't rejected. The number that was asked
-  for is kept, and the rest are put out once there's room.
 - **Taking up slack.** No straight in a closed loop can change length alone. So the chosen straight
   slides sideways with its two bends, by up to 250 mm, and the loop grows or shrinks to a whole
   number of links. If it can't, as between a left bend and a right one, the layout is rejected and a
@@ -108,6 +115,7 @@ These are the choices that the owner may want to overrule.
   overlap. A layout is also rejected if it runs into a wall, or has a bend whose radius is under a
   link's length or leaves the inner rail less than 40 mm.
 - **Seats** are on the outside of the loop, and a diner takes up a circle 500 mm across.
+- **A pinch** that begins on a part leaves that part chosen. If one finger lifts, the other pans.
 - **A seat's number** moves aside from a letter or a diamond that would cover it.
 
 ## The rules, and how they're kept
@@ -124,7 +132,8 @@ claims follow the owner's plan through to each figure.
   proved of the tightened radius.
 - **Clearances are proved only at the marks.** These are points every 10 mm along the belt's centre
   line, to the nearest millimetre. Tests check the belt and counter between them, to within 2 mm.
-- **The page is only tested:** what it shows and draws, and dragging, typing, Undo, saving and sharing.
+- **The page is only tested:** what it shows and draws, and dragging, pinching, typing, Undo, saving and
+  sharing.
 - A proof is about the answer that's given. It doesn't rule out a crash or a hang.
 
 ### What's proved of each rule
@@ -206,7 +215,9 @@ too tight. The model walks a 20 mm grid, so it would miss an aisle that's under 
 aisles.tests tries gaps that are 1 or 2 mm too narrow, at any angle.
 
 Page tests read the figures, tables and drawings back against answers that were worked out by hand.
-One reads back the number and wait of every seat in the largest room.
+One reads back the number and wait of every seat in the largest room. Others check that a touch enters
+each field as Enter would, that a press takes the part that's seen on top, and that a pinch changes no
+part, wherever it lands.
 
 ### Speed
 
@@ -215,7 +226,7 @@ both slides are then judged. A door adds some 35 ms to each of its moves, and 7 
 
 ## Stet's parts
 
-The page uses the starter's look, extra/data_table, extra/zoomable, extra/undo, icons, and the
-widgets for menus, dialogs, toasts, tooltips and shortcuts. It leaves out widgets/tabs, since the
-three reports are meant to be compared side by side, and extra/panes, since the sidebar has nothing
+The page uses the starter's look, extra/data_table, extra/zoomable, extra/gestures, extra/undo, icons,
+and the widgets for menus, dialogs, toasts, tooltips and shortcuts. It leaves out widgets/tabs, since
+the three reports are meant to be compared side by side, and extra/panes, since the sidebar has nothing
 that gains from more room.
