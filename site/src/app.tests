@@ -1,5 +1,5 @@
 import test_tabs { css, open_tab }
-import ./pages { enter, figure, open_oblong, open_plan, saved_plan, verdict }
+import ./pages { enter, figure, figures, open_oblong, open_plan, saved_plan, seat_css, verdict }
 import ./rules/helpers { box, box_with_door, oblong, route_through }
 import ./rules/plan { Corner, Door, Kitchen, Pillar, Plan }
 import ./samples { Sample }
@@ -24,7 +24,7 @@ test "the figures are those worked out by hand" {
   expect figure(tab, "seats") == ["20", "600 mm each"] and tab.count(css(".seat")) == 20
 
   // The belt is out of the kitchen for 11,571 mm, and the last stool is some 700 mm short of it.
-  last = tab.attribute(css(`[aria-label^="Seat 20,"] .stool`), "cx")?.to_int() else 0
+  last = tab.attribute(seat_css(20, ".stool"), "cx")?.to_int() else 0
   expect (11_571 - (last - 2000) + 40) / 80 == 136
   expect figure(tab, "wait") == ["2:16", "from the kitchen"]
 }
@@ -94,7 +94,7 @@ test "a rejected layout says why, marks where, and has no seats" {
   expect verdict(tab)
     == "Rejected. The belt hits pillar 3. The belt hits pillar 4. The belt misses the kitchen."
   expect tab.count(css(".fault")) == 3 and tab.count(css(".seat")) == 0
-  expect ["spacing", "seats", "wait", "laps"].all(id => figure(tab, id)[0] == "–")
+  expect figures(tab, ids: ["spacing", "seats", "wait", "laps"]) == "– – – –"
 }
 
 test "a take-up that can't work is rejected, and a button finds one that can" {
@@ -168,13 +168,13 @@ test "a look at a sample doesn't lose the owner's own layout" {
 }
 
 test "each sample has the figures that the owner knows it by" {
-  (sample, figures) = each(
+  (sample, known) = each(
     (Sample.namba, "447 47 6:11"),
     (Sample.stall, "125 14 1:31"),
     (Sample.tenma, "353 38 2:18"),
   )
   tab = open_plan(sample.plan())
-  expect ["links", "seats", "wait"].map(id => figure(tab, id)[0]).join(" ") == figures
+  expect figures(tab) == known
 }
 
 test "78 mm of belt in the kitchen is too little" {
@@ -189,7 +189,7 @@ test "500 mm of belt in the kitchen is enough" {
   var plan = box()
   plan.room.kitchen = Kitchen { x: 3000, y: 0, width: 500, depth: 2500 }
   tab = open_plan(plan)
-  expect ["links", "seats", "wait"].map(id => figure(tab, id)[0]) == ["214", "27", "3:18"]
+  expect figures(tab) == "214 27 3:18"
 }
 
 test "the waits go on rising past a bend that grazes the kitchen" {
@@ -242,7 +242,7 @@ test "two corners in one spot are rejected, on a straight that heads east or wes
 test "a landing takes the place of stools, and is blocked once the counter is on it" {
   tab = open_plan(box_with_door(:south, 4000))
   enter(tab, "Room depth", "6700")
-  expect ["seats", "wait"].map(id => figure(tab, id)[0]) == ["20", "2:28"]
+  expect figures(tab, ids: ["seats", "wait"]) == "20 2:28"
   expect tab.count(css(".stool")) == 20
   enter(tab, "Room depth", "6300")
   expect verdict(tab) == "Rejected. Door 1 is blocked."

@@ -4,7 +4,7 @@ import test_tabs { BrowserTab, css, open_blank_tab }
 import ./rules/helpers { oblong }
 import ./rules/plan { Plan }
 
-const storage_key = "sushi-belt-plan"
+pub const storage_key = "sushi-belt-plan"
 
 pub table Screen | width: Int | height: Int {
   phone          | 390        | 844
@@ -67,4 +67,14 @@ pub fn chosen(tab: BrowserTab) -> Text { tab.name_of(css(".grip.chosen")) }
 // A figure and the note beneath it.
 pub fn figure(tab: BrowserTab, id: Str) -> List<Text> { tab.texts(css("#{id} dd")) }
 
+// Several figures without their notes, such as "214 22 2:30".
+pub fn figures(tab: BrowserTab, ids: [Str] = ["links", "seats", "wait"]) -> Text {
+  ids.map(id => figure(tab, id)[0]).join(" ")
+}
+
 pub fn verdict(tab: BrowserTab) -> Text { tab.texts(css("#verdict")).join("") }
+
+// The seat that has this number, or else something that's drawn in it.
+pub fn seat_css(number: Int, inside: Str = "") -> Text {
+  css("[aria-label^='Seat {number},'] {inside}".trim())
+}

@@ -1,7 +1,30 @@
-import test_tabs { css, open_blank_tab, open_tab }
-import ./pages { enter, figure, open_oblong, open_plan, saved_plan, verdict }
+import test_tabs { BrowserTab, css, open_blank_tab, open_tab }
+import ./pages { enter, figure, figures, open_oblong, open_plan, saved_plan, storage_key, verdict }
 import ./rules/belt { Belt }
 import ./rules/helpers { box, box_with_door, oblong, with_plates }
+
+// Copies the link, and opens it in another browser.
+fn send_to_friend(tab: BrowserTab) -> BrowserTab {
+  tab.click("Copy link")
+  (_, fragment) = (tab.copied() else "").cut('#')
+  open_tab("/#{fragment else ""}", browser: "friend")
+}
+
+// How a plan has come down from an earlier release.
+type Keeping = saved | shared
+
+fn open_older(text: Str, keeping: Keeping) -> BrowserTab {
+  tab = open_blank_tab()
+  match keeping {
+    :saved => {
+      tab.store(:local, storage_key, text)
+      tab.visit("/")
+    }
+    :shared => tab.visit("/#plan={codec.base64_url(text)}")
+  }
+
+  tab
+}
 
 test "any belt comes back from a link as it was" (shared: Belt) {
   plan = Plan { ..oblong(), belt: shared }
@@ -12,9 +35,7 @@ test "a link opens the same layout in another browser, and a reload keeps later 
     with test_tabs {
   set_time_limit(120s)
   tab = open_oblong()
-  tab.click("Copy link")
-  (_, fragment) = (tab.copied() else "").cut('#')
-  friend = open_tab("/#{fragment else ""}", browser: "friend")
+  friend = send_to_friend(tab)
   expect saved_plan(friend) == oblong()
   enter(friend, "Link length", "100")
   friend.reload()
@@ -64,9 +85,7 @@ test "a link of 31.75 mm is taken, shown, saved and shared exactly, and a finer 
 
   tab.reload()
   expect tab.value("Link length") == "31.75"
-  tab.click("Copy link")
-  (_, fragment) = (tab.copied() else "").cut('#')
-  friend = open_tab("/#{fragment else ""}", browser: "friend")
+  friend = send_to_friend(tab)
   expect friend.value("Link length") == "31.75" and figure(friend, "links")[0] == "540"
 }
 
@@ -87,14 +106,7 @@ test "a plan that was saved or shared with its link in tenths opens as it was" w
     ("80.0", "These add up to 10,000 mm, or 125 links of 80 mm."),
     ("76.2", "These add up to 10,058.4 mm, or 132 links of 76.2 mm."),
   )
-  tab = open_blank_tab()
-  if each("saved", "shared") == "saved" {
-    tab.store(:local, "sushi-belt-plan", older_stall(link))
-    tab.visit("/")
-  } else {
-    tab.visit("/#plan={codec.base64_url(older_stall(link))}")
-  }
-
+  tab = open_older(older_stall(link), each(Keeping.all))
   expect tab.texts(css("#total")) == [total] and figure(tab, "seats")[0] == "14"
 }
 
@@ -109,11 +121,9 @@ test "a door and the aisle are the same after a reload, and in a link" with test
   expect ["Aisle width", "Wall", "From west wall"].map(it => tab.value(it))
     == ["750", "south", "9500"]
 
-  tab.click("Copy link")
-  (_, fragment) = (tab.copied() else "").cut('#')
   var expected = box_with_door(:south, 9500)
   expected.room.aisle = 750
-  expect saved_plan(open_tab("/#{fragment else ""}", browser: "friend")) == expected
+  expect saved_plan(send_to_friend(tab)) == expected
 }
 
 test "a link can't bring a fifth door, or leave one beyond its wall" with test_tabs {
@@ -136,16 +146,9 @@ const box_before_doors = [
 
 test "a plan from before doors opens with none, and an aisle of 600 mm" with test_tabs {
   set_time_limit(120s)
-  tab = open_blank_tab()
-  if each("saved", "shared") == "saved" {
-    tab.store(:local, "sushi-belt-plan", box_before_doors)
-    tab.visit("/")
-  } else {
-    tab.visit("/#plan={codec.base64_url(box_before_doors)}")
-  }
-
+  tab = open_older(box_before_doors, each(Keeping.all))
   expect tab.count(css(".door")) == 0 and tab.value("Aisle width") == "600"
-  expect ["links", "seats", "wait"].map(id => figure(tab, id)[0]) == ["214", "22", "2:30"]
+  expect figures(tab) == "214 22 2:30"
 }
 
 test "the number of plates and the tick are the same after a reload, and in a link" with test_tabs {
@@ -156,9 +159,7 @@ test "the number of plates and the tick are the same after a reload, and in a li
   is_filled = each(false, true)
   if is_filled { tab.click("Fill the belt") }
   tab.reload()
-  tab.click("Copy link")
-  (_, fragment) = (tab.copied() else "").cut('#')
-  friend = open_tab("/#{fragment else ""}", browser: "friend")
+  friend = send_to_friend(tab)
   for opened in [tab, friend] {
     expect opened.is_checked("Fill the belt") == is_filled
     if is_filled { opened.click("Fill the belt") }
@@ -176,14 +177,7 @@ test "a plan from before plates could be counted opens filled, with 60 in hand" 
     ),
     (older_stall("80.0"), "2 links · 62 plates"),
   )
-  tab = open_blank_tab()
-  if each("saved", "shared") == "saved" {
-    tab.store(:local, "sushi-belt-plan", older)
-    tab.visit("/")
-  } else {
-    tab.visit("/#plan={codec.base64_url(older)}")
-  }
-
+  tab = open_older(older, each(Keeping.all))
   expect tab.is_checked("Fill the belt") and figure(tab, "spacing")[1] == note
   tab.click("Fill the belt")
   expect tab.value("Plates on the belt") == "60"

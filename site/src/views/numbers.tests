@@ -1,5 +1,5 @@
 import test_tabs { css }
-import ../pages { open_plan }
+import ../pages { open_plan, seat_css }
 import ../rules/helpers { box }
 import ../rules/plan { Plan }
 import ../samples { Sample }
@@ -37,6 +37,6 @@ test "no handle covers a seat's number, on a desk or a phone" {
 
 test "a number that nothing covers is in the middle of its stool" {
   tab = open_plan(Sample.namba.plan())
-  expect ["x", "y"].map(it => tab.attribute(css(`[aria-label^="Seat 5,"] text`), it))
-    == ["cx", "cy"].map(it => tab.attribute(css(`[aria-label^="Seat 5,"] .stool`), it))
+  expect ["x", "y"].map(it => tab.attribute(seat_css(5, "text"), it))
+    == ["cx", "cy"].map(it => tab.attribute(seat_css(5, ".stool"), it))
 }

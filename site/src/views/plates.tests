@@ -1,5 +1,5 @@
 import test_tabs { BrowserTab, css, open_blank_tab, wait }
-import ../pages { enter, figure, open_oblong, open_plan, saved_plan, verdict }
+import ../pages { enter, figure, figures, open_oblong, open_plan, saved_plan, verdict }
 import ../rules/helpers { box, oblong, route_through, with_plates }
 import ../rules/model
 import ../rules/vector { Vector }
@@ -116,8 +116,7 @@ test "unticking Fill the belt spreads 60 plates, and changes no other figure" {
   expect tab.value("Plates on the belt") == "60" and tab.count(css(".plate")) == 60
   expect spacing_shown(tab) == ["240 mm", "3 or 4 links · 60 plates", wait_line("0:04")]
   expect links_behind_marked(tab, 6) == [0, 3, 7, 10, 14, 17]
-  expect ["links", "seats", "wait", "laps"].map(id => figure(tab, id)[0])
-    == ["214", "22", "2:30", "12"]
+  expect figures(tab) == "214 22 2:30" and figure(tab, "laps")[0] == "12"
   expect verdict(tab) == said and tab.texts(css("#waits td")) == waits
 }
 

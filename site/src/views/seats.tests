@@ -1,5 +1,5 @@
-import test_tabs { BrowserTab, css, open_tab }
-import ../pages { enter, figure, open_plan, saved_plan, verdict }
+import test_tabs { css, open_tab }
+import ../pages { enter, figures, open_plan, saved_plan, verdict }
 import ../rules/helpers { box, box_with_door }
 import ../rules/plan { Pillar }
 
@@ -9,10 +9,6 @@ const closes =
   "Accepted. Straight B–C slides 10.8 mm to lose 21.6 mm, and the last link closes the loop."
 
 const unchecked = "Aisles aren't checked until there's a door."
-
-fn figures(tab: BrowserTab) -> Text {
-  ["links", "seats", "wait"].map(id => figure(tab, id)[0]).join(" ")
-}
 
 test "a wide aisle cuts off most of the north row, which is then left out of every figure" {
   tab = open_plan(box())

@@ -1,5 +1,5 @@
 import test_tabs { BrowserTab, css }
-import ../pages { enter, figure, open_oblong, open_plan }
+import ../pages { enter, figure, open_oblong, open_plan, seat_css }
 import ../rules/comparison { checked_survey }
 import ../rules/helpers { oblong, route_through, with_plates }
 import ../rules/plan { Door, Kitchen, Pillar, Plan, Room }
@@ -11,7 +11,7 @@ fn row(tab: BrowserTab, seat: Int) -> List<Text> {
 }
 
 fn stool(tab: BrowserTab, seat: Int) -> (Int, Int) {
-  target = css(`[aria-label^="Seat ` + "{seat}," + `"] .stool`)
+  target = seat_css(seat, ".stool")
   (tab.attribute(target, "cx")?.to_int() else -1, tab.attribute(target, "cy")?.to_int() else -1)
 }
 
@@ -41,7 +41,7 @@ test "the average is that of the seats' waits" {
   tab = open_oblong()
   var total = 0
   for seat in 1..=20 {
-    name = tab.name_of(css(`[aria-label^="Seat ` + "{seat}," + `"]`))
+    name = tab.name_of(seat_css(seat))
     (minutes, seconds) = name.cut_last(' ').1?.cut(':') else panic("a seat has no wait")
     total += (minutes.to_int() else 0) * 60 + (seconds?.to_int() else 0)
   }
@@ -52,17 +52,15 @@ test "the average is that of the seats' waits" {
 test "pointing at a seat lights the belt from the kitchen to it" {
   tab = open_oblong()
   expect tab.count(css(".way")) == 0
-  tab.hover(css(`[aria-label^="Seat 3,"] .stool`))
+  tab.hover(seat_css(3, ".stool"))
   way = tab.attribute(css(".way"), "d") else ""
   expect way.starts_with("M 3453.5 2000.0") and way.ends_with("L 1993.5 2000.0")
 }
 
 test "stools run from green to red, as the scale says" {
   tab = open_oblong()
-  expect tab.attribute(css(`[aria-label^="Seat 1,"] .stool`), "fill")
-    == some("oklch(0.82 0.12 133)")
-  expect tab.attribute(css(`[aria-label^="Seat 20,"] .stool`), "fill")
-    == some("oklch(0.82 0.12 25)")
+  expect tab.attribute(seat_css(1, ".stool"), "fill") == some("oklch(0.82 0.12 133)")
+  expect tab.attribute(seat_css(20, ".stool"), "fill") == some("oklch(0.82 0.12 25)")
   expect tab.has_text(css(".wait-scale"), "2:16")
 }
 
