@@ -42,26 +42,6 @@ pub fn enter(tab: BrowserTab, field: Str, text: Str) {
   tab.press("enter")
 }
 
-// These put a finger on the floor plan, whose coordinates are millimetres.
-pub fn touch(tab: BrowserTab, at: (Int, Int), finger: Int = 1) {
-  tab.finger_down(css("#plan"), F64(at.0), F64(at.1), finger: finger)
-}
-
-pub fn slide(tab: BrowserTab, to: (Int, Int), finger: Int = 1) {
-  tab.finger_move(css("#plan"), F64(to.0), F64(to.1), finger: finger)
-}
-
-pub fn tap(tab: BrowserTab, at: (Int, Int)) {
-  touch(tab, at)
-  tab.finger_up()
-}
-
-pub fn swipe(tab: BrowserTab, from: (Int, Int), to: (Int, Int)) {
-  touch(tab, from)
-  slide(tab, to)
-  tab.finger_up()
-}
-
 pub fn chosen(tab: BrowserTab) -> Text { tab.name_of(css(".grip.chosen")) }
 
 // A figure and the note beneath it.

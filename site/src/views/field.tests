@@ -1,8 +1,10 @@
 import test_tabs { BrowserTab, css }
-import ../pages { Screen, chosen, enter, figure, open_on, open_plan, saved_plan, swipe, tap, touch }
+import ../pages { Screen, chosen, enter, figure, open_on, open_plan, saved_plan }
 import ../rules/helpers { box, box_with_door, with_plates }
 import ../rules/plan { Pillar, Plan }
+import ../rules/vector { Vector }
 import ../samples { Sample }
+import ./pointers { middle_pixel, slide_to_pixel, swipe, tap, touch, touch_pixel }
 
 with test_tabs
 
@@ -140,10 +142,9 @@ test "wherever the plan is touched, a bad entry is refused as it would be by a k
 test "a tap stays a tap, though what was typed moves its part from under the finger" {
   tab = open_on(:tablet, furnished())
   tab.type("Room width", "20000")
-  (frame, pillar) = (tab.bounding_box(css(".viewport")), tab.bounding_box("Pillar 1"))
-  (x, y) = (pillar.x + pillar.width / 2.0 - frame.x, pillar.y + pillar.height / 2.0 - frame.y)
-  tab.finger_down(css(".viewport"), x, y)
-  tab.finger_move(css(".viewport"), x + 2.0, y)
+  pillar = middle_pixel(tab, ".pillar")
+  touch_pixel(tab, pillar)
+  slide_to_pixel(tab, pillar + Vector { x: 2.0 })
   tab.finger_up()
   var expected = furnished()
   expected.room.width = 20_000

@@ -2,6 +2,7 @@ import test_tabs { BrowserTab, css }
 import ../pages { enter, open_plan, saved_plan }
 import ../rules/helpers { box, box_with_door }
 import ../rules/plan { Wall }
+import ./pointers { drag }
 
 with test_tabs
 
@@ -51,10 +52,7 @@ test "a door that's too narrow or too wide is refused, and so is a fifth" {
 
 test "a door is dragged by its landing, and stays in its wall" {
   tab = open_plan(box_with_door(:south, 5000))
-  tab.point_at(css("#plan"), 5000.0, 7600.0)
-  tab.pointer_down()
-  tab.point_at(css("#plan"), 8000.0, 4000.0)
-  tab.pointer_up()
+  drag(tab, (5000, 7600), (8000, 4000))
   expect saved_plan(tab) == box_with_door(:south, 8000)
 }
 

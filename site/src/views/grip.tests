@@ -1,28 +1,14 @@
-import test_tabs { BrowserTab, css }
+import test_tabs { css }
 import ../pages { figure, open_oblong, open_plan, saved_plan, verdict }
 import ../rules/helpers { oblong, route_through }
 import ../rules/plan { Corner, Kitchen, Plan }
+import ./pointers { drag, hold, point_at }
 
 with test_tabs
 
-// The drawing's coordinates are millimetres of floor.
-fn point_at(tab: BrowserTab, x: F64, y: F64) { tab.point_at(css("#plan"), x, y) }
-
-fn hold(tab: BrowserTab, from: (F64, F64), to: (F64, F64)) {
-  point_at(tab, from.0, from.1)
-  tab.pointer_down()
-  point_at(tab, (from.0 + to.0) / 2.0, (from.1 + to.1) / 2.0)
-  point_at(tab, to.0, to.1)
-}
-
-fn drag(tab: BrowserTab, from: (F64, F64), to: (F64, F64)) {
-  hold(tab, from, to)
-  tab.pointer_up()
-}
-
 test "a corner follows the pointer, and the whole drag is one step" {
   tab = open_oblong()
-  hold(tab, (7000.0, 2000.0), (8000.0, 1500.0))
+  hold(tab, (7000, 2000), (8000, 1500))
   expect figure(tab, "links")[0] != "199" and saved_plan(tab) == oblong()
   tab.pointer_up()
   expect saved_plan(tab).route.corners[1] == Corner { x: 8000, y: 1500, radius: 500 }
@@ -32,7 +18,7 @@ test "a corner follows the pointer, and the whole drag is one step" {
 
 test "a straight moves sideways, and the chain gains whole links" {
   tab = open_oblong()
-  drag(tab, (7000.0, 3000.0), (8000.0, 3300.0))
+  drag(tab, (7000, 3000), (8000, 3300))
 
   // That's 17,141.6 mm as drawn, which is nearest to 225 links of 76.2 mm.
   expect figure(tab, "links") == ["225", "17,145 mm"]
@@ -40,7 +26,7 @@ test "a straight moves sideways, and the chain gains whole links" {
 
 test "dragging a bend's centre changes its radius" {
   tab = open_oblong()
-  drag(tab, (6500.0, 2500.0), (6100.0, 2900.0))
+  drag(tab, (6500, 2500), (6100, 2900))
   expect (saved_plan(tab).route.corners[1].radius - 900).abs() <= 10
 }
 
@@ -49,35 +35,35 @@ test "either bend of a half circle can be reached, by choosing its corner" {
   for edit corner in plan.route.corners { corner.radius = 1000 }
   tab = open_plan(plan)
   tab.click("Corner B")
-  drag(tab, (6000.0, 3000.0), (6400.0, 2600.0))
+  drag(tab, (6000, 3000), (6400, 2600))
   corners = saved_plan(tab).route.corners
   expect (corners[1].radius - 600).abs() <= 10 and corners[2].radius == 1000
 }
 
 test "dragging the belt across itself or out of the kitchen gets it rejected" {
   tab = open_oblong()
-  drag(tab, (7000.0, 2000.0), (4000.0, 5500.0))
+  drag(tab, (7000, 2000), (4000, 5500))
   expect verdict(tab) == "Rejected. The belt crosses itself."
   tab.click("Undo")
-  drag(tab, (1000.0, 3000.0), (2500.0, 3000.0))
+  drag(tab, (1000, 3000), (2500, 3000))
   expect verdict(tab) == "Rejected. The belt misses the kitchen."
-  drag(tab, (1500.0, 800.0), (3500.0, 800.0))
+  drag(tab, (1500, 800), (3500, 800))
   expect saved_plan(tab).room.kitchen == Kitchen { x: 2000, y: 0, width: 2000, depth: 6000 }
   expect verdict(tab).starts_with("Accepted.")
 }
 
 test "Escape or Undo in the middle of a drag puts things back" {
   tab = open_oblong()
-  hold(tab, (7000.0, 2000.0), (8000.0, 1500.0))
+  hold(tab, (7000, 2000), (8000, 1500))
   tab.press(each("escape", "ctrl+z"))
-  point_at(tab, 8500.0, 1500.0)
+  point_at(tab, (8500, 1500))
   tab.pointer_up()
   expect figure(tab, "links")[0] == "199" and saved_plan(tab) == oblong()
 }
 
 test "a click that wobbles moves nothing" {
   tab = open_oblong()
-  drag(tab, (7000.0, 2000.0), (7030.0, 2000.0))
+  drag(tab, (7000, 2000), (7030, 2000))
   expect tab.name_of(css(".chosen")) == "Corner B" and tab.is_disabled("Undo")
 }
 
@@ -85,7 +71,7 @@ test "a corner still follows the pointer when the plan is zoomed in" {
   tab = open_oblong()
   tab.click("Zoom in")
   test_tabs.wait(1s)
-  drag(tab, (7000.0, 2000.0), (6500.0, 2500.0))
+  drag(tab, (7000, 2000), (6500, 2500))
   expect saved_plan(tab).route.corners[1] == Corner { x: 6500, y: 2500, radius: 500 }
 }
 

@@ -3,6 +3,7 @@ import ../pages { enter, figure, open_oblong, open_plan }
 import ../rules/helpers { box, oblong, with_plates }
 import ../rules/survey { Survey }
 import ../samples { Sample }
+import ./pointers { point_at }
 
 with test_tabs
 
@@ -97,11 +98,11 @@ test "the plan stays under the pointer when a drag gets it rejected on a scrolle
   tab.resize(1366, 800)
   top = tab.bounding_box(css("#floor")).y
   tab.scroll_by(css("html"), 0.0, 148.0)
-  tab.point_at(css("#plan"), 7000.0, 4000.0)
+  point_at(tab, (7000, 4000))
   floor = tab.bounding_box(css("#floor"))
   expect floor.y.is_near(top - 148.0, 1.0)
   tab.pointer_down()
-  tab.point_at(css("#plan"), 4000.0, 1000.0)
+  point_at(tab, (4000, 1000))
   expect tab.count(css(".report .pending")) == 1 and tab.bounding_box(css("#floor")) == floor
   tab.pointer_up()
   expect tab.bounding_box(css(".report")).height < 50.0

@@ -1,10 +1,11 @@
 import test_tabs { BoundingBox, BrowserTab, css }
-import ../pages {
-  Screen, chosen, figure, open_on, open_plan, saved_plan, slide, swipe, tap, touch, verdict,
-}
+import ../pages { Screen, chosen, figure, open_on, open_plan, saved_plan, verdict }
 import ../rules/helpers { box, box_with_door, route_through }
 import ../rules/plan { Door, Kitchen, Pillar, Plan, Room, corner_name }
 import ../samples { Sample }
+import ./pointers {
+  middle_pixel, point_at_pixel, slide, slide_to_pixel, swipe, tap, touch, touch_pixel,
+}
 
 with test_tabs
 
@@ -113,10 +114,10 @@ fn press_every_part(tab: BrowserTab, plan: Plan, spots: [(F64, F64)], by_finger:
       }
 
       if by_finger {
-        tab.finger_down(css(".viewport"), x, y)
+        touch_pixel(tab, Vector { x, y })
         tab.finger_up()
       } else {
-        tab.point_at(css(".viewport"), x, y)
+        point_at_pixel(tab, Vector { x, y })
         expect tab.name_of(css(".pointed-at")) == top.name
         tab.pointer_down()
         tab.pointer_up()
@@ -248,17 +249,7 @@ const landing_places: List<Text> = [
 // Its middle, in pixels of the viewport. For that itself, it's a corner that the plan doesn't
 // reach.
 fn landing_point(tab: BrowserTab, place: Str) -> Vector {
-  if place == ".viewport" { return Vector { x: 150.0, y: 1.0 } }
-  (box, frame) = (tab.bounding_boxes(css(place))[0], tab.bounding_box(css(".viewport")))
-  Vector { x: box.x + box.width / 2.0 - frame.x, y: box.y + box.height / 2.0 - frame.y }
-}
-
-fn put_finger(tab: BrowserTab, finger: Int, at: Vector) {
-  tab.finger_down(css(".viewport"), at.x, at.y, finger: finger)
-}
-
-fn move_finger(tab: BrowserTab, finger: Int, to: Vector) {
-  tab.finger_move(css(".viewport"), to.x, to.y, finger: finger)
+  if place == ".viewport" { Vector { x: 150.0, y: 1.0 } } else { middle_pixel(tab, place) }
 }
 
 test "wherever two fingers land, the plan grows as they spread, and no part changes" {
@@ -276,22 +267,22 @@ test "wherever two fingers land, the plan grows as they spread, and no part chan
   for (apart, dragged, lifts_first) in [(1, 0.0, 1), (2, 20.0, 2), (5, 20.0, 1)] {
     start = landing_point(tab, landing_places[first])
     other = landing_point(tab, landing_places[(first + apart) % landing_places.size])
-    put_finger(tab, 1, start)
+    touch_pixel(tab, start, finger: 1)
 
     // One finger that moves on the strip scrolls the page, since it isn't on the plan.
     is_on_strip = landing_places[first] == ".viewport"
     anchor = if is_on_strip { start } else { start + Vector { x: dragged, y: dragged } }
-    move_finger(tab, 1, anchor)
-    put_finger(tab, 2, other)
-    move_finger(tab, 2, anchor + (other - anchor) * 1.2)
+    slide_to_pixel(tab, anchor, finger: 1)
+    touch_pixel(tab, other, finger: 2)
+    slide_to_pixel(tab, anchor + (other - anchor) * 1.2, finger: 2)
     expect floor_width(tab).is_near(1.2 * width, 0.02 * width)
 
     // The finger that stays drags nothing, and nor does another that joins it.
     tab.finger_up(finger: lifts_first)
-    move_finger(tab, 3 - lifts_first, Vector { x: 150.0, y: 150.0 })
-    straight = landing_point(tab, `[aria-label="Straight A–B"]`)
-    put_finger(tab, 3, straight)
-    move_finger(tab, 3, straight - Vector { y: 20.0 })
+    slide_to_pixel(tab, Vector { x: 150.0, y: 150.0 }, finger: 3 - lifts_first)
+    straight = middle_pixel(tab, `[aria-label="Straight A–B"]`)
+    touch_pixel(tab, straight, finger: 3)
+    slide_to_pixel(tab, straight - Vector { y: 20.0 }, finger: 3)
     expect tab.attribute(css("#belt"), "d") == belt
     tab.finger_up(finger: 3 - lifts_first)
     tab.finger_up(finger: 3)
@@ -307,11 +298,11 @@ test "a pinch that begins on a part keeps the floor under both fingers" {
   tab.click("Zoom in")
   test_tabs.wait(1s)
   (bend, straight) = (`[aria-label="Bend B"]`, `[aria-label="Straight C–D"]`)
-  (first, second) = (landing_point(tab, bend), landing_point(tab, straight))
-  put_finger(tab, 1, first)
-  put_finger(tab, 2, second)
-  move_finger(tab, 1, first + (first - second) * 0.1)
-  move_finger(tab, 2, second + (second - first) * 0.2)
-  expect (landing_point(tab, bend) - (first + (first - second) * 0.1)).length() < 2.0
-  expect (landing_point(tab, straight) - (second + (second - first) * 0.2)).length() < 2.0
+  (first, second) = (middle_pixel(tab, bend), middle_pixel(tab, straight))
+  touch_pixel(tab, first, finger: 1)
+  touch_pixel(tab, second, finger: 2)
+  slide_to_pixel(tab, first + (first - second) * 0.1, finger: 1)
+  slide_to_pixel(tab, second + (second - first) * 0.2, finger: 2)
+  expect (middle_pixel(tab, bend) - (first + (first - second) * 0.1)).length() < 2.0
+  expect (middle_pixel(tab, straight) - (second + (second - first) * 0.2)).length() < 2.0
 }
