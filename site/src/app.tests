@@ -1,6 +1,6 @@
 import test_tabs { css, open_tab }
 import ./pages { enter, figure, figures, open_oblong, open_plan, saved_plan, seat_css, verdict }
-import ./rules/helpers { box, box_with_door, oblong, route_through }
+import ./rules/helpers { box, box_with_door, ell_route, oblong }
 import ./rules/plan { Corner, Door, Kitchen, Pillar, Plan }
 import ./samples { Sample }
 
@@ -98,8 +98,7 @@ test "a rejected layout says why, marks where, and has no seats" {
 }
 
 test "a take-up that can't work is rejected, and a button finds one that can" {
-  step = [(1000, 1000), (4000, 1000), (4000, 3000), (7000, 3000), (7000, 5000), (1000, 5000)]
-  tab = open_plan(Plan { ..oblong(), route: route_through(step, take_up: 1) })
+  tab = open_plan(Plan { ..oblong(), route: ell_route(1000, take_up: 1) })
   expect verdict(tab) == "Rejected. Straight B–C can't take up the slack."
   expect figure(tab, "links")[0] == "–"
   tab.click("Find a straight that can")

@@ -1,4 +1,4 @@
-import ./helpers { oblong, route_through }
+import ./helpers { ell_route, oblong, route_through }
 import ./model
 
 type Spot = Int where 0 <= it <= 40
@@ -22,9 +22,8 @@ test "a link is added when that's nearer" {
 }
 
 test "a straight between a left bend and a right one can't take up slack" {
-  step = [(0, 0), (3000, 0), (3000, 2000), (6000, 2000), (6000, 5000), (0, 5000)]
-  expect shortest(route_through(step, take_up: 1), 100.0) is none
-  expect shortest(route_through(step, take_up: 3), 100.0) is not none
+  expect shortest(ell_route(0, take_up: 1), 100.0) is none
+  expect shortest(ell_route(0, take_up: 3), 100.0) is not none
 }
 
 test "a half-circle end takes up slack, though it has no straight to speak of" {

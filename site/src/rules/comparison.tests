@@ -179,7 +179,7 @@ fn check_seats(plan: Plan, service: Service, bends: [Arc], ring: [Place]) {
 
     // The last mark in the kitchen may be short of its edge, and the ring's last step is short.
     least = model.ridden(rounded, place, is_forward, may_count) else panic("no pass counts")
-    most = model.ridden(shortest, place, is_forward, must_count) else ring.size * model.step
+    most = model.ridden(shortest, place, is_forward, must_count) else ring.size * model.place_gap
     expect least - 5 <= seat.distance <= most + 15
 
     // Rounding adds no more than a mark to either end of a pass, however shallow its angle.

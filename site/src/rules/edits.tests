@@ -1,5 +1,5 @@
 import ./comparison { checked_survey }
-import ./helpers { oblong, route_through }
+import ./helpers { ell_route, oblong, route_through }
 import ./model
 import ./plan { Kitchen, RoomSide, Wall }
 import ./survey { Survey }
@@ -88,15 +88,14 @@ test "a new corner leaves the loop as long as it was, and removing it undoes it"
 }
 
 test "the best take-up is one that works" {
-  step = [(0, 0), (3000, 0), (3000, 2000), (6000, 2000), (6000, 5000), (0, 5000)]
-  var plan = Plan { ..oblong(), route: route_through(step, take_up: 1) }
+  var plan = Plan { ..oblong(), route: ell_route(0, take_up: 1) }
   plan.route.take_up = best_take_up(plan) else panic("none was found")
   expect Survey(plan).chain is not none
 }
 
 type Index = Int where 0 <= it <= 7
 
-type Step =
+type Change =
   | move(Part, i8, i8)
   | move_corner(Index, i8, i8)
   | split(Index)
@@ -105,13 +104,13 @@ type Step =
   | door(Door)
   | resize(RoomSide, RoomSide)
 
-fn take_step(edit plan: Plan, step: Step) {
+fn make_change(edit plan: Plan, change: Change) {
   count = plan.route.corners.size
-  match step {
+  match change {
     :move(part, x, y) => if has_part(plan, part) {
       move_part(edit plan, part, Vector { x: F64(x), y: F64(y) } * 100.0, 50)
     }
-    :move_corner(index, x, y) => take_step(edit plan, :move(:corner(index % count), x, y))
+    :move_corner(index, x, y) => make_change(edit plan, :move(:corner(index % count), x, y))
     :split(index) => if count < most_corners {
       plan.route = with_corner_in(plan.route, index % count)
     }
@@ -129,10 +128,10 @@ fn take_step(edit plan: Plan, step: Step) {
 }
 
 test "whatever is done to a plan, it stays in its room and is judged as the model says" (
-  steps: [Step],
+  changes: [Change],
 ) {
   var plan = oblong()
-  for step in steps { take_step(edit plan, step) }
+  for change in changes { make_change(edit plan, change) }
   floor = plan.room.floor()
   expect plan.route.corners.all(corner => floor.has(corner.point()))
   expect plan.room.pillars.all(pillar => pillar.x <= floor.right and pillar.y <= floor.bottom)

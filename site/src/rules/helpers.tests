@@ -34,11 +34,19 @@ pub fn box() -> Plan {
 
 // The box with a step in its south side. D–E is 600 mm long, which is too short for its two bends.
 // F and G are `x` from the west wall, and F has its own radius.
-pub fn step(x: Int, radius: Int) -> Plan {
+pub fn stepped_box(x: Int, radius: Int) -> Plan {
   east_end = [(1000, 2000), (7000, 2000), (7000, 5000), (5000, 5000), (5000, 4400)]
   var route = route_through(east_end[..] + [(x, 4400), (x, 6000), (1000, 6000)], take_up: 7)
   route.corners[5].radius = radius
   Plan { ..box(), route }
+}
+
+// An L, which starts this far from the west and north walls. Its straight B–C is between a right
+// bend and a left one, so it can't take up slack.
+pub fn ell_route(inset: Int, take_up: Size = 0) -> Loop {
+  north_side =
+    [(0, 0), (3000, 0), (3000, 2000), (6000, 2000)].map(((x, y)) => (inset + x, inset + y))
+  route_through(north_side + [(inset + 6000, 5000), (inset, 5000)], take_up: take_up)
 }
 
 pub fn box_with_door(wall: Wall, position: Int) -> Plan {

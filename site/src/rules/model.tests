@@ -138,7 +138,7 @@ pub fn sure_slide_to(side: F64, route: Loop, link: F64) -> F64? {
 }
 
 // How far apart the model's places are. Every second one should have a mark.
-pub const step = 5
+pub const place_gap = 5
 
 pub data Place { at: Vector, right: Vector }
 
@@ -151,8 +151,8 @@ pub fn places(bends: [Arc]) -> List<Place> {
     straight = bends[(i + 1) % bends.size].from - bend.to
     curve = bend.radius * bend.turn.abs()
     end = start + curve + straight.length()
-    while F64(found.size * step) < end {
-      along = F64(found.size * step) - start
+    while F64(found.size * place_gap) < end {
+      along = F64(found.size * place_gap) - start
       found.push(
         if along < curve {
           outward = turned(unit(bend.from - bend.centre), bend.turn * along / curve)
@@ -264,17 +264,17 @@ pub fn windings(ring: [Place], point: Vector) -> Int {
 }
 
 // For each place, the length of the unbroken stretch round it that's at least `depth` inside the
-// kitchen, to within a step. It's 0 for a place that isn't.
+// kitchen, to within one place. It's 0 for a place that isn't.
 pub fn passes(ring: [Place], kitchen: Kitchen, depth: F64) -> List<Int> {
   inside = ring.map(place => depth_in_kitchen(kitchen, place.at) >= depth)
-  outside = inside.find(false) else return List.filled(ring.size, ring.size * step)
+  outside = inside.find(false) else return List.filled(ring.size, ring.size * place_gap)
   var lengths = List.filled(ring.size, 0), stretch = List<Int>()
   for onward in 1..=ring.size {
     place = (outside + onward) % ring.size
     if inside[place] {
       stretch.push(place)
     } else {
-      for passed in stretch { lengths[passed] = stretch.size * step }
+      for passed in stretch { lengths[passed] = stretch.size * place_gap }
       stretch.clear()
     }
   }
@@ -286,7 +286,7 @@ pub fn passes(ring: [Place], kitchen: Kitchen, depth: F64) -> List<Int> {
 pub fn ridden(passes: [Int], place: Int, is_forward: Bool, least: Int) -> Int? {
   for steps in 0..passes.size {
     at = (if is_forward { place - steps } else { place + steps }).floor_mod(passes.size)
-    if passes[at] >= least { return steps * step }
+    if passes[at] >= least { return steps * place_gap }
   }
 
   none

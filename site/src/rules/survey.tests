@@ -2,7 +2,7 @@ import math { tau }
 import random
 import ./belt { Belt, ChainLength, Direction }
 import ./comparison { checked_survey }
-import ./helpers { box, oblong, route_through, step }
+import ./helpers { box, oblong, route_through, stepped_box }
 import ./plan { Corner, Counter, Door, Kitchen, Loop, Pillar, Room, Wall }
 import ./vector { Vector }
 
@@ -111,7 +111,7 @@ test "the spacing is for the radius that's left once the take-up has slid" {
 }
 
 test "a bend with straight on both sides has its radius, whichever way round it's lettered" {
-  var plan = step(4100, 500)
+  var plan = stepped_box(4100, 500)
   survey = checked_survey(plan)
   chain = survey.chain else panic("it didn't close")
   expect survey.radii == [500, 500, 500, 300, 300, 500, 500, 500] and chain.links == 246

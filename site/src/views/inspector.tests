@@ -1,7 +1,7 @@
 import test_tabs { BrowserTab, css }
 import ../pages { enter, figure, open_oblong, open_plan, saved_plan, verdict }
 import ../rules/edits
-import ../rules/helpers { oblong, step }
+import ../rules/helpers { oblong, stepped_box }
 import ../rules/plan { Corner, Kitchen, Pillar }
 
 with test_tabs
@@ -31,34 +31,34 @@ test "a radius that doesn't fit is tightened, and the owner is told" {
 }
 
 // The radii of D, E and F, as they're listed for the fitter.
-fn step_radii(tab: BrowserTab) -> List<Text> {
+fn radii_at_step(tab: BrowserTab) -> List<Text> {
   details = tab.texts(css("#pieces tbody td", showing: ", R "))
   details[3..6].map(detail => detail.replace("90° left, ", "").replace("90° right, ", ""))
 }
 
 test "a bend gets the room that its tightened neighbour leaves" {
-  tab = open_plan(step(4300, 300))
+  tab = open_plan(stepped_box(4300, 300))
   tab.focus("Corner F")
-  expect tab.is_visible("It turns 90°.") and step_radii(tab) == ["R 300", "R 300", "R 300"]
+  expect tab.is_visible("It turns 90°.") and radii_at_step(tab) == ["R 300", "R 300", "R 300"]
   expect verdict(tab).starts_with("Accepted.") and figure(tab, "links")[0] == "247"
   expect figure(tab, "spacing") == ["160 mm", "2 links · 123 plates"]
 
   enter(tab, "Bend radius", "375")
-  expect tab.is_visible("It turns 90°.") and step_radii(tab) == ["R 300", "R 300", "R 375"]
+  expect tab.is_visible("It turns 90°.") and radii_at_step(tab) == ["R 300", "R 300", "R 375"]
   expect figure(tab, "links")[0] == "246"
   enter(tab, "Bend radius", "500")
   expect tab.is_visible("It turns 90°, and only 400 mm fits.") and figure(tab, "links")[0] == "246"
 }
 
 test "a layout isn't rejected for a bend that has room to be wide enough" {
-  tab = open_plan(step(4450, 150))
+  tab = open_plan(stepped_box(4450, 150))
   expect verdict(tab).starts_with("Accepted.") and figure(tab, "links")[0] == "248"
   expect figure(tab, "spacing") == ["240 mm", "3 links · 82 plates"]
 
   // Now E–F is the more crowded side, and D gets what E leaves.
   tab.focus("Corner F")
   enter(tab, "Bend radius", "500")
-  expect step_radii(tab) == ["R 325", "R 275", "R 275"] and figure(tab, "links")[0] == "247"
+  expect radii_at_step(tab) == ["R 325", "R 275", "R 275"] and figure(tab, "links")[0] == "247"
 }
 
 test "a corner can be put at an exact place, but not beyond a wall" {

@@ -91,16 +91,16 @@ fn wait_line(time: Str) -> Text { "A diner waits up to {time} between plates." }
 fn links_behind_marked(tab: BrowserTab, plates: Int, is_clockwise: Bool = true) -> List<Int> {
   // Its take-up slides 10.8 mm west, which is to the right of B–C.
   ring = model.places(model.arcs(box().route, 10.8))
-  steps = List.filled_by(plates + 1, i => {
+  places = List.filled_by(plates + 1, i => {
     at = place(tab, if i == 0 { ".marked" } else { ".plate:nth-of-type({i})" })
     ring.find_where(it => (it.at - at).length() < 3.0) else panic("a plate is off the belt")
   })
 
-  steps[1..].map(step => {
-    behind = if is_clockwise { steps[0] - step } else { step - steps[0] }
-    distance = behind.floor_mod(ring.size) * model.step
+  places[1..].map(at => {
+    behind = if is_clockwise { places[0] - at } else { at - places[0] }
+    distance = behind.floor_mod(ring.size) * model.place_gap
     links = (distance + 40) / 80
-    expect (distance - 80 * links).abs() <= 2 * model.step
+    expect (distance - 80 * links).abs() <= 2 * model.place_gap
     links
   })
 }
