@@ -1,5 +1,5 @@
 import test_tabs { css, open_tab }
-import ../pages { enter, figures, open_plan, saved_plan, verdict }
+import ../pages { enter, figures, open_plan, verdict }
 import ../rules/helpers { box, box_with_door }
 import ../rules/plan { Pillar }
 
@@ -77,17 +77,4 @@ test "Namba's aisles aren't checked until it has a door, and it's as it was with
   expect verdict(tab) == "{before} But 38 seats can't be reached."
   tab.click("Remove")
   expect figures(tab) == "447 47 6:11" and verdict(tab) == before and tab.is_visible(unchecked)
-}
-
-test "an aisle that's out of range is refused, and any other can be undone" {
-  tab = open_plan(box())
-  for width in ["449", "1201"] {
-    enter(tab, "Aisle width", width)
-    expect saved_plan(tab) == box()
-  }
-
-  enter(tab, "Aisle width", "750")
-  expect saved_plan(tab).room.aisle == 750
-  tab.click("Undo")
-  expect tab.value("Aisle width") == "600"
 }

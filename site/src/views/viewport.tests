@@ -1,7 +1,7 @@
 import test_tabs { BoundingBox, BrowserTab, css }
 import ../pages { Screen, chosen, figure, open_on, open_plan, saved_plan, verdict }
 import ../rules/helpers { box, box_with_door, route_through }
-import ../rules/plan { Door, Kitchen, Pillar, Plan, Room, corner_name }
+import ../rules/plan { Corner, Door, Kitchen, Pillar, Plan, Room, corner_name }
 import ../samples { Sample }
 import ./pointers {
   middle_pixel, point_at_pixel, slide, slide_to_pixel, swipe, tap, touch, touch_pixel,
@@ -305,4 +305,15 @@ test "a pinch that begins on a part keeps the floor under both fingers" {
   slide_to_pixel(tab, second + (second - first) * 0.2, finger: 2)
   expect (middle_pixel(tab, bend) - (first + (first - second) * 0.1)).length() < 2.0
   expect (middle_pixel(tab, straight) - (second + (second - first) * 0.2)).length() < 2.0
+}
+
+test "the zoom buttons are clear of the walls, in a window of any shape" {
+  set_time_limit(120s)
+  tab = open_plan(Sample.tenma.plan())
+  for (width, height) in [
+    (1280, 800), (1440, 1000), (1000, 900), (1920, 1400), (800, 1100), (390, 800),
+  ] {
+    tab.resize(width, height)
+    expect not tab.bounding_box(css(".zoomable-buttons")).overlaps(tab.bounding_box(css(".walls")))
+  }
 }
