@@ -1,5 +1,5 @@
 import ./belt { Belt, PlateCount }
-import ./plan { Corner, Door, Kitchen, Loop, Plan, Room, Wall }
+import ./plan { Corner, Door, Kitchen, Loop, Pillar, Plan, Room, Wall }
 
 pub fn route_through(corners: [(Int, Int)], radius: Int = 500, take_up: Size = 0) -> Loop {
   Loop { corners: corners.map(((x, y)) => Corner { x, y, radius }), take_up }
@@ -57,4 +57,30 @@ pub fn box_with_door(wall: Wall, position: Int) -> Plan {
 
 pub fn with_plates(plan: Plan, wanted: PlateCount) -> Plan {
   Plan { ..plan, belt: Belt { ..plan.belt, is_filled: false, plates_wanted: wanted } }
+}
+
+// Six arms of 16 m fill the largest room.
+pub fn comb() -> Plan {
+  var corners = List<(Int, Int)>()
+  for arm in 0..6 {
+    (west, y) = (if arm == 0 { 1000 } else { 3000 }, 1300 + 3300 * arm)
+    corners.extend([
+      (west, y),
+      (18_800, y),
+      (18_800, y + 900),
+      (if arm == 5 { 1000 } else { 3000 }, y + 900),
+    ])
+  }
+
+  kitchen = Kitchen { x: 0, y: 0, width: 1500, depth: 20_000 }
+  pillars = [Pillar { x: 9000, y: 3400, size: 600 }]
+  room = Room { width: 20_000, depth: 20_000, kitchen, pillars }
+  Plan { room, route: route_through(corners, radius: 400, take_up: 23) }
+}
+
+// The smallest plates and links, of which the largest layout has room for over 2,000.
+pub fn fine_comb(wanted: Int) -> Plan {
+  var plan = with_plates(comb(), wanted)
+  (plan.belt.plate, plan.belt.gap, plan.belt.link) = (100, 1, 20.41)
+  plan
 }

@@ -1,5 +1,6 @@
 import test_tabs { css }
 import ../pages { enter, figure, figures, open_oblong, open_plan, seat_css, verdict }
+import ../rules/helpers { fine_comb }
 import ../samples { Sample }
 
 with test_tabs
@@ -46,4 +47,16 @@ test "each sample has the figures that the owner knows it by" {
   )
   tab = open_plan(sample.plan())
   expect figures(tab) == known
+}
+
+test "the longest spacing and note stay clear of the next figure, in a window of any width" {
+  set_time_limit(120s)
+  tab = open_plan(fine_comb(2))
+  tab.click("Pause")
+  expect figure(tab, "spacing")[1].size >= "5,000 or 5,001 links · 2 plates".size
+  for width in [1280, 1000, 620, 360] {
+    tab.resize(width, 800)
+    expect not tab.overflows_horizontally(css(".figures > div"))
+    expect not tab.overflows_horizontally(css(".figures"))
+  }
 }

@@ -1,6 +1,7 @@
 import test_tabs { BrowserTab, css, open_blank_tab, wait }
 import ../pages { enter, figure, figures, open_oblong, open_plan, saved_plan, verdict }
-import ../rules/helpers { box, oblong, route_through, with_plates }
+import ../rules/comparison { checked_survey }
+import ../rules/helpers { box, fine_comb, oblong, route_through, with_plates }
 import ../rules/model
 import ../rules/vector { Vector }
 import ../samples { Sample }
@@ -239,4 +240,16 @@ test "a rejected belt carries none of the plates that are wanted, and says nothi
   enter(tab, "Room depth", "5000")
   expect verdict(tab) == "Rejected. The belt runs into a wall."
   expect spacing_shown(tab) == ["–", ""] and tab.count(css(".plate")) == 0
+}
+
+test "the largest layout has as many plates drawn as its note says" {
+  set_time_limit(120s)
+  plan = fine_comb(2000)
+  links = checked_survey(plan).chain?.links else panic("the comb doesn't close")
+  expect 5 * 2000 < links < 6 * 2000
+
+  tab = open_plan(plan)
+  tab.click("Pause")
+  expect figure(tab, "spacing") == ["102.05 mm", "5 or 6 links · 2,000 plates"]
+  expect tab.count(css(".plate")) == 2000
 }

@@ -1,7 +1,8 @@
 import test_tabs { css, open_tab }
-import ../pages { enter, figures, open_plan, verdict }
-import ../rules/helpers { box, box_with_door }
-import ../rules/plan { Pillar }
+import ../pages { enter, figure, figures, open_plan, verdict }
+import ../rules/comparison { checked_survey }
+import ../rules/helpers { box, box_with_door, comb }
+import ../rules/plan { Door, Pillar }
 
 with test_tabs
 
@@ -77,4 +78,23 @@ test "Namba's aisles aren't checked until it has a door, and it's as it was with
   expect verdict(tab) == "{before} But 38 seats can't be reached."
   tab.click("Remove")
   expect figures(tab) == "447 47 6:11" and verdict(tab) == before and tab.is_visible(unchecked)
+}
+
+test "the largest layout counts the seats that the model does, once it has doors" {
+  set_time_limit(120s)
+  var plan = comb()
+  for edit corner in plan.route.corners { corner.x = min(corner.x, 18_000) }
+  plan.room.doors =
+    List.filled_by(4, i => Door { wall: :east, position: 1000 + 6000 * i, width: 2000 })
+  plan.room.aisle = 450
+
+  // The middle bay is widened, and the rest are too narrow to walk down.
+  for corner in [12, 13] { plan.route.corners[corner].y += 200 }
+  service = checked_survey(plan).service else panic("the comb was rejected")
+  expect service.seats.size > 50 and service.cut_off.size > 200
+
+  tab = open_plan(plan)
+  tab.click("Pause")
+  expect figure(tab, "seats")[0] == "{service.seats.size}"
+  expect tab.count(css(".cut-off")) == service.cut_off.size
 }

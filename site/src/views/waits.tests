@@ -1,8 +1,8 @@
 import test_tabs { BrowserTab, css }
 import ../pages { enter, figure, open_oblong, open_plan, seat_css }
 import ../rules/comparison { checked_survey }
-import ../rules/helpers { oblong, route_through, with_plates }
-import ../rules/plan { Door, Kitchen, Pillar, Plan, Room }
+import ../rules/helpers { comb, oblong }
+import ../rules/plan { Kitchen }
 
 with test_tabs
 
@@ -64,25 +64,6 @@ test "stools run from green to red, as the scale says" {
   expect tab.has_text(css(".wait-scale"), "2:16")
 }
 
-// Six arms of 16 m fill the largest room.
-fn comb() -> Plan {
-  var corners = List<(Int, Int)>()
-  for arm in 0..6 {
-    (west, y) = (if arm == 0 { 1000 } else { 3000 }, 1300 + 3300 * arm)
-    corners.extend([
-      (west, y),
-      (18_800, y),
-      (18_800, y + 900),
-      (if arm == 5 { 1000 } else { 3000 }, y + 900),
-    ])
-  }
-
-  kitchen = Kitchen { x: 0, y: 0, width: 1500, depth: 20_000 }
-  pillars = [Pillar { x: 9000, y: 3400, size: 600 }]
-  room = Room { width: 20_000, depth: 20_000, kitchen, pillars }
-  Plan { room, route: route_through(corners, radius: 400, take_up: 23) }
-}
-
 test "every seat of the largest layout is drawn, counted and listed with its own wait" {
   set_time_limit(120s)
   seats = checked_survey(comb()).service?.seats else panic("the comb was rejected")
@@ -100,55 +81,5 @@ test "every seat of the largest layout is drawn, counted and listed with its own
   for number in [1, 150, seats.size] {
     at = seats[number - 1].spot.stool
     expect stool(tab, number) == (Int(at.x), Int(at.y))
-  }
-}
-
-test "the largest layout counts the seats that the model does, once it has doors" {
-  set_time_limit(120s)
-  var plan = comb()
-  for edit corner in plan.route.corners { corner.x = min(corner.x, 18_000) }
-  plan.room.doors =
-    List.filled_by(4, i => Door { wall: :east, position: 1000 + 6000 * i, width: 2000 })
-  plan.room.aisle = 450
-
-  // The middle bay is widened, and the rest are too narrow to walk down.
-  for corner in [12, 13] { plan.route.corners[corner].y += 200 }
-  service = checked_survey(plan).service else panic("the comb was rejected")
-  expect service.seats.size > 50 and service.cut_off.size > 200
-
-  tab = open_plan(plan)
-  tab.click("Pause")
-  expect figure(tab, "seats")[0] == "{service.seats.size}"
-  expect tab.count(css(".cut-off")) == service.cut_off.size
-}
-
-// The smallest plates and links, of which the largest layout has room for over 2,000.
-fn fine_comb(wanted: Int) -> Plan {
-  var plan = with_plates(comb(), wanted)
-  (plan.belt.plate, plan.belt.gap, plan.belt.link) = (100, 1, 20.41)
-  plan
-}
-
-test "the largest layout has as many plates drawn as its note says" {
-  set_time_limit(120s)
-  plan = fine_comb(2000)
-  links = checked_survey(plan).chain?.links else panic("the comb doesn't close")
-  expect 5 * 2000 < links < 6 * 2000
-
-  tab = open_plan(plan)
-  tab.click("Pause")
-  expect figure(tab, "spacing") == ["102.05 mm", "5 or 6 links · 2,000 plates"]
-  expect tab.count(css(".plate")) == 2000
-}
-
-test "the longest spacing and note stay clear of the next figure, in a window of any width" {
-  set_time_limit(120s)
-  tab = open_plan(fine_comb(2))
-  tab.click("Pause")
-  expect figure(tab, "spacing")[1].size >= "5,000 or 5,001 links · 2 plates".size
-  for width in [1280, 1000, 620, 360] {
-    tab.resize(width, 800)
-    expect not tab.overflows_horizontally(css(".figures > div"))
-    expect not tab.overflows_horizontally(css(".figures"))
   }
 }

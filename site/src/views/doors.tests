@@ -1,7 +1,8 @@
+// Doors and their landings. The seats that they reach are in seats.tests.
 import test_tabs { BrowserTab, css }
-import ../pages { enter, open_plan, saved_plan }
+import ../pages { enter, figure, figures, open_plan, saved_plan, verdict }
 import ../rules/helpers { box, box_with_door }
-import ../rules/plan { Wall }
+import ../rules/plan { Door, Pillar, Wall }
 import ./pointers { drag }
 
 with test_tabs
@@ -67,4 +68,33 @@ test "a landing is drawn to scale, just inside its wall" {
     )
   )
   expect in_decimetres == [[23, 0, 14, 9], [91, 23, 9, 14], [23, 71, 14, 9], [0, 23, 9, 14]]
+}
+
+test "a landing takes the place of stools, and is blocked once the counter is on it" {
+  tab = open_plan(box_with_door(:south, 4000))
+  enter(tab, "Room depth", "6700")
+  expect figures(tab, ids: ["seats", "wait"]) == "20 2:28"
+  expect tab.count(css(".stool")) == 20
+  enter(tab, "Room depth", "6300")
+  expect verdict(tab) == "Rejected. Door 1 is blocked."
+}
+
+test "a door that opens onto the kitchen or a pillar is blocked, and its landing is marked" {
+  var plan = box_with_door(:south, 5000)
+  plan.room.doors.push(Door { wall: :west, position: 7000 })
+  tab = open_plan(plan)
+  expect verdict(tab) == "Rejected. Door 2 is blocked."
+  expect ["x", "y", "width", "height"].map(it => tab.attribute(css(".fault"), it) else "")
+    == ["0", "6550", "900", "900"]
+
+  tab.focus("Door 2")
+  tab.type("Wall", "South")
+  enter(tab, "From west wall", "2450")
+  expect verdict(tab).starts_with("Accepted.") and figure(tab, "seats")[0] == "22"
+  expect tab.count(css(".fault")) == 0
+
+  tab.click("Add a pillar")
+  enter(tab, "From north wall", "7000")
+  expect saved_plan(tab).room.pillars == [Pillar { x: 5000, y: 7000, size: 400 }]
+  expect verdict(tab) == "Rejected. Door 1 is blocked."
 }
