@@ -41,6 +41,30 @@ test "every field that's left empty says so, and gets its value back" {
   }
 }
 
+test "every field has its own limits, and only a link's has decimals" {
+  tab = open_plan(furnished())
+  tab.click("Pause")
+  (west, north) = ("From west wall 0 20000", "From north wall 0 20000")
+  var offered = List<Text>()
+  for owner in owners {
+    for label in fields_of(tab, owner) {
+      limits = ["min", "max", "step"].filter_map(name => tab.attribute(label, name))
+      offered.push("{label} {limits.join(" ")}")
+    }
+
+    // The sidebar would otherwise still have this part's fields.
+    tab.press("escape")
+  }
+
+  expect offered == [
+    west, north, "Bend radius 50 3000", west, north, "Pillar size 100 2000", west,
+    "Door width 700 2000", west, north, "Kitchen width 500 20000", "Kitchen depth 500 20000",
+    "Plate size 100 300", "Least gap 1 50", "Link length 20 200 0.01", "Belt speed 10 300",
+    "Fresh for 1 240", "Plates on the belt 1 2000", "Room width 3000 20000",
+    "Room depth 3000 20000", "Seat width 500 1200", "Counter depth 300 800", "Aisle width 450 1200",
+  ]
+}
+
 test "Enter in an empty field says so too, and no other entry is called empty" {
   tab = open_plan(box())
   for typed in ["160", "15", ""] {

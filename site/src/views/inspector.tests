@@ -1,7 +1,7 @@
 import test_tabs { BrowserTab, css }
-import ../pages { enter, figure, open_oblong, open_plan, saved_plan, verdict }
+import ../pages { enter, figure, figures, open_oblong, open_plan, saved_plan, verdict }
 import ../rules/edits
-import ../rules/helpers { oblong, stepped_box }
+import ../rules/helpers { box, oblong, stepped_box }
 import ../rules/plan { Corner, Kitchen, Pillar }
 
 with test_tabs
@@ -181,4 +181,39 @@ test "a corner that's put on its neighbour says so, and isn't given a bend" {
   expect tab.is_visible("It's in the same spot as B.")
   tab.focus("Corner B")
   expect tab.is_visible("It's in the same spot as C.")
+}
+
+test "a new corner has no bend, and only cuts its straight in two" {
+  tab = open_plan(box())
+  tab.focus("Straight A–B")
+  tab.click("Add a corner")
+  expect saved_plan(tab).route.corners[1] == Corner { x: 4000, y: 2000, radius: 500 }
+  expect tab.is_visible("It's in line with its neighbours.")
+  expect tab.count(css(".handle.bend")) == 4 and tab.count(css("[aria-label='Bend B']")) == 0
+  cells = tab.texts(css("#pieces tbody td"))
+  expect cells[3..9] == ["Straight A–B", "", "2,500.0", "Straight B–C", "", "2,489.2"]
+  expect cells[12..15] == ["Straight C–D", "Take-up", "2,000.4"] and not cells.has("Bend B")
+  expect figures(tab, ids: ["links", "seats"]) == "214 22"
+}
+
+test "a pillar's or a kitchen's size is refused if it's out of range, and else pulled indoors" {
+  var plan = box()
+  plan.room.pillars = [Pillar { x: 4000, y: 3500, size: 400 }]
+  tab = open_plan(plan)
+  tab.focus("Pillar 1")
+  for size in ["99", "2001"] {
+    enter(tab, "Pillar size", size)
+    expect saved_plan(tab) == plan
+  }
+
+  enter(tab, "Pillar size", "2000")
+  plan.room.pillars[0].size = 2000
+  expect saved_plan(tab) == plan
+
+  tab.focus("Kitchen")
+  enter(tab, "Kitchen width", "499")
+  expect saved_plan(tab) == plan
+  enter(tab, "Kitchen width", "20000")
+  plan.room.kitchen.width = 10_000
+  expect saved_plan(tab) == plan and tab.value("Kitchen width") == "10000"
 }

@@ -1,7 +1,7 @@
 // Which way the take-up slides, and what happens if it can't.
 import test_tabs { css }
-import ../pages { enter, figure, open_plan, verdict }
-import ../rules/helpers { box, ell_route, oblong }
+import ../pages { enter, figure, open_plan, saved_plan, verdict }
+import ../rules/helpers { box, ell_route, oblong, route_through }
 import ../rules/plan { Pillar, Plan }
 
 with test_tabs
@@ -51,4 +51,19 @@ test "the take-up slides the longer way, if the shorter would block a door" {
   expect tab.count(css(".stool")) == 20 and tab.count(css(".cut-off")) == 18
   expect figure(tab, "seats")[0] == "2"
     and verdict(tab).ends_with(" But 18 seats can't be reached.")
+}
+
+test "if no straight can take up the slack, the button says so and changes nothing" {
+  plan = Plan { ..box(), route: route_through([(900, 900), (900, 900), (900, 900)], take_up: 0) }
+  tab = open_plan(plan)
+  tab.click("Find a straight that can")
+  expect tab.is_visible("No straight can. Open out the loop first.") and saved_plan(tab) == plan
+}
+
+test "a loop that's whole links as it's drawn has no slack" {
+  var plan = box()
+  for edit corner in plan.route.corners { corner.radius = 466 }
+  tab = open_plan(plan)
+  expect verdict(tab) == "Accepted. The loop closes as drawn, with no slack for B–C."
+  expect figure(tab, "links")[0] == "215"
 }

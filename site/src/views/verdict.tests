@@ -1,7 +1,7 @@
 import test_tabs { css, open_tab }
 import ../pages { enter, figure, figures, open_oblong, open_plan, verdict }
-import ../rules/helpers { box, oblong }
-import ../rules/plan { Corner }
+import ../rules/helpers { box, box_with_door, oblong, with_plates }
+import ../rules/plan { Corner, Kitchen, Pillar }
 
 with test_tabs
 
@@ -41,4 +41,33 @@ test "two corners in one spot are rejected, on a straight that heads east or wes
   tab = open_plan(plan)
   expect verdict(tab) == "Rejected. Corners {names} are in the same spot."
   expect ["cx", "cy"].map(it => tab.attribute(css(".fault"), it) else "") == ["4000", "{y}"]
+}
+
+test "every warning is given, one after another" {
+  var plan = with_plates(box_with_door(:south, 5000), 200)
+  (plan.room.pillars, plan.belt.fresh_for) = ([Pillar { x: 2600, y: 400, size: 400 }], 3)
+  tab = open_plan(plan)
+  expect verdict(tab)
+    == [
+      "Accepted. But a plate goes stale before it finishes one lap.",
+      "Speed up the belt, or shorten the loop. But 1 seat can't be reached.",
+      "But there's room for only 107 of the 200 plates.",
+    ].join(" ")
+  expect figures(tab, ids: ["seats", "laps"]) == "21 0"
+  expect tab.texts(css("#marked-plate"))[0].ends_with(" old, with no fresh lap")
+}
+
+test "faults of five kinds are given in order, and each is marked" {
+  var plan = box_with_door(:east, 3500)
+  (plan.route.corners[1].x, plan.route.corners[2].x) = (9950, 9950)
+  (plan.route.corners[0].radius, plan.route.take_up) = (100, 0)
+  plan.room.kitchen = Kitchen { x: 0, y: 6000, width: 2000, depth: 2000 }
+  plan.room.pillars = [Pillar { x: 4000, y: 5000, size: 400 }]
+  tab = open_plan(plan)
+  expect verdict(tab)
+    == [
+      "Rejected. The belt hits pillar 1. The belt runs into a wall. The belt misses the kitchen.",
+      "Bend A is tighter than the 129 mm that this belt can take. Door 1 is blocked.",
+    ].join(" ")
+  expect tab.count(css(".fault")) == 5 and figure(tab, "links")[0] == "290"
 }

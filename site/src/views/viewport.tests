@@ -4,7 +4,8 @@ import ../rules/helpers { box, box_with_door, route_through }
 import ../rules/plan { Corner, Door, Kitchen, Pillar, Plan, Room, corner_name }
 import ../samples { Sample }
 import ./pointers {
-  middle_pixel, point_at_pixel, slide, slide_to_pixel, swipe, tap, touch, touch_pixel,
+  hold, middle_pixel, point_at, point_at_pixel, slide, slide_to_pixel, swipe, tap, touch,
+  touch_pixel,
 }
 
 with test_tabs
@@ -209,6 +210,39 @@ test "a pinch zooms, though one of its fingers is on a straight" {
   tab.finger_up(finger: 2)
   expect_namba_untouched(tab)
   expect floor_width(tab) > 1.3 * width
+}
+
+test "when one finger of a pinch lifts, the other pans, and the part stays chosen" {
+  set_time_limit(120s)
+  tab = open_on(:phone, Sample.namba.plan())
+  width = floor_width(tab)
+  touch(tab, (5000, 5200))
+  touch(tab, (6500, 3700), finger: 2)
+  slide(tab, (6500, 2700), finger: 2)
+  slide(tab, (5000, 6200))
+  tab.finger_up(finger: 2)
+  zoomed = tab.bounding_box(css("#floor"))
+  expect zoomed.width > 1.3 * width
+
+  slide(tab, (5500, 6200))
+  panned = tab.bounding_box(css("#floor"))
+  expect panned.x > zoomed.x + 10.0 and panned.width.is_near(zoomed.width, 0.01)
+  tab.finger_up()
+  expect chosen(tab) == "Straight G–H"
+  expect_namba_untouched(tab)
+}
+
+test "a finger neither takes over nor drops what the mouse is dragging" {
+  set_time_limit(120s)
+  var plan = box()
+  tab = open_on(:tablet, plan)
+  hold(tab, (7000, 2000), (8000, 1500))
+  swipe(tab, each((7000, 5000), (9000, 7000)), (8000, 6000))
+  expect saved_plan(tab) == plan
+  point_at(tab, (8500, 1500))
+  tab.pointer_up()
+  (plan.route.corners[1].x, plan.route.corners[1].y) = (8500, 1500)
+  expect saved_plan(tab) == plan
 }
 
 test "a second finger puts back what the first had dragged, until both have lifted" {
