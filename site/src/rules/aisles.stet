@@ -3,7 +3,7 @@
 // A walker is followed from node to node of a grid. Any place is within 22 mm of a node, so where a
 // walker 50 mm wider could go, this one finds a way beside it.
 import ./geometry { Point, Shape }
-import ./grid { Course, Flood, Obstacle, columns, pitch }
+import ./grid { Course, Flood, Obstacle, columns, node_step }
 import ./landings { Landing }
 import ./plan { Plan, Room }
 import ./seating { Spot, counter_edge, diner_radius }
@@ -57,7 +57,7 @@ pub spec fn is_entrance(node: Int, course: Course, room: Room) -> Bool {
 
 // The flood is of this course, and has started from every entrance and from nowhere else.
 pub spec fn is_explored(flood: Flood, course: Course, room: Room) -> Bool {
-  flood.open.size == (course.floor.bottom / pitch + 1) * columns
+  flood.open.size == (course.floor.bottom / node_step + 1) * columns
     and (every node, is_open in flood.open {
       is_open == course.is_open(grid.point(node))
         and (not flood.is_start(node) or is_entrance(node, course, room))
@@ -108,8 +108,8 @@ fn enter(edit flood: Flood, landing: Landing, course: Course) {
   claim has_entered_only(flood, old flood, landing, course)
 
   box = landing.shape().core
-  (west, east) = (max(box.left, 0) / pitch, min(box.right / pitch + 2, columns))
-  for row in max(box.top, 0) / pitch..box.bottom / pitch + 2 {
+  (west, east) = (max(box.left, 0) / node_step, min(box.right / node_step + 2, columns))
+  for row in max(box.top, 0) / node_step..box.bottom / node_step + 2 {
     invariant has_entered(flood, row * columns, landing, course)
     invariant has_entered_only(flood, old flood, landing, course)
 
@@ -172,7 +172,9 @@ pub spec fn are_sorted_out(
 pub data Access {
   reached: List<Spot>,
   cut_off: List<Spot> = [],
-  walkable: List<(Point, Point)> = [],  // Lines, a pitch apart, that a walker's centre can get to.
+
+  // Lines along the grid's rows, where a walker's centre can go.
+  walkable: List<(Point, Point)> = [],
 }
 
 pub fn Access.new(plan: Plan, belt: [Point], stools: [Spot]) -> Access {

@@ -61,6 +61,7 @@ pub fn Belt.plate_room(self) -> Int { @plate + @gap }
 
 pub fn Belt.half_width(self) -> Int { (@plate_room() + 1) / 2 + rail_width }
 pub fn Belt.width(self) -> Int { 2 * @half_width() }
+pub fn Belt.width_between_rails(self) -> Int { @width() - 2 * rail_width }
 
 // On a tighter bend the belt's inner edge would fold over itself, or the chain would lock.
 pub fn Belt.least_radius(self) -> Int {

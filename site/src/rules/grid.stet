@@ -2,13 +2,13 @@
 import ./geometry { Box, Point, Shape }
 
 // The distance from one node to the next.
-pub const pitch = 30
+pub const node_step = 30
 
 // Nodes are numbered row by row, and a row is as long as the widest room.
-pub const columns = 20_000 / pitch + 1
+pub const columns = 20_000 / node_step + 1
 
 pub fn point(node: Int) -> Point {
-  Point { x: node % columns * pitch, y: node / columns * pitch }
+  Point { x: node % columns * node_step, y: node / columns * node_step }
 }
 
 type Radius = Int where 0 < it <= 1000
@@ -27,11 +27,11 @@ pub fn Course.is_open(self, at: Point) -> Bool {
 // Whether the circle can stand at each node. An obstacle closes one run of each row that's near it,
 // so no node is tried against them all.
 pub fn Course.open_nodes(self) -> List<Bool> {
-  claim result.size == (@floor.bottom / pitch + 1) * columns
+  claim result.size == (@floor.bottom / node_step + 1) * columns
   claim every node, is_open in result { is_open == @is_open(point(node)) }
 
   // Where the longest of the closed runs that start at each node ends.
-  var ends = List.filled((@floor.bottom / pitch + 1) * columns, i32(0))
+  var ends = List.filled((@floor.bottom / node_step + 1) * columns, i32(0))
   for done, shape in @obstacles {
     invariant every node in 0..ends.size {
       is_closed(ends, node) == (any i in 0..done { @obstacles[i].is_hit_by(point(node), @radius) })
@@ -66,7 +66,7 @@ fn close_runs(edit ends: List<i32>, shape: Obstacle, radius: Radius) {
   }
 
   (box, reach) = (shape.core, shape.rounding + radius)
-  (first, last) = (max(box.top - reach, 0) / pitch, (box.bottom + reach) / pitch)
+  (first, last) = (max(box.top - reach, 0) / node_step, (box.bottom + reach) / node_step)
   prove every node in 0..ends.size {
     not shape.is_hit_by(point(node), radius) or first <= node / columns <= last
   } by {
@@ -94,12 +94,12 @@ fn close_run(edit ends: List<i32>, shape: Obstacle, radius: Radius, row: Size) {
   }
 
   (box, reach) = (shape.core, shape.rounding + radius)
-  down = max(max(box.top - row * pitch, row * pitch - box.bottom), 0)
+  down = max(max(box.top - row * node_step, row * node_step - box.bottom), 0)
   if down >= reach { return }
 
   across = (reach * reach - down * down - 1).isqrt()
-  from = row * columns + max(box.left - across + pitch - 1, 0) / pitch
-  to = row * columns + min(max(box.right + across + pitch, 0) / pitch, columns)
+  from = row * columns + max(box.left - across + node_step - 1, 0) / node_step
+  to = row * columns + min(max(box.right + across + node_step, 0) / node_step, columns)
 
   // The run is just those nodes of this row where the circle would overlap the shape.
   prove every node in 0..ends.size {
@@ -272,8 +272,8 @@ pub fn Flood.node_within(self, distance: Size, target: Point) -> Int? {
   }
 
   (west, east) =
-    (max(target.x - distance, 0) / pitch, min((target.x + distance) / pitch + 1, columns))
-  (north, south) = (max(target.y - distance, 0) / pitch, (target.y + distance) / pitch + 1)
+    (max(target.x - distance, 0) / node_step, min((target.x + distance) / node_step + 1, columns))
+  (north, south) = (max(target.y - distance, 0) / node_step, (target.y + distance) / node_step + 1)
   prove every node in 0..@open.size {
     not is_within(distance, point(node), target)
       or (north <= node / columns < south and west <= node % columns < east)

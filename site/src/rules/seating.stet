@@ -1,4 +1,5 @@
-// Where diners sit. The counter runs round the outside of the loop, and the inside is for staff.
+// Where the stools stand. The counter runs round the outside of the loop, and the inside is for
+// staff. A stool counts as a seat only if it can be reached, which is for aisles.stet to say.
 import ./geometry { Point, Shape, are_apart }
 import ./landings { Landing }
 import ./marks { Marks }
@@ -86,49 +87,49 @@ pub fn have_elbow_room(a: Spot, b: Spot, plan: Plan) -> Bool {
 }
 
 // Takes each spot in turn that still has room.
-fn choose_seats(spots: [Spot], marks: Marks, plan: Plan) -> List<Spot> {
-  claim every seat in result { spots.has(seat) and is_free(seat, marks.points, plan) }
+fn choose_stools(spots: [Spot], marks: Marks, plan: Plan) -> List<Spot> {
+  claim every stool in result { spots.has(stool) and is_free(stool, marks.points, plan) }
   claim every later in 0..result.size {
     every earlier in 0..later { have_elbow_room(result[earlier], result[later], plan) }
   }
 
-  // No seat could be added without moving another.
+  // No stool could be added without moving another.
   claim every spot in spots {
     not is_free(spot, marks.points, plan)
-      or (any seat in result { not have_elbow_room(seat, spot, plan) })
+      or (any stool in result { not have_elbow_room(stool, spot, plan) })
   }
 
-  var seats = List<Spot>()
+  var stools = List<Spot>()
   for spot in spots {
-    // The latest seat is the likeliest to be in the way, so the search starts there.
-    is_crowded = seats.find_last_where(seat => not have_elbow_room(seat, spot, plan)) is not none
-    if not is_crowded and has_room(spot, marks, plan) { seats.push(spot) }
+    // The latest stool is the likeliest to be in the way, so the search starts there.
+    is_crowded = stools.find_last_where(stool => not have_elbow_room(stool, spot, plan)) is not none
+    if not is_crowded and has_room(spot, marks, plan) { stools.push(spot) }
   }
 
-  seats
+  stools
 }
 
-// Each seat faces its own mark, and is clear of the room, the belt and every other seat.
-pub spec fn fit(
-  seats: [Spot],
+// Each stool faces its own mark, and is clear of the room, the belt and every other stool.
+pub spec fn stools_fit(
+  stools: [Spot],
   poses: [Pose],
   belt: [Point],
   is_clockwise: Bool,
   plan: Plan,
 ) -> Bool {
-  (every seat in seats {
-    seat.mark < poses.size
-      and seat == spot_at(poses, seat.mark, is_clockwise, plan)
-      and is_free(seat, belt, plan)
+  (every stool in stools {
+    stool.mark < poses.size
+      and stool == spot_at(poses, stool.mark, is_clockwise, plan)
+      and is_free(stool, belt, plan)
   })
-    and (every later in 0..seats.size {
-      every earlier in 0..later { have_elbow_room(seats[earlier], seats[later], plan) }
+    and (every later in 0..stools.size {
+      every earlier in 0..later { have_elbow_room(stools[earlier], stools[later], plan) }
     })
 }
 
-// No seat is missing: one more at any mark would have no room, or would crowd another.
+// No stool is missing: one more at any mark would have no room, or would crowd another.
 pub spec fn fill_the_counter(
-  seats: [Spot],
+  stools: [Spot],
   poses: [Pose],
   belt: [Point],
   is_clockwise: Bool,
@@ -136,12 +137,13 @@ pub spec fn fill_the_counter(
 ) -> Bool {
   every mark in 0..poses.size {
     spot = spot_at(poses, mark, is_clockwise, plan)
-    not is_free(spot, belt, plan) or (any seat in seats { not have_elbow_room(seat, spot, plan) })
+    not is_free(spot, belt, plan)
+      or (any stool in stools { not have_elbow_room(stool, spot, plan) })
   }
 }
 
-// The seats along the whole counter, from the mark `start`.
-pub fn set_out(
+// The stools along the whole counter, from the mark `start`.
+pub fn set_out_stools(
   poses: [Pose],
   start: Size,
   marks: Marks,
@@ -149,8 +151,8 @@ pub fn set_out(
   plan: Plan,
 ) -> List<Spot> {
   require start < poses.size
-  claim fit(result, poses, marks.points, is_clockwise, plan)
+  claim stools_fit(result, poses, marks.points, is_clockwise, plan)
   claim fill_the_counter(result, poses, marks.points, is_clockwise, plan)
 
-  choose_seats(spots(poses, start, is_clockwise, plan), marks, plan)
+  choose_stools(spots(poses, start, is_clockwise, plan), marks, plan)
 }

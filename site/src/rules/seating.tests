@@ -6,7 +6,7 @@ fn stools(plan: Plan) -> List<Point> {
   track = drawn_track(plan.route)
   poses = track.poses(10.0)
   marks = Marks(poses.map(pose => pose.at.rounded()))
-  choose_seats(spots(poses, 0, track.is_clockwise(), plan), marks, plan).map(seat => seat.stool)
+  choose_stools(spots(poses, 0, track.is_clockwise(), plan), marks, plan).map(spot => spot.stool)
 }
 
 // The stools are 756 mm from the middle of the belt, which runs along y = 2000.

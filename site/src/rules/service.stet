@@ -36,7 +36,7 @@ pub data Service {
 
 pub spec fn Service.spots(self) -> [Spot] { @seats.map(seat => seat.spot) }
 
-// `exit` is in a pass that counts, and is the end of it if the belt ever comes out of the kitchen.
+// The chefs can load at `exit`, and can't at the next mark, unless they can at every one.
 pub spec fn leaves_at(exit: Size, can_load: [Bool], is_forward: Bool) -> Bool {
   exit < can_load.size
     and can_load[exit]
@@ -58,7 +58,7 @@ pub spec fn are_numbered(seats: [Seat], exit: Int, count: Int, is_forward: Bool)
     })
 }
 
-// A seat's distance runs back along the belt to the nearest mark in a pass that counts, and its
+// A seat's distance runs back along the belt to the nearest mark where the chefs can load, and its
 // wait is the time that the belt takes to cover that, to the nearest second.
 pub spec fn is_timed(seat: Seat, can_load: [Bool], is_forward: Bool, plan: Plan) -> Bool {
   (mark, count, steps) = (seat.spot.mark, can_load.size, seat.distance / mark_step)
@@ -98,7 +98,7 @@ pub fn Service.new(
   claim every seat in result.seats { is_timed(seat, can_load, result.is_forward, plan) }
   claim leaves_at(result.exit, can_load, result.is_forward)
   claim are_numbered(result.seats, result.exit, poses.size, result.is_forward)
-  claim seating.fit(result.stools, poses, marks.points, chain.track.is_clockwise(), plan)
+  claim seating.stools_fit(result.stools, poses, marks.points, chain.track.is_clockwise(), plan)
   claim seating.fill_the_counter(
     result.stools,
     poses,
@@ -113,10 +113,10 @@ pub fn Service.new(
   exit =
     timing.kitchen_exit(can_load, is_forward) else can_load.find(true) else panic("no pass counts")
 
-  // Seats are always set out in the corners' order, so that reversing the belt doesn't move them.
+  // Stools are always set out in the corners' order, so that reversing the belt doesn't move them.
   start = marks.points.find_where(point => plan.room.kitchen.box().has(point))
     else panic("the belt misses the kitchen")
-  stools = seating.set_out(poses, start, marks, is_clockwise, plan)
+  stools = seating.set_out_stools(poses, start, marks, is_clockwise, plan)
   Access { reached, cut_off, walkable } = Access(plan, marks.points, stools)
   var spots = copy reached
   spots.sort_by(

@@ -18,7 +18,9 @@ pub type Survey {
   pub readonly track: Track,  // The chain's, or else the loop as it was drawn.
   pub readonly radii: List<Int?>,
   pub readonly marks: Marks,
-  pub readonly can_load: List<Bool>,  // Whether each mark is in a pass that counts.
+
+  // Whether each mark is in a pass that counts, or is just beyond one and rounds into the kitchen.
+  pub readonly can_load: List<Bool>,
   pub readonly faults: List<Fault>,
   pub readonly service: Service?,
 }
@@ -82,7 +84,7 @@ pub type Survey {
   // The stools fit and none is left out.
   claim if @service is some(served) {
     poses = @track.poses(F64(mark_step))
-    seating.fit(served.stools, poses, @marks.points, @track.is_clockwise(), @plan)
+    seating.stools_fit(served.stools, poses, @marks.points, @track.is_clockwise(), @plan)
       and seating.fill_the_counter(
         served.stools,
         poses,

@@ -46,7 +46,7 @@ pub spec fn is_exit(can_load: [Bool], mark: Int, is_forward: Bool) -> Bool {
   can_load[mark] and not can_load[next]
 }
 
-// The last mark of a pass that counts. It's none if the belt never comes out of the kitchen.
+// The last mark of a pass where the chefs can load. It's none if the belt never leaves the kitchen.
 pub fn kitchen_exit(can_load: [Bool], is_forward: Bool) -> Size? {
   spec count = can_load.size
   claim if result is some(exit) { exit < count and is_exit(can_load, exit, is_forward) }

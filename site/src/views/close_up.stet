@@ -34,6 +34,7 @@ pub view CloseUp(belt: Belt, service: Service) {
 view PlatePair(belt: Belt, radius: Int, links: Int, pitch: Int) {
   live link_angle = (in_mm(belt.link.units) / F64(radius)).to_degrees()
   live half_angle = @link_angle * F64(links) / 2.0
+  live between_rails = belt.width_between_rails()
 
   // Both pictures are framed for the wider pair, so that they're to the same scale.
   live reach = (pitch * belt.link.units / units_per_mm + belt.plate) * 3 / 5
@@ -44,13 +45,13 @@ view PlatePair(belt: Belt, radius: Int, links: Int, pitch: Int) {
       aria-hidden="true"
     >
       <circle class="rails" r={radius} stroke-width={belt.width()}/>
-      <circle class="belt" r={radius} stroke-width={belt.width() - 20}/>
+      <circle class="belt" r={radius} stroke-width={@between_rails}/>
       for link in -links..=2 * links {
         angle = @link_angle * F64(link) - @half_angle
         if angle.abs() < 170.0 {
           <path
             class="joint"
-            d="M 0 {-radius - belt.half_width() + 10} v {belt.width() - 20}"
+            d="M 0 {-radius - @between_rails / 2} v {@between_rails}"
             transform="rotate({angle})"
           />
         }

@@ -24,7 +24,7 @@ pub view Plates(plan: Plan, chain: Chain, service: Service) {
     <path
       class="joints"
       d={@outline}
-      stroke-width={plan.belt.width() - 20}
+      stroke-width={plan.belt.width_between_rails()}
       stroke-dasharray="6 {@link - 6.0}"
       stroke-dashoffset={(3.0 - service.along(service.exit, @ridden)).floor_mod(@link)}
     />

@@ -51,7 +51,7 @@ pub view Aisles(walkable: [(Point, Point)], width: Int) {
   live lines = walkable.map(((from, to)) => "M {from.x} {from.y} H {to.x}").join(" ")
 
   <path class="aisles" d={@lines} stroke-width={width}/>
-  <path class="aisle-middles" d={@lines} stroke-width={grid.pitch}/>
+  <path class="aisle-middles" d={@lines} stroke-width={grid.node_step}/>
 }
 
 // The counter is a wide stroke along the track, whose inner half is then painted over.
@@ -68,10 +68,10 @@ pub view Counter(survey: Survey) {
 
 pub view Belt(survey: Survey) {
   live outline = paths.outline(survey.track)
-  live width = survey.plan.belt.width()
+  live belt = survey.plan.belt
 
-  <path class="rails" d={@outline} stroke-width={@width}/>
-  <path id="belt" class="belt" d={@outline} stroke-width={@width - 20}/>
+  <path class="rails" d={@outline} stroke-width={@belt.width()}/>
+  <path id="belt" class="belt" d={@outline} stroke-width={@belt.width_between_rails()}/>
 }
 
 // Rings each place where the layout goes wrong.
