@@ -68,3 +68,11 @@ pub proof fn no_plates_are_bunched(
     has_its_share(survey.plan.belt, service, chain, plate)
   }
 }
+
+// A plate that does all of its laps is still fresh as it comes off.
+pub proof fn no_plate_goes_stale(survey: Survey, service: Service, chain: Chain) {
+  require survey.service == some(service), identical(survey.chain, some(chain))
+
+  spec belt = survey.plan.belt
+  claim service.laps * chain.links * belt.link.units <= belt.fresh_for * 60 * belt.speed * 100
+}
