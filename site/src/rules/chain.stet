@@ -23,10 +23,12 @@ pub type Chain {
   pub readonly slide: F64,     // How far the take-up straight has moved to its right.
   pub readonly taken_up: F64,  // How much longer that has made the loop.
 
-  // The length of each bend and then of the straight after it, in hundredths of a millimetre.
-  pub readonly pieces: List<Int>,
+  // The length of the piece of track at each corner, and of the one after it, in hundredths of a
+  // millimetre.
+  pub readonly bends: List<Int>,
+  pub readonly straights: List<Int>,
 }
-  claim @links >= 1 and @pieces.sum() == @links * @link.units
+  claim @links >= 1 and @bends.sum() + @straights.sum() == @links * @link.units
   claim @track.length().is_near(F64(@links) * (F64(@link.units) / 100.0), tolerance)
 
 // In hundredths of a millimetre.
@@ -73,24 +75,27 @@ fn close(route: Loop, link: LinkLength, way: Way) -> Chain? {
 
   // Every piece is as long as its part of that track, but for the take-up straight.
   claim if result is some(chain) {
-    chain.pieces.size == 2 * chain.track.legs.size
+    chain.bends.size == chain.track.legs.size
+      and chain.straights.size == chain.track.legs.size
       and (every i, leg in chain.track.legs {
-        chain.pieces[2 * i] == 10 * tenths(leg.bend.length())
-          and (i == route.take_up or chain.pieces[2 * i + 1] == 10 * tenths(leg.straight))
+        chain.bends[i] == 10 * tenths(leg.bend.length())
+          and (i == route.take_up or chain.straights[i] == 10 * tenths(leg.straight))
       })
   }
 
   Fit { links, slide } = try shortest_slide(route, in_mm(link.units), way)
   if links == 0 { return none }
   track = slid_track(route, slide)
-  pieces = take_up(measure(track), 2 * route.take_up + 1, links * link.units)
+  bends = measure(track.legs.map(leg => leg.bend.length()))
+  straights = measure(track.legs.map(leg => leg.straight))
   Chain {
     track,
     links,
     link,
     slide,
     taken_up: track.length() - drawn_track(route).length(),
-    pieces,
+    straights: take_up(straights, route.take_up, links * link.units - bends.sum()),
+    bends,
   }
 }
 
@@ -166,14 +171,11 @@ fn slide_for(route: Loop, length: F64, from: F64, to: F64) -> F64? {
 
 // Lengths are rounded down to a tenth, so that the take-up straight is never left with less than
 // nothing.
-fn measure(track: Track) -> List<Int> {
-  claim result.size == 2 * track.legs.size
-  claim every i, leg in track.legs {
-    result[2 * i] == 10 * tenths(leg.bend.length())
-      and result[2 * i + 1] == 10 * tenths(leg.straight)
-  }
+fn measure(lengths: [F64]) -> List<Int> {
+  claim result.size == lengths.size
+  claim every i, length in lengths { result[i] == 10 * tenths(length) }
 
-  track.legs.flat_map(leg => [10 * tenths(leg.bend.length()), 10 * tenths(leg.straight)])
+  lengths.map(length => 10 * tenths(length))
 }
 
 fn tenths(length: F64) -> Int {

@@ -11,7 +11,8 @@ test "the take-up slides by half the slack, and nothing else moves" {
   expect chain.links == 151
   expect chain.taken_up.is_near(-41.59, 0.01) and chain.slide.is_near(20.80, 0.01)
   expect chain.track.legs.map(leg => leg.bend.corner.rounded().x) == [1021, 7000, 7000, 1021]
-  expect chain.pieces == [78_530, 497_920, 78_530, 100_000, 78_530, 497_920, 78_530, 100_040]
+  expect chain.bends == [78_530, 78_530, 78_530, 78_530]
+  expect chain.straights == [497_920, 100_000, 497_920, 100_040]
 }
 
 test "a link is added when that's nearer" {
@@ -29,7 +30,7 @@ test "a straight between a left bend and a right one can't take up slack" {
 test "a half-circle end takes up slack, though it has no straight to speak of" {
   route = route_through([(0, 0), (4000, 0), (4000, 600), (0, 600)], take_up: 1)
   chain = shortest(route, 76.2) else panic("it didn't close")
-  expect chain.pieces.all(piece => piece >= 0)
+  expect (chain.bends + chain.straights).all(piece => piece >= 0)
 }
 
 test "a loop that's all in one spot has no chain" {
@@ -77,10 +78,11 @@ fn check_slide_to(side: F64, found: Chain?, route: Loop, link: LinkLength) {
 
   expect chain.track.length().is_near(F64(chain.links * link.units) / 100.0, 0.001)
   expect chain.taken_up.abs() <= F64(link.units) / 100.0 + 0.001
+  piece_count = chain.bends.size + chain.straights.size
   for i, leg in chain.track.legs {
-    expect chain.pieces[2 * i + 1] >= 0
-    expect F64(chain.pieces[2 * i]).is_near(leg.bend.length() * 100.0, 10.0)
-    expect F64(chain.pieces[2 * i + 1]).is_near(leg.straight * 100.0, 10.0 * F64(chain.pieces.size))
+    expect chain.straights[i] >= 0
+    expect F64(chain.bends[i]).is_near(leg.bend.length() * 100.0, 10.0)
+    expect F64(chain.straights[i]).is_near(leg.straight * 100.0, 10.0 * F64(piece_count))
   }
 }
 

@@ -117,7 +117,7 @@ test "a bend with straight on both sides has its radius, whichever way round it'
   expect survey.radii == [500, 500, 500, 300, 300, 500, 500, 500] and chain.links == 246
 
   // These are E–F and F–G.
-  expect chain.pieces[9] == 10_000 and chain.pieces[11] == 60_000
+  expect chain.straights[4] == 10_000 and chain.straights[5] == 60_000
   plan.route.corners.reverse()
   expect checked_survey(plan).radii == survey.radii.reversed()
 }

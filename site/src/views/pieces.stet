@@ -15,7 +15,7 @@ fn list_pieces(chain: Chain, route: Loop) -> List<Piece> {
       pieces.push(Piece {
         name: "Bend {corner_name(index)}",
         detail: words.arc(leg.bend),
-        length: chain.pieces[2 * index],
+        length: chain.bends[index],
       })
     }
 
@@ -23,7 +23,7 @@ fn list_pieces(chain: Chain, route: Loop) -> List<Piece> {
     pieces.push(Piece {
       name: "Straight {route.straight_name(index)}",
       detail,
-      length: chain.pieces[2 * index + 1],
+      length: chain.straights[index],
     })
   }
 
