@@ -3,7 +3,7 @@ import ./belt { Belt }
 import ./geometry { Point, are_apart }
 import ./landings { Landing }
 import ./marks { Marks, mark_step }
-import ./plan { Door, Loop, Plan, Room }
+import ./plan { Door, Kitchen, Loop, Plan, Room }
 import ./seating { counter_edge }
 import ./track { Bend, Track }
 
@@ -32,6 +32,47 @@ pub fn whole_radius(bend: Bend) -> Int? {
 
 pub fn radii(track: Track) -> List<Int?> { track.legs.map(leg => whole_radius(leg.bend)) }
 
+pub spec fn can_bend(radii: [Int?], belt: Belt) -> Bool {
+  every bend in radii {
+    if bend is some(radius) { radius >= belt.least_radius() }
+  }
+}
+
+pub spec fn has_corners_apart(route: Loop) -> Bool {
+  every corner in 0..route.corners.size { not route.is_doubled(corner) }
+}
+
+// The corner really has this fault. One that has a twin has no bend to call too tight.
+pub spec fn is_bad_corner(fault: Fault, route: Loop, radii: [Int?], belt: Belt) -> Bool {
+  match fault {
+    :same_spot(corner) => corner < route.corners.size and route.is_doubled(corner)
+    :too_tight(corner) => corner < radii.size
+      and radii[corner] is some(radius)
+      and radius < belt.least_radius()
+      and route.twin(corner) is none
+    else => false
+  }
+}
+
+pub fn bad_corners(route: Loop, radii: [Int?], belt: Belt) -> List<Fault> {
+  require radii.size == route.corners.size
+  claim result.is_empty() == (has_corners_apart(route) and can_bend(radii, belt))
+  claim every fault in result { is_bad_corner(fault, route, radii, belt) }
+
+  var faults = List<Fault>()
+  for corner in 0..route.corners.size {
+    if route.is_doubled(corner) { faults.push(:same_spot(corner)) }
+  }
+
+  for corner, bend in radii {
+    if bend is some(radius) and radius < belt.least_radius() and route.twin(corner) is none {
+      faults.push(:too_tight(corner))
+    }
+  }
+
+  faults
+}
+
 // The belt overlaps itself at two marks that are at least `along` apart, whichever way round the
 // loop that's measured.
 pub spec fn overlaps(points: [Point], belt: Belt, along: Int) -> Bool {
@@ -51,19 +92,13 @@ pub spec fn crosses_itself(points: [Point], belt: Belt) -> Bool {
   overlaps(points, belt, 3 * belt.least_radius() - (mark_step - 1))
 }
 
-pub spec fn fits(points: [Point], room: Room, belt: Belt) -> Bool {
+// The belt is clear of itself, the pillars and the walls.
+pub spec fn is_clear(points: [Point], room: Room, belt: Belt) -> Bool {
   not crosses_itself(points, belt)
     and (every pillar in room.pillars {
       every point in points { not pillar.shape().is_hit_by(point, belt.half_width()) }
     })
     and (every point in points { room.floor().holds(point, belt.half_width()) })
-    and (any point in points { room.kitchen.box().has(point) })
-}
-
-pub spec fn can_bend(radii: [Int?], belt: Belt) -> Bool {
-  every bend in radii {
-    if bend is some(radius) { radius >= belt.least_radius() }
-  }
 }
 
 // The belt really has this fault, at the pillar or the wall that's named.
@@ -75,62 +110,12 @@ pub spec fn is_collision(fault: Fault, points: [Point], room: Room, belt: Belt) 
         room.pillars[index].shape().is_hit_by(point, belt.half_width())
       })
     :hits_wall(at) => points.has(at) and not room.floor().holds(at, belt.half_width())
-    :misses_kitchen => every point in points { not room.kitchen.box().has(point) }
-    :cannot_close | :same_spot(_) | :too_tight(_) | :grazes_kitchen | :door_blocked(_) => false
-  }
-}
-
-pub spec fn is_tight_bend(fault: Fault, radii: [Int?], belt: Belt) -> Bool {
-  fault is :too_tight(corner)
-    and corner < radii.size
-    and radii[corner] is some(radius)
-    and radius < belt.least_radius()
-}
-
-fn tight_bends(radii: [Int?], belt: Belt) -> List<Fault> {
-  claim result.is_empty() == can_bend(radii, belt)
-  claim every fault in result { is_tight_bend(fault, radii, belt) }
-
-  var faults = List<Fault>()
-  for corner, bend in radii {
-    if bend is some(radius) and radius < belt.least_radius() { faults.push(:too_tight(corner)) }
-  }
-
-  faults
-}
-
-pub spec fn has_corners_apart(route: Loop) -> Bool {
-  every corner in 0..route.corners.size { not route.is_doubled(corner) }
-}
-
-// The corner really has this fault. One that has a twin has no bend to call too tight.
-pub spec fn is_bad_corner(fault: Fault, route: Loop, radii: [Int?], belt: Belt) -> Bool {
-  match fault {
-    :same_spot(corner) => corner < route.corners.size and route.is_doubled(corner)
-    :too_tight(corner) => is_tight_bend(fault, radii, belt) and route.twin(corner) is none
     else => false
   }
 }
 
-pub fn bad_corners(route: Loop, radii: [Int?], belt: Belt) -> List<Fault> {
-  require radii.size == route.corners.size
-  claim result.is_empty() == (has_corners_apart(route) and can_bend(radii, belt))
-  claim every fault in result { is_bad_corner(fault, route, radii, belt) }
-
-  var faults = List<Fault>()
-  for corner in 0..route.corners.size {
-    if route.is_doubled(corner) { faults.push(:same_spot(corner)) }
-  }
-
-  for fault in tight_bends(radii, belt) {
-    if fault is :too_tight(corner) and route.twin(corner) is none { faults.push(fault) }
-  }
-
-  faults
-}
-
 pub fn collisions(marks: Marks, room: Room, belt: Belt) -> List<Fault> {
-  claim result.is_empty() == fits(marks.points, room, belt)
+  claim result.is_empty() == is_clear(marks.points, room, belt)
   claim every fault in result { is_collision(fault, marks.points, room, belt) }
 
   var faults = pillar_hits(marks, room, belt)
@@ -140,7 +125,6 @@ pub fn collisions(marks: Marks, room: Room, belt: Belt) -> List<Fault> {
     faults.push(:hits_wall(at))
   }
 
-  if not marks.points.any(point => room.kitchen.box().has(point)) { faults.push(:misses_kitchen) }
   faults
 }
 
@@ -183,6 +167,28 @@ fn crossing(marks: Marks, belt: Belt) -> Point? {
   }
 
   none
+}
+
+// The chefs have nowhere to load the belt, and it really does miss the kitchen, or only graze it.
+pub spec fn is_kitchen_fault(
+  fault: Fault,
+  can_load: [Bool],
+  points: [Point],
+  kitchen: Kitchen,
+) -> Bool {
+  not can_load.has(true) and match fault {
+    :misses_kitchen => every point in points { not kitchen.box().has(point) }
+    :grazes_kitchen => any point in points { kitchen.box().has(point) }
+    else => false
+  }
+}
+
+pub fn kitchen_fault(can_load: [Bool], points: [Point], kitchen: Kitchen) -> Fault? {
+  claim (result is none) == can_load.has(true)
+  claim if result is some(fault) { is_kitchen_fault(fault, can_load, points, kitchen) }
+
+  if can_load.has(true) { return none }
+  if points.any(point => kitchen.box().has(point)) { :grazes_kitchen } else { :misses_kitchen }
 }
 
 // The belt is within the counter's edge, so one distance does for both.

@@ -1,13 +1,19 @@
 import ./chain { drawn_track }
 import ./helpers { oblong, route_through }
+import ./passes
 import ./plan { Kitchen, Loop, Pillar }
 
 // The usual belt is 172 mm wide, and can't take a radius under 126 mm.
 const usual = Belt {}
 
+// The loop's collisions as it's drawn, and any fault that it has at the kitchen.
 fn faults_of(route: Loop, room: Room) -> List<Fault> {
   poses = drawn_track(route).poses(F64(mark_step))
-  collisions(Marks(poses.map(pose => pose.at.rounded())), room, usual)
+  marks = Marks(poses.map(pose => pose.at.rounded()))
+  can_load = passes.loading_marks(poses, marks.points, room.kitchen)
+  var faults = collisions(marks, room, usual)
+  if kitchen_fault(can_load, marks.points, room.kitchen) is some(fault) { faults.push(fault) }
+  faults
 }
 
 fn faults_with(pillar: Pillar) -> List<Fault> {
@@ -43,7 +49,7 @@ test "two stretches cross when their edges overlap, though their centres don't" 
 test "the tightest hairpin isn't taken for a crossing" {
   hairpin = route_through([(1000, 2000), (7000, 2000), (7000, 2252), (1000, 2252)], radius: 126)
   expect faults_of(hairpin, oblong().room) == []
-  expect tight_bends(radii(drawn_track(hairpin)), usual) == []
+  expect bad_corners(hairpin, radii(drawn_track(hairpin)), usual) == []
 }
 
 test "the middle of the belt has to reach the kitchen" {
@@ -59,4 +65,7 @@ test "the belt's edge has to stay inside the walls" {
   expect faults_of(oblong().route, Room { ..oblong().room, width: 7085 }) is [:hits_wall(_)]
 }
 
-expect tight_bends([126, none, 125], usual) == [:too_tight(2)]
+test "a bend is too tight under the least radius, and a corner with no bend never is" {
+  triangle = route_through([(1000, 1000), (7000, 1000), (7000, 5000)])
+  expect bad_corners(triangle, [126, none, 125], usual) == [:too_tight(2)]
+}

@@ -38,15 +38,13 @@ pub type Survey {
     == (@chain is not none
       and faults.has_corners_apart(@plan.route)
       and faults.can_bend(@radii, @plan.belt)
-      and faults.fits(@marks.points, @plan.room, @plan.belt)
+      and faults.is_clear(@marks.points, @plan.room, @plan.belt)
       and faults.has_doors_clear(@marks.points, @plan)
       and @can_load.has(true))
   // Every fault that's listed is real, and names the right pillar, corner or door.
   claim every fault in @faults {
     (fault is :cannot_close and @chain is none)
-      or (fault is :grazes_kitchen
-        and not @can_load.has(true)
-        and (any point in @marks.points { @plan.room.kitchen.box().has(point) }))
+      or faults.is_kitchen_fault(fault, @can_load, @marks.points, @plan.room.kitchen)
       or faults.is_bad_corner(fault, @plan.route, @radii, @plan.belt)
       or faults.is_collision(fault, @marks.points, @plan.room, @plan.belt)
       or faults.is_blocked_door(fault, @marks.points, @plan)
@@ -169,7 +167,10 @@ fn judge(take plan: Plan, take closed: Chain?) -> Survey {
   can_load = passes.loading_marks(poses, marks.points, plan.room.kitchen)
 
   var found = faults.collisions(marks, plan.room, plan.belt)
-  if not can_load.has(true) and not found.has(:misses_kitchen) { found.push(:grazes_kitchen) }
+  if faults.kitchen_fault(can_load, marks.points, plan.room.kitchen) is some(fault) {
+    found.push(fault)
+  }
+
   found += faults.bad_corners(plan.route, radii, plan.belt)
   found += faults.blocked_doors(marks, plan)
   if closed is none { found.push(:cannot_close) }
