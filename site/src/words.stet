@@ -1,7 +1,9 @@
 // How figures and faults are put to the owner.
+import ./rules/belt { Belt }
 import ./rules/faults { Fault, whole_radius }
 import ./rules/passes { least_pass }
 import ./rules/plan { corner_name }
+import ./rules/service { Service }
 import ./rules/survey { Survey }
 import ./rules/track { Bend }
 
@@ -30,7 +32,16 @@ pub fn links_apart(shortest: Int, longest: Int) -> Text {
   "{shortest.with_commas()} or {longest.with_noun("link")}"
 }
 
-pub fn explain(fault: Fault, survey: Survey) -> Text {
+// All that follows "Accepted." or "Rejected.". A layout that's no use has that said of it in place
+// of its take-up.
+pub fn verdict(survey: Survey) -> Text {
+  service = survey.service else return survey.faults.map(fault => explain(fault, survey)).join(" ")
+  var sentences = warnings(survey)
+  if why_no_use(service) is none { sentences.insert(0, take_up(survey)) }
+  sentences.join(" ")
+}
+
+fn explain(fault: Fault, survey: Survey) -> Text {
   route = survey.plan.route
   match fault {
     :cannot_close => "Straight {route.straight_name(route.take_up)} can't take up the slack."
@@ -81,7 +92,7 @@ pub fn clearance(gap: F64, least: Int, is_enough: Bool) -> Text {
 }
 
 // What the take-up straight did to close the loop.
-pub fn take_up(survey: Survey) -> Text {
+fn take_up(survey: Survey) -> Text {
   chain = survey.chain else return ""
   straight = survey.plan.route.straight_name(survey.plan.route.take_up)
   if chain.slide.abs() < 0.05 and chain.taken_up.abs() < 0.05 {
@@ -93,21 +104,27 @@ pub fn take_up(survey: Survey) -> Text {
   "Straight {straight} slides {slide} mm to {verb} {amount} mm, and the last link closes the loop."
 }
 
-// What the owner should know about a layout that keeps the rules but would be no use.
-pub fn warning(survey: Survey) -> Text? {
-  service = try survey.service
+// All that the owner should know about a layout that keeps the rules.
+pub fn warnings(survey: Survey) -> List<Text> {
+  service = survey.service else return []
+  [why_no_use(service), cut_off(service), too_many_plates(service, survey.plan.belt)].filter_map(
+    warning => warning
+  )
+}
+
+fn why_no_use(service: Service) -> Text? {
   if service.stools.is_empty() { return "But there's no room for a seat along the counter." }
   if service.laps > 0 { return none }
   "But a plate goes stale before it finishes one lap. Speed up the belt, or shorten the loop."
 }
 
-pub fn cut_off(survey: Survey) -> Text? {
-  count = try survey.service?.cut_off.size
+fn cut_off(service: Service) -> Text? {
+  count = service.cut_off.size
   if count == 0 { none } else { "But {count.with_noun("seat")} can't be reached." }
 }
 
-pub fn too_many_plates(survey: Survey) -> Text? {
-  (belt, count) = (survey.plan.belt, try survey.service?.plates.size)
+fn too_many_plates(service: Service, belt: Belt) -> Text? {
+  count = service.plates.size
   if belt.is_filled or count == belt.plates_wanted { return none }
   "But there's room for only {count.with_commas()} of the {belt.plates_wanted.with_commas()} plates."
 }

@@ -1,4 +1,4 @@
-import ./rules/belt { Belt, ChainLength }
+import ./rules/belt { ChainLength }
 import ./rules/helpers { box, oblong, route_through }
 import ./rules/plan { Corner, Kitchen, Plan }
 import ./rules/spacing
@@ -83,7 +83,7 @@ test "wherever two corners share a spot, the owner is told so, whichever way the
     var verdicts = Set<Text>()
     for _ in 0..4 {
       survey = Survey(plan)
-      said = survey.faults.map(fault => explain(fault, survey)).join(" ")
+      said = verdict(survey)
       expect survey.service is none
         and said.contains("Corners {one} and {other} are in the same spot.")
       expect not said.contains("Bend {one}") and not said.contains("Bend {other}")

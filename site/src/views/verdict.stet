@@ -7,26 +7,17 @@ import ../words
 
 pub view Verdict() {
   live survey = editor.survey
-  live warning = words.warning(@survey)
-  live cut_off = words.cut_off(@survey)
-  live too_many = words.too_many_plates(@survey)
+  live is_rejected = @survey.service is none
 
   <div
     class="verdict"
-    class.is-rejected={@survey.service is none}
-    class.has-warning={@warning is not none or @cut_off is not none or @too_many is not none}
+    class.is-rejected={@is_rejected}
+    class.has-warning={not words.warnings(@survey).is_empty()}
   >
-    <Icon name={if @survey.service is none { icons.circle_x } else { icons.circle_check }}/>
+    <Icon name={if @is_rejected { icons.circle_x } else { icons.circle_check }}/>
     <p id="verdict" role="status">
-      if @survey.service is none {
-        <strong>"Rejected. "</strong>
-        {@survey.faults.map(fault => words.explain(fault, @survey)).join(" ")}
-      } else {
-        <strong>"Accepted. "</strong>
-        {@warning else words.take_up(@survey)}
-        if @cut_off is some(sentence) { " {sentence}" }
-        if @too_many is some(sentence) { " {sentence}" }
-      }
+      if @is_rejected { <strong>"Rejected. "</strong> } else { <strong>"Accepted. "</strong> }
+      {words.verdict(@survey)}
     </p>
     if @survey.chain is none {
       <button class="small" on.click={move_take_up()}>"Find a straight that can"</button>
