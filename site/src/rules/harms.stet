@@ -11,11 +11,12 @@ import ./faults { Fault }
 import ./geometry { Point, Shape }
 import ./grid { Course, Flood }
 import ./landings { Landing }
+import ./numbering { Seat }
 import ./passes
 import ./plan { Door, Kitchen, Pillar, Plan, Room }
 import ./seating { Spot }
 import ./spacing
-import ./service { Seat, Service }
+import ./service { Service }
 import ./survey { Survey }
 import ./vector { Vector }
 

@@ -142,17 +142,13 @@ pub spec fn fill_the_counter(
   }
 }
 
-// The stools along the whole counter, from the mark `start`.
-pub fn set_out_stools(
-  poses: [Pose],
-  start: Size,
-  marks: Marks,
-  is_clockwise: Bool,
-  plan: Plan,
-) -> List<Spot> {
-  require start < poses.size
+// The stools along the whole counter. They're always set out in the corners' order, from the first
+// mark in the kitchen, so that reversing the belt doesn't move them.
+pub fn set_out_stools(poses: [Pose], marks: Marks, is_clockwise: Bool, plan: Plan) -> List<Spot> {
   claim stools_fit(result, poses, marks.points, is_clockwise, plan)
   claim fill_the_counter(result, poses, marks.points, is_clockwise, plan)
 
+  start = marks.points.find_where(point => plan.room.kitchen.box().has(point))
+    else panic("the belt misses the kitchen")
   choose_stools(spots(poses, start, is_clockwise, plan), marks, plan)
 }

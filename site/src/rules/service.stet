@@ -1,21 +1,15 @@
 // How a layout that has been accepted serves its diners.
 import ./aisles { Access }
-import ./belt { in_mm, units_per_mm }
+import ./belt { in_mm }
 import ./chain { Chain }
 import ./geometry { Point }
 import ./marks { Marks, mark_step }
+import ./numbering { Seat, are_numbered, is_timed, number_seats }
 import ./plan { Plan }
 import ./seating { Spot }
-import ./spacing { Spread }
+import ./spacing { Plating, Spread }
 import ./timing
 import ./track { Pose }
-
-pub data Seat {
-  key number: Int,  // From 1, in the order that a plate passes them.
-  spot: Spot,
-  distance: Int,  // Along the belt from the kitchen.
-  wait: Int,      // In seconds.
-}
 
 pub data TightestBend { corner: Size, radius: Int }
 
@@ -44,34 +38,6 @@ pub spec fn leaves_at(exit: Size, can_load: [Bool], is_forward: Bool) -> Bool {
       or (every mark in 0..can_load.size { not timing.is_exit(can_load, mark, is_forward) }))
 }
 
-// Seats are numbered from 1, in the order that a plate passes them once it leaves the kitchen.
-pub spec fn are_numbered(seats: [Seat], exit: Int, count: Int, is_forward: Bool) -> Bool {
-  (every i, seat in seats { seat.number == i + 1 })
-    and (every i in 1..seats.size {
-      (earlier, later) = (seats[i - 1].spot.mark - exit, seats[i].spot.mark - exit)
-      count > 0
-        and if is_forward {
-          earlier.floor_mod(count) <= later.floor_mod(count)
-        } else {
-          (-earlier).floor_mod(count) <= (-later).floor_mod(count)
-        }
-    })
-}
-
-// A seat's distance runs back along the belt to the nearest mark where the chefs can load, and its
-// wait is the time that the belt takes to cover that, to the nearest second.
-pub spec fn is_timed(seat: Seat, can_load: [Bool], is_forward: Bool, plan: Plan) -> Bool {
-  (mark, count, steps) = (seat.spot.mark, can_load.size, seat.distance / mark_step)
-  mark < count
-    and 0 <= steps < count
-    and seat.distance == steps * mark_step
-    and can_load[timing.upstream(mark, steps, count, is_forward)]
-    and (every fewer in 0..steps {
-      not can_load[timing.upstream(mark, fewer, count, is_forward)]
-    })
-    and 2 * (seat.wait * plan.belt.speed - seat.distance).abs() <= plan.belt.speed
-}
-
 pub fn Service.new(
   plan: Plan,
   chain: Chain,
@@ -80,7 +46,7 @@ pub fn Service.new(
   can_load: [Bool],
   tightest: TightestBend,
 ) -> Service {
-  require tightest.radius >= plan.belt.least_radius()
+  require can_load.size == poses.size, tightest.radius >= plan.belt.least_radius()
   claim result.tightest == tightest
   claim result.pitch >= 1 and spacing.clears(plan.belt, result.pitch, tightest.radius)
   claim result.pitch == spacing.pitch_links(plan.belt, tightest.radius)
@@ -110,32 +76,25 @@ pub fn Service.new(
 
   is_clockwise = chain.track.is_clockwise()
   is_forward = is_clockwise == (plan.belt.direction == :clockwise)
-  exit =
-    timing.kitchen_exit(can_load, is_forward) else can_load.find(true) else panic("no pass counts")
-
-  // Stools are always set out in the corners' order, so that reversing the belt doesn't move them.
-  start = marks.points.find_where(point => plan.room.kitchen.box().has(point))
-    else panic("the belt misses the kitchen")
-  stools = seating.set_out_stools(poses, start, marks, is_clockwise, plan)
+  exit = exit_mark(can_load, is_forward)
+  stools = seating.set_out_stools(poses, marks, is_clockwise, plan)
   Access { reached, cut_off, walkable } = Access(plan, marks.points, stools)
-  var spots = copy reached
-  spots.sort_by(
-    spot => (if is_forward { spot.mark - exit } else { exit - spot.mark }).floor_mod(poses.size)
+  seats = number_seats(reached, exit, can_load, is_forward, plan)
+  proof aisles.order_is_ignored(
+    reached,
+    seats.map(seat => seat.spot),
+    cut_off,
+    plan,
+    marks.points,
+    stools,
   )
 
-  seats = List.filled_by(spots.size, i => seat(i + 1, spots[i], can_load, is_forward, plan))
-
-  // Every spot that's reached becomes a seat, just once.
-  prove seats.map(it => it.spot) == spots and is_permutation(spots, reached)
-  proof aisles.order_is_ignored(reached, spots, cut_off, plan, marks.points, stools)
-
-  pitch = spacing.pitch_links(plan.belt, tightest.radius)
-  plates = spacing.plate_links(plan.belt, chain.links, pitch)
+  Plating { pitch, plates, spread } = Plating(plan.belt, chain.links, tightest.radius)
   Service {
     tightest,
     pitch,
     plates,
-    spread: if plan.belt.is_filled { none } else { spacing.spread(plates, chain.links) },
+    spread,
     is_forward,
     exit,
     stools,
@@ -147,10 +106,9 @@ pub fn Service.new(
   }
 }
 
-fn seat(number: Int, spot: Spot, can_load: [Bool], is_forward: Bool, plan: Plan) -> Seat {
-  steps = timing.steps_from_kitchen(can_load, spot.mark, is_forward) else panic("no pass counts")
-  distance = steps * mark_step
-  Seat { number, spot, distance, wait: timing.seconds_to_ride(distance * units_per_mm, plan.belt) }
+// On a belt that never leaves the kitchen, any mark will do.
+fn exit_mark(can_load: [Bool], is_forward: Bool) -> Size {
+  timing.kitchen_exit(can_load, is_forward) else can_load.find(true) else panic("no pass counts")
 }
 
 pub fn Service.longest_wait(self) -> Int? {

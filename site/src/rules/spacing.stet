@@ -124,6 +124,15 @@ pub fn spread(plates: [Int], chain_links: Size) -> Spread? {
   Spread { shortest: try distances.min(), longest: try distances.max() }
 }
 
+// How the plates ride on a chain.
+pub data Plating { pitch: Int, plates: List<Int>, spread: Spread? }
+
+pub fn Plating.new(belt: Belt, chain_links: Size, tightest_radius: Int) -> Plating {
+  pitch = pitch_links(belt, tightest_radius)
+  plates = plate_links(belt, chain_links, pitch)
+  Plating { pitch, spread: if belt.is_filled { none } else { spread(plates, chain_links) }, plates }
+}
+
 // The longest that a diner waits from one plate to the next, in seconds.
 pub fn Spread.wait(self, belt: Belt) -> Int {
   claim 2 * (result * belt.speed * 100 - @longest * belt.link.units).abs() <= belt.speed * 100

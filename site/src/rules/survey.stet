@@ -4,6 +4,7 @@ import ./chain { Chain }
 import ./faults { Fault }
 import ./geometry { Point }
 import ./marks { Marks, mark_step }
+import ./numbering
 import ./passes
 import ./plan { Plan }
 import ./seating
@@ -99,10 +100,10 @@ pub type Survey {
   claim if @service is some(served) {
     served.is_forward == (@track.is_clockwise() == (@plan.belt.direction == :clockwise))
       and (every seat in served.seats {
-        service.is_timed(seat, @can_load, served.is_forward, @plan)
+        numbering.is_timed(seat, @can_load, served.is_forward, @plan)
       })
       and service.leaves_at(served.exit, @can_load, served.is_forward)
-      and service.are_numbered(served.seats, served.exit, @marks.points.size, served.is_forward)
+      and numbering.are_numbered(served.seats, served.exit, @marks.points.size, served.is_forward)
   }
 
 // It's the chain for one of the take-up's two slides, or none if it has neither.

@@ -1,7 +1,7 @@
 // Where each seat's number is written. A handle has to stay where it is, so the number gives way.
 import math { tau }
 import ../rules/geometry { Box, Point, Shape }
-import ../rules/service { Seat }
+import ../rules/numbering { Seat }
 import ../rules/survey { Survey }
 import ../rules/vector { Vector }
 

@@ -1,7 +1,8 @@
 // The stools, which are coloured by how long each waits for a plate.
 import ../rules/geometry { Point }
+import ../rules/numbering { Seat }
 import ../rules/seating { diner_radius }
-import ../rules/service { Seat, Service }
+import ../rules/service { Service }
 import ../rules/survey { Survey }
 import ../rules/track { Pose }
 import ../rules/vector { Vector }
