@@ -13,7 +13,7 @@ test "each sample has the faults, seats and waits that the model gives" {
 test "no seat of a sample has moved from the distance and wait that the owner knows" {
   totals = [Sample.namba, :stall, :tenma, :refit]
     .filter_map(sample => Survey(sample.plan()).service)
-    .map(served => (served.seats.sum(it => it.distance), served.seats.sum(it => it.wait)))
+    .map(service => (service.seats.sum(it => it.distance), service.seats.sum(it => it.wait)))
   expect totals == [(689_950, 8629), (52_570, 658), (235_770, 2952)]
 }
 

@@ -30,7 +30,7 @@ pub fn whole_radius(bend: Bend) -> Int? {
   if bend.is_straight() { none } else { (bend.radius + 1e-6).floor().to_int_clamped(0) }
 }
 
-pub fn radii(track: Track) -> List<Int?> { track.legs.map(leg => whole_radius(leg.bend)) }
+pub fn bend_radii(track: Track) -> List<Int?> { track.legs.map(leg => whole_radius(leg.bend)) }
 
 pub spec fn can_bend(radii: [Int?], belt: Belt) -> Bool {
   every bend in radii {

@@ -49,7 +49,7 @@ test "two stretches cross when their edges overlap, though their centres don't" 
 test "the tightest hairpin isn't taken for a crossing" {
   hairpin = route_through([(1000, 2000), (7000, 2000), (7000, 2252), (1000, 2252)], radius: 126)
   expect faults_of(hairpin, oblong().room) == []
-  expect bad_corners(hairpin, radii(drawn_track(hairpin)), usual) == []
+  expect bad_corners(hairpin, bend_radii(drawn_track(hairpin)), usual) == []
 }
 
 test "the middle of the belt has to reach the kitchen" {

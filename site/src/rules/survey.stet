@@ -1,14 +1,18 @@
 // Puts the rules together, to accept or reject a plan.
 import ./aisles
-import ./chain { Chain }
-import ./faults { Fault }
+import ./chain { Chain, closings, drawn_track }
+import ./faults {
+  Fault, bad_corners, bend_radii, blocked_doors, can_bend, collisions, has_corners_apart,
+  has_doors_clear, is_bad_corner, is_blocked_door, is_clear, is_collision, is_kitchen_fault,
+  kitchen_fault, whole_radius,
+}
 import ./geometry { Point }
 import ./marks { Marks, mark_step }
 import ./numbering
 import ./passes
 import ./plan { Plan }
 import ./seating
-import ./service { Service, TightestBend }
+import ./service { Service, TightestBend, leaves_at }
 import ./spacing
 import ./timing
 import ./track { Pose, Track }
@@ -28,7 +32,7 @@ pub type Survey {
   // What's judged is the belt that would be built: the owner's loop once its take-up has slid.
   claim is_closing(@chain, @plan)
   claim if @chain is some(chain) { identical(@track, chain.track) }
-  claim if @chain is none { identical(@track, chain.drawn_track(@plan.route)) }
+  claim if @chain is none { identical(@track, drawn_track(@plan.route)) }
   claim are_marks_of(@marks.points, @track.poses(F64(mark_step)))
   claim are_radii_of(@radii, @track)
   claim @can_load
@@ -37,18 +41,18 @@ pub type Survey {
   claim (@service is not none) == @faults.is_empty()
   claim @faults.is_empty()
     == (@chain is not none
-      and faults.has_corners_apart(@plan.route)
-      and faults.can_bend(@radii, @plan.belt)
-      and faults.is_clear(@marks.points, @plan.room, @plan.belt)
-      and faults.has_doors_clear(@marks.points, @plan)
+      and has_corners_apart(@plan.route)
+      and can_bend(@radii, @plan.belt)
+      and is_clear(@marks.points, @plan.room, @plan.belt)
+      and has_doors_clear(@marks.points, @plan)
       and @can_load.has(true))
   // Every fault that's listed is real, and names the right pillar, corner or door.
   claim every fault in @faults {
     (fault is :cannot_close and @chain is none)
-      or faults.is_kitchen_fault(fault, @can_load, @marks.points, @plan.room.kitchen)
-      or faults.is_bad_corner(fault, @plan.route, @radii, @plan.belt)
-      or faults.is_collision(fault, @marks.points, @plan.room, @plan.belt)
-      or faults.is_blocked_door(fault, @marks.points, @plan)
+      or is_kitchen_fault(fault, @can_load, @marks.points, @plan.room.kitchen)
+      or is_bad_corner(fault, @plan.route, @radii, @plan.belt)
+      or is_collision(fault, @marks.points, @plan.room, @plan.belt)
+      or is_blocked_door(fault, @marks.points, @plan)
   }
   // The chain is made of the links that the owner entered.
   claim if @chain is some(chain) { chain.link == @plan.belt.link }
@@ -81,11 +85,11 @@ pub type Survey {
       and service.lap_seconds == timing.seconds_to_ride(chain.length(), @plan.belt)
   }
   // The stools fit and none is left out.
-  claim if @service is some(served) {
+  claim if @service is some(service) {
     poses = @track.poses(F64(mark_step))
-    seating.stools_fit(served.stools, poses, @marks.points, @track.is_clockwise(), @plan)
+    seating.stools_fit(service.stools, poses, @marks.points, @track.is_clockwise(), @plan)
       and seating.fill_the_counter(
-        served.stools,
+        service.stools,
         poses,
         @marks.points,
         @track.is_clockwise(),
@@ -93,23 +97,25 @@ pub type Survey {
       )
   }
   // The seats are the stools that can be reached, with a diner on every one.
-  claim if @service is some(served) {
-    aisles.are_sorted_out(served.spots(), served.cut_off, @plan, @marks.points, served.stools)
+  claim if @service is some(service) {
+    aisles.are_sorted_out(service.spots(), service.cut_off, @plan, @marks.points, service.stools)
   }
   // Each waits for its own distance from the kitchen, the way that the owner runs the belt.
-  claim if @service is some(served) {
-    served.is_forward == (@track.is_clockwise() == (@plan.belt.direction == :clockwise))
-      and (every seat in served.seats {
-        numbering.is_timed(seat, @can_load, served.is_forward, @plan)
+  claim if @service is some(service) {
+    service.is_forward == (@track.is_clockwise() == (@plan.belt.direction == :clockwise))
+      and (every seat in service.seats {
+        numbering.is_timed(seat, @can_load, service.is_forward, @plan)
       })
-      and service.leaves_at(served.exit, @can_load, served.is_forward)
-      and numbering.are_numbered(served.seats, served.exit, @marks.points.size, served.is_forward)
+      and leaves_at(service.exit, @can_load, service.is_forward)
+      and numbering.are_numbered(
+        service.seats, service.exit, @marks.points.size, service.is_forward,
+      )
   }
 
 // It's the chain for one of the take-up's two slides, or none if it has neither.
-spec fn is_closing(closed: Chain?, plan: Plan) -> Bool {
-  closings = chain.closings(plan.route, plan.belt.link)
-  identical(closed, closings.first()) or (closings.size > 1 and identical(closed, closings.get(1)))
+spec fn is_closing(chain: Chain?, plan: Plan) -> Bool {
+  chains = closings(plan.route, plan.belt.link)
+  identical(chain, chains.first()) or (chains.size > 1 and identical(chain, chains.get(1)))
 }
 
 spec fn are_marks_of(points: [Point], poses: [Pose]) -> Bool {
@@ -118,17 +124,17 @@ spec fn are_marks_of(points: [Point], poses: [Pose]) -> Bool {
 
 spec fn are_radii_of(radii: [Int?], track: Track) -> Bool {
   radii.size == track.legs.size
-    and (every i, leg in track.legs { radii[i] == faults.whole_radius(leg.bend) })
+    and (every i, leg in track.legs { radii[i] == whole_radius(leg.bend) })
 }
 
 // Takes the shorter slide, unless only the longer is accepted.
 pub fn Survey.new(plan: Plan) -> Survey {
   claim result.plan == plan
 
-  closings = chain.closings(plan.route, plan.belt.link)
-  shorter = judge(plan, closings.first())
-  if shorter.faults.is_empty() or closings.size < 2 { return shorter }
-  longer = judge(plan, closings[1])
+  chains = closings(plan.route, plan.belt.link)
+  shorter = judge(plan, chains.first())
+  if shorter.faults.is_empty() or chains.size < 2 { return shorter }
+  longer = judge(plan, chains[1])
   if longer.faults.is_empty() { longer } else { shorter }
 }
 
@@ -157,28 +163,26 @@ proof fn same_verdict(one: Survey, other: Survey) {
   prove identical(one.marks.points, other.marks.points) and identical(one.radii, other.radii)
 }
 
-fn judge(take plan: Plan, take closed: Chain?) -> Survey {
-  proved require is_closing(closed, plan)
-  claim result.plan == old plan and identical(result.chain, old closed)
+fn judge(take plan: Plan, take chain: Chain?) -> Survey {
+  proved require is_closing(chain, plan)
+  claim result.plan == old plan and identical(result.chain, old chain)
 
-  track = closed?.track else chain.drawn_track(plan.route)
+  track = chain?.track else drawn_track(plan.route)
   poses = track.poses(F64(mark_step))
   marks = Marks(poses.map(pose => pose.at.rounded()))
-  radii = faults.radii(track)
+  radii = bend_radii(track)
   can_load = passes.loading_marks(poses, marks.points, plan.room.kitchen)
 
-  var found = faults.collisions(marks, plan.room, plan.belt)
-  if faults.kitchen_fault(can_load, marks.points, plan.room.kitchen) is some(fault) {
-    found.push(fault)
-  }
+  var faults = collisions(marks, plan.room, plan.belt)
+  if kitchen_fault(can_load, marks.points, plan.room.kitchen) is some(fault) { faults.push(fault) }
 
-  found += faults.bad_corners(plan.route, radii, plan.belt)
-  found += faults.blocked_doors(marks, plan)
-  if closed is none { found.push(:cannot_close) }
+  faults += bad_corners(plan.route, radii, plan.belt)
+  faults += blocked_doors(marks, plan)
+  if chain is none { faults.push(:cannot_close) }
 
   var service: Service? = none
-  if found.is_empty() and closed is some(whole) {
-    accepted = Service(plan, whole, poses, marks, can_load, tightest_bend(radii))
+  if faults.is_empty() and chain is some(closed) {
+    accepted = Service(plan, closed, poses, marks, can_load, tightest_bend(radii))
     prove every bend in radii {
       if bend is some(radius) { spacing.clears(plan.belt, accepted.pitch, radius) }
     } by {
@@ -190,7 +194,7 @@ fn judge(take plan: Plan, take closed: Chain?) -> Survey {
     service = accepted
   }
 
-  Survey { plan, chain: closed, track, radii, marks, can_load, faults: found, service }
+  Survey { plan, chain, track, radii, marks, can_load, faults, service }
 }
 
 fn tightest_bend(radii: [Int?]) -> TightestBend {
