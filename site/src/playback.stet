@@ -15,7 +15,7 @@ pub fn set_pace(times: Int) {
 }
 
 task run_belt {
-  run while @is_playing and editor.survey.service is not none and not editor.is_dragging
+  run while @is_playing and editor.survey.is_accepted() and not editor.is_dragging
 
   var last_frame = await Window.next_frame()
   loop {

@@ -35,7 +35,8 @@ pub fn links_apart(shortest: Int, longest: Int) -> Text {
 // All that follows "Accepted." or "Rejected.". A layout that's no use has that said of it in place
 // of its take-up.
 pub fn verdict(survey: Survey) -> Text {
-  service = survey.service else return survey.faults.map(fault => explain(fault, survey)).join(" ")
+  service =
+    survey.service() else return survey.faults.map(fault => explain(fault, survey)).join(" ")
   var sentences = warnings(survey)
   if why_no_use(service) is none { sentences.insert(0, take_up(survey)) }
   sentences.join(" ")
@@ -93,7 +94,7 @@ pub fn clearance(gap: F64, least: Int, is_enough: Bool) -> Text {
 
 // What the take-up straight did to close the loop.
 fn take_up(survey: Survey) -> Text {
-  chain = survey.chain else return ""
+  chain = survey.chain() else return ""
   straight = survey.plan.route.straight_name(survey.plan.route.take_up)
   if chain.slide.abs() < 0.05 and chain.taken_up.abs() < 0.05 {
     return "The loop closes as drawn, with no slack for {straight}."
@@ -106,7 +107,7 @@ fn take_up(survey: Survey) -> Text {
 
 // All that the owner should know about a layout that keeps the rules.
 pub fn warnings(survey: Survey) -> List<Text> {
-  service = survey.service else return []
+  service = survey.service() else return []
   [why_no_use(service), cut_off(service), too_many_plates(service, survey.plan.belt)].filter_map(
     warning => warning
   )

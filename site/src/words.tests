@@ -29,7 +29,7 @@ test "whatever the link, the owner is told how far the belt has moved and how mu
   for tenths in 200..=2000 {
     plan.belt.link = ChainLength.units(10 * tenths)
     survey = Survey(plan)
-    chain = survey.chain else continue
+    chain = survey.chain() else continue
     said = take_up(survey)
     moved = (survey.track.legs[plan.route.take_up].bend.corner - drawn).length()
     expect number_after("slides", said).is_near(moved, 0.0501)
@@ -84,10 +84,12 @@ test "wherever two corners share a spot, the owner is told so, whichever way the
     for _ in 0..4 {
       survey = Survey(plan)
       said = verdict(survey)
-      expect survey.service is none
+      expect not survey.is_accepted()
         and said.contains("Corners {one} and {other} are in the same spot.")
       expect not said.contains("Bend {one}") and not said.contains("Bend {other}")
-      verdicts.add("{said} {survey.chain?.links else 0} {bend(survey, place)} {bend(survey, next)}")
+      verdicts.add(
+        "{said} {survey.chain()?.links else 0} {bend(survey, place)} {bend(survey, next)}"
+      )
       turn(edit plan)
     }
 
@@ -112,7 +114,8 @@ test "any link to a hundredth gives a loop, a spacing and a lap of just that lin
   var plan = box()
   plan.belt.link = ChainLength.read(typed) else panic("{typed} was refused")
   survey = Survey(plan)
-  (some(chain), some(service)) = (survey.chain, survey.service) else panic("it was rejected")
+  service = survey.service() else panic("it was rejected")
+  chain = service.chain
   length = F64(chain.links * hundredths) / 100.0
   expect survey.track.length().is_near(length, 0.001)
   expect F64(service.lap_seconds).is_near(length / 80.0, 0.5001)

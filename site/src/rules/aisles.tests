@@ -19,7 +19,7 @@ test "a gap that's narrower than the aisle cuts seats off, and one 50 mm wider d
   for gap in [aisle - 1, aisle + 50] {
     size = 2 * min(1491 + shift - gap, 400)
     plan.room.pillars = [Pillar { x: 5255, y: 1491 + shift - gap - size / 2, size, is_round }]
-    service = Survey(plan).service else panic("the layout was rejected")
+    service = Survey(plan).service() else panic("the layout was rejected")
     lost = service.cut_off.map(spot => Int(spot.stool.x))
     if gap > aisle {
       expect lost == []

@@ -31,8 +31,8 @@ const far = 1e9
 pub fn checked_survey(plan: Plan) -> Survey {
   survey = Survey(plan)
   check_slide(survey)
-  expect survey.faults.has(:cannot_close) == (survey.chain is none)
-  bends = model.arcs(plan.route, survey.chain?.slide else 0.0)
+  expect survey.faults.has(:cannot_close) == (survey.chain() is none)
+  bends = model.arcs(plan.route, survey.chain()?.slide else 0.0)
   ring = model.places(bends)
   expect (F64(survey.marks.points.size * 10) - model.length(bends)).is_near(5.0, 5.001)
   for i, mark in survey.marks.points {
@@ -40,11 +40,10 @@ pub fn checked_survey(plan: Plan) -> Survey {
   }
 
   check_faults(survey, bends, ring)
-  if survey.service is some(service) {
+  if survey.service() is some(service) {
     check_seats(plan, service, bends, ring)
     check_aisles(plan, service, bends)
-    links = survey.chain?.links else panic("there's no chain")
-    expect service.plates == model.plates(plan.belt, links, service.pitch)
+    expect service.plates == model.plates(plan.belt, service.chain.links, service.pitch)
   }
 
   survey
@@ -53,7 +52,7 @@ pub fn checked_survey(plan: Plan) -> Survey {
 // The shorter of the two slides is taken, unless only the longer is accepted.
 fn check_slide(survey: Survey) {
   (route, link) = (survey.plan.route, F64(survey.plan.belt.link.units) / 100.0)
-  taken = survey.chain?.slide else {
+  taken = survey.chain()?.slide else {
     expect model.least_slide(route, link, lasting: 4) is none
     return
   }
@@ -62,8 +61,8 @@ fn check_slide(survey: Survey) {
   expect taken.abs() <= F64(model.least_slide_to(side, route, link, lasting: 4) else 250)
   other = model.sure_slide_to(-side, route, link) else return
   is_shorter = taken.abs() <= other.abs() + 1e-4
-  if survey.service is none { expect is_shorter }
-  if survey.service is none or not is_shorter { expect not must_accept(survey.plan, other) }
+  if not survey.is_accepted() { expect is_shorter }
+  if not survey.is_accepted() or not is_shorter { expect not must_accept(survey.plan, other) }
 }
 
 // Whether the belt keeps every rule by more than a hair, once it has slid this far.

@@ -90,7 +90,7 @@ test "a new corner leaves the loop as long as it was, and removing it undoes it"
 test "the best take-up is one that works" {
   var plan = Plan { ..oblong(), route: ell_route(0, take_up: 1) }
   plan.route.take_up = best_take_up(plan) else panic("none was found")
-  expect Survey(plan).chain is not none
+  expect Survey(plan).chain() is not none
 }
 
 type Index = Int where 0 <= it <= 7
@@ -138,5 +138,5 @@ test "whatever is done to a plan, it stays in its room and is judged as the mode
   expect plan.room.kitchen.box().right <= floor.right
   expect plan.room.kitchen.box().bottom <= floor.bottom
   survey = checked_survey(plan)
-  expect survey.faults.is_empty() == (survey.service is not none)
+  expect survey.faults.is_empty() == (survey.is_accepted())
 }

@@ -6,7 +6,6 @@
 // also claim that it isn't too strict, and there they allow up to 3 mm for rounding.
 import ./aisles
 import ./belt { Belt }
-import ./chain { Chain }
 import ./faults { Fault }
 import ./geometry { Point, Shape }
 import ./grid { Course, Flood }

@@ -44,8 +44,8 @@ test "a diner may touch a landing, and one that would overlap it sits further on
   // The south row's diners end at y = 6,009.
   var plan = box_with_door(:south, 4000)
   (plan.room.doors[0].width, plan.room.depth, plan.room.kitchen.depth) = (2000, 6909, 6900)
-  expect checked_survey(plan).service?.seats == checked_survey(box()).service?.seats
+  expect checked_survey(plan).service()?.seats == checked_survey(box()).service()?.seats
   plan.room.depth = 6908
-  seats = checked_survey(plan).service?.seats else panic("the layout was rejected")
+  seats = checked_survey(plan).service()?.seats else panic("the layout was rejected")
   expect not seats.any(seat => seat.spot.stool.y > 5000 and 3000 <= seat.spot.stool.x <= 5000)
 }

@@ -14,6 +14,7 @@ import ./track { Pose }
 pub data TightestBend { corner: Size, radius: Int }
 
 pub data Service {
+  chain: Chain,
   tightest: TightestBend,
   pitch: Int,          // The fewest links apart that plates may ride.
   plates: List<Int>,   // The link that each rides on.
@@ -47,7 +48,7 @@ pub fn Service.new(
   tightest: TightestBend,
 ) -> Service {
   require can_load.size == poses.size, tightest.radius >= plan.belt.least_radius()
-  claim result.tightest == tightest
+  claim identical(result.chain, chain) and result.tightest == tightest
   claim result.pitch >= 1 and spacing.clears(plan.belt, result.pitch, tightest.radius)
   claim result.pitch == spacing.pitch_links(plan.belt, tightest.radius)
   claim result.plates == spacing.plate_links(plan.belt, chain.links, result.pitch)
@@ -91,6 +92,7 @@ pub fn Service.new(
 
   Plating { pitch, plates, spread } = Plating(plan.belt, chain.links, tightest.radius)
   Service {
+    chain,
     tightest,
     pitch,
     plates,
@@ -138,7 +140,7 @@ pub fn Service.along(self, mark: Int, ridden: F64) -> F64 {
 }
 
 // Where each plate is once the first has ridden this far from the kitchen. The rest follow it.
-pub fn Service.plate_poses(self, chain: Chain, ridden: F64) -> List<Pose> {
-  link = in_mm(chain.link.units)
-  @plates.map(on_link => chain.track.pose(@along(@exit, ridden - F64(on_link) * link)))
+pub fn Service.plate_poses(self, ridden: F64) -> List<Pose> {
+  link = in_mm(@chain.link.units)
+  @plates.map(on_link => @chain.track.pose(@along(@exit, ridden - F64(on_link) * link)))
 }

@@ -17,9 +17,13 @@ import ./spacing
 import ./timing
 import ./track { Pose, Track }
 
+pub type Outcome =
+  | accepted(Service)
+  | rejected(Chain?)  // It has a chain unless no slide closes the loop.
+
 pub type Survey {
   pub readonly plan: Plan,
-  pub readonly chain: Chain?,
+  pub readonly outcome: Outcome,
   pub readonly track: Track,  // The chain's, or else the loop as it was drawn.
   pub readonly radii: List<Int?>,
   pub readonly marks: Marks,
@@ -27,20 +31,19 @@ pub type Survey {
   // Whether each mark is in a pass that counts, or is just beyond one and rounds into the kitchen.
   pub readonly can_load: List<Bool>,
   pub readonly faults: List<Fault>,
-  pub readonly service: Service?,
 }
   // What's judged is the belt that would be built: the owner's loop once its take-up has slid.
-  claim is_closing(@chain, @plan)
-  claim if @chain is some(chain) { identical(@track, chain.track) }
-  claim if @chain is none { identical(@track, drawn_track(@plan.route)) }
+  claim is_closing(@chain(), @plan)
+  claim if @chain() is some(chain) { identical(@track, chain.track) }
+  claim if @chain() is none { identical(@track, drawn_track(@plan.route)) }
   claim are_marks_of(@marks.points, @track.poses(F64(mark_step)))
   claim are_radii_of(@radii, @track)
   claim @can_load
     == passes.loading_marks(@track.poses(F64(mark_step)), @marks.points, @plan.room.kitchen)
   // A layout is accepted just when it keeps every rule, and otherwise the owner is told why.
-  claim (@service is not none) == @faults.is_empty()
+  claim @is_accepted() == @faults.is_empty()
   claim @faults.is_empty()
-    == (@chain is not none
+    == (@chain() is not none
       and has_corners_apart(@plan.route)
       and can_bend(@radii, @plan.belt)
       and is_clear(@marks.points, @plan.room, @plan.belt)
@@ -48,44 +51,46 @@ pub type Survey {
       and @can_load.has(true))
   // Every fault that's listed is real, and names the right pillar, corner or door.
   claim every fault in @faults {
-    (fault is :cannot_close and @chain is none)
+    (fault is :cannot_close and @chain() is none)
       or is_kitchen_fault(fault, @can_load, @marks.points, @plan.room.kitchen)
       or is_bad_corner(fault, @plan.route, @radii, @plan.belt)
       or is_collision(fault, @marks.points, @plan.room, @plan.belt)
       or is_blocked_door(fault, @marks.points, @plan)
   }
   // The chain is made of the links that the owner entered.
-  claim if @chain is some(chain) { chain.link == @plan.belt.link }
+  claim if @chain() is some(chain) { chain.link == @plan.belt.link }
   // Plates clear each other on every bend, and not just on the one that was picked as tightest.
-  claim if @service is some(service) {
+  claim if @outcome is :accepted(service) {
     every bend in @radii {
       if bend is some(radius) { spacing.clears(@plan.belt, service.pitch, radius) }
     }
   }
   // One link fewer wouldn't do on some bend, and the plates are set out at least that far apart.
-  claim if @service is some(service) and @chain is some(chain) {
+  claim if @outcome is :accepted(service) {
     service.tightest.corner < @radii.size
       and @radii[service.tightest.corner] == some(service.tightest.radius)
       and service.tightest.radius >= @plan.belt.least_radius()
       and service.pitch == spacing.pitch_links(@plan.belt, service.tightest.radius)
-      and service.plates == spacing.plate_links(@plan.belt, chain.links, service.pitch)
-      and spacing.is_plate_count(service.plates.size, @plan.belt, chain.links, service.pitch)
+      and service.plates == spacing.plate_links(@plan.belt, service.chain.links, service.pitch)
+      and spacing.is_plate_count(
+        service.plates.size, @plan.belt, service.chain.links, service.pitch,
+      )
   }
   // Unless the belt is filled, the distances that are shown are those between these plates.
-  claim if @service is some(service) and @chain is some(chain) {
+  claim if @outcome is :accepted(service) {
     if @plan.belt.is_filled {
       service.spread is none
     } else {
-      spacing.is_spread_of(service.spread, service.plates, chain.links)
+      spacing.is_spread_of(service.spread, service.plates, service.chain.links)
     }
   }
   // Laps are those of this chain, at the owner's speed.
-  claim if @service is some(service) and @chain is some(chain) {
-    service.laps == timing.laps_while_fresh(chain.length(), @plan.belt)
-      and service.lap_seconds == timing.seconds_to_ride(chain.length(), @plan.belt)
+  claim if @outcome is :accepted(service) {
+    service.laps == timing.laps_while_fresh(service.chain.length(), @plan.belt)
+      and service.lap_seconds == timing.seconds_to_ride(service.chain.length(), @plan.belt)
   }
   // The stools fit and none is left out.
-  claim if @service is some(service) {
+  claim if @outcome is :accepted(service) {
     poses = @track.poses(F64(mark_step))
     seating.stools_fit(service.stools, poses, @marks.points, @track.is_clockwise(), @plan)
       and seating.fill_the_counter(
@@ -97,11 +102,11 @@ pub type Survey {
       )
   }
   // The seats are the stools that can be reached, with a diner on every one.
-  claim if @service is some(service) {
+  claim if @outcome is :accepted(service) {
     aisles.are_sorted_out(service.spots(), service.cut_off, @plan, @marks.points, service.stools)
   }
   // Each waits for its own distance from the kitchen, the way that the owner runs the belt.
-  claim if @service is some(service) {
+  claim if @outcome is :accepted(service) {
     service.is_forward == (@track.is_clockwise() == (@plan.belt.direction == :clockwise))
       and (every seat in service.seats {
         numbering.is_timed(seat, @can_load, service.is_forward, @plan)
@@ -111,6 +116,21 @@ pub type Survey {
         service.seats, service.exit, @marks.points.size, service.is_forward,
       )
   }
+
+pub fn Survey.is_accepted(self) -> Bool { @outcome is :accepted(_) }
+
+pub fn Survey.service(self) -> read Service? {
+  if @outcome is :accepted(service) { service } else { none }
+}
+
+// The chain that the layout was judged on, whether or not it was accepted.
+pub fn Survey.chain(self) -> read Chain? {
+  match @outcome {
+    :accepted(service) => service.chain
+    :rejected(some(chain)) => chain
+    :rejected(none) => none
+  }
+}
 
 // It's the chain for one of the take-up's two slides, or none if it has neither.
 spec fn is_closing(chain: Chain?, plan: Plan) -> Bool {
@@ -146,18 +166,18 @@ pub proof fn no_good_slide_is_passed_over(other: Survey) {
 
   // A longer slide is taken only to turn a rejection into an acceptance.
   claim if Survey(other.plan) returns taken {
-    if taken.chain is some(chain)
-        and other.chain is some(rival)
+    if taken.chain() is some(chain)
+        and other.chain() is some(rival)
         and rival.slide.abs() < chain.slide.abs() {
       taken.faults.is_empty() and not other.faults.is_empty()
     }
   }
 
-  if judge(other.plan, other.chain) returns again { same_verdict(again, other) }
+  if judge(other.plan, other.chain()) returns again { same_verdict(again, other) }
 }
 
 proof fn same_verdict(one: Survey, other: Survey) {
-  require one.plan == other.plan, identical(one.chain, other.chain)
+  require one.plan == other.plan, identical(one.chain(), other.chain())
   claim one.faults.is_empty() == other.faults.is_empty()
 
   prove identical(one.marks.points, other.marks.points) and identical(one.radii, other.radii)
@@ -165,7 +185,7 @@ proof fn same_verdict(one: Survey, other: Survey) {
 
 fn judge(take plan: Plan, take chain: Chain?) -> Survey {
   proved require is_closing(chain, plan)
-  claim result.plan == old plan and identical(result.chain, old chain)
+  claim result.plan == old plan and identical(result.chain(), old chain)
 
   track = chain?.track else drawn_track(plan.route)
   poses = track.poses(F64(mark_step))
@@ -175,26 +195,27 @@ fn judge(take plan: Plan, take chain: Chain?) -> Survey {
 
   var faults = collisions(marks, plan.room, plan.belt)
   if kitchen_fault(can_load, marks.points, plan.room.kitchen) is some(fault) { faults.push(fault) }
-
   faults += bad_corners(plan.route, radii, plan.belt)
   faults += blocked_doors(marks, plan)
   if chain is none { faults.push(:cannot_close) }
 
-  var service: Service? = none
-  if faults.is_empty() and chain is some(closed) {
-    accepted = Service(plan, closed, poses, marks, can_load, tightest_bend(radii))
-    prove every bend in radii {
-      if bend is some(radius) { spacing.clears(plan.belt, accepted.pitch, radius) }
-    } by {
-      if bend is some(radius) {
-        spacing.clears_wider(plan.belt, accepted.pitch, accepted.tightest.radius, radius)
+  outcome: Outcome = match chain {
+    some(closed) if faults.is_empty() => {
+      service = Service(plan, closed, poses, marks, can_load, tightest_bend(radii))
+      prove every bend in radii {
+        if bend is some(radius) { spacing.clears(plan.belt, service.pitch, radius) }
+      } by {
+        if bend is some(radius) {
+          spacing.clears_wider(plan.belt, service.pitch, service.tightest.radius, radius)
+        }
       }
-    }
 
-    service = accepted
+      :accepted(service)
+    }
+    else => :rejected(chain)
   }
 
-  Survey { plan, chain, track, radii, marks, can_load, faults, service }
+  Survey { plan, outcome, track, radii, marks, can_load, faults }
 }
 
 fn tightest_bend(radii: [Int?]) -> TightestBend {

@@ -6,7 +6,7 @@ import ./helpers { box, oblong, route_through, stepped_box }
 import ./plan { Corner, Counter, Door, Kitchen, Loop, Pillar, Room, Wall }
 import ./vector { Vector }
 
-fn served(plan: Plan) -> Service { Survey(plan).service else panic("the layout was rejected") }
+fn served(plan: Plan) -> Service { Survey(plan).service() else panic("the layout was rejected") }
 
 test "the oblong's figures are those worked out by hand" {
   service = served(oblong())
@@ -54,7 +54,7 @@ test "a rejected layout has every fault listed, and no figures" {
   plan.route.corners[2].radius = 100
   survey = Survey(plan)
   expect survey.faults is [:hits_pillar(1), :misses_kitchen, :too_tight(2)]
-  expect survey.service is none
+  expect not survey.is_accepted()
 }
 
 test "a curl that's little wider than the tightest bend crosses itself" {
@@ -66,7 +66,7 @@ test "a curl that's little wider than the tightest bend crosses itself" {
     belt: Belt { plate: 150, gap: 8, link: 80.0 },
   })
 
-  expect survey.faults is [:crosses_itself(_)] and survey.service is none
+  expect survey.faults is [:crosses_itself(_)] and not survey.is_accepted()
 }
 
 // With 76.2 mm links the oblong's west straight slides 11 mm west, or else 27 mm east. With 100 mm
@@ -76,7 +76,7 @@ test "a pillar is judged against the belt once the take-up has slid" {
 
   // As drawn, the belt's edge is at x = 914, and this pillar ends at x = 910.
   plan.room.pillars = [Pillar { x: 710, y: 3000, size: 400 }]
-  expect Survey(plan).faults == [] and Survey(plan).chain?.links == some(198)
+  expect Survey(plan).faults == [] and Survey(plan).chain()?.links == some(198)
 
   // Its other edge is at x = 1,086, and this one starts at x = 1,100.
   plan.room.pillars.push(Pillar { x: 1300, y: 3000, size: 400 })
@@ -93,7 +93,7 @@ test "the kitchen is judged against the belt once the take-up has slid" {
   plan.room.kitchen.width = 995
   expect Survey(plan).faults == []
   (plan.room.kitchen.width, plan.belt.link) = (1010, 100.0)
-  expect Survey(plan).faults == [] and Survey(plan).chain?.links == some(152)
+  expect Survey(plan).faults == [] and Survey(plan).chain()?.links == some(152)
 
   // This pillar is in the way of the longer slide.
   plan.room.pillars = [Pillar { x: 700, y: 3000, size: 400 }]
@@ -107,13 +107,13 @@ test "the spacing is for the radius that's left once the take-up has slid" {
   belt = Belt { plate: 150, gap: 5, link: 80.0 }
   survey = Survey(Plan { ..oblong(), route: route_through(ends, radius: 190), belt })
   expect survey.radii == [183, 183, 183, 183]
-  expect survey.service?.pitch == some(3)
+  expect survey.service()?.pitch == some(3)
 }
 
 test "a bend with straight on both sides has its radius, whichever way round it's lettered" {
   var plan = stepped_box(4100, 500)
   survey = checked_survey(plan)
-  chain = survey.chain else panic("it didn't close")
+  chain = survey.chain() else panic("it didn't close")
   expect survey.radii == [500, 500, 500, 300, 300, 500, 500, 500] and chain.links == 246
 
   // These are E–F and F–G.
@@ -169,8 +169,8 @@ test "a star is judged as the model says, and no plate touches another or the pi
 ) {
   spokes: List<(Spoke, Slack)> = [(18, 0), (12, 0), (18, 0)]
   survey = checked_survey(star(spokes + more[..min(more.size, 7)], belt))
-  service = survey.service else return
-  plates = service.plate_poses(survey.chain else panic("there's no chain"), F64(ridden))
+  service = survey.service() else return
+  plates = service.plate_poses(F64(ridden))
   for i, plate in plates {
     expect (plate.at - Vector { x: 2500.0, y: 2500.0 }).length() > 250.0 + F64(belt.plate) / 2.0
     expect plates[..i].all(
@@ -185,13 +185,13 @@ test "the number of plates changes nothing else, and however many are wanted, no
 ) {
   filled = Survey(Plan { ..box(), belt: Belt { ..belt, is_filled: true } })
   counted = checked_survey(Plan { ..box(), belt: Belt { ..belt, is_filled: false } })
-  expect counted.faults == filled.faults and counted.chain == filled.chain
-  (some(full), some(service), some(chain)) =
-    (filled.service, counted.service, counted.chain) else panic("the box was rejected")
+  expect counted.faults == filled.faults and counted.chain() == filled.chain()
+  full = filled.service() else panic("the box was rejected")
+  service = counted.service() else panic("the box was rejected")
   expect Service { ..service, plates: full.plates, spread: none } == full
   expect service.plates.size == min(belt.plates_wanted, full.plates.size)
 
-  plates = service.plate_poses(chain, F64(ridden))
+  plates = service.plate_poses(F64(ridden))
   for i, plate in plates {
     next = plates[(i + 1) % plates.size]
     expect plates.size == 1 or (next.at - plate.at).length() >= F64(belt.plate + belt.gap) - 0.01
@@ -298,7 +298,9 @@ test "random doors are often clear, often all that's wrong, and often reach only
   surveys = List.filled_by(300, seed => Survey(random_plan_with_doors(seed)))
   expect surveys.count(survey => survey.faults is []) >= 30
   expect surveys.count(survey => survey.faults is [:door_blocked(_)]) >= 15
-  expect surveys.filter_map(it => it.service).count(it => it.seats.size > 0 and it.cut_off.size > 0)
+  expect surveys
+      .filter_map(it => it.service())
+      .count(it => it.seats.size > 0 and it.cut_off.size > 0)
     >= 15
 }
 
@@ -363,7 +365,7 @@ test "plates go on in the pass that counts, though a graze comes first" {
   var plan = box_with(Kitchen { x: 1100, y: 2020, width: 7000, depth: 1500 })
   plan.belt.direction = each(Direction.all)
   survey = checked_survey(plan)
-  service = survey.service else panic("the layout was rejected")
+  service = survey.service() else panic("the layout was rejected")
   expect survey.marks.points[service.exit].x > 6000
 }
 
@@ -400,7 +402,7 @@ test "whatever is near the take-up, it takes the shorter slide unless only the l
       var plan = obstructed(obstacle, spare)
       plan.belt.link = ChainLength.units(100 * link)
       survey = checked_survey(plan)
-      taken_up = survey.chain?.taken_up else panic("it didn't close")
+      taken_up = survey.chain()?.taken_up else panic("it didn't close")
       if taken_up.abs() > F64(link) / 2.0 { longer_slides += 1 }
     }
   }

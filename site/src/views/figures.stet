@@ -5,7 +5,7 @@ import ../words
 
 pub view Figures() {
   <dl class="figures">
-    if editor.survey.chain is some(chain) {
+    if editor.survey.chain() is some(chain) {
       <Figure
         id="links"
         name="Chain links"
@@ -15,7 +15,7 @@ pub view Figures() {
     } else {
       <Figure id="links" name="Chain links"/>
     }
-    if editor.survey.service is some(service) {
+    if editor.survey.service() is some(service) {
       <ServiceFigures service={service}/>
     } else {
       <Figure id="spacing" name="Plate spacing"/>

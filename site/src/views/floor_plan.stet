@@ -21,7 +21,7 @@ view Drawing() {
 
   <svg
     id="plan"
-    class.rejected={editor.survey.service is none}
+    class.rejected={not editor.survey.is_accepted()}
     viewBox="{-@margin} {-@margin} {@room.width + 2 * @margin} {@room.depth + 2 * @margin}"
     font-size={@unit * 3 / 2}
     role="group"
@@ -29,21 +29,21 @@ view Drawing() {
   >
     <g role="presentation" on.click={viewport.click_floor()}>
       <Floor room={@room}/>
-      if editor.survey.service is some(service) and not service.walkable.is_empty() {
+      if editor.survey.service() is some(service) and not service.walkable.is_empty() {
         <Aisles walkable={service.walkable} width={@room.aisle}/>
       }
       <Counter survey={editor.survey}/>
     </g>
     <KitchenArea kitchen={@room.kitchen}/>
     for index, door in @room.doors key index { <Doorway index={index} door={door} room={@room}/> }
-    if editor.survey.service is some(service) {
+    if editor.survey.service() is some(service) {
       <Seats survey={editor.survey} service={service} unit={@unit}/>
     }
     <TakeUp survey={editor.survey} unit={@unit}/>
     <Belt survey={editor.survey}/>
     <Dishes plate={editor.plan.belt.plate}/>
-    if editor.survey.service is some(service) and editor.survey.chain is some(chain) {
-      <Plates plan={editor.plan} chain={chain} service={service}/>
+    if editor.survey.service() is some(service) {
+      <Plates plan={editor.plan} service={service}/>
     }
     <Straights survey={editor.survey}/>
     for index, pillar in @room.pillars key index { <PillarBlock index={index} pillar={pillar}/> }

@@ -79,7 +79,7 @@ view StraightDetails(index: Size) {
 
   <h2>"Straight {@route.straight_name(index)}"</h2>
   <p>
-    if editor.survey.chain?.straights.get(index) is some(length) {
+    if editor.survey.chain()?.straights.get(index) is some(length) {
       "It's {words.chain_mm(length)} between its bends. "
     }
     if @is_take_up {

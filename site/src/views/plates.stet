@@ -14,11 +14,11 @@ import ./paths
 // With more plates than this, each is too small to make out and they'd be slow to draw in full.
 const most_detailed_plates = 350
 
-pub view Plates(plan: Plan, chain: Chain, service: Service) {
+pub view Plates(plan: Plan, service: Service) {
   live ridden = playback.seconds * F64(plan.belt.speed)
-  live poses = service.plate_poses(chain, @ridden)
-  live outline = paths.outline(chain.track)
-  live link = in_mm(chain.link.units)
+  live poses = service.plate_poses(@ridden)
+  live outline = paths.outline(service.chain.track)
+  live link = in_mm(service.chain.link.units)
 
   <g class="moving">
     <path
@@ -55,7 +55,7 @@ pub view PlaybackBar() {
     <button
       class="small icon"
       aria-label={if playback.is_playing { "Pause" } else { "Play" }}
-      disabled={editor.survey.service is none}
+      disabled={not editor.survey.is_accepted()}
       on.click={playback.toggle()}
     >
       <Icon name={if playback.is_playing { icons.pause } else { icons.play }}/>
@@ -71,8 +71,8 @@ pub view PlaybackBar() {
         </button>
       }
     </div>
-    if editor.survey.service is some(service) and editor.survey.chain is some(chain) {
-      <MarkedPlate chain={chain} laps={service.laps}/>
+    if editor.survey.service() is some(service) {
+      <MarkedPlate chain={service.chain} laps={service.laps}/>
       if service.longest_wait() is some(longest) {
         <p class="wait-scale">"Wait 0:00" <span></span> {words.clock(longest)}</p>
       }

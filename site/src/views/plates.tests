@@ -245,7 +245,7 @@ test "a rejected belt carries none of the plates that are wanted, and says nothi
 test "the largest layout has as many plates drawn as its note says" {
   set_time_limit(120s)
   plan = fine_comb(2000)
-  links = checked_survey(plan).chain?.links else panic("the comb doesn't close")
+  links = checked_survey(plan).chain()?.links else panic("the comb doesn't close")
   expect 5 * 2000 < links < 6 * 2000
 
   tab = open_plan(plan)

@@ -16,7 +16,7 @@ pub view Report() {
   }
 
   <div class="report" style.min-height="{@least_height}px">
-    if editor.survey.service is some(service) and editor.survey.chain is some(chain) {
+    if editor.survey.service() is some(service) {
       <section class="panel" aria-labelledby="waits-heading">
         <h2 id="waits-heading">"Each seat's wait"</h2>
         <Waits belt={editor.plan.belt} service={service}/>
@@ -27,7 +27,7 @@ pub view Report() {
       </section>
       <section class="panel" aria-labelledby="pieces-heading">
         <h2 id="pieces-heading">"Pieces of track"</h2>
-        <Pieces chain={chain} route={editor.plan.route}/>
+        <Pieces chain={service.chain} route={editor.plan.route}/>
       </section>
     } else {
       <p class="pending muted">

@@ -64,7 +64,7 @@ test "however many plates are out, the advice is true of the spacing that it nam
   // On a filled belt, a bend of that radius has that spacing, and a tighter one doesn't.
   for (tried, is_enough) in [(radius, true), (radius - 1, false)] {
     plan.route.corners[0].radius = tried
-    expect (Survey(plan).service?.pitch == some(links)) == is_enough
+    expect (Survey(plan).service()?.pitch == some(links)) == is_enough
   }
 }
 

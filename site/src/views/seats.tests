@@ -90,7 +90,7 @@ test "the largest layout counts the seats that the model does, once it has doors
 
   // The middle bay is widened, and the rest are too narrow to walk down.
   for corner in [12, 13] { plan.route.corners[corner].y += 200 }
-  service = checked_survey(plan).service else panic("the comb was rejected")
+  service = checked_survey(plan).service() else panic("the comb was rejected")
   expect service.seats.size > 50 and service.cut_off.size > 200
 
   tab = open_plan(plan)

@@ -7,7 +7,7 @@ import ../words
 
 pub view Verdict() {
   live survey = editor.survey
-  live is_rejected = @survey.service is none
+  live is_rejected = not @survey.is_accepted()
 
   <div
     class="verdict"
@@ -19,7 +19,7 @@ pub view Verdict() {
       if @is_rejected { <strong>"Rejected. "</strong> } else { <strong>"Accepted. "</strong> }
       {words.verdict(@survey)}
     </p>
-    if @survey.chain is none {
+    if @survey.chain() is none {
       <button class="small" on.click={move_take_up()}>"Find a straight that can"</button>
     }
     if @survey.plan.room.doors.is_empty() {

@@ -66,7 +66,7 @@ test "stools run from green to red, as the scale says" {
 
 test "every seat of the largest layout is drawn, counted and listed with its own wait" {
   set_time_limit(120s)
-  seats = checked_survey(comb()).service?.seats else panic("the comb was rejected")
+  seats = checked_survey(comb()).service()?.seats else panic("the comb was rejected")
   expect seats.size > 300
 
   tab = open_plan(comb())

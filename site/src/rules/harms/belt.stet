@@ -4,7 +4,7 @@ part of harms
 
 // A plate has 10 mm to spare on every side, wherever it is on the belt.
 pub proof fn no_plate_strikes_the_room(survey: Survey, mark: Point, pillar: Pillar) {
-  require survey.service is not none, survey.marks.points.has(mark)
+  require survey.is_accepted(), survey.marks.points.has(mark)
 
   spec width = survey.plan.belt.plate + 20
   claim is_indoors(survey.plan.room, mark, width)
@@ -22,7 +22,7 @@ pub proof fn no_corner_hides_another(survey: Survey, corner: Size, next: Size) {
   require corner < corners.size, next == (corner + 1) % corners.size
   require corners[corner].x == corners[next].x, corners[corner].y == corners[next].y
 
-  claim survey.service is none
+  claim not survey.is_accepted()
   claim not survey.faults.has(:too_tight(corner)) and not survey.faults.has(:too_tight(next))
 }
 

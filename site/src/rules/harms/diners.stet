@@ -3,7 +3,7 @@ part of harms
 
 // So what's said of every stool holds for every seat.
 pub proof fn each_stool_counts_or_is_cut_off(survey: Survey, service: Service) {
-  require survey.service == some(service)
+  require identical(survey.service(), some(service))
   claim every seat in service.seats { service.stools.has(seat.spot) }
   claim is_permutation(service.spots() + service.cut_off, service.stools)
   claim if survey.plan.room.doors.is_empty() { service.cut_off.is_empty() }
@@ -15,7 +15,7 @@ pub proof fn each_stool_counts_or_is_cut_off(survey: Survey, service: Service) {
 
 // A diner is a circle 500 mm across.
 pub proof fn no_diner_is_squeezed(survey: Survey, service: Service, spot: Spot, pillar: Pillar) {
-  require survey.service == some(service), service.stools.has(spot)
+  require identical(survey.service(), some(service)), service.stools.has(spot)
 
   spec room = survey.plan.room
   spec stool = spot.stool
@@ -38,7 +38,7 @@ pub proof fn no_two_diners_share_a_place(
   earlier: Size,
   later: Size,
 ) {
-  require survey.service == some(service), earlier < later < service.stools.size
+  require identical(survey.service(), some(service)), earlier < later < service.stools.size
 
   spec width = survey.plan.counter.seat_width
   spec one = service.stools[earlier]
@@ -65,7 +65,7 @@ spec fn is_roomy(spot: Spot, marks: [Point], plan: Plan) -> Bool {
 
 // Wherever there's room for a diner, there's a stool, or one within a seat's width.
 pub proof fn no_roomy_place_goes_unused(survey: Survey, service: Service, spot: Spot) {
-  require survey.service == some(service), spot.mark < survey.track.poses(10.0).size
+  require identical(survey.service(), some(service)), spot.mark < survey.track.poses(10.0).size
   require spot == seating.spot_at(
     survey.track.poses(10.0),
     spot.mark,

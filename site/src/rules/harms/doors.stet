@@ -124,7 +124,7 @@ proof fn blocked_is_obstructed(survey: Survey, door: Door) {
 
 // A diner is a circle 500 mm across.
 pub proof fn every_landing_is_clear(survey: Survey, service: Service, door: Door, spot: Spot) {
-  require survey.service == some(service), survey.plan.room.doors.has(door)
+  require identical(survey.service(), some(service)), survey.plan.room.doors.has(door)
   claim not is_obstructed(survey, door, 0)
   claim if service.stools.has(spot) {
     not landing_of(door, survey.plan.room).is_struck(spot.stool, 500)

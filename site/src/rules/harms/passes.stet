@@ -61,7 +61,7 @@ proof fn finds_long_passes(survey: Survey, mark: Int) {
 
 // Plates go on and come off where the chefs have 450 mm of belt, and every wait starts from there.
 pub proof fn the_chefs_can_reach_the_belt(survey: Survey, service: Service, seat: Seat) {
-  require survey.service == some(service)
+  require identical(survey.service(), some(service))
 
   spec kitchen = survey.plan.room.kitchen
   claim any mark in survey.marks.points {
@@ -84,7 +84,7 @@ pub proof fn no_long_pass_is_overlooked(survey: Survey, mark: Size, seat: Seat) 
   claim not survey.faults.has(:grazes_kitchen)
 
   // No wait runs back past it.
-  claim if survey.service is some(service) and service.seats.has(seat) {
+  claim if survey.service() is some(service) and service.seats.has(seat) {
     every steps in 0..seat.distance / 10 { before_seat(survey, service, seat, steps) != mark }
   }
 

@@ -2,10 +2,10 @@
 part of harms
 
 // How many links it is from a plate back to the next. The marked plate follows the last.
-spec fn to_next(service: Service, chain: Chain, plate: Int) -> Int {
+spec fn to_next(service: Service, plate: Int) -> Int {
   require 0 <= plate < service.plates.size
 
-  (if plate == service.plates.size - 1 { chain.links } else { service.plates[plate + 1] })
+  (if plate == service.plates.size - 1 { service.chain.links } else { service.plates[plate + 1] })
     - service.plates[plate]
 }
 
@@ -16,63 +16,58 @@ proof fn rounded_share(links: Int, count: Int, plate: Int) {
   claim if plate == count - 1 { (plate + 1) * links / count == links }
 }
 
-proof fn has_its_share(belt: Belt, service: Service, chain: Chain, plate: Int) {
+proof fn has_its_share(belt: Belt, service: Service, plate: Int) {
   require service.pitch >= 1, 0 <= plate < service.plates.size
-  require service.plates == spacing.plate_links(belt, chain.links, service.pitch)
-  claim to_next(service, chain, plate) >= service.pitch
+  require service.plates == spacing.plate_links(belt, service.chain.links, service.pitch)
+  claim to_next(service, plate) >= service.pitch
   claim belt.is_filled
-    or 0 <= to_next(service, chain, plate) - chain.links / service.plates.size <= 1
+    or 0 <= to_next(service, plate) - service.chain.links / service.plates.size <= 1
 
-  rounded_share(chain.links, service.plates.size, plate)
+  rounded_share(service.chain.links, service.plates.size, plate)
 }
 
 // No two plates are closer than a spacing that clears every bend, and none is left off a belt that
 // has room for it.
-pub proof fn no_plates_are_crowded(survey: Survey, service: Service, chain: Chain, plate: Size) {
-  require survey.service == some(service), identical(survey.chain, some(chain))
+pub proof fn no_plates_are_crowded(survey: Survey, service: Service, plate: Size) {
+  require identical(survey.service(), some(service))
 
   spec belt = survey.plan.belt
   claim if plate < service.plates.size {
-    to_next(service, chain, plate) >= service.pitch
-      and to_next(service, chain, plate) * chain.link.units > belt.plate * 100
+    to_next(service, plate) >= service.pitch
+      and to_next(service, plate) * service.chain.link.units > belt.plate * 100
   }
 
   claim if not belt.is_filled {
     service.plates.size <= belt.plates_wanted
       and (service.plates.size == belt.plates_wanted)
-        == (belt.plates_wanted * service.pitch <= chain.links)
+        == (belt.plates_wanted * service.pitch <= service.chain.links)
   }
 
-  if plate < service.plates.size { has_its_share(belt, service, chain, plate) }
+  if plate < service.plates.size { has_its_share(belt, service, plate) }
 }
 
 // No diner has a long wait after a bunch of plates, and none waits longer than the page says.
-pub proof fn no_plates_are_bunched(
-  survey: Survey,
-  service: Service,
-  chain: Chain,
-  one: Size,
-  other: Size,
-) {
-  require survey.service == some(service), identical(survey.chain, some(chain))
+pub proof fn no_plates_are_bunched(survey: Survey, service: Service, one: Size, other: Size) {
+  require identical(survey.service(), some(service))
   require not survey.plan.belt.is_filled, one < service.plates.size, other < service.plates.size
-  claim to_next(service, chain, one) - to_next(service, chain, other) <= 1
+  claim to_next(service, one) - to_next(service, other) <= 1
   claim service.spread is some(shown)
-    and shown.shortest <= to_next(service, chain, one) <= shown.longest
+    and shown.shortest <= to_next(service, one) <= shown.longest
     and shown.longest - shown.shortest <= 1
 
   spec count = service.plates.size
   prove every plate in 0..count {
-    0 <= to_next(service, chain, plate) - chain.links / count <= 1
+    0 <= to_next(service, plate) - service.chain.links / count <= 1
   } by {
-    has_its_share(survey.plan.belt, service, chain, plate)
+    has_its_share(survey.plan.belt, service, plate)
   }
 }
 
 // A plate that does all of its laps is still fresh as it comes off.
-pub proof fn no_plate_goes_stale(survey: Survey, service: Service, chain: Chain) {
-  require survey.service == some(service), identical(survey.chain, some(chain))
+pub proof fn no_plate_goes_stale(survey: Survey, service: Service) {
+  require identical(survey.service(), some(service))
 
   spec belt = survey.plan.belt
-  claim service.laps * chain.links * belt.link.units <= belt.fresh_for * 60 * belt.speed * 100
+  claim service.laps * service.chain.links * belt.link.units
+    <= belt.fresh_for * 60 * belt.speed * 100
 }

@@ -53,7 +53,7 @@ spec fn can_walk_to(survey: Survey, service: Service, diner: Point) -> Bool {
 }
 
 pub proof fn every_seat_can_be_walked_to(survey: Survey, service: Service, index: Size) {
-  require survey.service == some(service),
+  require identical(survey.service(), some(service)),
     index < service.seats.size,
     survey.plan.room.doors.size > 0
 
@@ -179,7 +179,7 @@ pub proof fn no_seat_within_easy_reach_is_cut_off(
 ) {
   spec room = survey.plan.room
 
-  require survey.service == some(service), service.stools.has(spot)
+  require identical(survey.service(), some(service)), service.stools.has(spot)
   require is_walk(survey, service, walk, room.aisle + 50, 75, spot.stool), has_steps_of(1, walk)
 
   claim service.spots().has(spot)
