@@ -26,13 +26,31 @@ pub fn is_inside(kitchen: Kitchen, at: Vector) -> Bool {
 // either end, if that rounds into the kitchen, since distances go by the rounded marks.
 pub fn loading_marks(poses: [Pose], points: [Point], kitchen: Kitchen) -> List<Bool> {
   require points.size == poses.size
+  proved require every i, pose in poses { points[i] == pose.at.rounded() }
+  claim result.size == points.size
+  claim every mark, can_load in result { not can_load or kitchen.box().has(points[mark]) }
 
   (counts, box, last) = (long_passes(poses, kitchen), kitchen.box(), poses.size - 1)
+
+  // A mark that's in a pass is still in the kitchen once it's rounded.
+  prove every mark in 0..poses.size { not counts[mark] or box.has(points[mark]) } by {
+    if counts[mark] {
+      prove is_inside(kitchen, poses[mark].at)
+      rounds_between(box.left, poses[mark].at.x, box.right)
+      rounds_between(box.top, poses[mark].at.y, box.bottom)
+    }
+  }
+
   List.filled_by(poses.size, mark => {
     (before, after) =
       (if mark == 0 { last } else { mark - 1 }, if mark == last { 0 } else { mark + 1 })
     counts[mark] or (box.has(points[mark]) and (counts[before] or counts[after]))
   })
+}
+
+proof fn rounds_between(least: Int, length: F64, most: Int) {
+  require 0 <= least <= most <= 40_000, F64(least) - hair <= length <= F64(most) + hair
+  claim least <= vector.whole(length) <= most
 }
 
 // For each mark, whether it's in a pass that counts.

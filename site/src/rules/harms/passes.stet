@@ -89,4 +89,8 @@ pub proof fn no_long_pass_is_overlooked(survey: Survey, mark: Size, seat: Seat) 
   }
 
   loads_in_long_passes(survey, mark)
+  prove survey.can_load[mark]
+  if survey.service() is some(service) and service.seats.has(seat) {
+    prove numbering.is_timed(seat, survey.can_load, service.is_forward, survey.plan)
+  }
 }
