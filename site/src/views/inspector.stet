@@ -1,8 +1,10 @@
 // Exact measurements and actions for whatever is chosen on the floor plan.
 import ../editor { change }
-import ../rules/plan { Wall, corner_name, most_corners }
+import ../rules/plan {
+  DoorWidth, KitchenSide, PillarSize, Position, Radius, Wall, corner_name, most_corners,
+}
 import ../words
-import ./field { Field }
+import ./field { NumberField, limits }
 
 pub view Inspector() {
   <section id="inspector" class="panel inspector" aria-label="What's chosen" tabindex="-1">
@@ -29,46 +31,37 @@ view Instructions() {
   <p class="hint">"Arrows nudge, finely with Shift. Enter edits."</p>
 }
 
-view CornerDetails(index: Size) {
-  corner = editor.plan.route.corners.get(index) else return
-
+view RemovableHeading(title: Str) {
   <header>
-    <h2>"Corner {corner_name(index)}"</h2>
+    <h2>{title}</h2>
     <button class="small" disabled={not editor.can_remove} on.click={editor.remove_chosen()}>
       "Remove"
     </button>
   </header>
+}
+
+view PlaceFields(x: Position, y: Position, on.x: Position, on.y: Position) {
+  <NumberField label="From west wall" within={limits<Position>} value={x} on.change={on.x(value)}/>
+  <NumberField label="From north wall" within={limits<Position>} value={y} on.change={on.y(value)}/>
+}
+
+view CornerDetails(index: Size) {
+  corner = editor.plan.route.corners.get(index) else return
+
+  <RemovableHeading title="Corner {corner_name(index)}"/>
   <div class="fields">
-    <Field label="From west wall">
-      <input
-        type="number"
-        placeholder="Number"
-        min="0"
-        max="20000"
-        value={corner.x}
-        on.change={change(it => it.route.corners[index].x = value)}
-      />
-    </Field>
-    <Field label="From north wall">
-      <input
-        type="number"
-        placeholder="Number"
-        min="0"
-        max="20000"
-        value={corner.y}
-        on.change={change(it => it.route.corners[index].y = value)}
-      />
-    </Field>
-    <Field label="Bend radius">
-      <input
-        type="number"
-        placeholder="Number"
-        min="50"
-        max="3000"
-        value={corner.radius}
-        on.change={change(it => it.route.corners[index].radius = value)}
-      />
-    </Field>
+    <PlaceFields
+      x={corner.x}
+      y={corner.y}
+      on.x={change(it => it.route.corners[index].x = value)}
+      on.y={change(it => it.route.corners[index].y = value)}
+    />
+    <NumberField
+      label="Bend radius"
+      within={limits<Radius>}
+      value={corner.radius}
+      on.change={change(it => it.route.corners[index].radius = value)}
+    />
     <p class="hint beside">{words.bend(editor.survey, index)}</p>
   </div>
 }
@@ -114,41 +107,20 @@ fn add_corner(straight: Size) {
 view PillarDetails(index: Size) {
   pillar = editor.plan.room.pillars.get(index) else return
 
-  <header>
-    <h2>"Pillar {index + 1}"</h2>
-    <button class="small" on.click={editor.remove_chosen()}>"Remove"</button>
-  </header>
+  <RemovableHeading title="Pillar {index + 1}"/>
   <div class="fields">
-    <Field label="From west wall">
-      <input
-        type="number"
-        placeholder="Number"
-        min="0"
-        max="20000"
-        value={pillar.x}
-        on.change={change(it => it.room.pillars[index].x = value)}
-      />
-    </Field>
-    <Field label="From north wall">
-      <input
-        type="number"
-        placeholder="Number"
-        min="0"
-        max="20000"
-        value={pillar.y}
-        on.change={change(it => it.room.pillars[index].y = value)}
-      />
-    </Field>
-    <Field label="Pillar size">
-      <input
-        type="number"
-        placeholder="Number"
-        min="100"
-        max="2000"
-        value={pillar.size}
-        on.change={change(it => it.room.pillars[index].size = value)}
-      />
-    </Field>
+    <PlaceFields
+      x={pillar.x}
+      y={pillar.y}
+      on.x={change(it => it.room.pillars[index].x = value)}
+      on.y={change(it => it.room.pillars[index].y = value)}
+    />
+    <NumberField
+      label="Pillar size"
+      within={limits<PillarSize>}
+      value={pillar.size}
+      on.change={change(it => it.room.pillars[index].size = value)}
+    />
     <label class="beside">
       <input
         type="checkbox"
@@ -164,10 +136,7 @@ view PillarDetails(index: Size) {
 view DoorDetails(index: Size) {
   door = editor.plan.room.doors.get(index) else return
 
-  <header>
-    <h2>"Door {index + 1}"</h2>
-    <button class="small" on.click={editor.remove_chosen()}>"Remove"</button>
-  </header>
+  <RemovableHeading title="Door {index + 1}"/>
   <div class="fields">
     <label class="field">
       <span>"Wall"</span>
@@ -178,26 +147,18 @@ view DoorDetails(index: Size) {
         <option value={Wall.west.name}>"West"</option>
       </select>
     </label>
-    <Field label={if door.wall.runs_across() { "From west wall" } else { "From north wall" }}>
-      <input
-        type="number"
-        placeholder="Number"
-        min="0"
-        max="20000"
-        value={door.position}
-        on.change={change(it => it.room.doors[index].position = value)}
-      />
-    </Field>
-    <Field label="Door width">
-      <input
-        type="number"
-        placeholder="Number"
-        min="700"
-        max="2000"
-        value={door.width}
-        on.change={change(it => it.room.doors[index].width = value)}
-      />
-    </Field>
+    <NumberField
+      label={if door.wall.runs_across() { "From west wall" } else { "From north wall" }}
+      within={limits<Position>}
+      value={door.position}
+      on.change={change(it => it.room.doors[index].position = value)}
+    />
+    <NumberField
+      label="Door width"
+      within={limits<DoorWidth>}
+      value={door.width}
+      on.change={change(it => it.room.doors[index].width = value)}
+    />
   </div>
 }
 
@@ -206,45 +167,23 @@ view KitchenDetails() {
 
   <header><h2>"Kitchen"</h2></header>
   <div class="fields">
-    <Field label="From west wall">
-      <input
-        type="number"
-        placeholder="Number"
-        min="0"
-        max="20000"
-        value={@kitchen.x}
-        on.change={change(it => it.room.kitchen.x = value)}
-      />
-    </Field>
-    <Field label="From north wall">
-      <input
-        type="number"
-        placeholder="Number"
-        min="0"
-        max="20000"
-        value={@kitchen.y}
-        on.change={change(it => it.room.kitchen.y = value)}
-      />
-    </Field>
-    <Field label="Kitchen width">
-      <input
-        type="number"
-        placeholder="Number"
-        min="500"
-        max="20000"
-        value={@kitchen.width}
-        on.change={change(it => it.room.kitchen.width = value)}
-      />
-    </Field>
-    <Field label="Kitchen depth">
-      <input
-        type="number"
-        placeholder="Number"
-        min="500"
-        max="20000"
-        value={@kitchen.depth}
-        on.change={change(it => it.room.kitchen.depth = value)}
-      />
-    </Field>
+    <PlaceFields
+      x={@kitchen.x}
+      y={@kitchen.y}
+      on.x={change(it => it.room.kitchen.x = value)}
+      on.y={change(it => it.room.kitchen.y = value)}
+    />
+    <NumberField
+      label="Kitchen width"
+      within={limits<KitchenSide>}
+      value={@kitchen.width}
+      on.change={change(it => it.room.kitchen.width = value)}
+    />
+    <NumberField
+      label="Kitchen depth"
+      within={limits<KitchenSide>}
+      value={@kitchen.depth}
+      on.change={change(it => it.room.kitchen.depth = value)}
+    />
   </div>
 }

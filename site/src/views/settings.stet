@@ -1,8 +1,8 @@
 // The measurements that the owner enters.
 import ../editor { change }
-import ../rules/belt { Direction }
-import ../rules/plan { most_doors, most_pillars }
-import ./field { Field }
+import ../rules/belt { Direction, LinkLength, Minutes, PlateCount, PlateGap, PlateSize, Speed }
+import ../rules/plan { AisleWidth, CounterDepth, RoomSide, SeatWidth, most_doors, most_pillars }
+import ./field { NumberField, limits }
 
 pub view BeltSettings() {
   live belt = editor.plan.belt
@@ -11,57 +11,38 @@ pub view BeltSettings() {
   <section class="panel" aria-labelledby="belt-heading">
     <h2 id="belt-heading">"Belt and plates"</h2>
     <div class="fields">
-      <Field label="Plate size">
-        <input
-          type="number"
-          placeholder="Number"
-          min="100"
-          max="300"
-          value={@belt.plate}
-          on.change={change(it => it.belt.plate = value)}
-        />
-      </Field>
-      <Field label="Least gap">
-        <input
-          type="number"
-          placeholder="Number"
-          min="1"
-          max="50"
-          value={@belt.gap}
-          on.change={change(it => it.belt.gap = value)}
-        />
-      </Field>
-      <Field label="Link length">
-        <input
-          type="number"
-          placeholder="Number"
-          step="0.01"
-          min="20"
-          max="200"
-          value={@belt.link}
-          on.change={change(it => it.belt.link = value)}
-        />
-      </Field>
-      <Field label="Belt speed" unit="mm/s">
-        <input
-          type="number"
-          placeholder="Number"
-          min="10"
-          max="300"
-          value={@belt.speed}
-          on.change={change(it => it.belt.speed = value)}
-        />
-      </Field>
-      <Field label="Fresh for" unit="min">
-        <input
-          type="number"
-          placeholder="Number"
-          min="1"
-          max="240"
-          value={@belt.fresh_for}
-          on.change={change(it => it.belt.fresh_for = value)}
-        />
-      </Field>
+      <NumberField
+        label="Plate size"
+        within={limits<PlateSize>}
+        value={@belt.plate}
+        on.change={change(it => it.belt.plate = value)}
+      />
+      <NumberField
+        label="Least gap"
+        within={limits<PlateGap>}
+        value={@belt.gap}
+        on.change={change(it => it.belt.gap = value)}
+      />
+      <NumberField
+        label="Link length"
+        within={limits<LinkLength>}
+        value={@belt.link}
+        on.change={change(it => it.belt.link = value)}
+      />
+      <NumberField
+        label="Belt speed"
+        unit="mm/s"
+        within={limits<Speed>}
+        value={@belt.speed}
+        on.change={change(it => it.belt.speed = value)}
+      />
+      <NumberField
+        label="Fresh for"
+        unit="min"
+        within={limits<Minutes>}
+        value={@belt.fresh_for}
+        on.change={change(it => it.belt.fresh_for = value)}
+      />
       <label class="field">
         <span>"Direction"</span>
         <select value={@belt.direction} on.change={change(it => it.belt.direction = value)}>
@@ -86,16 +67,13 @@ pub view BeltSettings() {
         "Fill the belt"
       </label>
       if not @belt.is_filled {
-        <Field label="Plates on the belt" unit="">
-          <input
-            type="number"
-            placeholder="Number"
-            min="1"
-            max="2000"
-            value={@belt.plates_wanted}
-            on.change={change(it => it.belt.plates_wanted = value)}
-          />
-        </Field>
+        <NumberField
+          label="Plates on the belt"
+          unit=""
+          within={limits<PlateCount>}
+          value={@belt.plates_wanted}
+          on.change={change(it => it.belt.plates_wanted = value)}
+        />
       }
     </div>
   </section>
@@ -120,56 +98,36 @@ pub view RoomSettings() {
       </button>
     </header>
     <div class="fields">
-      <Field label="Room width">
-        <input
-          type="number"
-          placeholder="Number"
-          min="3000"
-          max="20000"
-          value={@room.width}
-          on.change={change(it => it.room.width = value)}
-        />
-      </Field>
-      <Field label="Room depth">
-        <input
-          type="number"
-          placeholder="Number"
-          min="3000"
-          max="20000"
-          value={@room.depth}
-          on.change={change(it => it.room.depth = value)}
-        />
-      </Field>
-      <Field label="Seat width">
-        <input
-          type="number"
-          placeholder="Number"
-          min="500"
-          max="1200"
-          value={@counter.seat_width}
-          on.change={change(it => it.counter.seat_width = value)}
-        />
-      </Field>
-      <Field label="Counter depth">
-        <input
-          type="number"
-          placeholder="Number"
-          min="300"
-          max="800"
-          value={@counter.depth}
-          on.change={change(it => it.counter.depth = value)}
-        />
-      </Field>
-      <Field label="Aisle width">
-        <input
-          type="number"
-          placeholder="Number"
-          min="450"
-          max="1200"
-          value={@room.aisle}
-          on.change={change(it => it.room.aisle = value)}
-        />
-      </Field>
+      <NumberField
+        label="Room width"
+        within={limits<RoomSide>}
+        value={@room.width}
+        on.change={change(it => it.room.width = value)}
+      />
+      <NumberField
+        label="Room depth"
+        within={limits<RoomSide>}
+        value={@room.depth}
+        on.change={change(it => it.room.depth = value)}
+      />
+      <NumberField
+        label="Seat width"
+        within={limits<SeatWidth>}
+        value={@counter.seat_width}
+        on.change={change(it => it.counter.seat_width = value)}
+      />
+      <NumberField
+        label="Counter depth"
+        within={limits<CounterDepth>}
+        value={@counter.depth}
+        on.change={change(it => it.counter.depth = value)}
+      />
+      <NumberField
+        label="Aisle width"
+        within={limits<AisleWidth>}
+        value={@room.aisle}
+        on.change={change(it => it.room.aisle = value)}
+      />
       if not @room.doors.is_empty() {
         <p class="hint beside">"Floor that can be reached is shaded."</p>
       }
