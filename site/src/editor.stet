@@ -9,7 +9,7 @@ import ./rules/vector { Vector }
 import ./samples { Sample }
 
 // A drag changes only its own draft, until it's dropped.
-data Drag { part: Part, pointer: Int, from: Vector, draft: Plan? = none }
+data Drag { part: Part, draft: Plan? = none }
 
 live saved =
   storage.slot("sushi-belt-plan", Sample.namba.plan(), on.outside_change: forget_changes())
@@ -45,8 +45,12 @@ pub live can_redo = @history.can_redo()
 // Makes one step that can be undone. If a drag is under way, the step includes it and ends it.
 pub fn change(make_change: fn(edit Plan)) {
   var next = copy @plan
-  cancel_drag()
   make_change(edit next)
+  save(next)
+}
+
+fn save(take next: Plan) {
+  @drag = none
   edits.pull_indoors(edit next)
   if next == @saved.value { return }
   @history.record(@saved.value)
@@ -116,28 +120,22 @@ fn forget_changes() {
 
 pub fn choose(part: Part?) { @last_chosen = part }
 
-pub fn grab(part: Part, pointer: Int, at: Vector) {
-  if @is_dragging { return }
+pub fn grab(part: Part) {
   choose(part)
-  @drag = Drag { part, pointer, from: at }
+  @drag = Drag { part }
 }
 
-// Nothing moves until the pointer has gone further than `slop`, so that a click only chooses.
-pub fn drag_to(pointer: Int, at: Vector, grid: Int, slop: F64) {
+// The offset is from where the part was grabbed. Nothing moves until that's further than `slop`, so
+// that a click only chooses.
+pub fn drag_by(offset: Vector, grid: Int, slop: F64) {
   held = copy @drag else return
-  offset = at - held.from
-  if held.pointer != pointer or (held.draft is none and offset.length() < slop) { return }
+  if held.draft is none and offset.length() < slop { return }
   var draft = copy @saved.value
   edits.move_part(edit draft, held.part, offset, grid)
   @drag = Drag { ..held, draft }
 }
 
-// The draft is all the change that there is to make.
-pub fn drop(pointer: Int) {
-  if @drag?.pointer == some(pointer) {
-    change(_ => {})
-  }
-}
+pub fn drop() { save(@plan) }
 
 pub fn cancel_drag() { @drag = none }
 

@@ -24,7 +24,7 @@ pub view Grip(part: Part, children: view(), ...g) {
     role="button"
     tabindex="0"
     on.focus={editor.choose(part)}
-    on.keydown={press(part, event)}
+    on.keydown={follow_key(part, event)}
     ...
   >
     children()
@@ -60,7 +60,7 @@ fn inspect(part: Part, event: KeyEvent) {
   Window.focus("inspector")
 }
 
-fn press(part: Part, event: KeyEvent) {
+fn follow_key(part: Part, event: KeyEvent) {
   if event.ctrl or event.meta or event.alt { return }
   if event.key is "Enter" | " " { return inspect(part, event) }
   direction = match event.key {

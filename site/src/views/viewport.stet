@@ -1,4 +1,5 @@
 // The frame round the floor plan. It hears every pointer first, and decides what each gesture does.
+// No other file tells one pointer from another.
 import browser
 import page
 import extra/gestures
@@ -20,9 +21,16 @@ type Gesture =
   | drag   // It began on a part, and the Zoomable doesn't hear of it.
   | pinch  // It began as a drag, and another finger has joined it.
 
+// The pointer that took hold of a part, and where that was on the floor.
+data Hold { pointer: Int, from: Vector }
+
 var gesture = Gesture.pan
 var pointers = gestures.Pointers.new()
+var last_hold: Hold? = none
 var view_point = Zoom.new()
+
+// Escape, Undo or any other change ends a drag, though its pointer is still down.
+live hold = if editor.is_dragging { @last_hold } else { none }
 
 pub view Viewport(children: view()) {
   <div
@@ -45,22 +53,27 @@ fn press(event: browser.PointerEvent, frame: Element) {
   note_pointer(event, frame)
   is_first = @pointers.count() == 1
   pressed = if is_first { grip.under(event) } else { none }
-  if is_first {
-    @gesture = if pressed is none { :pan } else { :drag }
-  } else if @gesture == :drag {
-    @gesture = :pinch
-    editor.cancel_drag()
-  }
-
-  if @gesture != :pan {
-    // Otherwise the whole plan would pan as well, and a tap would give the focus to whatever is
-    // under it by then.
-    event.stop_propagation()
-    event.prevent_default()
-    (pressed else frame).set_pointer_capture(event.pointer_id)
-  }
-
+  if is_first { begin_gesture(pressed) } else { join_gesture() }
+  if @gesture != :pan { capture(event, pressed else frame) }
   take_hold(pressed, event.pointer_id, Vector { x: event.client_x, y: event.client_y })
+}
+
+fn begin_gesture(pressed: Element?) {
+  @gesture = if pressed is none { :pan } else { :drag }
+}
+
+fn join_gesture() {
+  if @gesture != :drag { return }
+  @gesture = :pinch
+  editor.cancel_drag()
+}
+
+// Otherwise the whole plan would pan as well, and a tap would give the focus to whatever is under
+// it by then.
+fn capture(event: browser.PointerEvent, element: Element) {
+  event.stop_propagation()
+  event.prevent_default()
+  element.set_pointer_capture(event.pointer_id)
 }
 
 fn note_pointer(event: browser.PointerEvent, frame: Element) {
@@ -89,7 +102,8 @@ action take_hold(pressed: Element?, pointer: Int, pixel: Vector) {
 
   // Meanwhile the pointer may have lifted, or been joined by another.
   if held.has_pointer_capture(pointer) and @gesture == :drag and locate(pixel) is some((at, _)) {
-    editor.grab(grip.part_of(held), pointer, at)
+    @last_hold = Hold { pointer, from: at }
+    editor.grab(grip.part_of(held))
   }
 }
 
@@ -103,25 +117,30 @@ fn locate(pixel: Vector) -> (Vector, F64)? {
 }
 
 fn follow(event: PointerEvent) {
-  if not event.touch and browser.event_of(event.handle)?.as<browser.PointerEvent>() is some(moved) {
-    grip.light_up(grip.under(moved).map(grip.part_of))
-  }
+  if not event.touch { light_up_under(event) }
+  if @pointers.move(event) is some(motion) and @gesture == :pinch { zoom_by(motion, event) }
+  if @hold is some(hold) and hold.pointer == event.id { drag_from(hold.from, event) }
+}
 
-  if @pointers.move(event) is some(motion) and @gesture == :pinch {
-    picture = page.rect(".zoomable-fit") else return
-    (across, down) = (Extent(event.width, picture.width), Extent(event.height, picture.height))
-    @view_point.follow(motion, across, down, most_zoom)
-  }
+fn light_up_under(event: PointerEvent) {
+  moved = browser.event_of(event.handle)?.as<browser.PointerEvent>() else return
+  grip.light_up(grip.under(moved).map(grip.part_of))
+}
 
-  pixel = Vector { x: event.client_x, y: event.client_y }
-  if editor.is_dragging and locate(pixel) is some((at, scale)) {
-    editor.drag_to(event.id, at, grip.grid(event.shift), slop_pixels * scale)
-  }
+fn zoom_by(motion: gestures.Motion, event: PointerEvent) {
+  picture = page.rect(".zoomable-fit") else return
+  (across, down) = (Extent(event.width, picture.width), Extent(event.height, picture.height))
+  @view_point.follow(motion, across, down, most_zoom)
+}
+
+fn drag_from(start: Vector, event: PointerEvent) {
+  (at, scale) = locate(Vector { x: event.client_x, y: event.client_y }) else return
+  editor.drag_by(at - start, grip.grid(event.shift), slop_pixels * scale)
 }
 
 fn lift(event: PointerEvent) {
   @pointers.lift(event)
-  editor.drop(event.id)
+  if @hold?.pointer == some(event.id) { editor.drop() }
 }
 
 fn cancel(event: PointerEvent) {
