@@ -2,7 +2,7 @@
 import ../rules/plan { Door, Kitchen, Pillar, Room, landing_depth }
 import ../rules/track { Pose }
 import ../rules/vector { Vector }
-import ./grip { Grip }
+import ./grip { Grip, Hit }
 import ./paths
 import ./scenery { wall_thickness }
 
@@ -39,6 +39,7 @@ pub view PillarBlock(index: Size, pillar: Pillar) {
     transform="translate({pillar.x} {pillar.y})"
   >
     <rect
+      data-hit={Hit.shape}
       x={F64(-pillar.size) / 2.0}
       y={F64(-pillar.size) / 2.0}
       width={pillar.size}
@@ -57,9 +58,16 @@ pub view Doorway(index: Size, door: Door, room: Room) {
 
   <Grip part={:door(index)} class="door" aria-label="Door {index + 1}">
     <g transform={paths.placement(Pose { at: @sill, forward: @middle - @sill })}>
-      <rect class="landing" y={@side} width={landing_depth} height={door.width}/>
+      <rect
+        class="landing"
+        data-hit={Hit.shape}
+        y={@side}
+        width={landing_depth}
+        height={door.width}
+      />
       <rect
         class="opening"
+        data-hit={Hit.shape}
         x={-wall_thickness}
         y={@side}
         width={wall_thickness}

@@ -31,18 +31,20 @@ pub view Grip(part: Part, children: view(), ...g) {
   </g>
 }
 
-// Handles and straights have unseen rims, which catch a near miss.
-const rims = ".reach, .straight > path"
+// How something that's drawn takes a press, which its markup says with `data-hit`.
+pub type Hit =
+  | rim    // It's unseen, and catches a near miss of its Grip.
+  | shape  // It's seen, so no rim over it catches a press there. It needn't be in a Grip.
 
-// What a rim mustn't catch a press on. The belt is here because it's drawn over the doors.
-const shapes = ".handle > :not(.reach), .pillar > rect, .door rect, .rails"
+fn is_hit_as(element: Element, hit: Hit) -> Bool { element.get_attribute("data-hit") == hit.name }
 
 // The Grip that a pointer is on. That's the one whose shape is on top there, or else whose rim is.
 pub fn under(event: browser.PointerEvent) -> Element? {
   target = try event.target?.as<Element>()
-  if target.matches(rims) {
+  if is_hit_as(target, :rim) {
     stack = document.elements_from_point(event.client_x, event.client_y)
-    if stack.first_where(it => it.matches(shapes))?.closest(".grip") is some(drawn) { return drawn }
+    top_shape = stack.first_where(element => is_hit_as(element, :shape))
+    if top_shape?.closest(".grip") is some(drawn) { return drawn }
   }
 
   target.closest(".grip")

@@ -5,7 +5,7 @@ import ../rules/geometry { Point }
 import ../rules/plan { Plan, corner_name }
 import ../rules/survey { Survey }
 import ../rules/track { Bend, Leg }
-import ./grip { Grip }
+import ./grip { Grip, Hit }
 import ./numbers { Disc }
 import ./paths
 
@@ -30,7 +30,7 @@ pub view Straights(survey: Survey) {
       class="straight"
       aria-label="Straight {survey.plan.route.straight_name(index)}"
     >
-      <path d={straight_path(leg)} stroke-width={survey.plan.belt.width() + 90}/>
+      <path data-hit={Hit.rim} d={straight_path(leg)} stroke-width={survey.plan.belt.width() + 90}/>
     </Grip>
   }
 }
@@ -84,8 +84,8 @@ pub view Handles(plan: Plan, unit: Int) {
     aria-label="Kitchen size"
     transform="translate({@kitchen.right} {@kitchen.bottom})"
   >
-    <circle class="reach" r={unit}/>
-    <rect x={-unit / 2} y={-unit / 2} width={unit} height={unit}/>
+    <circle class="reach" data-hit={Hit.rim} r={unit}/>
+    <rect data-hit={Hit.shape} x={-unit / 2} y={-unit / 2} width={unit} height={unit}/>
   </Grip>
   for index, leg in @legs key index {
     if not leg.bend.is_straight() and not is_in_the_way(index, @legs, unit) {
@@ -100,8 +100,8 @@ pub view Handles(plan: Plan, unit: Int) {
       aria-label="Corner {corner_name(index)}"
       transform="translate({corner.x} {corner.y})"
     >
-      <circle class="reach" r={unit}/>
-      <circle r={letter_radius(unit)}/>
+      <circle class="reach" data-hit={Hit.rim} r={unit}/>
+      <circle data-hit={Hit.shape} r={letter_radius(unit)}/>
       <text>{corner_name(index)}</text>
     </Grip>
   }
@@ -133,7 +133,7 @@ view BendHandle(index: Size, bend: Bend, unit: Int) {
     aria-label="Bend {corner_name(index)}"
     transform="translate({paths.pair(@centre)})"
   >
-    <circle class="reach" r={@size}/>
-    <path d="M 0 {-@size} L {@size} 0 L 0 {@size} L {-@size} 0 Z"/>
+    <circle class="reach" data-hit={Hit.rim} r={@size}/>
+    <path data-hit={Hit.shape} d="M 0 {-@size} L {@size} 0 L 0 {@size} L {-@size} 0 Z"/>
   </Grip>
 }

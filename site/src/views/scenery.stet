@@ -6,6 +6,7 @@ import ../rules/plan { Room }
 import ../rules/seating
 import ../rules/survey { Survey }
 import ../words
+import ./grip { Hit }
 import ./paths
 
 pub const wall_thickness = 90
@@ -66,11 +67,12 @@ pub view Counter(survey: Survey) {
   </g>
 }
 
+// It's drawn over the doors, so a press on it there is for its straight, and not for the door.
 pub view Belt(survey: Survey) {
   live outline = paths.outline(survey.track)
   live belt = survey.plan.belt
 
-  <path class="rails" d={@outline} stroke-width={@belt.width()}/>
+  <path class="rails" data-hit={Hit.shape} d={@outline} stroke-width={@belt.width()}/>
   <path id="belt" class="belt" d={@outline} stroke-width={@belt.width_between_rails()}/>
 }
 
