@@ -5,9 +5,6 @@ import format
 import page
 import widgets/toasts
 
-// Whether `leave` is waiting for its field to be entered.
-var is_entering = false
-
 // What a field offers, and what its refusals say. It has no step if it's for whole numbers.
 pub data Limits { least: F64, most: F64, step: F64? }
 
@@ -29,7 +26,7 @@ fn limits_of(shape: format.Shape) -> Limits {
 pub view NumberField(label: Str, within: Limits, unit: Str = "mm", ...input) {
   var id = page.uuid()
 
-  <label id="field-{@id}" class="field" on.change={note_entry(label)}>
+  <label id="field-{@id}" class="field" on.change={warn_if_empty(label)}>
     <span>{label}</span>
     <span class="input">
       <input
@@ -45,9 +42,7 @@ pub view NumberField(label: Str, within: Limits, unit: Str = "mm", ...input) {
   </label>
 }
 
-fn note_entry(label: Str) {
-  @is_entering = false
-
+fn warn_if_empty(label: Str) {
   // Only an empty field shows its placeholder. Stet says why it refuses any other entry.
   if page.exists(".field :placeholder-shown") {
     toasts.show("{label} can't be left empty, so it hasn't changed.", kind: :warning)
@@ -60,9 +55,8 @@ pub fn leave() {
   input = document.query_selector(".field input:focus") else return
 
   // Blurring would enter it too, but too late for Stet to say why an entry is refused.
-  @is_entering = true
   Window.report_change(input.closest(".field")?.id else panic("it's in no field"))
-  await until not @is_entering
+  await Window.wait_for(["change"])
   input.blur()
   await next_draw()
 }
