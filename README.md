@@ -64,11 +64,8 @@ aisle of 600 mm, and a plan from before plates could be counted opens filled.
 
 ## What is proved, and what is only tested
 
-Stet proves, for every plan, that the chain is a whole number of links, and that plates are spaced by
-a formula that allows for every bend. It proves that an accepted belt is clear of itself, the pillars,
-the walls and the doors, and passes through the kitchen. It also proves that diners have room, that each
-seat can be walked to once there's a door, and that the waits and laps follow from the belt's speed.
-Each subject below ends with just what is proved of it. These gaps apply to them all.
+Stet proves the main rules for every plan: whole links, plate spacing, clearances, aisles, waits and
+laps. Each subject below ends with just what is proved of it, and these gaps apply to them all.
 
 - **The belt's shape is only tested.** That means its bends, its length, which way round it runs, and
   where stools and plates stand along it. The proofs go by the shape that was worked out, once the
@@ -100,9 +97,8 @@ straight that can** then picks another take-up. It looks only at closing the cha
 be rejected with the straight that it picks, and accepted with another.
 
 - **It's proved** that the pieces add up to a whole number of links, and that only the take-up's two
-  corners move. Every other piece is listed at its length, rounded down to 0.1 mm. If either slide
-  that's found is accepted, the layout is, and the longer is taken only if it alone is accepted. The
-  button picks a straight that has a slide.
+  corners move. Every other piece is listed at its length, rounded down to 0.1 mm. The choice between
+  the two slides is as above, and the button picks a straight that has a slide.
 - **It's checked on every call** that the track is as long as the chain, to 0.001 mm.
 - **It's only tested** that the shortest slide each way is found, sideways and within its limit, and so
   that a straight really "can't take up the slack". So is the take-up's own listed length, which may be
@@ -119,8 +115,8 @@ A bend is too tight if its radius is under a link's length, or leaves the inner 
 and that rejects the layout. So do two neighbouring corners that are drawn in one spot, whichever
 straight is the take-up. Those aren't also called tight bends.
 
-- **It's proved** that a corner which shares its spot is never accepted, and is never called too tight.
-  "Too tight" and the plates' spacing are proved of the radius that's left after tightening.
+- **It's proved** that two such corners are rejected, and never called too tight. "Too tight" and the
+  plates' spacing are proved of the radius that's left after tightening.
 - **It's only tested,** on generated loops, how far a bend is tightened.
 
 ### Pillars, walls and crossings
@@ -206,9 +202,8 @@ belt, the counter, a pillar or the kitchen overlaps one, the door is blocked and
 Touching is allowed. The take-up goes by this fault as by any other. The counter runs all round the
 loop, so where it sticks out of the kitchen it can block a door or an aisle.
 
-- **It's proved** that on an accepted layout no pillar, kitchen, belt, counter or diner overlaps a
-  landing. A door is called blocked only if it is, to within 3 mm. Pulling a plan indoors leaves each
-  door wholly within its wall.
+- **It's proved** that an accepted layout's landings are clear of all these, and that a door is called
+  blocked only if it is, to within 3 mm. Pulling a plan indoors leaves each door within its wall.
 - **It's only tested** that the page pulls the plan indoors after each change.
 
 ### Aisles
@@ -227,8 +222,8 @@ Any other stool is cut off. It's drawn hollow, has no number, and is left out of
 and the waits. It never rejects a layout or changes its slide. The verdict says how many there are.
 
 - **It's proved** that each stool is a seat or else is cut off. A walker 3 mm wider than the aisle can
-  get that near to each seat, and overlaps nothing after each step of up to 30 mm. No stool that must
-  count is cut off, and none is if there's no door.
+  get within 150 mm of each seat's diner, and overlaps nothing after each step of up to 30 mm. No stool
+  that must count is cut off, and none is if there's no door.
 - **It's only tested** that the 3 mm is enough to keep the walker clear between two steps.
 
 ### The verdict
