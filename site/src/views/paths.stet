@@ -11,8 +11,6 @@ fn arc_to_end(bend: Bend) -> Text {
   "A {radius} {radius} 0 0 {if bend.turn > 0.0 { 1 } else { 0 }} {pair(bend.end())}"
 }
 
-pub fn arc(bend: Bend) -> Text { "M {pair(bend.start())} {arc_to_end(bend)}" }
-
 pub fn outline(track: Track) -> Text {
   bends = track.legs.map(leg => "{pair(leg.bend.start())} {arc_to_end(leg.bend)}")
   "M {bends.join(" L ")} Z"
